@@ -2,10 +2,18 @@
 
 pub module
 
+import time { Date }
+
+import ./calendar
 import ./refusal
-import ./schedule { Schedule }
+import ./schedule { Schedule, StageId }
+import ./sequencer
 import ./stages { with_stages }
 
+pub type Horizon = calendar.Horizon
+pub type Opening = calendar.Opening
+pub type Visit = calendar.Visit
+pub type Status = schedule.Status
 pub type Refusal = refusal.Refusal
 pub type Stage = stages.Stage
 
@@ -31,4 +39,26 @@ pub fn Plan.stages(self) -> List<Stage> {
     ready: @schedule.stages.at(id).ready,
     depends_on: @schedule.needs(id).map(needed => copy @schedule.stages.name_of(needed)),
   })
+}
+
+pub fn Plan.status(self, stage: Str) -> Status fails Refusal {
+  @schedule.stages.at(@find(stage)).status
+}
+
+// Books each stage that has no booking, as early as it can. Earlier bookings stay where they are.
+//
+// `lookup` is given the jurisdiction and a day, and lists who is free then, best choice first. It's
+// asked about a day at most once, and only if some stage could be inspected on that day.
+pub fn Plan.propose<E>(
+  edit self,
+  horizon: Horizon,
+  lookup: readonly fn(Str, Date) -> List<Opening> fails E,
+) fails E {
+  claim if fails { identical(self, old self) }
+
+  @schedule = sequencer.with_bookings(@schedule, @jurisdiction, horizon, lookup)
+}
+
+fn Plan.find(self, stage: Str) -> StageId fails Refusal {
+  @schedule.stages.find(stage) else fail :unknown_stage(stage)
 }

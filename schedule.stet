@@ -1,8 +1,12 @@
-// A project's stages and the links between them. Only this module can change them.
+// A project's stages, the links between them and their bookings. Only this module can change them,
+// and every change keeps the rules that are claimed below Schedule.
 import idmap { Id, ManyToMany, NamedIdMap }
 import time { Date }
 
-pub data Entry { ready: Date }
+import ./calendar { Visit }
+
+pub type Status = unbooked | booked(Visit)
+pub data Entry { ready: Date, status: Status = :unbooked }
 pub type StageId = Id<Entry>
 
 pub type Schedule {
@@ -20,6 +24,38 @@ pub type Schedule {
       }
     }
   }
+
+  // A stage has a visit only if all that it depends on has one on an earlier day.
+  claim every stage: StageId {
+    every needed: StageId {
+      if @links.has(stage, needed) and @stages.at(stage).visit() is some(visit) {
+        @stages.at(needed).visit() is some(earlier) and earlier.day < visit.day
+      }
+    }
+  }
+
+  // No two stages have the same inspector in the same slot.
+  claim every a: StageId {
+    every b: StageId {
+      if @stages.has(a) and @stages.has(b) and a != b and @stages.at(a).visit() is some(visit) {
+        not @stages.at(b).holds(visit)
+      }
+    }
+  }
+
+  // No stage is inspected before its work could be ready.
+  claim every id: StageId {
+    if @stages.get(id) is some(entry) and entry.visit() is some(visit) { entry.ready <= visit.day }
+  }
+
+pub fn Entry.visit(self) -> Visit? {
+  match @status {
+    :unbooked => none
+    :booked(visit) => visit
+  }
+}
+
+pub fn Entry.holds(self, visit: Visit) -> Bool { @visit() == visit }
 
 pub fn Schedule.new() -> Schedule { Schedule {} }
 
@@ -40,4 +76,22 @@ pub fn Schedule.add(edit self, name: Str, ready: Date, needs: [StageId]) -> Stag
   id = try @stages.add(name, Entry { ready })
   for needed in needs { _ = @links.add(id, needed, ()) }
   id
+}
+
+// Returns true if the stage needs a booking, and nothing holds it back from this day.
+pub fn Schedule.is_due(self, id: StageId, day: Date) -> Bool {
+  entry = @stages.at(id)
+  entry.status is :unbooked
+    and entry.ready <= day
+    and @needs(id).all(needed => @stages.at(needed).visit() is some(visit) and visit.day < day)
+}
+
+pub fn Schedule.is_taken(self, visit: Visit) -> Bool {
+  @stages.by_id.values.any(entry => entry.holds(visit))
+}
+
+pub fn Schedule.book(edit self, id: StageId, visit: Visit) {
+  proved require @stages.has(id) and @is_due(id, visit.day) and not @is_taken(visit)
+
+  @stages.at(id).status = :booked(visit)
 }

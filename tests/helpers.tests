@@ -1,5 +1,5 @@
-import permits { Stage }
-import time { Date }
+import permits { Horizon, Opening, Stage, Visit }
+import time { Date, TimeOfDay }
 
 // Day 1 is 1 March 2027.
 pub fn day(n: Int) -> Date {
@@ -8,4 +8,27 @@ pub fn day(n: Int) -> Date {
 
 pub fn stage(name: Str, depends_on: List<Text> = [], ready: Int = 1) -> Stage {
   Stage { name, depends_on, ready: day(ready) }
+}
+
+pub fn days(first: Int, last: Int) -> Horizon { Horizon { first: day(first), last: day(last) } }
+
+pub fn opening(inspector: Str = "Ana", hour: Int = 9) -> Opening {
+  Opening { inspector, slot: TimeOfDay.of(hour, 0, 0) else panic("{hour} isn't an hour") }
+}
+
+pub fn visit(n: Int, inspector: Str = "Ana", hour: Int = 9) -> Visit {
+  Visit { day: day(n), inspector, slot: opening(inspector, hour).slot }
+}
+
+pub fn ana_daily(_jurisdiction: Str, _day: Date) -> List<Opening> { [opening("Ana")] }
+
+pub fn both_daily(_jurisdiction: Str, _day: Date) -> List<Opening> {
+  [opening("Ana"), opening("Bo")]
+}
+
+pub data CalendarDown {}
+
+pub fn down_from(n: Int, asked: Date) -> List<Opening> {
+  if asked >= day(n) { fail CalendarDown {} }
+  [opening("Ana")]
 }

@@ -1,0 +1,13 @@
+// When inspectors are free, and when they come.
+import time { Date, TimeOfDay }
+
+// An inspector who is free for the slot that starts at this time.
+pub data Opening { inspector: Text, slot: TimeOfDay }
+
+// One inspector's slot on one day.
+pub data Visit { day: Date, inspector: Text, slot: TimeOfDay }
+
+// The days that new bookings may fall on, including both ends. There are none if `last` is earlier.
+pub data Horizon { first: Date, last: Date }
+
+pub fn Opening.on(self, day: Date) -> Visit { Visit { day, inspector: @inspector, slot: @slot } }

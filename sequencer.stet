@@ -1,0 +1,37 @@
+// Chooses the bookings. It walks the horizon a day at a time, and gives that day's openings to the
+// stages that are due.
+import time { Date }
+
+import ./calendar { Horizon, Opening }
+import ./schedule { Schedule, StageId }
+
+// Returns the schedule with its unbooked stages booked, as far as the horizon has room for them.
+pub fn with_bookings<E>(
+  schedule: Schedule,
+  jurisdiction: Str,
+  horizon: Horizon,
+  lookup: readonly fn(Str, Date) -> List<Opening> fails E,
+) -> Schedule fails E {
+  var draft = copy schedule, waiting = schedule.ids()
+  for day in horizon.first.through(horizon.last) {
+    waiting.retain(id => draft.stages.at(id).status is :unbooked)
+    if waiting.is_empty() { break }
+    due = waiting.filter(id => draft.is_due(id, day))
+    if not due.is_empty() { fill(edit draft, due, day, lookup(jurisdiction, day)) }
+  }
+
+  draft
+}
+
+// Gives each opening that's still free to the first of these stages that's still due.
+fn fill(edit draft: Schedule, stages: [StageId], day: Date, openings: [Opening]) {
+  proved require every id in stages { draft.stages.has(id) }
+
+  for opening in openings {
+    id = stages.first_where(id => draft.is_due(id, day)) else break
+
+    // The lookup knows nothing of our proposals, so it may offer a slot that we've already used.
+    visit = opening.on(day)
+    if not draft.is_taken(visit) { draft.book(id, visit) }
+  }
+}

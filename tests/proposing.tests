@@ -1,0 +1,89 @@
+import permits { Horizon, Opening, Plan, Stage }
+import time { Date }
+
+import ./helpers {
+  CalendarDown, ana_daily, both_daily, day, days, down_from, opening, stage, visit,
+}
+
+test "a stage waits for the day after its last dependency, though inspectors are free sooner" {
+  var plan = Plan.new("Alder", [stage("a"), stage("b", ready: 3), stage("c", ["a", "b"])])
+  plan.propose(days(1, 9), both_daily)
+  expect plan.status("a") == :booked(visit(1))
+  expect plan.status("b") == :booked(visit(3))
+  expect plan.status("c") == :booked(visit(4))
+}
+
+test "only the openings of the plan's own jurisdiction are booked" {
+  var plan = Plan.new("Alder", [stage("a")])
+  plan.propose(days(1, 9), (jurisdiction, asked) => {
+    if jurisdiction == "Alder" and asked == day(5) { [opening("Cy", 13)] } else { [] }
+  })
+
+  expect plan.status("a") == :booked(visit(5, "Cy", 13))
+}
+
+test "a day's slots are used in the lookup's order, and once each even if it repeats one" {
+  var plan = Plan.new("Alder", [stage("a"), stage("b"), stage("c"), stage("d")])
+  openings = [opening("Bo", 13), opening("Bo", 13), opening("Bo", 9), opening("Ana", 13)]
+  plan.propose(days(1, 9), (_, _) => copy openings[..])
+  expect plan.status("a") == :booked(visit(1, "Bo", 13))
+  expect plan.status("b") == :booked(visit(1, "Bo", 9))
+  expect plan.status("c") == :booked(visit(1, "Ana", 13))
+  expect plan.status("d") == :booked(visit(2, "Bo", 13))
+}
+
+test "a second proposal keeps the first one's bookings, and doesn't reuse their slots" {
+  var plan = Plan.new("Alder", [stage("a")])
+  plan.propose(days(2, 9), ana_daily)
+  plan.add([stage("b"), stage("c")])
+  plan.propose(days(1, 9), ana_daily)
+  expect plan.status("a") == :booked(visit(2))
+  expect plan.status("b") == :booked(visit(1))
+  expect plan.status("c") == :booked(visit(3))
+}
+
+test "the horizon includes both of its ends, and nothing beyond" {
+  var plan = Plan.new("Alder", [stage("a"), stage("b", ["a"]), stage("c", ["b"])])
+  plan.propose(days(4, 5), both_daily)
+  expect plan.status("a") == :booked(visit(4))
+  expect plan.status("b") == :booked(visit(5))
+  expect plan.status("c") == :unbooked
+}
+
+test "a horizon can end on the calendar's last day" {
+  last = Date { year: 9999, month: 12, day: 31 }
+  var plan = Plan.new("Alder", [Stage { name: "a", ready: last }, stage("b", ["a"])])
+  plan.propose(Horizon { first: last, last }, both_daily)
+  expect plan.status("a") is :booked(booked) and booked.day == last
+  expect plan.status("b") == :unbooked
+}
+
+port Department {
+  openings(day: Date) readonly -> List<Opening>
+}
+
+type ClosedOnDayThree {}
+
+ClosedOnDayThree is Department {
+  fn openings(self, asked: Date) -> List<Opening> {
+    if asked == day(3) { [] } else { [opening()] }
+  }
+}
+
+test "the lookup can query a port, and is asked once about each day on which a stage is due" {
+  var plan = Plan.new("Alder", [stage("a", ready: 3), stage("b", ready: 3), stage("c", ready: 8)])
+  with Department = ClosedOnDayThree {} {
+    plan.propose(days(1, 30), (_, asked) => Department.openings(asked))
+    expect Department.openings.calls.map(call => call.args.day) == [day(3), day(4), day(5), day(8)]
+  }
+}
+
+test "if the lookup fails, its failure is passed on and nothing is booked" {
+  var plan = Plan.new("Alder", [stage("a"), stage("b", ["a"])])
+  expect plan.propose(days(1, 9), (_, asked) => down_from(2, asked)) fails CalendarDown {}
+  expect plan.status("a") == :unbooked
+}
+
+test "a stage that isn't in the plan has no status" {
+  expect Plan.new("Alder", [stage("a")]).status("b") fails :unknown_stage("b")
+}
