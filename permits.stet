@@ -6,6 +6,7 @@ import time { Date }
 
 import ./calendar
 import ./refusal
+import ./report
 import ./schedule { Schedule, StageId }
 import ./sequencer
 import ./stages { with_stages }
@@ -14,6 +15,10 @@ pub type Horizon = calendar.Horizon
 pub type Opening = calendar.Opening
 pub type Visit = calendar.Visit
 pub type Status = schedule.Status
+pub type Booking = report.Booking
+pub type Obstacle = report.Obstacle
+pub type Unbooked = report.Unbooked
+pub type Report = report.Report
 pub type Refusal = refusal.Refusal
 pub type Stage = stages.Stage
 
@@ -45,6 +50,9 @@ pub fn Plan.status(self, stage: Str) -> Status fails Refusal {
   @schedule.stages.at(@find(stage)).status
 }
 
+// Lists the inspections that are booked and have no result yet, earliest first.
+pub fn Plan.bookings(self) -> List<Booking> { report.bookings_of(@schedule, @schedule.ids()) }
+
 // Books each stage that has no booking, as early as it can. Earlier bookings stay where they are.
 //
 // `lookup` is given the jurisdiction and a day, and lists who is free then, best choice first. It's
@@ -53,10 +61,13 @@ pub fn Plan.propose<E>(
   edit self,
   horizon: Horizon,
   lookup: readonly fn(Str, Date) -> List<Opening> fails E,
-) fails E {
+) -> Report fails E {
   claim if fails { identical(self, old self) }
 
-  @schedule = sequencer.with_bookings(@schedule, @jurisdiction, horizon, lookup)
+  booked = sequencer.with_bookings(@schedule, @jurisdiction, horizon, lookup)
+  outcome = report.of_proposal(@schedule, booked, horizon)
+  @schedule = booked
+  outcome
 }
 
 fn Plan.find(self, stage: Str) -> StageId fails Refusal {

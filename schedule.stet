@@ -62,6 +62,10 @@ pub fn Schedule.new() -> Schedule { Schedule {} }
 // Lists the stages, each after all that it depends on.
 pub fn Schedule.ids(self) -> List<StageId> { @stages.by_id.ids() }
 
+pub fn Schedule.unbooked(self) -> List<StageId> {
+  @ids().filter(id => @stages.at(id).status is :unbooked)
+}
+
 // Returns the stages that this one depends on directly.
 pub fn Schedule.needs(self, id: StageId) -> List<StageId> { @links.rights_of(id) }
 

@@ -1,4 +1,4 @@
-import permits { Horizon, Opening, Stage, Visit }
+import permits { Booking, Horizon, Opening, Stage, Visit }
 import time { Date, TimeOfDay }
 
 // Day 1 is 1 March 2027.
@@ -18,6 +18,10 @@ pub fn opening(inspector: Str = "Ana", hour: Int = 9) -> Opening {
 
 pub fn visit(n: Int, inspector: Str = "Ana", hour: Int = 9) -> Visit {
   Visit { day: day(n), inspector, slot: opening(inspector, hour).slot }
+}
+
+pub fn booking(name: Str, n: Int, inspector: Str = "Ana") -> Booking {
+  Booking { stage: name, visit: visit(n, inspector) }
 }
 
 pub fn ana_daily(_jurisdiction: Str, _day: Date) -> List<Opening> { [opening("Ana")] }

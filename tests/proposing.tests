@@ -7,7 +7,7 @@ import ./helpers {
 
 test "a stage waits for the day after its last dependency, though inspectors are free sooner" {
   var plan = Plan.new("Alder", [stage("a"), stage("b", ready: 3), stage("c", ["a", "b"])])
-  plan.propose(days(1, 9), both_daily)
+  _ = plan.propose(days(1, 9), both_daily)
   expect plan.status("a") == :booked(visit(1))
   expect plan.status("b") == :booked(visit(3))
   expect plan.status("c") == :booked(visit(4))
@@ -15,7 +15,7 @@ test "a stage waits for the day after its last dependency, though inspectors are
 
 test "only the openings of the plan's own jurisdiction are booked" {
   var plan = Plan.new("Alder", [stage("a")])
-  plan.propose(days(1, 9), (jurisdiction, asked) => {
+  _ = plan.propose(days(1, 9), (jurisdiction, asked) => {
     if jurisdiction == "Alder" and asked == day(5) { [opening("Cy", 13)] } else { [] }
   })
 
@@ -25,7 +25,7 @@ test "only the openings of the plan's own jurisdiction are booked" {
 test "a day's slots are used in the lookup's order, and once each even if it repeats one" {
   var plan = Plan.new("Alder", [stage("a"), stage("b"), stage("c"), stage("d")])
   openings = [opening("Bo", 13), opening("Bo", 13), opening("Bo", 9), opening("Ana", 13)]
-  plan.propose(days(1, 9), (_, _) => copy openings[..])
+  _ = plan.propose(days(1, 9), (_, _) => copy openings[..])
   expect plan.status("a") == :booked(visit(1, "Bo", 13))
   expect plan.status("b") == :booked(visit(1, "Bo", 9))
   expect plan.status("c") == :booked(visit(1, "Ana", 13))
@@ -34,9 +34,9 @@ test "a day's slots are used in the lookup's order, and once each even if it rep
 
 test "a second proposal keeps the first one's bookings, and doesn't reuse their slots" {
   var plan = Plan.new("Alder", [stage("a")])
-  plan.propose(days(2, 9), ana_daily)
+  _ = plan.propose(days(2, 9), ana_daily)
   plan.add([stage("b"), stage("c")])
-  plan.propose(days(1, 9), ana_daily)
+  _ = plan.propose(days(1, 9), ana_daily)
   expect plan.status("a") == :booked(visit(2))
   expect plan.status("b") == :booked(visit(1))
   expect plan.status("c") == :booked(visit(3))
@@ -44,7 +44,7 @@ test "a second proposal keeps the first one's bookings, and doesn't reuse their 
 
 test "the horizon includes both of its ends, and nothing beyond" {
   var plan = Plan.new("Alder", [stage("a"), stage("b", ["a"]), stage("c", ["b"])])
-  plan.propose(days(4, 5), both_daily)
+  _ = plan.propose(days(4, 5), both_daily)
   expect plan.status("a") == :booked(visit(4))
   expect plan.status("b") == :booked(visit(5))
   expect plan.status("c") == :unbooked
@@ -53,7 +53,7 @@ test "the horizon includes both of its ends, and nothing beyond" {
 test "a horizon can end on the calendar's last day" {
   last = Date { year: 9999, month: 12, day: 31 }
   var plan = Plan.new("Alder", [Stage { name: "a", ready: last }, stage("b", ["a"])])
-  plan.propose(Horizon { first: last, last }, both_daily)
+  _ = plan.propose(Horizon { first: last, last }, both_daily)
   expect plan.status("a") is :booked(booked) and booked.day == last
   expect plan.status("b") == :unbooked
 }
@@ -73,7 +73,7 @@ ClosedOnDayThree is Department {
 test "the lookup can query a port, and is asked once about each day on which a stage is due" {
   var plan = Plan.new("Alder", [stage("a", ready: 3), stage("b", ready: 3), stage("c", ready: 8)])
   with Department = ClosedOnDayThree {} {
-    plan.propose(days(1, 30), (_, asked) => Department.openings(asked))
+    _ = plan.propose(days(1, 30), (_, asked) => Department.openings(asked))
     expect Department.openings.calls.map(call => call.args.day) == [day(3), day(4), day(5), day(8)]
   }
 }
