@@ -62,6 +62,9 @@ pub fn Schedule.new() -> Schedule { Schedule {} }
 // Lists the stages, each after all that it depends on.
 pub fn Schedule.ids(self) -> List<StageId> { @stages.by_id.ids() }
 
+// Returns where a stage is in `ids`.
+pub fn Schedule.position(self, id: StageId) -> Size { @stages.by_id.position_of(id) }
+
 pub fn Schedule.unbooked(self) -> List<StageId> {
   @ids().filter(id => @stages.at(id).status is :unbooked)
 }

@@ -12,7 +12,7 @@ pub fn with_bookings<E>(
   horizon: Horizon,
   lookup: readonly fn(Str, Date) -> List<Opening> fails E,
 ) -> Schedule fails E {
-  var draft = copy schedule, waiting = schedule.ids()
+  var draft = copy schedule, waiting = by_urgency(schedule)
   for day in horizon.first.through(horizon.last) {
     waiting.retain(id => draft.stages.at(id).status is :unbooked)
     if waiting.is_empty() { break }
@@ -34,4 +34,29 @@ fn fill(edit draft: Schedule, stages: [StageId], day: Date, openings: [Opening])
     visit = opening.on(day)
     if not draft.is_taken(visit) { draft.book(id, visit) }
   }
+}
+
+// Lists the unbooked stages in the order that they get a day's openings. One with a longer chain of
+// stages behind it goes first, since each day that it loses is lost to the whole chain.
+fn by_urgency(schedule: Schedule) -> List<StageId> {
+  claim every id in result { schedule.stages.has(id) }
+
+  var ids = schedule.unbooked()
+  chains = chain_lengths(schedule)
+  ids.sort_by(id => -chains[schedule.position(id)])
+  ids
+}
+
+// Returns, by each stage's position, how many stages are in the longest chain that waits on it.
+fn chain_lengths(schedule: Schedule) -> List<Int> {
+  ids = schedule.ids()
+  var lengths = List.filled(ids.size, 0)
+  for position, id in reverse ids {
+    for needed in schedule.needs(id) {
+      at = schedule.position(needed)
+      lengths[at] = max(lengths[at], lengths[position] + 1)
+    }
+  }
+
+  lengths
 }
