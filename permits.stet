@@ -70,6 +70,14 @@ pub fn Plan.propose<E>(
   outcome
 }
 
+// Records that a stage passed the inspection that was booked for `day`. All that it depends on has
+// to have passed.
+pub fn Plan.record_pass(edit self, stage: Str, day: Date) fails Refusal {
+  claim if fails { identical(self, old self) }
+
+  @schedule.pass(@find(stage), day)
+}
+
 fn Plan.find(self, stage: Str) -> StageId fails Refusal {
   @schedule.stages.find(stage) else fail :unknown_stage(stage)
 }

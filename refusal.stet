@@ -1,3 +1,5 @@
+import time { Date }
+
 // Why a plan refused a call. Each case begins with the stage that it's about.
 pub type Refusal =
   | duplicate_stage(Text)
@@ -5,6 +7,10 @@ pub type Refusal =
   // Each of these stages depends on the next, and the last depends on the first.
   | cycle(List<Text>)
   | unknown_stage(Text)
+  | not_booked(Text)
+  | already_passed(Text)
+  | wrong_day(stage: Text, booked_for: Date)
+  | on_hold(stage: Text, not_passed: Text)
 
 Refusal is Shown {
   fn text(self) -> Text {
@@ -13,6 +19,10 @@ Refusal is Shown {
       :unknown_dependency(stage, needed) => "{stage} depends on {needed}, which isn't a stage"
       :cycle(stages) => "these stages depend on themselves: {stages.join(", ")}"
       :unknown_stage(stage) => "there is no stage called {stage}"
+      :not_booked(stage) => "{stage} has no booking"
+      :already_passed(stage) => "{stage} has already passed"
+      :wrong_day(stage, booked_for) => "{stage} is booked for {booked_for}"
+      :on_hold(stage, not_passed) => "{stage} can't be inspected until {not_passed} has passed"
     }
   }
 }

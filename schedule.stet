@@ -4,8 +4,9 @@ import idmap { Id, ManyToMany, NamedIdMap }
 import time { Date }
 
 import ./calendar { Visit }
+import ./refusal { Refusal }
 
-pub type Status = unbooked | booked(Visit)
+pub type Status = unbooked | booked(Visit) | passed(Visit)
 pub data Entry { ready: Date, status: Status = :unbooked }
 pub type StageId = Id<Entry>
 
@@ -34,6 +35,15 @@ pub type Schedule {
     }
   }
 
+  // A stage has passed only if all that it depends on has.
+  claim every stage: StageId {
+    every needed: StageId {
+      if @links.has(stage, needed) and @stages.at(stage).status is :passed(_) {
+        @stages.at(needed).status is :passed(_)
+      }
+    }
+  }
+
   // No two stages have the same inspector in the same slot.
   claim every a: StageId {
     every b: StageId {
@@ -51,7 +61,7 @@ pub type Schedule {
 pub fn Entry.visit(self) -> Visit? {
   match @status {
     :unbooked => none
-    :booked(visit) => visit
+    :booked(visit) | :passed(visit) => visit
   }
 }
 
@@ -101,4 +111,29 @@ pub fn Schedule.book(edit self, id: StageId, visit: Visit) {
   proved require @stages.has(id) and @is_due(id, visit.day) and not @is_taken(visit)
 
   @stages.at(id).status = :booked(visit)
+}
+
+pub fn Schedule.pass(edit self, id: StageId, day: Date) fails Refusal {
+  proved require @stages.has(id)
+
+  @stages.at(id).status = :passed(@inspected_on(id, day))
+}
+
+// Returns the visit that a result is for, or says why the stage can't have a result for this day.
+fn Schedule.inspected_on(self, id: StageId, day: Date) -> Visit fails Refusal {
+  name = @stages.name_of(id)
+  visit = match @stages.at(id).status {
+    :unbooked => fail :not_booked(name)
+    :passed(_) => fail :already_passed(name)
+    :booked(booked) => booked
+  }
+
+  // Otherwise a result that's sent twice could be taken for the reinspection's.
+  if visit.day != day { fail :wrong_day(name, visit.day) }
+
+  for needed in @needs(id) {
+    if @stages.at(needed).status is not :passed(_) { fail :on_hold(name, @stages.name_of(needed)) }
+  }
+
+  visit
 }
