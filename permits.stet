@@ -50,6 +50,11 @@ pub fn Plan.status(self, stage: Str) -> Status fails Refusal {
   @schedule.stages.at(@find(stage)).status
 }
 
+// Lists the inspections that a stage has failed, earliest first.
+pub fn Plan.failures(self, stage: Str) -> List<Visit> fails Refusal {
+  @schedule.stages.at(@find(stage)).failures
+}
+
 // Lists the inspections that are booked and have no result yet, earliest first.
 pub fn Plan.bookings(self) -> List<Booking> { report.bookings_of(@schedule, @schedule.ids()) }
 
@@ -64,10 +69,7 @@ pub fn Plan.propose<E>(
 ) -> Report fails E {
   claim if fails { identical(self, old self) }
 
-  booked = sequencer.with_bookings(@schedule, @jurisdiction, horizon, lookup)
-  outcome = report.of_proposal(@schedule, booked, horizon)
-  @schedule = booked
-  outcome
+  @rebook(@schedule, horizon, lookup)
 }
 
 // Records that a stage passed the inspection that was booked for `day`. All that it depends on has
@@ -76,6 +78,41 @@ pub fn Plan.record_pass(edit self, stage: Str, day: Date) fails Refusal {
   claim if fails { identical(self, old self) }
 
   @schedule.pass(@find(stage), day)
+}
+
+// Records that a stage failed the inspection that was booked for `day`, and withdraws the bookings
+// of all that depends on it. Then it books the reinspection and the rest, as `propose` does.
+// `ready_again` is the earliest day on which the corrected work could be inspected.
+//
+// If the lookup fails, the failed inspection isn't recorded either. To record it while the calendar
+// is down, pass a lookup that finds nobody, and call `propose` later.
+pub fn Plan.record_failure<E>(
+  edit self,
+  stage: Str,
+  day: Date,
+  ready_again: Date,
+  horizon: Horizon,
+  lookup: readonly fn(Str, Date) -> List<Opening> fails E,
+) -> Report fails Refusal | E {
+  claim if fails { identical(self, old self) }
+
+  var pulled = copy @schedule
+  pulled.fail_on(@find(stage), day, ready_again)
+  @rebook(pulled, horizon, lookup)
+}
+
+// Books what it can in `pulled`, which is the plan's schedule less any bookings that were pulled
+// back. The plan only changes once the lookup has given its last answer.
+fn Plan.rebook<E>(
+  edit self,
+  pulled: Schedule,
+  horizon: Horizon,
+  lookup: readonly fn(Str, Date) -> List<Opening> fails E,
+) -> Report fails E {
+  booked = sequencer.with_bookings(pulled, @jurisdiction, horizon, lookup)
+  outcome = report.of_call(@schedule, pulled, booked, horizon)
+  @schedule = booked
+  outcome
 }
 
 fn Plan.find(self, stage: Str) -> StageId fails Refusal {

@@ -1,8 +1,8 @@
-// Tells the caller what a call booked, and what it couldn't.
+// Tells the caller what a call withdrew and booked, and what it couldn't book.
 import ./calendar { Horizon, Visit }
 import ./schedule { Schedule, StageId }
 
-pub data Booking { stage: Text, visit: Visit }
+pub data Booking { stage: Text, visit: Visit, is_reinspection: Bool = false }
 
 // Why a stage couldn't be booked. If several apply, it's the first of these.
 pub type Obstacle =
@@ -17,6 +17,9 @@ pub type Obstacle =
 pub data Unbooked { stage: Text, obstacle: Obstacle }
 
 pub data Report {
+  // The bookings that were pulled back, earliest first. Cancel these before you make the new ones,
+  // which may use the same slots.
+  withdrawn: List<Booking>,
   // The new bookings, earliest first.
   booked: List<Booking>,
   // Every stage that's left without a booking, each after those that it depends on.
@@ -26,18 +29,26 @@ pub data Report {
 // Lists the bookings of these stages, earliest first.
 pub fn bookings_of(schedule: Schedule, ids: [StageId]) -> List<Booking> {
   var bookings = ids.filter_map(id => {
-    :booked(visit) = schedule.stages.at(id).status else return none
-    Booking { stage: schedule.stages.name_of(id), visit }
+    entry = schedule.stages.at(id)
+    :booked(visit) = entry.status else return none
+    Booking { stage: schedule.stages.name_of(id), visit, is_reinspection: entry.has_failed() }
   })
 
   bookings.sort_by(booking => (booking.visit.day, booking.visit.slot))
   bookings
 }
 
-// Reports on a proposal, given the schedules from before and after it.
-pub fn of_proposal(before: Schedule, after: Schedule, horizon: Horizon) -> Report {
+// Reports on a call, given the schedule as it was before the call, once any bookings had been
+// pulled back, and after the new ones were made.
+pub fn of_call(before: Schedule, pulled: Schedule, after: Schedule, horizon: Horizon) -> Report {
+  open = pulled.unbooked()
+
+  // An inspection that failed has lost its booking too, but it took place and can't be withdrawn.
+  lost = open.filter(id => before.stages.at(id).failures == pulled.stages.at(id).failures)
+
   Report {
-    booked: bookings_of(after, before.unbooked()),
+    withdrawn: bookings_of(before, lost),
+    booked: bookings_of(after, open),
     unbooked: after.unbooked().map(id => Unbooked {
       stage: after.stages.name_of(id),
       obstacle: obstacle(after, id, horizon),

@@ -7,7 +7,15 @@ import ./calendar { Visit }
 import ./refusal { Refusal }
 
 pub type Status = unbooked | booked(Visit) | passed(Visit)
-pub data Entry { ready: Date, status: Status = :unbooked }
+
+pub data Entry {
+  ready: Date,
+  // This is about the latest inspection. A reinspection takes the failed one's place here, so the
+  // links to the stage now lead to the reinspection.
+  status: Status = :unbooked,
+  failures: List<Visit> = [],
+}
+
 pub type StageId = Id<Entry>
 
 pub type Schedule {
@@ -35,10 +43,10 @@ pub type Schedule {
     }
   }
 
-  // A stage has passed only if all that it depends on has.
+  // A stage has a result only if all that it depends on has passed.
   claim every stage: StageId {
     every needed: StageId {
-      if @links.has(stage, needed) and @stages.at(stage).status is :passed(_) {
+      if @links.has(stage, needed) and @stages.at(stage).has_result() {
         @stages.at(needed).status is :passed(_)
       }
     }
@@ -47,15 +55,17 @@ pub type Schedule {
   // No two stages have the same inspector in the same slot.
   claim every a: StageId {
     every b: StageId {
-      if @stages.has(a) and @stages.has(b) and a != b and @stages.at(a).visit() is some(visit) {
-        not @stages.at(b).holds(visit)
+      every visit: Visit {
+        if holds(@stages, a, visit) and holds(@stages, b, visit) { a == b }
       }
     }
   }
 
-  // No stage is inspected before its work could be ready.
+  // A stage's visit is no sooner than its work is ready, and is on a later day than its failures.
   claim every id: StageId {
-    if @stages.get(id) is some(entry) and entry.visit() is some(visit) { entry.ready <= visit.day }
+    if @stages.get(id) is some(entry) and entry.visit() is some(visit) {
+      entry.ready <= visit.day and every failure in entry.failures { failure.day < visit.day }
+    }
   }
 
 pub fn Entry.visit(self) -> Visit? {
@@ -65,7 +75,16 @@ pub fn Entry.visit(self) -> Visit? {
   }
 }
 
-pub fn Entry.holds(self, visit: Visit) -> Bool { @visit() == visit }
+pub fn Entry.holds(self, visit: Visit) -> Bool { @visit() == visit or @failures.has(visit) }
+
+pub fn Entry.has_failed(self) -> Bool { not @failures.is_empty() }
+
+spec fn Entry.has_result(self) -> Bool { @status is :passed(_) or @has_failed() }
+
+// Whether a stage has this visit as a booking, a pass or a failure.
+spec fn holds(stages: NamedIdMap<Text, Entry>, id: StageId, visit: Visit) -> Bool {
+  stages.get(id) is some(entry) and entry.holds(visit)
+}
 
 pub fn Schedule.new() -> Schedule { Schedule {} }
 
@@ -100,6 +119,7 @@ pub fn Schedule.is_due(self, id: StageId, day: Date) -> Bool {
   entry = @stages.at(id)
   entry.status is :unbooked
     and entry.ready <= day
+    and entry.failures.all(failure => failure.day < day)
     and @needs(id).all(needed => @stages.at(needed).visit() is some(visit) and visit.day < day)
 }
 
@@ -119,6 +139,53 @@ pub fn Schedule.pass(edit self, id: StageId, day: Date) fails Refusal {
   @stages.at(id).status = :passed(@inspected_on(id, day))
 }
 
+// Records a failure, which leaves the stage and all that depends on it unbooked.
+pub fn Schedule.fail_on(edit self, id: StageId, day: Date, ready_again: Date) fails Refusal {
+  proved require @stages.has(id)
+
+  claim if succeeds { @has_stages_of(old self) and @is_pulled_back(old self, id) }
+
+  visit = @inspected_on(id, day)
+  @pull_back(id, ready_again)
+  @stages.at(id).failures.push(visit)
+}
+
+// Withdraws the bookings of a stage and of all that depends on it, and sets when the stage is
+// ready.
+fn Schedule.pull_back(edit self, id: StageId, ready: Date) {
+  proved require @stages.has(id) and @stages.at(id).status is not :passed(_)
+
+  claim @has_stages_of(old self)
+  claim @stages.at(id) == Entry { ..(old @stages).at(id), status: :unbooked, ready }
+  claim @is_pulled_back(old self, id)
+
+  @stages.at(id).status = :unbooked
+  @stages.at(id).ready = ready
+
+  // One pass is enough, since a stage is stored after all that it depends on.
+  for position in 0..@stages.by_id.size() {
+    invariant @stages.at(id) == Entry { ..(old @stages).at(id), status: :unbooked, ready }
+    invariant every other: StageId {
+      if @stages.has(other) and other != id {
+        was = (old @stages).at(other)
+        loses = @stages.by_id.position_of(other) < position and waits(@stages, @links, other)
+        @stages.at(other) == if loses { Entry { ..was, status: :unbooked } } else { was }
+      }
+    }
+
+    invariant every other: StageId {
+      if @stages.has(other) and (old @stages).at(other).status is :passed(_) {
+        @stages.at(other) == (old @stages).at(other)
+      }
+    }
+
+    stage = @stages.by_id.id_at(position)
+    if @links.rights_of(stage).any(needed => @stages.at(needed).status is :unbooked) {
+      @stages.at(stage).status = :unbooked
+    }
+  }
+}
+
 // Returns the visit that a result is for, or says why the stage can't have a result for this day.
 fn Schedule.inspected_on(self, id: StageId, day: Date) -> Visit fails Refusal {
   name = @stages.name_of(id)
@@ -136,4 +203,33 @@ fn Schedule.inspected_on(self, id: StageId, day: Date) -> Visit fails Refusal {
   }
 
   visit
+}
+
+// Whether a stage depends on one that has no booking.
+spec fn waits(
+  stages: NamedIdMap<Text, Entry>,
+  links: ManyToMany<Entry, Entry, ()>,
+  id: StageId,
+) -> Bool {
+  any needed: StageId {
+    links.has(id, needed) and stages.get(needed) is some(entry) and entry.status is :unbooked
+  }
+}
+
+// Whether the two have the same stages, with the same names and links.
+pub spec fn Schedule.has_stages_of(self, before: Schedule) -> Bool {
+  identical(@links, before.links)
+    and (every id: StageId { @stages.has(id) == before.stages.has(id) })
+    and every name: Text { @stages.find(name) == before.stages.find(name) }
+}
+
+// Whether the stages other than `cause` are as they were, except that a booking is gone if it
+// depends on a stage that now has none.
+pub spec fn Schedule.is_pulled_back(self, before: Schedule, cause: StageId) -> Bool {
+  every id: StageId {
+    if before.stages.get(id) is some(was) and id != cause {
+      loses = was.status is :booked(_) and waits(@stages, @links, id)
+      @stages.get(id) == if loses { Entry { ..was, status: :unbooked } } else { was }
+    }
+  }
 }

@@ -36,14 +36,15 @@ fn fill(edit draft: Schedule, stages: [StageId], day: Date, openings: [Opening])
   }
 }
 
-// Lists the unbooked stages in the order that they get a day's openings. One with a longer chain of
-// stages behind it goes first, since each day that it loses is lost to the whole chain.
+// Lists the unbooked stages in the order that they get a day's openings. Reinspections go first.
+// Then come the stages with the longest chains behind them, since a day that one loses is lost to
+// them all.
 fn by_urgency(schedule: Schedule) -> List<StageId> {
   claim every id in result { schedule.stages.has(id) }
 
   var ids = schedule.unbooked()
   chains = chain_lengths(schedule)
-  ids.sort_by(id => -chains[schedule.position(id)])
+  ids.sort_by(id => (not schedule.stages.at(id).has_failed(), -chains[schedule.position(id)]))
   ids
 }
 

@@ -24,6 +24,12 @@ pub fn booking(name: Str, n: Int, inspector: Str = "Ana") -> Booking {
   Booking { stage: name, visit: visit(n, inspector) }
 }
 
+pub fn reinspection(name: Str, n: Int, inspector: Str = "Ana") -> Booking {
+  Booking { ..booking(name, n, inspector), is_reinspection: true }
+}
+
+pub fn nobody(_jurisdiction: Str, _day: Date) -> List<Opening> { [] }
+
 pub fn ana_daily(_jurisdiction: Str, _day: Date) -> List<Opening> { [opening("Ana")] }
 
 pub fn both_daily(_jurisdiction: Str, _day: Date) -> List<Opening> {
