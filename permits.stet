@@ -101,6 +101,26 @@ pub fn Plan.record_failure<E>(
   @rebook(pulled, horizon, lookup)
 }
 
+// Gives up a stage's booking without a result, as when the work slips, the department declines the
+// slot or nobody comes. It withdraws the bookings of all that depends on the stage too, and then
+// books them again as `propose` does. `ready` replaces the stage's earliest day.
+pub fn Plan.reschedule<E>(
+  edit self,
+  stage: Str,
+  ready: Date,
+  horizon: Horizon,
+  lookup: readonly fn(Str, Date) -> List<Opening> fails E,
+) -> Report fails Refusal | E {
+  claim if fails { identical(self, old self) }
+
+  id = @find(stage)
+  if @schedule.stages.at(id).status is :passed(_) { fail Refusal.already_passed(stage) }
+
+  var pulled = copy @schedule
+  pulled.pull_back(id, ready)
+  @rebook(pulled, horizon, lookup)
+}
+
 // Books what it can in `pulled`, which is the plan's schedule less any bookings that were pulled
 // back. The plan only changes once the lookup has given its last answer.
 fn Plan.rebook<E>(

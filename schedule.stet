@@ -152,7 +152,7 @@ pub fn Schedule.fail_on(edit self, id: StageId, day: Date, ready_again: Date) fa
 
 // Withdraws the bookings of a stage and of all that depends on it, and sets when the stage is
 // ready.
-fn Schedule.pull_back(edit self, id: StageId, ready: Date) {
+pub fn Schedule.pull_back(edit self, id: StageId, ready: Date) {
   proved require @stages.has(id) and @stages.at(id).status is not :passed(_)
 
   claim @has_stages_of(old self)
