@@ -1,0 +1,178 @@
+// Runs random projects, and checks each report against a contractor's own diary. The diary knows
+// only what the caller does, and its rules come from the spec's words.
+import permits { Booking, Horizon, Opening, Plan, Report, Stage, Visit }
+import random
+import time { Date }
+
+import ./helpers { day, days, opening, stage }
+
+type Diary {
+  stages: Map<Text, Stage> = Map(),
+  booked: Map<Text, Visit> = Map(),
+  passed: Map<Text, Visit> = Map(),
+  failed: List<(Text, Visit)> = [],
+}
+
+// Whether a stage depends on another, directly or not.
+fn Diary.depends(self, name: Str, on: Str) -> Bool {
+  @stages[name].depends_on.any(needed => needed == on or @depends(needed, on))
+}
+
+// The stage's booking or its pass.
+fn Diary.standing(self, name: Str) -> Visit? { @booked.get(name) else @passed.get(name) }
+
+fn Diary.failures(self, name: Str) -> List<Visit> {
+  @failed.filter(failure => failure.0 == name).map(failure => failure.1)
+}
+
+fn Diary.visits(self) -> List<Visit> {
+  @booked.values() + @passed.values() + @failed.map(failure => failure.1)
+}
+
+fn Diary.may_inspect(self, name: Str, on: Date) -> Bool {
+  on >= @stages[name].ready
+    and @failures(name).all(failure => failure.day < on)
+    and @stages.keys().filter(other => @depends(name, other)).all(other => {
+      @standing(other) is some(visit)
+        and visit.day < on
+        and @failures(other).all(failure => failure.day < on)
+    })
+}
+
+// Copies a report into the diary. `moved` is the stage that failed or was rescheduled, if any.
+fn Diary.follow(edit self, report: Report, moved: Str?, horizon: Horizon, calendar: [Visit]) {
+  lost = @booked.keys().filter(name => moved is some(it) and (name == it or @depends(name, it)))
+  expect report.withdrawn.map(booking => booking.stage).sorted() == lost.sorted()
+  for booking in report.withdrawn { expect @booked.swap_remove(booking.stage) == booking.visit }
+
+  for booking in report.booked {
+    expect @standing(booking.stage) is none
+    expect calendar.has(booking.visit) and horizon.first <= booking.visit.day <= horizon.last
+    expect booking.is_reinspection == (@failures(booking.stage).size > 0)
+    @booked[booking.stage] = booking.visit
+  }
+
+  left = @stages.keys().filter(name => @standing(name) is none)
+  expect report.unbooked.map(unbooked => unbooked.stage).sorted() == left.sorted()
+
+  // No stage went without, or took a later day, while a slot that would have done stayed empty.
+  for free in calendar {
+    if not horizon.first <= free.day <= horizon.last or @visits().has(free) { continue }
+    for name in left { expect not @may_inspect(name, free.day) }
+    for booking in report.booked {
+      expect booking.visit.day <= free.day or not @may_inspect(booking.stage, free.day)
+    }
+  }
+
+  for unbooked in report.unbooked {
+    needs = @stages[unbooked.stage].depends_on
+    has_day = horizon.first.through(horizon.last).any(on => @may_inspect(unbooked.stage, on))
+    match unbooked.obstacle {
+      :waits_for(needed) => expect needs.has(needed) and left.has(needed)
+      :past_horizon => expect not has_day and not needs.any(needed => left.has(needed))
+      :no_inspector => expect has_day
+    }
+  }
+}
+
+fn Diary.check(self, plan: Plan) {
+  for name, visit in @booked { expect @may_inspect(name, visit.day) }
+  expect Set.of(@visits()).size == @visits().size
+  expect Map.of(plan.bookings(), booking => (booking.stage, booking.visit)) == @booked
+  for name, visit in @passed { expect plan.status(name) == :passed(visit) }
+  for name, _ in @stages { expect plan.failures(name) == @failures(name) }
+}
+
+// Adds up to three stages, which the plan is given out of order.
+fn add_stages(edit plan: Plan, edit diary: Diary, edit rng: random.Rng) {
+  var more = List<Stage>()
+  for _ in 0..=rng.below(3) {
+    needs = diary.stages.keys().filter(_ => rng.below(4) == 0)
+    added = stage("stage {diary.stages.size}", needs, ready: rng.below(8))
+    diary.stages[added.name] = added
+    more.push(added)
+  }
+
+  rng.shuffle(edit more)
+  plan.add(more)
+}
+
+// Two inspectors' free slots, out of order and with repeats, and with no regard for what's booked.
+fn random_calendar(edit rng: random.Rng) -> List<Visit> {
+  List.filled_by(rng.below(50), _ => {
+    free = opening(["Ana", "Bo"][rng.below(2)], 9 + rng.below(2))
+    Visit { day: day(rng.below(20)), inspector: free.inspector, slot: free.slot }
+  })
+}
+
+fn openings_on(calendar: [Visit], on: Date) -> List<Opening> {
+  calendar
+    .filter(visit => visit.day == on)
+    .map(visit => Opening { inspector: visit.inspector, slot: visit.slot })
+}
+
+fn take_step(edit plan: Plan, edit diary: Diary, edit rng: random.Rng) {
+  calendar = random_calendar(edit rng)
+  horizon = days(rng.below(8), 4 + rng.below(16))
+  name = copy diary.stages.keys()[rng.below(diary.stages.size)]
+  ready = day(rng.below(12))
+  visit = copy diary.booked.get(name)
+  on_hold =
+    diary.stages.keys().any(other => diary.depends(name, other) and not diary.passed.has(other))
+  match rng.below(8) {
+    0 => add_stages(edit plan, edit diary, edit rng)
+    1 => diary.follow(
+      plan.propose(horizon, (_, on) => openings_on(calendar, on)),
+      none,
+      horizon,
+      calendar,
+    )
+    2 => if not diary.passed.has(name) {
+      report = plan.reschedule(name, ready, horizon, (_, on) => openings_on(calendar, on))
+      diary.stages[name].ready = ready
+      diary.follow(report, name, horizon, calendar)
+    }
+    else => if visit is some(inspected) {
+      if on_hold {
+        expect plan.record_pass(name, inspected.day) fails :on_hold(_, _)
+        return
+      }
+
+      _ = diary.booked.swap_remove(name)
+      if rng.below(2) == 0 {
+        plan.record_pass(name, inspected.day)
+        diary.passed[name] = inspected
+      } else {
+        report = plan.record_failure(
+          name,
+          inspected.day,
+          ready,
+          horizon,
+          (_, on) => openings_on(calendar, on),
+        )
+        diary.failed.push((name, inspected))
+        diary.stages[name].ready = ready
+        diary.follow(report, name, horizon, calendar)
+      }
+    }
+  }
+}
+
+fn run_project(seed: u64) -> Diary {
+  var rng = random.new(seed), plan = Plan.new("Alder", []), diary = Diary {}
+  for _ in 0..2 { add_stages(edit plan, edit diary, edit rng) }
+  for _ in 0..40 {
+    take_step(edit plan, edit diary, edit rng)
+    diary.check(plan)
+  }
+
+  diary
+}
+
+test "a project keeps every rule, whatever happens to it" (seed: u64) { _ = run_project(seed) }
+
+test "the random projects get far enough to pass and fail many inspections" {
+  diaries = List.filled_by(20, seed => run_project(u64(seed)))
+  expect diaries.sum(diary => diary.passed.size) >= 40
+  expect diaries.sum(diary => diary.failed.size) >= 40
+}
