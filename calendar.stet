@@ -11,3 +11,9 @@ pub data Visit { day: Date, inspector: Text, slot: TimeOfDay }
 pub data Horizon { first: Date, last: Date }
 
 pub fn Opening.on(self, day: Date) -> Visit { Visit { day, inspector: @inspector, slot: @slot } }
+
+pub spec fn Visit.opening(self) -> Opening { Opening { inspector: @inspector, slot: @slot } }
+
+pub spec fn Horizon.has(self, day: Date) -> Bool {
+  @first.day_number() <= day.day_number() <= @last.day_number()
+}

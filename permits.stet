@@ -68,6 +68,8 @@ pub fn Plan.propose<E>(
   lookup: readonly fn(Str, Date) -> List<Opening> fails E,
 ) -> Report fails E {
   claim if fails { identical(self, old self) }
+  claim if succeeds { @has_booked(old self, horizon, result) }
+  claim if succeeds { @schedule.only_adds_bookings_to(old @schedule) }
 
   @rebook(@schedule, horizon, lookup)
 }
@@ -95,6 +97,7 @@ pub fn Plan.record_failure<E>(
   lookup: readonly fn(Str, Date) -> List<Opening> fails E,
 ) -> Report fails Refusal | E {
   claim if fails { identical(self, old self) }
+  claim if succeeds { @has_booked(old self, horizon, result) }
 
   var pulled = copy @schedule
   pulled.fail_on(@find(stage), day, ready_again)
@@ -112,6 +115,7 @@ pub fn Plan.reschedule<E>(
   lookup: readonly fn(Str, Date) -> List<Opening> fails E,
 ) -> Report fails Refusal | E {
   claim if fails { identical(self, old self) }
+  claim if succeeds { @has_booked(old self, horizon, result) }
 
   id = @find(stage)
   if @schedule.stages.at(id).status is :passed(_) { fail Refusal.already_passed(stage) }
@@ -129,6 +133,17 @@ fn Plan.rebook<E>(
   horizon: Horizon,
   lookup: readonly fn(Str, Date) -> List<Opening> fails E,
 ) -> Report fails E {
+  claim if fails { identical(self, old self) }
+  claim if succeeds {
+    @jurisdiction == old @jurisdiction and @schedule.only_adds_bookings_to(pulled)
+  }
+
+  claim if succeeds {
+    sequencer.books_only_openings(pulled, @schedule, @jurisdiction, horizon)
+  }
+
+  claim if succeeds { report.is_true_of(result, @schedule) }
+
   booked = sequencer.with_bookings(pulled, @jurisdiction, horizon, lookup)
   outcome = report.of_call(@schedule, pulled, booked, horizon)
   @schedule = booked
@@ -137,4 +152,11 @@ fn Plan.rebook<E>(
 
 fn Plan.find(self, stage: Str) -> StageId fails Refusal {
   @schedule.stages.find(stage) else fail :unknown_stage(stage)
+}
+
+// What every call that books promises: its new bookings are the lookup's openings within the
+// horizon, and its report tells the truth.
+spec fn Plan.has_booked(self, before: Plan, horizon: Horizon, outcome: Report) -> Bool {
+  sequencer.books_only_openings(before.schedule, @schedule, before.jurisdiction, horizon)
+    and report.is_true_of(outcome, @schedule)
 }

@@ -1,6 +1,6 @@
 // Tells the caller what a call withdrew and booked, and what it couldn't book.
 import ./calendar { Horizon, Visit }
-import ./schedule { Schedule, StageId }
+import ./schedule { Schedule, StageId, Status }
 
 pub data Booking { stage: Text, visit: Visit, is_reinspection: Bool = false }
 
@@ -28,6 +28,8 @@ pub data Report {
 
 // Lists the bookings of these stages, earliest first.
 pub fn bookings_of(schedule: Schedule, ids: [StageId]) -> List<Booking> {
+  claim every booking in result { has_status(schedule, booking.stage, :booked(booking.visit)) }
+
   var bookings = ids.filter_map(id => {
     entry = schedule.stages.at(id)
     :booked(visit) = entry.status else return none
@@ -41,6 +43,8 @@ pub fn bookings_of(schedule: Schedule, ids: [StageId]) -> List<Booking> {
 // Reports on a call, given the schedule as it was before the call, once any bookings had been
 // pulled back, and after the new ones were made.
 pub fn of_call(before: Schedule, pulled: Schedule, after: Schedule, horizon: Horizon) -> Report {
+  claim is_true_of(result, after)
+
   open = pulled.unbooked()
 
   // An inspection that failed has lost its booking too, but it took place and can't be withdrawn.
@@ -65,4 +69,21 @@ fn obstacle(schedule: Schedule, id: StageId, horizon: Horizon) -> Obstacle {
 
   had_a_day = horizon.first <= horizon.last and schedule.is_due(id, horizon.last)
   if had_a_day { :no_inspector } else { :past_horizon }
+}
+
+// Whether the schedule has each booking in the report, and the report's unbooked stages are exactly
+// the schedule's.
+pub spec fn is_true_of(report: Report, schedule: Schedule) -> Bool {
+  (every booking in report.booked { has_status(schedule, booking.stage, :booked(booking.visit)) })
+    and every id: StageId {
+      if schedule.stages.get(id) is some(entry) and entry.status is :unbooked {
+        any listed in report.unbooked { listed.stage == schedule.stages.name_of(id) }
+      }
+    }
+}
+
+spec fn has_status(schedule: Schedule, name: Str, status: Status) -> Bool {
+  any id: StageId {
+    schedule.stages.get(id)?.status == status and schedule.stages.name_of(id) == name
+  }
 }

@@ -144,6 +144,15 @@ pub fn Schedule.fail_on(edit self, id: StageId, day: Date, ready_again: Date) fa
   proved require @stages.has(id)
 
   claim if succeeds { @has_stages_of(old self) and @is_pulled_back(old self, id) }
+  claim if succeeds {
+    was = (old @stages).at(id)
+    entry = @stages.at(id)
+    was.status is :booked(failed)
+      and failed.day == day
+      and entry.failures == was.failures + [failed]
+      and entry.status is :unbooked
+      and entry.ready == ready_again
+  }
 
   visit = @inspected_on(id, day)
   @pull_back(id, ready_again)
@@ -232,4 +241,22 @@ pub spec fn Schedule.is_pulled_back(self, before: Schedule, cause: StageId) -> B
       @stages.get(id) == if loses { Entry { ..was, status: :unbooked } } else { was }
     }
   }
+}
+
+// Whether the two are the same, except that stages that had no booking may now have one.
+pub spec fn Schedule.only_adds_bookings_to(self, before: Schedule) -> Bool {
+  @has_stages_of(before) and every id: StageId {
+    if before.stages.get(id) is some(was) and @stages.get(id) is some(entry) {
+      entry == was
+        or (was.status is :unbooked
+          and entry.status is :booked(_)
+          and entry == Entry { ..was, status: entry.status })
+    }
+  }
+}
+
+// The stage's booking, unless it had the same one before.
+pub spec fn Schedule.new_booking(self, before: Schedule, id: StageId) -> Visit? {
+  :booked(visit) = (try @stages.get(id)).status else return none
+  if before.stages.get(id)?.status == :booked(visit) { none } else { visit }
 }

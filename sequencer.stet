@@ -2,7 +2,7 @@
 // stages that are due.
 import time { Date }
 
-import ./calendar { Horizon, Opening }
+import ./calendar { Horizon, Opening, Visit }
 import ./schedule { Schedule, StageId }
 
 // Returns the schedule with its unbooked stages booked, as far as the horizon has room for them.
@@ -12,20 +12,58 @@ pub fn with_bookings<E>(
   horizon: Horizon,
   lookup: readonly fn(Str, Date) -> List<Opening> fails E,
 ) -> Schedule fails E {
+  claim if succeeds { result.only_adds_bookings_to(schedule) }
+  claim if succeeds { books_only_openings(schedule, result, jurisdiction, horizon) }
+
   var draft = copy schedule, waiting = by_urgency(schedule)
   for day in horizon.first.through(horizon.last) {
+    invariant draft.only_adds_bookings_to(schedule)
+    invariant books_only_openings(schedule, draft, jurisdiction, horizon)
+
     waiting.retain(id => draft.stages.at(id).status is :unbooked)
     if waiting.is_empty() { break }
     due = waiting.filter(id => draft.is_due(id, day))
-    if not due.is_empty() { fill(edit draft, due, day, lookup(jurisdiction, day)) }
+    if not due.is_empty() { fill(edit draft, due, day, ask(jurisdiction, day, lookup)) }
   }
 
   draft
 }
 
+// The lookup is only called from here, which gives claims a name for its answers.
+fn ask<E>(
+  jurisdiction: Str,
+  day: Date,
+  lookup: readonly fn(Str, Date) -> List<Opening> fails E,
+) -> List<Opening> fails E {
+  lookup(jurisdiction, day)
+}
+
+// Whether each new booking is within the horizon, and is one that the lookup offered.
+pub spec fn books_only_openings(
+  before: Schedule,
+  after: Schedule,
+  jurisdiction: Str,
+  horizon: Horizon,
+) -> Bool {
+  every id: StageId {
+    if after.new_booking(before, id) is some(visit) {
+      horizon.has(visit.day) and any ask(place, day) returned openings {
+        place == jurisdiction and day == visit.day and openings.has(visit.opening())
+      }
+    }
+  }
+}
+
 // Gives each opening that's still free to the first of these stages that's still due.
 fn fill(edit draft: Schedule, stages: [StageId], day: Date, openings: [Opening]) {
   proved require every id in stages { draft.stages.has(id) }
+
+  claim draft.only_adds_bookings_to(old draft)
+  claim every id: StageId {
+    if draft.new_booking(old draft, id) is some(visit) {
+      visit.day == day and openings.has(visit.opening())
+    }
+  }
 
   for opening in openings {
     id = stages.first_where(id => draft.is_due(id, day)) else break
