@@ -9,7 +9,7 @@ import ./refusal
 import ./report
 import ./schedule { Schedule, StageId }
 import ./sequencer
-import ./stages { with_stages }
+import ./stages { has_stage, with_stages }
 
 pub type Horizon = calendar.Horizon
 pub type Opening = calendar.Opening
@@ -27,12 +27,21 @@ pub type Plan { pub readonly jurisdiction: Text, schedule: Schedule }
 
 // Starts a plan in which nothing is booked. The stages may be listed in any order.
 pub fn Plan.new(jurisdiction: Str, project: [Stage]) -> Plan fails Refusal {
+  claim if succeeds {
+    every stage in project { has_stage(result.schedule, stage) }
+  }
+
   Plan { jurisdiction, schedule: with_stages(Schedule.new(), project) }
 }
 
 // Adds stages, which may depend on each other and on those that the plan already has.
 pub fn Plan.add(edit self, more: [Stage]) fails Refusal {
   claim if fails { identical(self, old self) }
+  claim if succeeds {
+    every stage in more { has_stage(@schedule, stage) }
+  }
+
+  claim @schedule.keeps_all_of(old @schedule)
 
   @schedule = with_stages(@schedule, more)
 }
@@ -98,9 +107,14 @@ pub fn Plan.record_failure<E>(
 ) -> Report fails Refusal | E {
   claim if fails { identical(self, old self) }
   claim if succeeds { @has_booked(old self, horizon, result) }
+  claim if succeeds {
+    (old @schedule).stages.find(stage) is some(id) and @schedule.spares_the_rest(old @schedule, id)
+  }
 
+  id = @find(stage)
   var pulled = copy @schedule
-  pulled.fail_on(@find(stage), day, ready_again)
+  pulled.fail_on(id, day, ready_again)
+  proof schedule.pulling_back_spares_the_rest(@schedule, pulled, id)
   @rebook(pulled, horizon, lookup)
 }
 
@@ -116,12 +130,16 @@ pub fn Plan.reschedule<E>(
 ) -> Report fails Refusal | E {
   claim if fails { identical(self, old self) }
   claim if succeeds { @has_booked(old self, horizon, result) }
+  claim if succeeds {
+    (old @schedule).stages.find(stage) is some(id) and @schedule.spares_the_rest(old @schedule, id)
+  }
 
   id = @find(stage)
   if @schedule.stages.at(id).status is :passed(_) { fail Refusal.already_passed(stage) }
 
   var pulled = copy @schedule
   pulled.pull_back(id, ready)
+  proof schedule.pulling_back_spares_the_rest(@schedule, pulled, id)
   @rebook(pulled, horizon, lookup)
 }
 

@@ -75,6 +75,7 @@ fn obstacle(schedule: Schedule, id: StageId, horizon: Horizon) -> Obstacle {
 // the schedule's.
 pub spec fn is_true_of(report: Report, schedule: Schedule) -> Bool {
   (every booking in report.booked { has_status(schedule, booking.stage, :booked(booking.visit)) })
+    and (every listed in report.unbooked { has_status(schedule, listed.stage, :unbooked) })
     and every id: StageId {
       if schedule.stages.get(id) is some(entry) and entry.status is :unbooked {
         any listed in report.unbooked { listed.stage == schedule.stages.name_of(id) }

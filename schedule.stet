@@ -6,6 +6,8 @@ import time { Date }
 import ./calendar { Visit }
 import ./refusal { Refusal }
 
+part proofs/schedule
+
 pub type Status = unbooked | booked(Visit) | passed(Visit)
 
 pub data Entry {
@@ -69,6 +71,12 @@ pub type Schedule {
   }
 
 pub fn Entry.visit(self) -> Visit? {
+  claim if result is some(visit) {
+    @status == :booked(visit) or @status == :passed(visit)
+  } else {
+    @status is :unbooked
+  }
+
   match @status {
     :unbooked => none
     :booked(visit) | :passed(visit) => visit
@@ -79,11 +87,14 @@ pub fn Entry.holds(self, visit: Visit) -> Bool { @visit() == visit or @failures.
 
 pub fn Entry.has_failed(self) -> Bool { not @failures.is_empty() }
 
-spec fn Entry.has_result(self) -> Bool { @status is :passed(_) or @has_failed() }
+spec fn Entry.has_result(self) -> Bool { @status is :passed(_) or @failures.size > 0 }
 
 // Whether a stage has this visit as a booking, a pass or a failure.
 spec fn holds(stages: NamedIdMap<Text, Entry>, id: StageId, visit: Visit) -> Bool {
-  stages.get(id) is some(entry) and entry.holds(visit)
+  stages.get(id) is some(entry)
+    and (entry.status == :booked(visit)
+      or entry.status == :passed(visit)
+      or entry.failures.has(visit))
 }
 
 pub fn Schedule.new() -> Schedule { Schedule {} }
@@ -108,6 +119,9 @@ pub fn Schedule.add(edit self, name: Str, ready: Date, needs: [StageId]) -> Stag
   claim if result is some(id) {
     @stages.find(name) == id and needs.all(n => @links.has(id, n))
   }
+
+  claim if result is some(id) { @stages.get(id) == Entry { ready } }
+  claim @keeps_all_of(old self)
 
   id = try @stages.add(name, Entry { ready })
   for needed in needs { _ = @links.add(id, needed, ()) }
@@ -135,6 +149,17 @@ pub fn Schedule.book(edit self, id: StageId, visit: Visit) {
 
 pub fn Schedule.pass(edit self, id: StageId, day: Date) fails Refusal {
   proved require @stages.has(id)
+
+  claim if succeeds {
+    was = (old @stages).at(id)
+    was.status is :booked(visit)
+      and visit.day == day
+      and @stages.at(id) == Entry { ..was, status: :passed(visit) }
+  }
+
+  claim every other: StageId {
+    other == id or @stages.get(other) == (old @stages).get(other)
+  }
 
   @stages.at(id).status = :passed(@inspected_on(id, day))
 }
@@ -225,6 +250,19 @@ spec fn waits(
   }
 }
 
+// Whether each stage that was there before is unchanged, and has the same name and links.
+pub spec fn Schedule.keeps_all_of(self, before: Schedule) -> Bool {
+  (every name: Text {
+    if before.stages.find(name) is some(id) { @stages.find(name) == id }
+  })
+    and every id: StageId {
+      if before.stages.get(id) is some(was) {
+        @stages.get(id) == was
+          and every needed: StageId { @links.has(id, needed) == before.links.has(id, needed) }
+      }
+    }
+}
+
 // Whether the two have the same stages, with the same names and links.
 pub spec fn Schedule.has_stages_of(self, before: Schedule) -> Bool {
   identical(@links, before.links)
@@ -259,4 +297,26 @@ pub spec fn Schedule.only_adds_bookings_to(self, before: Schedule) -> Bool {
 pub spec fn Schedule.new_booking(self, before: Schedule, id: StageId) -> Visit? {
   :booked(visit) = (try @stages.get(id)).status else return none
   if before.stages.get(id)?.status == :booked(visit) { none } else { visit }
+}
+
+// Whether a stage depends on another, directly or through any number of others.
+pub spec fn Schedule.depends(self, id: StageId, on: StageId) -> Bool {
+  decreases if @stages.has(id) { @position(id) } else { 0 }
+
+  any needed: StageId {
+    @links.has(id, needed) and (needed == on or @depends(needed, on))
+  }
+}
+
+// Whether each booking and pass is as it was, apart from the bookings of `cause` and its
+// dependents.
+pub spec fn Schedule.spares_the_rest(self, before: Schedule, cause: StageId) -> Bool {
+  every id: StageId {
+    if before.stages.get(id) is some(was) {
+      is_affected = id == cause or before.depends(id, cause)
+      if was.status is :passed(_) or (was.status is :booked(_) and not is_affected) {
+        @stages.get(id) == was
+      }
+    }
+  }
 }

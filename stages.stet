@@ -15,20 +15,47 @@ pub data Stage {
 
 // Returns the schedule with these stages added. They may be listed in any order.
 pub fn with_stages(schedule: Schedule, stages: [Stage]) -> Schedule fails Refusal {
-  var grown = copy schedule
-  for stage in in_dependency_order(stages) {
-    var needs = List<StageId>()
-    for name in stage.depends_on {
-      needs.push(grown.stages.find(name) else fail :unknown_dependency(stage.name, name))
-    }
+  claim if succeeds {
+    every stage in stages { has_stage(result, stage) }
+  }
 
-    _ = grown.add(stage.name, stage.ready, needs) else fail :duplicate_stage(stage.name)
+  claim if succeeds { result.keeps_all_of(schedule) }
+
+  var grown = copy schedule
+  ordered = in_dependency_order(stages)
+  for done, stage in ordered {
+    invariant grown.keeps_all_of(schedule)
+    invariant every added in ordered[..done] { has_stage(grown, added) }
+
+    add_stage(edit grown, stage)
   }
 
   grown
 }
 
+fn add_stage(edit schedule: Schedule, stage: Stage) fails Refusal {
+  claim if succeeds {
+    has_stage(schedule, stage) and schedule.keeps_all_of(old schedule)
+  }
+
+  var needs = List<StageId>()
+  for done, name in stage.depends_on {
+    invariant every id in needs { schedule.stages.has(id) }
+    invariant every found in stage.depends_on[..done] {
+      schedule.stages.find(found) is some(id) and needs.has(id)
+    }
+
+    needs.push(schedule.stages.find(name) else fail :unknown_dependency(stage.name, name))
+  }
+
+  _ = schedule.add(stage.name, stage.ready, needs) else fail :duplicate_stage(stage.name)
+}
+
 fn in_dependency_order(stages: [Stage]) -> List<Stage> fails Refusal {
+  claim if succeeds {
+    every stage in stages { result.has(stage) }
+  }
+
   var positions = Map<Text, Int>()
   for position, stage in stages {
     if positions.has(stage.name) { fail :duplicate_stage(stage.name) }
@@ -45,4 +72,13 @@ fn in_dependency_order(stages: [Stage]) -> List<Stage> fails Refusal {
   }
 
   order.map(position => stages[position])
+}
+
+// Whether the schedule has this stage, with its ready day and a link to each that it depends on.
+pub spec fn has_stage(schedule: Schedule, stage: Stage) -> Bool {
+  schedule.stages.find(stage.name) is some(id)
+    and schedule.stages.get(id)?.ready == stage.ready
+    and every name in stage.depends_on {
+      schedule.stages.find(name) is some(needed) and schedule.links.has(id, needed)
+    }
 }
