@@ -144,6 +144,11 @@ pub fn Schedule.is_taken(self, visit: Visit) -> Bool {
 pub fn Schedule.book(edit self, id: StageId, visit: Visit) {
   proved require @stages.has(id) and @is_due(id, visit.day) and not @is_taken(visit)
 
+  claim @only_adds_bookings_to(old self) and @stages.at(id).status == :booked(visit)
+  claim every other: StageId {
+    other == id or @stages.get(other) == (old @stages).get(other)
+  }
+
   @stages.at(id).status = :booked(visit)
 }
 

@@ -59,18 +59,27 @@ fn fill(edit draft: Schedule, stages: [StageId], day: Date, openings: [Opening])
   proved require every id in stages { draft.stages.has(id) }
 
   claim draft.only_adds_bookings_to(old draft)
-  claim every id: StageId {
-    if draft.new_booking(old draft, id) is some(visit) {
-      visit.day == day and openings.has(visit.opening())
-    }
-  }
+  claim books_from(old draft, draft, day, openings)
 
   for opening in openings {
+    // The proof is found without these, but takes a minute.
+    invariant draft.only_adds_bookings_to(old draft)
+    invariant books_from(old draft, draft, day, openings)
+
     id = stages.first_where(id => draft.is_due(id, day)) else break
 
     // The lookup knows nothing of our proposals, so it may offer a slot that we've already used.
     visit = opening.on(day)
     if not draft.is_taken(visit) { draft.book(id, visit) }
+  }
+}
+
+// Whether each new booking is one of this day's openings.
+spec fn books_from(before: Schedule, after: Schedule, day: Date, openings: [Opening]) -> Bool {
+  every id: StageId {
+    if after.new_booking(before, id) is some(visit) {
+      visit.day == day and openings.has(visit.opening())
+    }
   }
 }
 
