@@ -2,11 +2,13 @@
 
 pub module
 
+import json { Json }
 import time { Date }
 
 import ./calendar
 import ./refusal
 import ./report
+import ./saving
 import ./schedule { Schedule, StageId }
 import ./sequencer
 import ./stages { has_stage, with_stages }
@@ -21,9 +23,26 @@ pub type Unbooked = report.Unbooked
 pub type Report = report.Report
 pub type Refusal = refusal.Refusal
 pub type Stage = stages.Stage
+pub type SavedStage = saving.SavedStage
+pub type SavedPlan = saving.SavedPlan
 
 // One project's inspections. A call that fails leaves the plan as it was.
 pub type Plan { pub readonly jurisdiction: Text, schedule: Schedule }
+
+// A plan can be saved with `json.encode`, and loaded with `json.decode<Plan>`.
+pub Plan is Json
+
+pub Plan is StandIn {
+  rejection = "must be a plan whose stages and bookings keep the rules"
+
+  fn stand_in(self) -> SavedPlan {
+    SavedPlan { jurisdiction: @jurisdiction, stages: saving.save(@schedule) }
+  }
+
+  fn from_stand_in(take saved: SavedPlan) -> Plan? {
+    Plan { jurisdiction: saved.jurisdiction, schedule: try saving.restore(saved.stages) }
+  }
+}
 
 // Starts a plan in which nothing is booked. The stages may be listed in any order.
 pub fn Plan.new(jurisdiction: Str, project: [Stage]) -> Plan fails Refusal {

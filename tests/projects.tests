@@ -1,5 +1,6 @@
 // Runs random projects, and checks each report against a contractor's own diary. The diary knows
 // only what the caller does, and its rules come from the spec's words.
+import json
 import permits { Booking, Horizon, Opening, Plan, Report, Stage, Visit }
 import random
 import time { Date }
@@ -163,6 +164,7 @@ fn run_project(seed: u64) -> Diary {
   for _ in 0..2 { add_stages(edit plan, edit diary, edit rng) }
   for _ in 0..40 {
     take_step(edit plan, edit diary, edit rng)
+    if rng.below(8) == 0 { plan = json.decode<Plan>(json.encode(plan)) }
     diary.check(plan)
   }
 
