@@ -14,6 +14,16 @@ pub type Obstacle =
   // On each day that would do, the lookup offered no slot that the plan hadn't used.
   | no_inspector
 
+Obstacle is Shown {
+  fn text(self) -> Text {
+    match self {
+      :waits_for(needed) => "it depends on {needed}, which has no booking"
+      :past_horizon => "the horizon ends too soon"
+      :no_inspector => "no inspector is free in time"
+    }
+  }
+}
+
 pub data Unbooked { stage: Text, obstacle: Obstacle }
 
 pub data Report {
