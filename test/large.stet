@@ -1,0 +1,53 @@
+// Plans a development of 500 houses, with 20 stages each, over two years. That's far more than one
+// permit has. Then the inspection that they all depend on fails.
+import json
+import permits { Horizon, Opening, Plan, Stage }
+import time { Date, TimeOfDay }
+
+const houses = 500
+const stages_each = 20
+
+fn weekdays(_jurisdiction: Str, day: Date) -> List<Opening> {
+  if day.weekday() > 5 { return [] }
+  List.filled_by(24, n => Opening {
+    inspector: "inspector {n / 4}",
+    slot: TimeOfDay.of(8 + 2 * (n % 4), 0, 0) else panic("that's a time of day"),
+  })
+}
+
+fn confirm(what: Str, is_so: Bool) {
+  if not is_so { panic("expected {what}") }
+}
+
+fn main() {
+  start = Date { year: 2027, month: 3, day: 1 }
+  horizon = Horizon { first: start, last: Date { year: 2029, month: 2, day: 28 } }
+  var stages: List<Stage> = [Stage { name: "grading", ready: start }]
+  for house in 0..houses {
+    for n in 0..stages_each {
+      needed = if n == 0 { "grading" } else { "house {house}, stage {n - 1}" }
+      stages.push(Stage { name: "house {house}, stage {n}", ready: start, depends_on: [needed] })
+    }
+  }
+
+  var plan = Plan.new("Alder County", stages)
+  confirm("every stage to be booked", plan.propose(horizon, weekdays).booked.size == stages.size)
+
+  report = plan.record_failure("grading", start, start, horizon, weekdays)
+  confirm("every house to be pulled back", report.withdrawn.size == houses * stages_each)
+  confirm("every stage to be booked again", report.booked.size == stages.size)
+  confirm("no slot to be used twice", Set.of(report.booked.map(b => b.visit)).size == stages.size)
+  confirm("the plan to load", json.decode<Plan>(json.encode(plan)).bookings() == report.booked)
+
+  // The longest horizon that there is, with nobody free in it.
+  forever = Horizon {
+    first: Date { year: 0, month: 1, day: 1 },
+    last: Date { year: 9999, month: 12, day: 31 },
+  }
+
+  var house = Plan.new("Alder County", stages[..=stages_each])
+  confirm(
+    "the search to end",
+    house.propose(forever, (_, _) => []).unbooked.size == stages_each + 1,
+  )
+}
