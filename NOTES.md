@@ -10,6 +10,9 @@
   books whole days offers one slot for each inspector.
 - **Does "pulls back" mean withdraw, or move?** We do both. The bookings are withdrawn, and then
   proposed again after the reinspection, as far as the horizon allows.
+- **Must it find a way to fit every stage, if there is one?** We don't search. Each day's openings go
+  to the most urgent stages, and other bookings are never moved to make room. So with very few slots,
+  a stage can be reported unbooked though another arrangement would have fitted it.
 
 ## Rules that must always hold
 1. No stage is booked on or before the day of any inspection it depends on.
@@ -19,3 +22,17 @@
 5. No stage is booked before its work could be ready, or outside the horizon.
 6. No stage is forgotten: each one has passed, is booked, or is reported as unbooked.
 7. A failure costs me only the bookings that depend on it, and never a pass.
+
+## Other rules
+- The most urgent stage is a reinspection, then the one with the longest chain of stages behind it,
+  then the first in `stages()`. It gets the first free opening in the lookup's list.
+- In one call, the lookup is asked about a day at most once, and only if a stage is due that day.
+- A withdrawn booking's slot is used again only if the lookup offers it. The slot of an inspection
+  that took place never is.
+- A result has to name the day that was booked, so one that's sent twice is refused.
+- A pass is final. It can't later be failed or rescheduled.
+- A booking with no result stays in the plan after its day, until it gets one or is rescheduled.
+- `record_failure` and `reschedule` replace the stage's ready day, even with an earlier one. They
+  also try again to book every other stage that has no booking.
+- A stage can't be removed, and its dependencies are fixed once it's added.
+- Names of stages and inspectors are compared exactly, so "Ana" and "ana" are two inspectors.

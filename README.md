@@ -1,3 +1,109 @@
 # permits
 
-Orders a building project's inspections around its hold points. SPEC.md describes it.
+A Stet package that orders a building project's inspections around its hold points. You give it the
+stages and a lookup that says which inspectors are free. It proposes a booking for each stage, plans
+again when an inspection fails, and reports what it can't book. It books nothing with the department
+itself: you do that, from its reports.
+
+Add it to your project with `stet add PATH/TO/THIS/FOLDER local/permits`.
+
+```stet
+import local/permits { Horizon, Opening, Plan, Stage }
+import time { Date, TimeOfDay }
+
+fn march(day: Int) -> Date { Date.of(2027, 3, day) else panic("March has no day {day}") }
+
+// Lists who is free on a day, best choice first.
+fn lookup(_jurisdiction: Str, day: Date) -> List<Opening> {
+  nine = TimeOfDay { hour: 9, minute: 0, second: 0, ms: 0 }
+  if day.weekday() <= 5 { [Opening { inspector: "Okafor", slot: nine }] } else { [] }
+}
+
+fn main() {
+  var plan = Plan.new("Alder County", [
+    Stage { name: "foundation", ready: march(1) },
+    Stage { name: "framing", ready: march(3), depends_on: ["foundation"] },
+    Stage { name: "insulation", ready: march(4), depends_on: ["framing"] },
+  ])
+
+  first = plan.propose(Horizon { first: march(1), last: march(8) }, lookup)
+  for booking in first.booked { Console.print("book {booking.stage} on {booking.visit.day}") }
+  for left in first.unbooked { Console.print("can't book {left.stage}: {left.obstacle}") }
+
+  // The foundation fails on the 1st, and will be put right by the 5th.
+  horizon = Horizon { first: march(2), last: march(8) }
+  second = plan.record_failure("foundation", march(1), march(5), horizon, lookup)
+  for booking in second.withdrawn { Console.print("cancel {booking.stage}") }
+  for booking in second.booked { Console.print("book {booking.stage} on {booking.visit.day}") }
+  for left in second.unbooked { Console.print("can't book {left.stage}: {left.obstacle}") }
+}
+```
+
+It prints:
+
+```text
+book foundation on 2027-03-01
+book framing on 2027-03-03
+book insulation on 2027-03-04
+cancel framing
+cancel insulation
+book foundation on 2027-03-05
+book framing on 2027-03-08
+can't book insulation: the horizon ends too soon
+```
+
+demo/main.stet plans a whole house.
+
+| Call | What it does |
+|-|-|
+| `Plan.new(jurisdiction, stages)` | Starts a plan. It refuses a repeated name, an unknown dependency or a cycle. |
+| `add(stages)` | Adds more stages, which may depend on those already there. |
+| `propose(horizon, lookup)` | Books each stage that has no booking, and leaves the other bookings alone. |
+| `record_pass(stage, day)` | Records that the inspection booked for that day passed. |
+| `record_failure(stage, day, ready_again, horizon, lookup)` | Records that it failed, withdraws the bookings that depend on it, and books the reinspection and the rest. |
+| `reschedule(stage, ready, horizon, lookup)` | Withdraws and books again in the same way, but with no result: the work slipped, the slot was declined or nobody came. |
+| `stages()`, `bookings()`, `status(stage)`, `failures(stage)` | Read the plan. |
+| `json.encode(plan)`, `json.decode<Plan>(text)` | Save and load it. |
+
+- **Reports.** A call that books returns `withdrawn`, `booked` and `unbooked`. Cancel the withdrawn
+  bookings first, since a new one may reuse a slot.
+- **The horizon** is the first and last day for new bookings. The package has no clock, so start it
+  on the first day that you can still book.
+- **The lookup** may query a calendar, but the compiler refuses one that changes anything. If it
+  fails, your call fails with the same failure and the plan is unchanged, so `record_failure` has
+  recorded nothing. To record a failure while the calendar is down, pass `(_, _) => []` as the
+  lookup, and call `propose` later.
+- **Several projects.** A plan only knows its own bookings. Your lookup has to leave out the slots
+  that other plans have taken.
+
+## What's proved
+- No stage is booked on or before the day of any inspection it depends on, directly or through other
+  stages, or while one of those stands failed with no reinspection booked.
+- Every dependency in your list is kept, and adding stages changes none of those already there.
+- Each new booking is within the horizon, on a day and in an inspector's slot that the lookup
+  offered for the plan's jurisdiction during that call.
+- No two of a plan's stages have the same inspector in the same slot, counting past inspections. A
+  reinspection is on a later day than the failures before it.
+- No booking is before its stage's ready day, and no stage has a result until all that it depends on
+  has passed.
+- A failure or a rescheduling leaves every pass alone, and every booking of another stage that
+  doesn't depend on it.
+- The plan has each booking that a report lists as booked, and a report's unbooked stages are
+  exactly the plan's.
+- A call that fails leaves the plan as it was.
+
+The proofs of the calls that take a lookup were run on this package alone, and not with your lookup.
+
+## What's only tested
+Nothing above says that anything gets booked. Examples, and random projects that are checked against
+a separate diary, test that:
+- no stage is left unbooked, or given a later day, while a slot that would have done stays empty
+- a report lists every new and withdrawn booking, and gives the right obstacles
+- scarce slots go to reinspections, and then to the longest chains
+- sensible calls aren't refused, and a saved plan loads as it was
+
+A plan that's loaded is checked against the rules on order, ready days and slots. Whether the lookup
+once offered its bookings can't be checked.
+
+Time grows with the square of the number of stages. test/large.stet plans 10,000 of them, plans them
+again after a failure, and saves and loads them, in about 2 seconds and 90 MB.
