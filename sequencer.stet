@@ -17,9 +17,6 @@ pub fn with_bookings<E>(
 
   var draft = copy schedule, waiting = by_urgency(schedule)
   for day in horizon.first.through(horizon.last) {
-    invariant draft.only_adds_bookings_to(schedule)
-    invariant books_only_openings(schedule, draft, jurisdiction, horizon)
-
     waiting.retain(id => draft.stages.at(id).status is :unbooked)
     if waiting.is_empty() { break }
     due = waiting.filter(id => draft.is_due(id, day))
@@ -62,9 +59,8 @@ fn fill(edit draft: Schedule, stages: [StageId], day: Date, openings: [Opening])
   claim books_from(old draft, draft, day, openings)
 
   for opening in openings {
-    // The proof is found without these, but takes a minute.
+    // The proof is found without this, but takes a minute.
     invariant draft.only_adds_bookings_to(old draft)
-    invariant books_from(old draft, draft, day, openings)
 
     id = stages.first_where(id => draft.is_due(id, day)) else break
 

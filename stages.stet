@@ -24,7 +24,6 @@ pub fn with_stages(schedule: Schedule, stages: [Stage]) -> Schedule fails Refusa
   var grown = copy schedule
   ordered = in_dependency_order(stages)
   for done, stage in ordered {
-    invariant grown.keeps_all_of(schedule)
     invariant every added in ordered[..done] { has_stage(grown, added) }
 
     add_stage(edit grown, stage)
@@ -40,7 +39,6 @@ fn add_stage(edit schedule: Schedule, stage: Stage) fails Refusal {
 
   var needs = List<StageId>()
   for done, name in stage.depends_on {
-    invariant every id in needs { schedule.stages.has(id) }
     invariant every found in stage.depends_on[..done] {
       schedule.stages.find(found) is some(id) and needs.has(id)
     }
