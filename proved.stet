@@ -1,7 +1,7 @@
-// What a builder must be able to count on, however far down a chain of stages it is. This file is
-// only here for its proofs.
+// This file is only here for its proofs.
 import time { Date }
 
+import ./permits { Horizon, Opening, Plan }
 import ./schedule { Schedule, StageId }
 
 // Whether a stage is booked or has passed before this day, and after every inspection that it
@@ -13,7 +13,7 @@ spec fn is_cleared_before(schedule: Schedule, id: StageId, day: Date) -> Bool {
     and every failure in entry.failures { failure.day < latest.day }
 }
 
-// No stage is booked until everything behind it is cleared.
+// No stage is booked until everything behind it is cleared, however long the chain.
 pub proof fn nothing_is_covered_up(schedule: Schedule, id: StageId, behind: StageId) {
   require schedule.stages.has(id)
   decreases schedule.position(id)
@@ -29,5 +29,32 @@ pub proof fn nothing_is_covered_up(schedule: Schedule, id: StageId, behind: Stag
     }
   } by {
     nothing_is_covered_up(schedule, needed, behind)
+  }
+}
+
+// A function that takes a lookup is proved for the lookups that it's given. This one may fail, and
+// may answer anything, and differently each time.
+pub port AnyCalendar {
+  openings(jurisdiction: Str, day: Date) readonly -> List<Opening>?
+}
+
+pub data CalendarDown {}
+
+fn any_lookup(jurisdiction: Str, day: Date) -> List<Opening> {
+  AnyCalendar.openings(jurisdiction, day) else fail CalendarDown {}
+}
+
+pub fn use_any_lookup(
+  edit plan: Plan,
+  stage: Str,
+  day: Date,
+  ready: Date,
+  horizon: Horizon,
+  call: Int,
+) {
+  _ = match call {
+    0 => plan.propose(horizon, any_lookup)
+    1 => plan.record_failure(stage, day, ready, horizon, any_lookup)
+    else => plan.reschedule(stage, ready, horizon, any_lookup)
   }
 }
