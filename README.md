@@ -92,7 +92,7 @@ demo/main.stet plans a whole house.
   exactly the plan's.
 - A call that fails leaves the plan as it was.
 
-The proofs of the calls that take a lookup were run on this package alone, and not with your lookup.
+The calls that take a lookup are proved with a stand-in for yours, which may fail or answer anything.
 
 ## What's only tested
 Nothing above says that anything gets booked. Examples, and random projects that are checked against
