@@ -28,6 +28,7 @@ pub type SavedPlan = saving.SavedPlan
 
 // One project's inspections. A call that fails leaves the plan as it was.
 pub type Plan { pub readonly jurisdiction: Text, schedule: Schedule }
+  claim every pub method { @jurisdiction == old @jurisdiction }
 
 // A plan can be saved with `json.encode`, and loaded with `json.decode<Plan>`.
 pub Plan is Json
@@ -96,6 +97,7 @@ pub fn Plan.propose<E>(
   lookup: readonly fn(Str, Date) -> List<Opening> fails E,
 ) -> Report fails E {
   claim if fails { identical(self, old self) }
+  claim succeeds == sequencer.lookup_never_failed()
   claim if succeeds { @has_booked(old self, horizon, result) }
   claim if succeeds { @schedule.only_adds_bookings_to(old @schedule) }
 
@@ -106,6 +108,8 @@ pub fn Plan.propose<E>(
 // to have passed.
 pub fn Plan.record_pass(edit self, stage: Str, day: Date) fails Refusal {
   claim if fails { identical(self, old self) }
+  claim succeeds == (old @schedule).awaits_result(stage, day)
+  claim if succeeds { @schedule.records_pass(old @schedule, stage) }
 
   @schedule.pass(@find(stage), day)
 }
@@ -125,6 +129,8 @@ pub fn Plan.record_failure<E>(
   lookup: readonly fn(Str, Date) -> List<Opening> fails E,
 ) -> Report fails Refusal | E {
   claim if fails { identical(self, old self) }
+  claim succeeds == ((old @schedule).awaits_result(stage, day) and sequencer.lookup_never_failed())
+  claim if succeeds { @schedule.records_failure(old @schedule, stage, ready_again) }
   claim if succeeds { @has_booked(old self, horizon, result) }
   claim if succeeds {
     (old @schedule).stages.find(stage) is some(id) and @schedule.spares_the_rest(old @schedule, id)
@@ -148,6 +154,8 @@ pub fn Plan.reschedule<E>(
   lookup: readonly fn(Str, Date) -> List<Opening> fails E,
 ) -> Report fails Refusal | E {
   claim if fails { identical(self, old self) }
+  claim succeeds == ((old @schedule).is_open(stage) and sequencer.lookup_never_failed())
+  claim if succeeds { @schedule.records_ready_day(old @schedule, stage, ready) }
   claim if succeeds { @has_booked(old self, horizon, result) }
   claim if succeeds {
     (old @schedule).stages.find(stage) is some(id) and @schedule.spares_the_rest(old @schedule, id)
@@ -171,6 +179,7 @@ fn Plan.rebook<E>(
   lookup: readonly fn(Str, Date) -> List<Opening> fails E,
 ) -> Report fails E {
   claim if fails { identical(self, old self) }
+  claim succeeds == sequencer.lookup_never_failed()
   claim if succeeds {
     @jurisdiction == old @jurisdiction and @schedule.only_adds_bookings_to(pulled)
   }

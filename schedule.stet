@@ -155,6 +155,8 @@ pub fn Schedule.book(edit self, id: StageId, visit: Visit) {
 pub fn Schedule.pass(edit self, id: StageId, day: Date) fails Refusal {
   proved require @stages.has(id)
 
+  claim succeeds == (old self).can_have_result(id, day)
+  claim @has_stages_of(old self)
   claim if succeeds {
     was = (old @stages).at(id)
     was.status is :booked(visit)
@@ -173,6 +175,7 @@ pub fn Schedule.pass(edit self, id: StageId, day: Date) fails Refusal {
 pub fn Schedule.fail_on(edit self, id: StageId, day: Date, ready_again: Date) fails Refusal {
   proved require @stages.has(id)
 
+  claim succeeds == (old self).can_have_result(id, day)
   claim if succeeds { @has_stages_of(old self) and @is_pulled_back(old self, id) }
   claim if succeeds {
     was = (old @stages).at(id)
@@ -322,6 +325,64 @@ pub spec fn Schedule.spares_the_rest(self, before: Schedule, cause: StageId) -> 
       if was.status is :passed(_) or (was.status is :booked(_) and not is_affected) {
         @stages.get(id) == was
       }
+    }
+  }
+}
+
+// Whether a stage is booked for this day, and all that it depends on has passed.
+pub spec fn Schedule.can_have_result(self, id: StageId, day: Date) -> Bool {
+  @stages.get(id)?.status is some(:booked(visit)) and visit.day == day and every needed: StageId {
+    if @links.has(id, needed) { @stages.get(needed)?.status is some(:passed(_)) }
+  }
+}
+
+pub spec fn Schedule.awaits_result(self, stage: Str, day: Date) -> Bool {
+  @stages.find(stage) is some(id) and @can_have_result(id, day)
+}
+
+// Returns what's known of the stage that has this name.
+pub spec fn Schedule.entry(self, stage: Str) -> Entry? { @stages.get(try @stages.find(stage)) }
+
+// Whether there's such a stage, and it hasn't passed.
+pub spec fn Schedule.is_open(self, stage: Str) -> Bool {
+  @entry(stage) is some(entry) and entry.status is not :passed(_)
+}
+
+// Whether the stage's booking has become a pass, and nothing else has changed.
+pub spec fn Schedule.records_pass(self, before: Schedule, stage: Str) -> Bool {
+  @has_stages_of(before)
+    and before.entry(stage) is some(was)
+    and was.status is :booked(visit)
+    and @entry(stage) == Entry { ..was, status: :passed(visit) }
+    and every other: Text { other == stage or @entry(other) == before.entry(other) }
+}
+
+// Whether the stage's booking has become its latest failure, and it has this ready day.
+pub spec fn Schedule.records_failure(self, before: Schedule, stage: Str, ready: Date) -> Bool {
+  @only_moves_bookings(before, stage)
+    and before.entry(stage) is some(was)
+    and was.status is :booked(failed)
+    and @entry(stage) is some(entry)
+    and entry.failures == was.failures + [failed]
+    and entry.ready == ready
+}
+
+// Whether the stage has this ready day, and the failures that it had before.
+pub spec fn Schedule.records_ready_day(self, before: Schedule, stage: Str, ready: Date) -> Bool {
+  @only_moves_bookings(before, stage)
+    and before.entry(stage) is some(was)
+    and @entry(stage) is some(entry)
+    and entry.failures == was.failures
+    and entry.ready == ready
+}
+
+// Whether the two have the same stages, dependencies and passes, and each stage but `cause` has the
+// same ready day and failures.
+spec fn Schedule.only_moves_bookings(self, before: Schedule, cause: Str) -> Bool {
+  @has_stages_of(before) and every stage: Text {
+    if before.entry(stage) is some(was) and @entry(stage) is some(entry) {
+      (if was.status is :passed(_) or entry.status is :passed(_) { entry == was })
+        and (stage == cause or entry == Entry { ..was, status: entry.status })
     }
   }
 }

@@ -12,6 +12,7 @@ pub fn with_bookings<E>(
   horizon: Horizon,
   lookup: readonly fn(Str, Date) -> List<Opening> fails E,
 ) -> Schedule fails E {
+  claim succeeds == lookup_never_failed()
   claim if succeeds { result.only_adds_bookings_to(schedule) }
   claim if succeeds { books_only_openings(schedule, result, jurisdiction, horizon) }
 
@@ -34,6 +35,8 @@ fn ask<E>(
 ) -> List<Opening> fails E {
   lookup(jurisdiction, day)
 }
+
+pub spec fn lookup_never_failed() -> Bool { ask never failed }
 
 // Whether each new booking is within the horizon, and is one that the lookup offered.
 pub spec fn books_only_openings(
