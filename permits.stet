@@ -100,6 +100,9 @@ pub fn Plan.propose<E>(
   claim succeeds == sequencer.lookup_never_failed()
   claim if succeeds { @has_booked(old self, horizon, result) }
   claim if succeeds { @schedule.only_adds_bookings_to(old @schedule) }
+  claim if succeeds {
+    report.keeps_in_step(result, old @schedule, @schedule, inspected: none)
+  }
 
   @rebook(@schedule, horizon, lookup)
 }
@@ -133,6 +136,10 @@ pub fn Plan.record_failure<E>(
   claim if succeeds { @schedule.records_failure(old @schedule, stage, ready_again) }
   claim if succeeds { @has_booked(old self, horizon, result) }
   claim if succeeds {
+    report.keeps_in_step(result, old @schedule, @schedule, inspected: stage)
+  }
+
+  claim if succeeds {
     (old @schedule).stages.find(stage) is some(id) and @schedule.spares_the_rest(old @schedule, id)
   }
 
@@ -158,6 +165,10 @@ pub fn Plan.reschedule<E>(
   claim if succeeds { @schedule.records_ready_day(old @schedule, stage, ready) }
   claim if succeeds { @has_booked(old self, horizon, result) }
   claim if succeeds {
+    report.keeps_in_step(result, old @schedule, @schedule, inspected: none)
+  }
+
+  claim if succeeds {
     (old @schedule).stages.find(stage) is some(id) and @schedule.spares_the_rest(old @schedule, id)
   }
 
@@ -178,6 +189,8 @@ fn Plan.rebook<E>(
   horizon: Horizon,
   lookup: readonly fn(Str, Date) -> List<Opening> fails E,
 ) -> Report fails E {
+  proved require pulled.has_stages_of(@schedule)
+
   claim if fails { identical(self, old self) }
   claim succeeds == sequencer.lookup_never_failed()
   claim if succeeds {
@@ -189,6 +202,9 @@ fn Plan.rebook<E>(
   }
 
   claim if succeeds { report.is_true_of(result, @schedule) }
+  claim if succeeds {
+    report.lists_changes(result, old @schedule, pulled, @schedule)
+  }
 
   booked = sequencer.with_bookings(pulled, @jurisdiction, horizon, lookup)
   outcome = report.of_call(@schedule, pulled, booked, horizon)

@@ -38,7 +38,17 @@ pub data Report {
 
 // Lists the bookings of these stages, earliest first.
 pub fn bookings_of(schedule: Schedule, ids: [StageId]) -> List<Booking> {
+  proved require every id in ids { schedule.stages.has(id) }
+
   claim every booking in result { has_status(schedule, booking.stage, :booked(booking.visit)) }
+  claim every booking: Booking {
+    result.has(booking)
+      == (has_booking(schedule, booking)
+        and schedule.stages.find(booking.stage) is some(id)
+        and ids.has(id))
+  }
+
+  claim if ids.all_distinct(id => id) { result.all_distinct(booking => booking.stage) }
 
   var bookings = ids.filter_map(id => {
     entry = schedule.stages.at(id)
@@ -53,7 +63,10 @@ pub fn bookings_of(schedule: Schedule, ids: [StageId]) -> List<Booking> {
 // Reports on a call, given the schedule as it was before the call, once any bookings had been
 // pulled back, and after the new ones were made.
 pub fn of_call(before: Schedule, pulled: Schedule, after: Schedule, horizon: Horizon) -> Report {
+  proved require pulled.has_stages_of(before) and after.has_stages_of(pulled)
+
   claim is_true_of(result, after)
+  claim lists_changes(result, before, pulled, after)
 
   open = pulled.unbooked()
 
@@ -91,6 +104,52 @@ pub spec fn is_true_of(report: Report, schedule: Schedule) -> Bool {
         any listed in report.unbooked { listed.stage == schedule.stages.name_of(id) }
       }
     }
+}
+
+// Whether the report lists, once each, the bookings that were pulled back and those that were made
+// afterward.
+pub spec fn lists_changes(
+  report: Report,
+  before: Schedule,
+  pulled: Schedule,
+  after: Schedule,
+) -> Bool {
+  has_no_repeats(report) and every booking: Booking {
+    is_open = pulled.entry(booking.stage)?.status == :unbooked
+    took_place = pulled.entry(booking.stage)?.failures != before.entry(booking.stage)?.failures
+    report.withdrawn.has(booking) == (has_booking(before, booking) and is_open and not took_place)
+      and report.booked.has(booking) == (has_booking(after, booking) and is_open)
+  }
+}
+
+// Whether a contractor who held the bookings of `before`, and who follows the report, ends up with
+// just those of `after`. They never cancel a booking that they don't hold, or make one that they
+// do. `inspected` is the stage whose booking was used up by its inspection, if there is one.
+pub spec fn keeps_in_step(
+  report: Report,
+  before: Schedule,
+  after: Schedule,
+  inspected: Str?,
+) -> Bool {
+  has_no_repeats(report) and every booking: Booking {
+    held = has_booking(before, booking) and inspected != booking.stage
+    kept = held and not report.withdrawn.has(booking)
+    (if report.withdrawn.has(booking) { held })
+      and (if report.booked.has(booking) { not kept })
+      and has_booking(after, booking) == (kept or report.booked.has(booking))
+  }
+}
+
+spec fn has_no_repeats(report: Report) -> Bool {
+  report.withdrawn.all_distinct(booking => booking.stage)
+    and report.booked.all_distinct(booking => booking.stage)
+}
+
+// Whether the schedule has this booking, and it's a reinspection just if its stage has failed.
+pub spec fn has_booking(schedule: Schedule, booking: Booking) -> Bool {
+  schedule.entry(booking.stage) is some(entry)
+    and entry.status == :booked(booking.visit)
+    and booking.is_reinspection == (entry.failures.size > 0)
 }
 
 spec fn has_status(schedule: Schedule, name: Str, status: Status) -> Bool {
