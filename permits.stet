@@ -217,8 +217,11 @@ fn Plan.find(self, stage: Str) -> StageId fails Refusal {
 }
 
 // What every call that books promises: its new bookings are the lookup's openings within the
-// horizon, and its report tells the truth.
+// horizon, even one that it withdrew and made again, and its report tells the truth.
 spec fn Plan.has_booked(self, before: Plan, horizon: Horizon, outcome: Report) -> Bool {
   sequencer.books_only_openings(before.schedule, @schedule, before.jurisdiction, horizon)
+    and (every booking in outcome.booked {
+      sequencer.was_offered(booking.visit, before.jurisdiction, horizon)
+    })
     and report.is_true_of(outcome, @schedule)
 }

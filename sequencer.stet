@@ -46,11 +46,14 @@ pub spec fn books_only_openings(
   horizon: Horizon,
 ) -> Bool {
   every id: StageId {
-    if after.new_booking(before, id) is some(visit) {
-      horizon.has(visit.day) and any ask(place, day) returned openings {
-        place == jurisdiction and day == visit.day and openings.has(visit.opening())
-      }
-    }
+    if after.new_booking(before, id) is some(visit) { was_offered(visit, jurisdiction, horizon) }
+  }
+}
+
+// Whether the visit is within the horizon, and the lookup has offered it during this call.
+pub spec fn was_offered(visit: Visit, jurisdiction: Str, horizon: Horizon) -> Bool {
+  horizon.has(visit.day) and any ask(place, day) returned openings {
+    place == jurisdiction and day == visit.day and openings.has(visit.opening())
   }
 }
 

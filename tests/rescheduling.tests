@@ -1,6 +1,8 @@
 import permits { Plan }
 
-import ./helpers { CalendarDown, ana_daily, booking, day, days, down_from, reinspection, stage }
+import ./helpers {
+  CalendarDown, ana_daily, booking, day, days, down_from, nobody, reinspection, stage,
+}
 
 fn booked_plan() -> Plan {
   var plan = Plan.new("Alder", [stage("a"), stage("b", ["a"]), stage("c", ["b"])])
@@ -36,4 +38,14 @@ test "a pass can't be rescheduled, and a lookup that fails withdraws nothing" {
   expect plan.reschedule("a", day(5), days(1, 9), ana_daily) fails :already_passed("a")
   expect plan.reschedule("b", day(5), days(1, 9), (_, on) => down_from(6, on)) fails CalendarDown {}
   expect plan.bookings() == [booking("b", 2), booking("c", 3)]
+}
+
+test "a withdrawn booking is made again only if the lookup still offers its slot" {
+  var plan = booked_plan()
+  same = plan.reschedule("b", day(1), days(1, 9), ana_daily)
+  expect same.withdrawn == [booking("b", 2), booking("c", 3)] and same.booked == same.withdrawn
+
+  gone = plan.reschedule("b", day(1), days(1, 9), nobody)
+  expect gone.withdrawn == same.booked and gone.booked == []
+  expect plan.bookings() == [booking("a", 1)]
 }
