@@ -99,7 +99,10 @@ pub fn Plan.propose<E>(
   claim if fails { identical(self, old self) }
   claim succeeds == sequencer.lookup_never_failed()
   claim if succeeds { @has_booked(old self, horizon, result) }
-  claim if succeeds { @schedule.only_adds_bookings_to(old @schedule) }
+  claim if succeeds {
+    @schedule.only_adds_bookings_to(old @schedule) and result.withdrawn.size == 0
+  }
+
   claim if succeeds {
     report.keeps_in_step(result, old @schedule, @schedule, inspected: none)
   }
@@ -139,6 +142,8 @@ pub fn Plan.record_failure<E>(
     report.keeps_in_step(result, old @schedule, @schedule, inspected: stage)
   }
 
+  claim if succeeds { report.withdraws_dependents(result, old @schedule, stage) }
+
   claim if succeeds {
     (old @schedule).stages.find(stage) is some(id) and @schedule.spares_the_rest(old @schedule, id)
   }
@@ -147,6 +152,7 @@ pub fn Plan.record_failure<E>(
   var pulled = copy @schedule
   pulled.fail_on(id, day, ready_again)
   proof schedule.pulling_back_spares_the_rest(@schedule, pulled, id)
+  proof schedule.pulling_back_reaches_every_dependent(@schedule, pulled, id)
   @rebook(pulled, horizon, lookup)
 }
 
@@ -168,6 +174,8 @@ pub fn Plan.reschedule<E>(
     report.keeps_in_step(result, old @schedule, @schedule, inspected: none)
   }
 
+  claim if succeeds { report.withdraws_dependents(result, old @schedule, stage) }
+  claim if succeeds { report.withdraws_stage(result, old @schedule, stage) }
   claim if succeeds {
     (old @schedule).stages.find(stage) is some(id) and @schedule.spares_the_rest(old @schedule, id)
   }
@@ -178,6 +186,7 @@ pub fn Plan.reschedule<E>(
   var pulled = copy @schedule
   pulled.pull_back(id, ready)
   proof schedule.pulling_back_spares_the_rest(@schedule, pulled, id)
+  proof schedule.pulling_back_reaches_every_dependent(@schedule, pulled, id)
   @rebook(pulled, horizon, lookup)
 }
 

@@ -140,6 +140,25 @@ pub spec fn keeps_in_step(
   }
 }
 
+// Whether the report withdraws the bookings of all that depends on `cause`, however long the chain,
+// and those of no other stage.
+pub spec fn withdraws_dependents(report: Report, before: Schedule, cause: Str) -> Bool {
+  before.stages.find(cause) is some(cause_id) and every booking: Booking {
+    if has_booking(before, booking)
+        and before.stages.find(booking.stage) is some(id)
+        and id != cause_id {
+      report.withdrawn.has(booking) == before.depends(id, cause_id)
+    }
+  }
+}
+
+// Whether the report withdraws this stage's own booking, if it had one.
+pub spec fn withdraws_stage(report: Report, before: Schedule, stage: Str) -> Bool {
+  every booking: Booking {
+    if booking.stage == stage and has_booking(before, booking) { report.withdrawn.has(booking) }
+  }
+}
+
 spec fn has_no_repeats(report: Report) -> Bool {
   report.withdrawn.all_distinct(booking => booking.stage)
     and report.booked.all_distinct(booking => booking.stage)
