@@ -11,7 +11,7 @@ import ./report
 import ./saving
 import ./schedule { Schedule, StageId }
 import ./sequencer
-import ./stages { has_stage, with_stages }
+import ./stages { adds_only, has_stage, with_stages }
 
 pub type Horizon = calendar.Horizon
 pub type Opening = calendar.Opening
@@ -51,6 +51,10 @@ pub fn Plan.new(jurisdiction: Str, project: [Stage]) -> Plan fails Refusal {
     every stage in project { has_stage(result.schedule, stage) }
   }
 
+  claim if succeeds {
+    result.jurisdiction == jurisdiction and adds_only(result.schedule, Schedule.new(), project)
+  }
+
   Plan { jurisdiction, schedule: with_stages(Schedule.new(), project) }
 }
 
@@ -61,7 +65,7 @@ pub fn Plan.add(edit self, more: [Stage]) fails Refusal {
     every stage in more { has_stage(@schedule, stage) }
   }
 
-  claim @schedule.keeps_all_of(old @schedule)
+  claim @schedule.keeps_all_of(old @schedule) and adds_only(@schedule, old @schedule, more)
 
   @schedule = with_stages(@schedule, more)
 }

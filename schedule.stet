@@ -97,7 +97,11 @@ spec fn holds(stages: NamedIdMap<Text, Entry>, id: StageId, visit: Visit) -> Boo
       or entry.failures.has(visit))
 }
 
-pub fn Schedule.new() -> Schedule { Schedule {} }
+pub fn Schedule.new() -> Schedule {
+  claim every name: Text { result.stages.find(name) is none }
+
+  Schedule {}
+}
 
 // Lists the stages, each after all that it depends on.
 pub fn Schedule.ids(self) -> List<StageId> { @stages.by_id.ids() }
@@ -117,7 +121,12 @@ pub fn Schedule.add(edit self, name: Str, ready: Date, needs: [StageId]) -> Stag
   proved require every needed in needs { @stages.has(needed) }
 
   claim if result is some(id) {
-    @stages.find(name) == id and needs.all(n => @links.has(id, n))
+    @stages.find(name) == id
+      and every needed: StageId { @links.has(id, needed) == needs.has(needed) }
+  }
+
+  claim every other: Text {
+    other == name or @stages.find(other) == (old @stages).find(other)
   }
 
   claim if result is some(id) { @stages.get(id) == Entry { ready } }

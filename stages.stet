@@ -3,7 +3,7 @@ import graph
 import time { Date }
 
 import ./refusal { Refusal }
-import ./schedule { Schedule, StageId }
+import ./schedule { Entry, Schedule, StageId }
 
 pub data Stage {
   name: Text,
@@ -19,12 +19,15 @@ pub fn with_stages(schedule: Schedule, stages: [Stage]) -> Schedule fails Refusa
     every stage in stages { has_stage(result, stage) }
   }
 
-  claim if succeeds { result.keeps_all_of(schedule) }
+  claim if succeeds {
+    result.keeps_all_of(schedule) and adds_only(result, schedule, stages)
+  }
 
   var grown = copy schedule
   ordered = in_dependency_order(stages)
   for done, stage in ordered {
     invariant every added in ordered[..done] { has_stage(grown, added) }
+    invariant adds_only(grown, schedule, stages)
 
     add_stage(edit grown, stage)
   }
@@ -37,10 +40,16 @@ fn add_stage(edit schedule: Schedule, stage: Stage) fails Refusal {
     has_stage(schedule, stage) and schedule.keeps_all_of(old schedule)
   }
 
+  claim if succeeds { adds_only(schedule, old schedule, [stage]) }
+
   var needs = List<StageId>()
   for done, name in stage.depends_on {
     invariant every found in stage.depends_on[..done] {
       schedule.stages.find(found) is some(id) and needs.has(id)
+    }
+
+    invariant every id in needs {
+      any found in stage.depends_on { schedule.stages.find(found) == id }
     }
 
     needs.push(schedule.stages.find(name) else fail :unknown_dependency(stage.name, name))
@@ -51,7 +60,7 @@ fn add_stage(edit schedule: Schedule, stage: Stage) fails Refusal {
 
 fn in_dependency_order(stages: [Stage]) -> List<Stage> fails Refusal {
   claim if succeeds {
-    every stage in stages { result.has(stage) }
+    (every stage in stages { result.has(stage) }) and every stage in result { stages.has(stage) }
   }
 
   var positions = Map<Text, Int>()
@@ -72,11 +81,26 @@ fn in_dependency_order(stages: [Stage]) -> List<Stage> fails Refusal {
   order.map(position => stages[position])
 }
 
-// Whether the schedule has this stage, with its ready day and a link to each that it depends on.
+// Whether the schedule has this stage as it starts out: with its ready day, no booking or result,
+// and links to just those that it depends on.
 pub spec fn has_stage(schedule: Schedule, stage: Stage) -> Bool {
   schedule.stages.find(stage.name) is some(id)
-    and schedule.stages.get(id)?.ready == stage.ready
-    and every name in stage.depends_on {
+    and schedule.stages.get(id) == Entry { ready: stage.ready }
+    and (every name in stage.depends_on {
       schedule.stages.find(name) is some(needed) and schedule.links.has(id, needed)
+    })
+    and every needed: StageId {
+      if schedule.links.has(id, needed) {
+        any name in stage.depends_on { schedule.stages.find(name) == needed }
+      }
     }
+}
+
+// Whether each stage in the schedule was there before, or is one of these.
+pub spec fn adds_only(schedule: Schedule, before: Schedule, stages: [Stage]) -> Bool {
+  every name: Text {
+    if schedule.stages.find(name) is not none {
+      before.stages.find(name) is not none or any stage in stages { stage.name == name }
+    }
+  }
 }
