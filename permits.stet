@@ -11,7 +11,7 @@ import ./report
 import ./saving
 import ./schedule { Schedule, StageId }
 import ./sequencer
-import ./stages { adds_only, has_stage, with_stages }
+import ./stages { adds_only, describes, has_stage, stage_at, with_stages }
 
 pub type Horizon = calendar.Horizon
 pub type Opening = calendar.Opening
@@ -72,24 +72,47 @@ pub fn Plan.add(edit self, more: [Stage]) fails Refusal {
 
 // Lists the stages, each after all that it depends on.
 pub fn Plan.stages(self) -> List<Stage> {
-  @schedule.ids().map(id => Stage {
-    name: @schedule.stages.name_of(id),
-    ready: @schedule.stages.at(id).ready,
-    depends_on: @schedule.needs(id).map(needed => copy @schedule.stages.name_of(needed)),
-  })
+  claim every stage in result { describes(stage, @schedule) }
+  claim every name: Text {
+    if @schedule.entry(name) is not none {
+      any stage in result { stage.name == name }
+    }
+  }
+
+  @schedule.ids().map(id => stage_at(@schedule, id))
 }
 
 pub fn Plan.status(self, stage: Str) -> Status fails Refusal {
+  claim if @schedule.entry(stage) is some(entry) {
+    succeeds and result == entry.status
+  } else {
+    fails
+  }
+
   @schedule.stages.at(@find(stage)).status
 }
 
 // Lists the inspections that a stage has failed, earliest first.
 pub fn Plan.failures(self, stage: Str) -> List<Visit> fails Refusal {
+  claim if @schedule.entry(stage) is some(entry) {
+    succeeds and result == entry.failures
+  } else {
+    fails
+  }
+
   @schedule.stages.at(@find(stage)).failures
 }
 
 // Lists the inspections that are booked and have no result yet, earliest first.
-pub fn Plan.bookings(self) -> List<Booking> { report.bookings_of(@schedule, @schedule.ids()) }
+pub fn Plan.bookings(self) -> List<Booking> {
+  claim every booking: Booking {
+    result.has(booking) == report.has_booking(@schedule, booking)
+  }
+
+  claim result.all_distinct(booking => booking.stage)
+
+  report.bookings_of(@schedule, @schedule.ids())
+}
 
 // Books each stage that has no booking, as early as it can. Earlier bookings stay where they are.
 //

@@ -35,6 +35,19 @@ pub fn with_stages(schedule: Schedule, stages: [Stage]) -> Schedule fails Refusa
   grown
 }
 
+// Returns a stage in the form that the caller gave it.
+pub fn stage_at(schedule: Schedule, id: StageId) -> Stage {
+  proved require schedule.stages.has(id)
+
+  claim schedule.stages.find(result.name) == id and describes(result, schedule)
+
+  Stage {
+    name: schedule.stages.name_of(id),
+    ready: schedule.stages.at(id).ready,
+    depends_on: schedule.needs(id).map(needed => copy schedule.stages.name_of(needed)),
+  }
+}
+
 fn add_stage(edit schedule: Schedule, stage: Stage) fails Refusal {
   claim if succeeds {
     has_stage(schedule, stage) and schedule.keeps_all_of(old schedule)
@@ -81,11 +94,11 @@ fn in_dependency_order(stages: [Stage]) -> List<Stage> fails Refusal {
   order.map(position => stages[position])
 }
 
-// Whether the schedule has this stage as it starts out: with its ready day, no booking or result,
-// and links to just those that it depends on.
-pub spec fn has_stage(schedule: Schedule, stage: Stage) -> Bool {
+// Whether the schedule has this stage, with its ready day and links to just those that it depends
+// on.
+pub spec fn describes(stage: Stage, schedule: Schedule) -> Bool {
   schedule.stages.find(stage.name) is some(id)
-    and schedule.stages.get(id) == Entry { ready: stage.ready }
+    and schedule.stages.get(id)?.ready == stage.ready
     and (every name in stage.depends_on {
       schedule.stages.find(name) is some(needed) and schedule.links.has(id, needed)
     })
@@ -94,6 +107,11 @@ pub spec fn has_stage(schedule: Schedule, stage: Stage) -> Bool {
         any name in stage.depends_on { schedule.stages.find(name) == needed }
       }
     }
+}
+
+// Whether the schedule has this stage as it starts out, with no booking or result.
+pub spec fn has_stage(schedule: Schedule, stage: Stage) -> Bool {
+  describes(stage, schedule) and schedule.entry(stage.name) == Entry { ready: stage.ready }
 }
 
 // Whether each stage in the schedule was there before, or is one of these.
