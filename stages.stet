@@ -1,7 +1,7 @@
 // Checks the caller's list of stages, and adds it to a schedule.
-import graph
 import time { Date }
 
+import ./order
 import ./refusal { Refusal }
 import ./schedule { Entry, Schedule, StageId }
 
@@ -76,22 +76,19 @@ fn in_dependency_order(stages: [Stage]) -> List<Stage> fails Refusal {
     (every stage in stages { result.has(stage) }) and every stage in result { stages.has(stage) }
   }
 
-  var positions = Map<Text, Int>()
+  var positions = Map<Text, Size>()
   for position, stage in stages {
     if positions.has(stage.name) { fail :duplicate_stage(stage.name) }
     positions[stage.name] = position
   }
 
   // A name that isn't in this list has no bearing on its order. It may be in the schedule already.
-  needs = graph.Graph.of(stages, (edges, stage) => {
-    edges.add_all(stage.depends_on.filter_map(name => positions.get(name)))
-  })
-
-  order = needs.reverse_toposort() catch cycle {
-    fail :cycle(cycle.nodes.map(position => stages[position].name))
+  needs = stages.map(stage => stage.depends_on.filter_map(name => positions.get(name)))
+  sorted = order.needs_first(needs) catch cycle {
+    fail :cycle(cycle.positions.map(position => stages[position].name))
   }
 
-  order.map(position => stages[position])
+  sorted.map(position => stages[position])
 }
 
 // Whether the schedule has this stage, with its ready day and links to just those that it depends

@@ -1,4 +1,5 @@
-import permits { Plan }
+import graph
+import permits { Plan, Stage }
 
 import ./helpers { stage }
 
@@ -39,4 +40,32 @@ test "a refused addition adds nothing" {
   expect plan.add([stage("b"), stage("a")]) fails :duplicate_stage("a")
   expect plan.add([stage("b"), stage("c", ["x"])]) fails :unknown_dependency("c", "x")
   expect plan.stages() == [stage("a")]
+}
+
+fn is_cycle(names: [Text], stages: [Stage]) -> Bool {
+  for at, name in names {
+    next = names[(at + 1) % names.size]
+    if not stages.any(it => it.name == name and it.depends_on.has(next)) { return false }
+  }
+
+  not names.is_empty() and Set.of(names).size == names.size
+}
+
+test "every list of four stages is ordered as the package graph would, or refused for a real cycle" {
+  // Each bit says whether one stage depends on another.
+  for links in 0..1 << 12 {
+    needs = List.filled_by(4, from => {
+      [3, 1, 2]
+        .filter(step => (links >> (3 * from + step - 1)) % 2 == 1)
+        .map(step => (from + step) % 4)
+    })
+
+    stages = List.filled_by(4, n => stage("{n}", needs[n].map(needed => "{needed}")))
+    order = graph.Graph.of_lists(needs).reverse_toposort() catch _ {
+      expect Plan.new("Alder", stages) fails :cycle(names) and is_cycle(names, stages)
+      continue
+    }
+
+    expect Plan.new("Alder", stages).stages() == order.map(n => stages[n])
+  }
 }
