@@ -4,8 +4,6 @@
 // Each of these needs the next, and the last needs the first.
 pub data Cycle { positions: List<Size> }
 
-type Mark = unseen | on_path | placed
-
 // Returns every position in `needs`, each after those that are listed there for it. Positions that
 // are already in such an order stay in it. It fails with the first cycle that it finds.
 pub fn needs_first(needs: [List<Size>]) -> List<Size> fails Cycle {
@@ -17,44 +15,43 @@ pub fn needs_first(needs: [List<Size>]) -> List<Size> fails Cycle {
     every position in 0..needs.size { result.has(position) }
   }
 
-  var marks = List.filled(needs.size, Mark.unseen), order = List<Size>()
-  var unfollowed = needs.map(listed => listed.reversed())
+  var unseen = Set<Size>(), is_placed = List.filled(needs.size, false), order = List<Size>()
+  for position in 0..needs.size { unseen.add(position) }
+
   for start in 0..needs.size {
-    invariant every position in 0..start { marks[position] is :placed }
-    invariant every position, mark in marks {
-      if mark is :placed { order.has(position) }
+    invariant every position in 0..start { is_placed[position] }
+    invariant every position in 0..needs.size { is_placed[position] or unseen.has(position) }
+    invariant every position in 0..needs.size {
+      if is_placed[position] { order.has(position) }
     }
 
     invariant order.all(position => position < needs.size)
 
-    if marks[start] is :placed { continue }
+    if not unseen.swap_remove(start) { continue }
 
     // The search is depth first, with its own stack, since a chain may be any length.
     var path: List<Size> = [start]
-    marks[start] = :on_path
     while path.last() is some(position) {
-      decreases (unfollowed.sum(listed => listed.size), path.size)
+      decreases (unseen.size, path.size)
       invariant path.all(it => it < needs.size)
-      invariant marks[start] is :placed or path.first() == start
-      invariant every done in 0..start { marks[done] is :placed }
-      invariant every at, mark in marks {
-        if mark is :placed { order.has(at) }
+      invariant is_placed[start] or path.first() == start
+      invariant every done in 0..start { is_placed[done] }
+      invariant every it in 0..needs.size { is_placed[it] or unseen.has(it) or path.has(it) }
+      invariant every it in 0..needs.size {
+        if is_placed[it] { order.has(it) }
       }
 
-      needed = unfollowed[position].pop() else {
-        marks[position] = :placed
+      if needs[position].first_where(it => not is_placed[it]) is some(needed) {
+        if not unseen.swap_remove(needed) {
+          fail Cycle { positions: path[(path.find(needed) else never)..] }
+        }
+
+        path.push(needed)
+      } else {
+        is_placed[position] = true
         order.push(position)
         _ = path.pop()
-        continue
       }
-
-      if marks[needed] is :placed { continue }
-      if marks[needed] is :on_path and path.find(needed) is some(first) {
-        fail Cycle { positions: path[first..] }
-      }
-
-      marks[needed] = :on_path
-      path.push(needed)
     }
   }
 

@@ -2,6 +2,9 @@
 
 pub module
 
+must not panic
+must terminate
+
 import json { Json }
 import time { Date }
 
@@ -208,7 +211,7 @@ pub fn Plan.reschedule<E>(
   }
 
   id = @find(stage)
-  if @schedule.stages.at(id).status is :passed(_) { fail Refusal.already_passed(stage) }
+  if @status(stage) is :passed(_) { fail Refusal.already_passed(stage) }
 
   var pulled = copy @schedule
   pulled.pull_back(id, ready)
@@ -225,8 +228,6 @@ fn Plan.rebook<E>(
   horizon: Horizon,
   lookup: readonly fn(Str, Date) -> List<Opening> fails E,
 ) -> Report fails E {
-  proved require pulled.has_stages_of(@schedule)
-
   claim if fails { identical(self, old self) }
   claim succeeds == sequencer.lookup_never_failed()
   claim if succeeds {
@@ -238,7 +239,7 @@ fn Plan.rebook<E>(
   }
 
   claim if succeeds { report.is_true_of(result, @schedule) }
-  claim if succeeds {
+  claim if succeeds and pulled.has_stages_of(old @schedule) {
     report.lists_changes(result, old @schedule, pulled, @schedule)
   }
 

@@ -1,4 +1,8 @@
 // This file is only here for its proofs.
+must not panic
+must terminate
+
+import json
 import time { Date }
 
 import ./permits { Horizon, Opening, Plan }
@@ -58,3 +62,8 @@ pub fn use_any_lookup(
     else => plan.reschedule(stage, ready, horizon, any_lookup)
   }
 }
+
+// These bring the reading and writing of a plan's JSON under the `must` lines above.
+pub fn save(plan: Plan) -> Text { json.encode(plan) }
+
+pub fn load(text: Str) -> Plan { json.decode<Plan>(text) }

@@ -63,19 +63,23 @@ pub fn bookings_of(schedule: Schedule, ids: [StageId]) -> List<Booking> {
 // Reports on a call, given the schedule as it was before the call, once any bookings had been
 // pulled back, and after the new ones were made.
 pub fn of_call(before: Schedule, pulled: Schedule, after: Schedule, horizon: Horizon) -> Report {
-  proved require pulled.has_stages_of(before) and after.has_stages_of(pulled)
-
   claim is_true_of(result, after)
-  claim lists_changes(result, before, pulled, after)
+  claim if pulled.has_stages_of(before) and after.has_stages_of(pulled) {
+    lists_changes(result, before, pulled, after)
+  }
 
-  open = pulled.unbooked()
+  made = after.ids().filter(id => pulled.is_unbooked(id))
 
   // An inspection that failed has lost its booking too, but it took place and can't be withdrawn.
-  lost = open.filter(id => before.stages.at(id).failures == pulled.stages.at(id).failures)
+  lost = before.ids().filter(id => {
+    pulled.stages.get(id) is some(entry)
+      and entry.status is :unbooked
+      and entry.failures == before.stages.at(id).failures
+  })
 
   Report {
     withdrawn: bookings_of(before, lost),
-    booked: bookings_of(after, open),
+    booked: bookings_of(after, made),
     unbooked: after.unbooked().map(id => Unbooked {
       stage: after.stages.name_of(id),
       obstacle: obstacle(after, id, horizon),
@@ -84,6 +88,8 @@ pub fn of_call(before: Schedule, pulled: Schedule, after: Schedule, horizon: Hor
 }
 
 fn obstacle(schedule: Schedule, id: StageId, horizon: Horizon) -> Obstacle {
+  require schedule.stages.has(id)
+
   for needed in schedule.needs(id) {
     if schedule.stages.at(needed).status is :unbooked {
       return :waits_for(schedule.stages.name_of(needed))

@@ -107,10 +107,21 @@ pub fn Schedule.new() -> Schedule {
 pub fn Schedule.ids(self) -> List<StageId> { @stages.by_id.ids() }
 
 // Returns where a stage is in `ids`.
-pub fn Schedule.position(self, id: StageId) -> Size { @stages.by_id.position_of(id) }
+pub fn Schedule.position(self, id: StageId) -> Size {
+  require @stages.has(id)
+
+  @stages.by_id.position_of(id)
+}
 
 pub fn Schedule.unbooked(self) -> List<StageId> {
-  @ids().filter(id => @stages.at(id).status is :unbooked)
+  claim every id: StageId { result.has(id) == (@stages.get(id)?.status == :unbooked) }
+  claim result.all_distinct(id => id)
+
+  @ids().filter(id => @is_unbooked(id))
+}
+
+pub fn Schedule.is_unbooked(self, id: StageId) -> Bool {
+  @stages.get(id) is some(entry) and entry.status is :unbooked
 }
 
 // Returns the stages that this one depends on directly.
@@ -139,8 +150,8 @@ pub fn Schedule.add(edit self, name: Str, ready: Date, needs: [StageId]) -> Stag
 
 // Returns true if the stage needs a booking, and nothing holds it back from this day.
 pub fn Schedule.is_due(self, id: StageId, day: Date) -> Bool {
-  entry = @stages.at(id)
-  entry.status is :unbooked
+  @stages.get(id) is some(entry)
+    and entry.status is :unbooked
     and entry.ready <= day
     and entry.failures.all(failure => failure.day < day)
     and @needs(id).all(needed => @stages.at(needed).visit() is some(visit) and visit.day < day)
@@ -239,6 +250,8 @@ pub fn Schedule.pull_back(edit self, id: StageId, ready: Date) {
 
 // Returns the visit that a result is for, or says why the stage can't have a result for this day.
 fn Schedule.inspected_on(self, id: StageId, day: Date) -> Visit fails Refusal {
+  require @stages.has(id)
+
   name = @stages.name_of(id)
   visit = match @stages.at(id).status {
     :unbooked => fail :not_booked(name)

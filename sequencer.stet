@@ -18,7 +18,7 @@ pub fn with_bookings<E>(
 
   var draft = copy schedule, waiting = by_urgency(schedule)
   for day in horizon.first.through(horizon.last) {
-    waiting.retain(id => draft.stages.at(id).status is :unbooked)
+    waiting.retain(id => draft.is_unbooked(id))
     if waiting.is_empty() { break }
     due = waiting.filter(id => draft.is_due(id, day))
     if not due.is_empty() { fill(edit draft, due, day, ask(jurisdiction, day, lookup)) }
@@ -91,20 +91,28 @@ spec fn books_from(before: Schedule, after: Schedule, day: Date, openings: [Open
 fn by_urgency(schedule: Schedule) -> List<StageId> {
   claim every id in result { schedule.stages.has(id) }
 
-  var ids = schedule.unbooked()
   chains = chain_lengths(schedule)
-  ids.sort_by(id => (not schedule.stages.at(id).has_failed(), -chains[schedule.position(id)]))
-  ids
+  var ranked = schedule.unbooked().map(id => {
+    ((not schedule.stages.at(id).has_failed(), -chains[schedule.position(id)]), id)
+  })
+
+  ranked.sort_by(((rank, _)) => rank)
+  ranked.map(((_, id)) => id)
 }
 
 // Returns, by each stage's position, how many stages are in the longest chain that waits on it.
-fn chain_lengths(schedule: Schedule) -> List<Int> {
+fn chain_lengths(schedule: Schedule) -> List<Size> {
+  claim result.size == schedule.stages.by_id.size()
+
   ids = schedule.ids()
-  var lengths = List.filled(ids.size, 0)
+  var lengths = List<Size>.filled(ids.size, 0)
   for position, id in reverse ids {
+    invariant lengths.all(length => length <= ids.size - position)
+
+    through_here = lengths[position] + 1
     for needed in schedule.needs(id) {
       at = schedule.position(needed)
-      lengths[at] = max(lengths[at], lengths[position] + 1)
+      lengths[at] = max(lengths[at], through_here)
     }
   }
 

@@ -37,7 +37,7 @@ pub fn with_stages(schedule: Schedule, stages: [Stage]) -> Schedule fails Refusa
 
 // Returns a stage in the form that the caller gave it.
 pub fn stage_at(schedule: Schedule, id: StageId) -> Stage {
-  proved require schedule.stages.has(id)
+  require schedule.stages.has(id)
 
   claim schedule.stages.find(result.name) == id and describes(result, schedule)
 

@@ -4,7 +4,7 @@ import time { Date, TimeOfDay }
 
 fn march(day: Int) -> Date { Date.of(2027, 3, day) else panic("March has no day {day}") }
 
-fn at(hour: Int) -> TimeOfDay { TimeOfDay.of(hour, 0, 0) else panic("{hour} isn't an hour") }
+fn at(hour: time.Hour) -> TimeOfDay { TimeOfDay { hour, minute: 0, second: 0, ms: 0 } }
 
 // A real lookup would query the department's calendar, and could fail.
 fn free_inspectors(_jurisdiction: Str, day: Date) -> List<Opening> {
