@@ -40,10 +40,14 @@ pub Plan is StandIn {
   rejection = "must be a plan whose stages and bookings keep the rules"
 
   fn stand_in(self) -> SavedPlan {
+    claim @is_saved_as(result)
+
     SavedPlan { jurisdiction: @jurisdiction, stages: saving.save(@schedule) }
   }
 
   fn from_stand_in(take saved: SavedPlan) -> Plan? {
+    claim if result is some(plan) { plan.is_saved_as(old saved) }
+
     Plan { jurisdiction: saved.jurisdiction, schedule: try saving.restore(saved.stages) }
   }
 }
@@ -261,4 +265,8 @@ spec fn Plan.has_booked(self, before: Plan, horizon: Horizon, outcome: Report) -
       sequencer.was_offered(booking.visit, before.jurisdiction, horizon)
     })
     and report.is_true_of(outcome, @schedule)
+}
+
+spec fn Plan.is_saved_as(self, saved: SavedPlan) -> Bool {
+  @jurisdiction == saved.jurisdiction and saving.is_saved_as(@schedule, saved.stages)
 }

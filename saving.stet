@@ -2,8 +2,11 @@
 import time { Date }
 
 import ./calendar { Visit }
-import ./schedule { Schedule, StageId, Status }
-import ./stages { Stage, with_stages }
+import ./schedule {
+  Entry, Schedule, StageId, Status, pulling_back_reaches_every_dependent,
+  pulling_back_spares_the_rest,
+}
+import ./stages { Stage, depends_on_just, stage_at, with_stages }
 
 pub data SavedStage {
   name: Text,
@@ -16,12 +19,15 @@ pub data SavedStage {
 pub data SavedPlan { jurisdiction: Text, stages: List<SavedStage> }
 
 pub fn save(schedule: Schedule) -> List<SavedStage> {
+  claim is_saved_as(schedule, result)
+
   schedule.ids().map(id => {
+    stage = stage_at(schedule, id)
     entry = schedule.stages.at(id)
     SavedStage {
-      name: schedule.stages.name_of(id),
-      ready: entry.ready,
-      depends_on: schedule.needs(id).map(needed => copy schedule.stages.name_of(needed)),
+      name: stage.name,
+      ready: stage.ready,
+      depends_on: stage.depends_on,
       failures: entry.failures,
       status: entry.status,
     }
@@ -31,6 +37,8 @@ pub fn save(schedule: Schedule) -> List<SavedStage> {
 // Replays each stage's history through the calls that made it, so data that breaks one of the
 // schedule's rules can't be loaded. It returns none for such data.
 pub fn restore(saved: [SavedStage]) -> Schedule? {
+  claim if result is some(restored) { is_saved_as(restored, saved) }
+
   listed = saved.map(stage => Stage {
     name: stage.name,
     ready: stage.ready_for(0),
@@ -39,7 +47,18 @@ pub fn restore(saved: [SavedStage]) -> Schedule? {
 
   var schedule = with_stages(Schedule.new(), listed) catch _ { return none }
   by_name = Map.of(saved, stage => (stage.name, stage))
-  for id in schedule.ids() {
+  spec fresh = schedule
+  ids = schedule.ids()
+  for done, id in ids {
+    invariant schedule.has_stages_of(fresh)
+    invariant every at, other in ids {
+      if at < done {
+        schedule.stages.get(other) == by_name[fresh.stages.name_of(other)].entry()
+      } else {
+        schedule.stages.get(other) == fresh.stages.get(other)
+      }
+    }
+
     if not replay(edit schedule, id, by_name[schedule.stages.name_of(id)]) { return none }
   }
 
@@ -53,9 +72,26 @@ fn SavedStage.ready_for(self, attempt: Int) -> Date { @failures.get(attempt)?.da
 fn replay(edit schedule: Schedule, id: StageId, saved: SavedStage) -> Bool {
   proved require schedule.stages.has(id)
 
+  spec is_fresh = (old schedule).stages.get(id) == Entry { ready: saved.ready_for(0) }
+
+  claim schedule.has_stages_of(old schedule)
+  claim if result and is_fresh { schedule.stages.get(id) == saved.entry() }
+  claim if result and is_fresh { schedule.changes_only(old schedule, id) }
+
   for attempt, failure in saved.failures {
+    invariant schedule.has_stages_of(old schedule)
+    invariant if is_fresh {
+      schedule.changes_only(old schedule, id)
+        and schedule.stages.get(id)
+          == Entry { ready: saved.ready_for(attempt), failures: saved.failures[..attempt] }
+    }
+
+    spec start = schedule
     if not try_book(edit schedule, id, failure) { return false }
+    spec booked = schedule
     schedule.fail_on(id, failure.day, saved.ready_for(attempt + 1)) catch _ { return false }
+    proof pulling_back_spares_the_rest(booked, schedule, id)
+    proof pulling_back_reaches_every_dependent(booked, start, id)
   }
 
   match saved.status {
@@ -75,4 +111,21 @@ fn try_book(edit schedule: Schedule, id: StageId, visit: Visit) -> Bool {
   if not schedule.is_due(id, visit.day) or schedule.is_taken(visit) { return false }
   schedule.book(id, visit)
   true
+}
+
+// Whether the schedule has just these stages, each with its saved dependencies and history.
+pub spec fn is_saved_as(schedule: Schedule, saved: [SavedStage]) -> Bool {
+  (every stage in saved {
+    schedule.entry(stage.name) == stage.entry()
+      and depends_on_just(schedule, stage.name, stage.depends_on)
+  })
+    and every name: Text {
+      if schedule.entry(name) is not none {
+        any stage in saved { stage.name == name }
+      }
+    }
+}
+
+spec fn SavedStage.entry(self) -> Entry {
+  Entry { ready: @ready, status: @status, failures: @failures }
 }

@@ -165,9 +165,7 @@ pub fn Schedule.book(edit self, id: StageId, visit: Visit) {
   proved require @stages.has(id) and @is_due(id, visit.day) and not @is_taken(visit)
 
   claim @only_adds_bookings_to(old self) and @stages.at(id).status == :booked(visit)
-  claim every other: StageId {
-    other == id or @stages.get(other) == (old @stages).get(other)
-  }
+  claim @changes_only(old self, id)
 
   @stages.at(id).status = :booked(visit)
 }
@@ -184,9 +182,7 @@ pub fn Schedule.pass(edit self, id: StageId, day: Date) fails Refusal {
       and @stages.at(id) == Entry { ..was, status: :passed(visit) }
   }
 
-  claim every other: StageId {
-    other == id or @stages.get(other) == (old @stages).get(other)
-  }
+  claim @changes_only(old self, id)
 
   @stages.at(id).status = :passed(@inspected_on(id, day))
 }
@@ -406,5 +402,12 @@ spec fn Schedule.only_moves_bookings(self, before: Schedule, cause: Str) -> Bool
       (if was.status is :passed(_) or entry.status is :passed(_) { entry == was })
         and (stage == cause or entry == Entry { ..was, status: entry.status })
     }
+  }
+}
+
+// Whether each stage other than this one is as it was.
+pub spec fn Schedule.changes_only(self, before: Schedule, id: StageId) -> Bool {
+  every other: StageId {
+    other == id or @stages.get(other) == before.stages.get(other)
   }
 }

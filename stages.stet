@@ -23,6 +23,8 @@ pub fn with_stages(schedule: Schedule, stages: [Stage]) -> Schedule fails Refusa
     result.keeps_all_of(schedule) and adds_only(result, schedule, stages)
   }
 
+  claim if succeeds { stages.all_distinct(stage => stage.name) }
+
   var grown = copy schedule
   ordered = in_dependency_order(stages)
   for done, stage in ordered {
@@ -76,6 +78,8 @@ fn in_dependency_order(stages: [Stage]) -> List<Stage> fails Refusal {
     (every stage in stages { result.has(stage) }) and every stage in result { stages.has(stage) }
   }
 
+  claim if succeeds { stages.all_distinct(stage => stage.name) }
+
   var positions = Map<Text, Size>()
   for position, stage in stages {
     if positions.has(stage.name) { fail :duplicate_stage(stage.name) }
@@ -94,14 +98,18 @@ fn in_dependency_order(stages: [Stage]) -> List<Stage> fails Refusal {
 // Whether the schedule has this stage, with its ready day and links to just those that it depends
 // on.
 pub spec fn describes(stage: Stage, schedule: Schedule) -> Bool {
-  schedule.stages.find(stage.name) is some(id)
-    and schedule.stages.get(id)?.ready == stage.ready
-    and (every name in stage.depends_on {
+  schedule.entry(stage.name)?.ready == stage.ready
+    and depends_on_just(schedule, stage.name, stage.depends_on)
+}
+
+pub spec fn depends_on_just(schedule: Schedule, stage: Str, names: [Text]) -> Bool {
+  schedule.stages.find(stage) is some(id)
+    and (every name in names {
       schedule.stages.find(name) is some(needed) and schedule.links.has(id, needed)
     })
     and every needed: StageId {
       if schedule.links.has(id, needed) {
-        any name in stage.depends_on { schedule.stages.find(name) == needed }
+        any name in names { schedule.stages.find(name) == needed }
       }
     }
 }
