@@ -1,7 +1,8 @@
 import json
-import permits { Plan }
+import permits { Horizon, Opening, Plan, SavedPlan, SavedStage, Stage, Status, Visit }
+import time { Date }
 
-import ./helpers { ana_daily, day, days, stage }
+import ./helpers { ana_daily, day, days, stage, visit }
 
 // "a" failed on 1 March and passed on the 3rd. "b" is booked for the 4th, and "c" for the 7th.
 fn plan_under_way() -> Plan {
@@ -51,4 +52,75 @@ test "saved data that breaks a rule isn't loaded" {
   )
 
   expect json.decode<Plan>(saved.replace(from, to)) fails json.Error { .. }
+}
+
+test "a file that was cut short isn't loaded" {
+  for size in 0..saved.size {
+    expect json.decode<Plan>(saved[..size]) fails json.Error { .. }
+  }
+}
+
+test "any name, day and slot is loaded as it was saved" (name: Text, on: Date, free: Opening) {
+  var plan = Plan.new(name, [Stage { name, ready: on }])
+  expect plan.propose(Horizon { first: on, last: on }, (_, _) => [free]).booked.size == 1
+  loaded = json.decode<Plan>(json.encode(plan))
+  expect loaded.jurisdiction == name and loaded.stages() == plan.stages()
+  expect loaded.bookings() == plan.bookings()
+}
+
+// Lists histories with up to two failures, whether or not they make sense.
+fn histories(name: Str, depends_on: List<Text>) -> List<SavedStage> {
+  slots = [visit(1), visit(2), visit(2, "Bo"), visit(3)]
+  var statuses: List<Status> = [:unbooked], failure_lists: List<List<Visit>> = [[]]
+  for slot in slots {
+    statuses.extend([:booked(slot), :passed(slot)])
+    failure_lists.push([slot])
+  }
+
+  failure_lists.extend([[visit(1), visit(2)], [visit(2), visit(1)], [visit(2), visit(2, "Bo")]])
+  var all = List<SavedStage>()
+  for failures in failure_lists {
+    for status in statuses {
+      all.push(SavedStage { name, ready: day(2), depends_on, failures, status })
+    }
+  }
+
+  all
+}
+
+fn standing(stage: SavedStage) -> List<Visit> {
+  match stage.status {
+    :unbooked => []
+    :booked(latest) | :passed(latest) => [latest]
+  }
+}
+
+fn visits(stage: SavedStage) -> List<Visit> { stage.failures + standing(stage) }
+
+// This is written from NOTES.md, and shares nothing with the loader.
+fn keeps_the_rules(first: SavedStage, second: SavedStage) -> Bool {
+  both = visits(first) + visits(second)
+  if Set.of(both).size < both.size { return false }
+  for one in [first, second] {
+    on = visits(one).map(it => it.day)
+    if not on.is_sorted() or Set.of(on).size < on.size { return false }
+    if standing(one).any(it => it.day < one.ready) { return false }
+  }
+
+  if second.depends_on.is_empty() or visits(second).is_empty() { return true }
+  has_result = not second.failures.is_empty() or second.status is :passed(_)
+  first.status is not :unbooked
+    and (first.status is :passed(_) or not has_result)
+    and visits(first).all(earlier => visits(second).all(later => earlier.day < later.day))
+}
+
+test "a plan of two stages is loaded just if its history keeps the rules" {
+  seconds = histories("b", ["a"]) + histories("b", [])
+  for first in histories("a", []) {
+    for second in seconds {
+      // The dependent stage is listed first, as it may be in a file that was edited by hand.
+      loaded = Plan.from_stand_in(SavedPlan { jurisdiction: "Alder", stages: [second, first] })
+      expect (loaded is not none) == keeps_the_rules(first, second)
+    }
+  }
 }
