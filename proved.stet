@@ -7,6 +7,7 @@ import time { Date }
 
 import ./permits { Horizon, Opening, Plan }
 import ./schedule { Schedule, StageId }
+import ./sequencer
 
 // Whether a stage is booked or has passed before this day, and after every inspection that it
 // failed.
@@ -46,6 +47,18 @@ pub data CalendarDown {}
 
 fn any_lookup(jurisdiction: Str, day: Date) -> List<Opening> {
   AnyCalendar.openings(jurisdiction, day) else fail CalendarDown {}
+}
+
+// The package's claims say what the lookup offered by naming calls of `ask`. This shows that `ask`
+// changes neither the question nor the answer.
+pub fn ask_any_lookup(jurisdiction: Str, day: Date) -> List<Opening> {
+  claim AnyCalendar.openings.calls.size == 1
+  claim before AnyCalendar.openings(place, asked) { place == jurisdiction and asked == day }
+  claim every AnyCalendar.openings(_, _) returned answer {
+    if answer is some(openings) { succeeds and result == openings } else { fails }
+  }
+
+  sequencer.ask(jurisdiction, day, any_lookup)
 }
 
 pub fn use_any_lookup(

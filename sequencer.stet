@@ -28,7 +28,7 @@ pub fn with_bookings<E>(
 }
 
 // The lookup is only called from here, which gives claims a name for its answers.
-fn ask<E>(
+pub fn ask<E>(
   jurisdiction: Str,
   day: Date,
   lookup: readonly fn(Str, Date) -> List<Opening> fails E,
