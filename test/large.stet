@@ -39,6 +39,15 @@ fn main() {
   confirm("no slot to be used twice", Set.of(report.booked.map(b => b.visit)).size == stages.size)
   confirm("the plan to load", json.decode<Plan>(json.encode(plan)).bookings() == report.booked)
 
+  // One chain that's listed last stage first, so that sorting it goes as deep as it can.
+  chain = List.filled_by(stages.size, n => Stage {
+    name: "{n}",
+    ready: start,
+    depends_on: if n == 0 { [] } else { ["{n - 1}"] },
+  })
+
+  confirm("a long chain to be sorted", Plan.new("Alder County", chain.reversed()).stages() == chain)
+
   // The longest horizon that there is, with nobody free in it.
   forever = Horizon {
     first: Date { year: 0, month: 1, day: 1 },
