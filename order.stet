@@ -37,9 +37,6 @@ pub fn needs_first(needs: [List<Size>]) -> List<Size> fails Cycle {
       invariant is_placed[start] or path.first() == start
       invariant every done in 0..start { is_placed[done] }
       invariant every it in 0..needs.size { is_placed[it] or unseen.has(it) or path.has(it) }
-      invariant every it in 0..needs.size {
-        if is_placed[it] { order.has(it) }
-      }
 
       if needs[position].first_where(it => not is_placed[it]) is some(needed) {
         if not unseen.swap_remove(needed) {

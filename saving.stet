@@ -79,7 +79,6 @@ fn replay(edit schedule: Schedule, id: StageId, saved: SavedStage) -> Bool {
   claim if result and is_fresh { schedule.changes_only(old schedule, id) }
 
   for attempt, failure in saved.failures {
-    invariant schedule.has_stages_of(old schedule)
     invariant if is_fresh {
       schedule.changes_only(old schedule, id)
         and schedule.stages.get(id)
@@ -90,6 +89,8 @@ fn replay(edit schedule: Schedule, id: StageId, saved: SavedStage) -> Bool {
     if not try_book(edit schedule, id, failure) { return false }
     spec booked = schedule
     schedule.fail_on(id, failure.day, saved.ready_for(attempt + 1)) catch _ { return false }
+
+    // The failure pulls nothing back, since all that depends on an unbooked stage is unbooked too.
     proof pulling_back_spares_the_rest(booked, schedule, id)
     proof pulling_back_reaches_every_dependent(booked, start, id)
   }

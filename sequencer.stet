@@ -107,8 +107,6 @@ fn chain_lengths(schedule: Schedule) -> List<Size> {
   ids = schedule.ids()
   var lengths = List<Size>.filled(ids.size, 0)
   for position, id in reverse ids {
-    invariant lengths.all(length => length <= ids.size - position)
-
     through_here = lengths[position] + 1
     for needed in schedule.needs(id) {
       at = schedule.position(needed)

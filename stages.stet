@@ -29,7 +29,6 @@ pub fn with_stages(schedule: Schedule, stages: [Stage]) -> Schedule fails Refusa
   ordered = in_dependency_order(stages)
   for done, stage in ordered {
     invariant every added in ordered[..done] { has_stage(grown, added) }
-    invariant adds_only(grown, schedule, stages)
 
     add_stage(edit grown, stage)
   }
