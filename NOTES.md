@@ -22,6 +22,8 @@
 5. No stage is booked before its work could be ready, or outside the horizon.
 6. No stage is forgotten: each one has passed, is booked, or is reported as unbooked.
 7. A failure costs me only the bookings that depend on it, and never a pass.
+8. If I cancel and book what each report says, the department's calendar matches the plan.
+9. No call, and no damaged file, crashes my program.
 
 ## Other rules
 - The most urgent stage is a reinspection, then the one with the longest chain of stages behind it,
@@ -35,4 +37,5 @@
 - `record_failure` and `reschedule` replace the stage's ready day, even with an earlier one. They
   also try again to book every other stage that has no booking.
 - A stage can't be removed, and its dependencies are fixed once it's added.
+- If a list of stages has several cycles, the refusal names one of them.
 - Names of stages and inspectors are compared exactly, so "Ana" and "ana" are two inspectors.

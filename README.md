@@ -77,33 +77,66 @@ demo/main.stet plans a whole house.
   that other plans have taken.
 
 ## What's proved
+**Bookings**
 - No stage is booked on or before the day of any inspection it depends on, directly or through other
   stages, or while one of those stands failed with no reinspection booked.
-- Every dependency in your list is kept, and adding stages changes none of those already there.
 - Each new booking is within the horizon, on a day and in an inspector's slot that the lookup
-  offered for the plan's jurisdiction during that call.
+  offered for the plan's jurisdiction during that call. That includes one that the call withdrew and
+  made again.
 - No two of a plan's stages have the same inspector in the same slot, counting past inspections. A
   reinspection is on a later day than the failures before it.
 - No booking is before its stage's ready day, and no stage has a result until all that it depends on
   has passed.
-- A failure or a rescheduling leaves every pass alone, and every booking of another stage that
-  doesn't depend on it.
-- The plan has each booking that a report lists as booked, and a report's unbooked stages are
-  exactly the plan's.
+
+**What each call changes**
+- `new` and `add` give the plan just the stages in your list, unbooked, with just their ready days
+  and dependencies. No later call changes a stage's dependencies.
+- `propose` only adds bookings.
+- `record_pass` turns the stage's booking into a pass, and changes nothing else.
+- `record_failure` adds the stage's booking to its failures. It and `reschedule` keep the ready day
+  that you give them, and otherwise change only bookings. They leave alone every booking of another
+  stage that doesn't depend on this one.
+- A result is accepted just if the stage is booked for that day and all that it depends on has
+  passed, and a rescheduling just if there's such a stage and it hasn't passed. Apart from those
+  refusals, a call that books fails only if your lookup does.
 - A call that fails leaves the plan as it was.
 
-The calls that take a lookup are proved with a stand-in for yours, which may fail or answer anything.
+**Reports and reading**
+- If you hold the plan's bookings, cancel a report's `withdrawn` and make its `booked`, you hold the
+  plan's bookings again. Neither list repeats a stage, and you're never told to cancel a booking
+  that you don't hold, or the inspection that just failed.
+- `withdrawn` has the booking of every stage that depends on the one that failed or was rescheduled,
+  however long the chain, and a rescheduled stage's own. It has no others.
+- A report's unbooked stages are exactly the plan's.
+- `stages`, `bookings`, `status` and `failures` give what's in the plan, and leave nothing out.
+
+**Saving and loading**
+- A `SavedPlan` has all of the plan's stages, dependencies, bookings and results. If one loads, the
+  plan has exactly what was in it, and keeps the rules on order, ready days and slots.
+
+**Panics**
+- No call panics or runs forever, and nor does saving a plan, or loading any text as one. A damaged
+  file fails with a `json.Error`, unless it still reads as a plan that keeps the rules.
+  `stet add` proves this again for the package's calls, which takes a minute or two.
+
+### Where the proofs stop
+- The calls that take a lookup are proved with a stand-in for yours, which may fail or answer
+  anything. If your lookup panics or never answers, so does the call.
+- Running out of memory isn't ruled out.
+- Loading can't tell whether the lookup once offered a plan's bookings, so a file that was edited to
+  name another inspector or day may load.
+- Stet's standard library is taken to do what it claims.
 
 ## What's only tested
-Nothing above says that anything gets booked. Examples, and random projects that are checked against
-a separate diary, test that:
+Nothing above says that anything gets booked, or that any list of stages or any file is accepted.
+Examples, random projects that are checked against a separate diary, and sweeps of small cases test
+that:
 - no stage is left unbooked, or given a later day, while a slot that would have done stays empty
-- a report lists every new and withdrawn booking, and gives the right obstacles
+- a report gives the right obstacles, a refusal gives the right reason, and lists are in order
 - scarce slots go to reinspections, and then to the longest chains
-- sensible calls aren't refused, and a saved plan loads as it was
-
-A plan that's loaded is checked against the rules on order, ready days and slots. Whether the lookup
-once offered its bookings can't be checked.
+- the lookup is asked about a day at most once, and the compiler refuses one that writes
+- a list of stages is refused only for a repeated name, an unknown dependency or a real cycle
+- a `SavedPlan` comes back from JSON as it was, and loads if it keeps the rules
 
 Time grows with the square of the number of stages. test/large.stet plans 10,000 of them, plans them
 again after a failure, and saves and loads them, in about 2 seconds and 90 MB.
