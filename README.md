@@ -68,7 +68,8 @@ demo/main.stet plans a whole house.
 - **Reports.** A call that books returns `withdrawn`, `booked` and `unbooked`. Cancel the withdrawn
   bookings first, since a new one may reuse a slot.
 - **The horizon** is the first and last day for new bookings. The package has no clock, so start it
-  on the first day that you can still book.
+  on the first day that you can still book. If nobody is free, your lookup is asked about every day
+  up to the last, so end it where the department's calendar does if asking is slow.
 - **The lookup** may query a calendar, but the compiler refuses one that changes anything. If it
   fails, your call fails with the same failure and the plan is unchanged, so `record_failure` has
   recorded nothing. To record a failure while the calendar is down, pass `(_, _) => []` as the
@@ -138,5 +139,7 @@ that:
 - a list of stages is refused only for a repeated name, an unknown dependency or a real cycle
 - a `SavedPlan` comes back from JSON as it was, and loads if it keeps the rules
 
-Time grows with the square of the number of stages. test/large.stet plans 10,000 of them, plans them
-again after a failure, and saves and loads them, in about 2 seconds and 90 MB.
+Time grows with the number of stages times the number of stages and dependencies, plus one question
+to your lookup for each day that a stage waits for an inspector. test/large.stet plans 10,000
+stages, plans them again after a failure, and saves and loads them, in about 2 seconds and 25 MB.
+test/horizon.stet tries horizons that run to the year 9999.

@@ -3,7 +3,7 @@
 import idmap { Id, ManyToMany, NamedIdMap }
 import time { Date }
 
-import ./calendar { Visit }
+import ./calendar { Visit, day_numbers_keep_order }
 import ./refusal { Refusal }
 
 part proofs/schedule
@@ -150,11 +150,46 @@ pub fn Schedule.add(edit self, name: Str, ready: Date, needs: [StageId]) -> Stag
 
 // Returns true if the stage needs a booking, and nothing holds it back from this day.
 pub fn Schedule.is_due(self, id: StageId, day: Date) -> Bool {
-  @stages.get(id) is some(entry)
-    and entry.status is :unbooked
-    and entry.ready <= day
-    and entry.failures.all(failure => failure.day < day)
-    and @needs(id).all(needed => @stages.at(needed).visit() is some(visit) and visit.day < day)
+  claim result == @could_book(id, day)
+
+  @due_from(id) is some(first) and first <= day.day_number()
+}
+
+// Returns the number of the first day that the stage could be booked for, which may be past the end
+// of the calendar. It's none if the stage needs no booking, or depends on one that does.
+pub fn Schedule.due_from(self, id: StageId) -> Int? {
+  claim every day: Date {
+    (result is some(first) and first <= day.day_number()) == @could_book(id, day)
+  }
+
+  proof day_numbers_keep_order()
+  entry = try @stages.get(id)
+  if entry.status is not :unbooked { return none }
+
+  var first: Int = entry.ready.day_number()
+  for done, failure in entry.failures {
+    invariant every day: Date {
+      (first <= day.day_number())
+        == (entry.ready <= day and every it in entry.failures[..done] { it.day < day })
+    }
+
+    first = max(first, failure.day.day_number() + 1)
+  }
+
+  spec own_first = first
+  needs = @needs(id)
+  for done, needed in needs {
+    invariant every day: Date {
+      (first <= day.day_number())
+        == (own_first <= day.day_number()
+          and every it in needs[..done] { @has_visit_before(it, day) })
+    }
+
+    visit = try @stages.at(needed).visit()
+    first = max(first, visit.day.day_number() + 1)
+  }
+
+  first
 }
 
 pub fn Schedule.is_taken(self, visit: Visit) -> Bool {
@@ -345,6 +380,21 @@ pub spec fn Schedule.spares_the_rest(self, before: Schedule, cause: StageId) -> 
       }
     }
   }
+}
+
+// Whether a stage has no booking, and the rules would let it have one on this day.
+pub spec fn Schedule.could_book(self, id: StageId, day: Date) -> Bool {
+  @stages.get(id) is some(entry)
+    and entry.status is :unbooked
+    and entry.ready <= day
+    and (every failure in entry.failures { failure.day < day })
+    and every needed: StageId {
+      if @links.has(id, needed) { @has_visit_before(needed, day) }
+    }
+}
+
+spec fn Schedule.has_visit_before(self, id: StageId, day: Date) -> Bool {
+  @stages.get(id) is some(entry) and entry.visit() is some(visit) and visit.day < day
 }
 
 // Whether a stage is booked for this day, and all that it depends on has passed.

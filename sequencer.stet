@@ -17,14 +17,26 @@ pub fn with_bookings<E>(
   claim if succeeds { books_only_openings(schedule, result, jurisdiction, horizon) }
 
   var draft = copy schedule, waiting = by_urgency(schedule)
-  for day in horizon.first.through(horizon.last) {
+  var soonest = first_due(draft, waiting)
+
+  // The horizon may have millions of days, so the stages are only looked at on one with openings.
+  for number in horizon.first.day_number()..horizon.last.day_number() + 1 {
+    if number < (soonest else break) { continue }
+    day = Date.from_day_number(number)
+    openings = ask(jurisdiction, day, lookup)
+    if openings.is_empty() { continue }
+
+    fill(edit draft, waiting.filter(id => draft.is_due(id, day)), day, openings)
     waiting.retain(id => draft.is_unbooked(id))
-    if waiting.is_empty() { break }
-    due = waiting.filter(id => draft.is_due(id, day))
-    if not due.is_empty() { fill(edit draft, due, day, ask(jurisdiction, day, lookup)) }
+    soonest = first_due(draft, waiting)
   }
 
   draft
+}
+
+// Returns the number of the first day that any of these stages could be booked for.
+fn first_due(schedule: Schedule, stages: [StageId]) -> Int? {
+  stages.filter_map(id => schedule.due_from(id)).min()
 }
 
 // The lookup is only called from here, which gives claims a name for its answers.
