@@ -88,6 +88,9 @@ demo/main.stet plans a whole house.
   reinspection is on a later day than the failures before it.
 - No booking is before its stage's ready day, and no stage has a result until all that it depends on
   has passed.
+- A call leaves no stage unbooked, and gives none a later day, while a slot that would have done
+  stays empty. The lookup is asked about every day that could have one. Slots aren't swapped to make
+  room, so another arrangement might still fit more stages.
 
 **What each call changes**
 - `new` and `add` give the plan just the stages in your list, unbooked, with just their ready days
@@ -129,10 +132,9 @@ demo/main.stet plans a whole house.
 - Stet's standard library is taken to do what it claims.
 
 ## What's only tested
-Nothing above says that anything gets booked, or that any list of stages or any file is accepted.
+Nothing above says which stage gets a scarce slot, or that any list of stages or any file is accepted.
 Examples, random projects that are checked against a separate diary, and sweeps of small cases test
 that:
-- no stage is left unbooked, or given a later day, while a slot that would have done stays empty
 - a report gives the right obstacles, a refusal gives the right reason, and lists are in order
 - scarce slots go to reinspections, and then to the longest chains
 - the lookup is asked about a day at most once, and the compiler refuses one that writes

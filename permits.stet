@@ -133,6 +133,7 @@ pub fn Plan.propose<E>(
   claim if fails { identical(self, old self) }
   claim succeeds == sequencer.lookup_never_failed()
   claim if succeeds { @has_booked(old self, horizon, result) }
+  claim if succeeds { @has_booked_all_it_could(horizon, result) }
   claim if succeeds {
     @schedule.only_adds_bookings_to(old @schedule) and result.withdrawn.size == 0
   }
@@ -172,6 +173,7 @@ pub fn Plan.record_failure<E>(
   claim succeeds == ((old @schedule).awaits_result(stage, day) and sequencer.lookup_never_failed())
   claim if succeeds { @schedule.records_failure(old @schedule, stage, ready_again) }
   claim if succeeds { @has_booked(old self, horizon, result) }
+  claim if succeeds { @has_booked_all_it_could(horizon, result) }
   claim if succeeds {
     report.keeps_in_step(result, old @schedule, @schedule, inspected: stage)
   }
@@ -204,6 +206,7 @@ pub fn Plan.reschedule<E>(
   claim succeeds == ((old @schedule).is_open(stage) and sequencer.lookup_never_failed())
   claim if succeeds { @schedule.records_ready_day(old @schedule, stage, ready) }
   claim if succeeds { @has_booked(old self, horizon, result) }
+  claim if succeeds { @has_booked_all_it_could(horizon, result) }
   claim if succeeds {
     report.keeps_in_step(result, old @schedule, @schedule, inspected: none)
   }
@@ -247,6 +250,10 @@ fn Plan.rebook<E>(
     report.lists_changes(result, old @schedule, pulled, @schedule)
   }
 
+  claim if succeeds and pulled.has_stages_of(old @schedule) {
+    @has_booked_all_it_could(horizon, result)
+  }
+
   booked = sequencer.with_bookings(pulled, @jurisdiction, horizon, lookup)
   outcome = report.of_call(@schedule, pulled, booked, horizon)
   @schedule = booked
@@ -265,6 +272,17 @@ spec fn Plan.has_booked(self, before: Plan, horizon: Horizon, outcome: Report) -
       sequencer.was_offered(booking.visit, before.jurisdiction, horizon)
     })
     and report.is_true_of(outcome, @schedule)
+}
+
+// No stage is left unbooked, or has just been given a later day, while a slot that would have done
+// stays empty.
+spec fn Plan.has_booked_all_it_could(self, horizon: Horizon, outcome: Report) -> Bool {
+  every id: StageId {
+    is_new = any booking in outcome.booked { @schedule.stages.find(booking.stage) == id }
+    if is_new or @schedule.stages.get(id)?.status == :unbooked {
+      sequencer.had_no_room(@schedule, id, @jurisdiction, horizon)
+    }
+  }
 }
 
 spec fn Plan.is_saved_as(self, saved: SavedPlan) -> Bool {

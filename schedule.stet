@@ -193,6 +193,12 @@ pub fn Schedule.due_from(self, id: StageId) -> Int? {
 }
 
 pub fn Schedule.is_taken(self, visit: Visit) -> Bool {
+  claim result == @has_used(visit)
+
+  prove every position in 0..@stages.by_id.size() {
+    @stages.get(@stages.by_id.id_at(position)) == @stages.by_id.values[position]
+  }
+
   @stages.by_id.values.any(entry => entry.holds(visit))
 }
 
@@ -384,8 +390,26 @@ pub spec fn Schedule.spares_the_rest(self, before: Schedule, cause: StageId) -> 
 
 // Whether a stage has no booking, and the rules would let it have one on this day.
 pub spec fn Schedule.could_book(self, id: StageId, day: Date) -> Bool {
+  @stages.get(id)?.status == :unbooked and @allows(id, day)
+}
+
+// Whether the rules would let a stage be inspected on this day, but it has a later day or none.
+pub spec fn Schedule.waits_past(self, id: StageId, day: Date) -> Bool {
+  @allows(id, day) and match @stages.at(id).status {
+    :unbooked => true
+    :booked(visit) => day < visit.day
+    :passed(_) => false
+  }
+}
+
+// Whether some stage has this visit as a booking, a pass or a failure.
+pub spec fn Schedule.has_used(self, visit: Visit) -> Bool {
+  any id: StageId { holds(@stages, id, visit) }
+}
+
+// Whether the work is ready on this day, which is after its failures and all that it depends on.
+spec fn Schedule.allows(self, id: StageId, day: Date) -> Bool {
   @stages.get(id) is some(entry)
-    and entry.status is :unbooked
     and entry.ready <= day
     and (every failure in entry.failures { failure.day < day })
     and every needed: StageId {

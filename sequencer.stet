@@ -2,8 +2,10 @@
 // stages that are due.
 import time { Date }
 
-import ./calendar { Horizon, Opening, Visit }
+import ./calendar { Horizon, Opening, Visit, day_numbers_keep_order }
 import ./schedule { Schedule, StageId }
+
+part proofs/sequencer
 
 // Returns the schedule with its unbooked stages booked, as far as the horizon has room for them.
 pub fn with_bookings<E>(
@@ -15,18 +17,45 @@ pub fn with_bookings<E>(
   claim succeeds == lookup_never_failed()
   claim if succeeds { result.only_adds_bookings_to(schedule) }
   claim if succeeds { books_only_openings(schedule, result, jurisdiction, horizon) }
+  claim if succeeds { wastes_no_opening(schedule, result, jurisdiction, horizon) }
 
+  proof day_numbers_keep_order()
   var draft = copy schedule, waiting = by_urgency(schedule)
   var soonest = first_due(draft, waiting)
 
   // The horizon may have millions of days, so the stages are only looked at on one with openings.
   for number in horizon.first.day_number()..horizon.last.day_number() + 1 {
+    invariant draft.only_adds_bookings_to(schedule)
+    invariant books_only_openings(schedule, draft, jurisdiction, horizon)
+    invariant lookup_never_failed()
+    invariant every id: StageId {
+      waiting.has(id) == (draft.stages.get(id)?.status == :unbooked)
+    }
+
+    invariant every id: StageId {
+      every day: Date {
+        if draft.could_book(id, day) { soonest is some(first) and first <= day.day_number() }
+      }
+    }
+
+    invariant is_done_before(schedule, draft, jurisdiction, horizon, number)
+
     if number < (soonest else break) { continue }
     day = Date.from_day_number(number)
     openings = ask(jurisdiction, day, lookup)
     if openings.is_empty() { continue }
 
+    spec start = draft
     fill(edit draft, waiting.filter(id => draft.is_due(id, day)), day, openings)
+    proof filling_leaves_earlier_days(start, draft, day, openings)
+    prove every earlier: Date {
+      if is_full(start, jurisdiction, earlier) { is_full(draft, jurisdiction, earlier) }
+    }
+
+    prove every id: StageId {
+      if draft.could_book(id, day) { is_full(draft, jurisdiction, day) }
+    }
+
     waiting.retain(id => draft.is_unbooked(id))
     soonest = first_due(draft, waiting)
   }
@@ -36,6 +65,12 @@ pub fn with_bookings<E>(
 
 // Returns the number of the first day that any of these stages could be booked for.
 fn first_due(schedule: Schedule, stages: [StageId]) -> Int? {
+  claim every id in stages {
+    every day: Date {
+      if schedule.could_book(id, day) { result is some(first) and first <= day.day_number() }
+    }
+  }
+
   stages.filter_map(id => schedule.due_from(id)).min()
 }
 
@@ -69,16 +104,57 @@ pub spec fn was_offered(visit: Visit, jurisdiction: Str, horizon: Horizon) -> Bo
   }
 }
 
+// Whether each stage that had no booking got the first day that it could.
+pub spec fn wastes_no_opening(
+  before: Schedule,
+  after: Schedule,
+  jurisdiction: Str,
+  horizon: Horizon,
+) -> Bool {
+  every id: StageId {
+    if before.stages.get(id)?.status == :unbooked { had_no_room(after, id, jurisdiction, horizon) }
+  }
+}
+
+// Whether there was no room on any day of the horizon that this stage waits past.
+pub spec fn had_no_room(
+  schedule: Schedule,
+  id: StageId,
+  jurisdiction: Str,
+  horizon: Horizon,
+) -> Bool {
+  every day: Date {
+    if horizon.has(day) and schedule.waits_past(id, day) { is_full(schedule, jurisdiction, day) }
+  }
+}
+
+// Whether the lookup was asked about this day, and the schedule uses every slot that it offered.
+spec fn is_full(schedule: Schedule, jurisdiction: Str, day: Date) -> Bool {
+  any ask(place, asked) returned openings {
+    place == jurisdiction and asked == day and uses_all(schedule, day, openings)
+  }
+}
+
+spec fn uses_all(schedule: Schedule, day: Date, openings: [Opening]) -> Bool {
+  every opening in openings {
+    schedule.has_used(Visit { day, inspector: opening.inspector, slot: opening.slot })
+  }
+}
+
 // Gives each opening that's still free to the first of these stages that's still due.
 fn fill(edit draft: Schedule, stages: [StageId], day: Date, openings: [Opening]) {
   proved require every id in stages { draft.stages.has(id) }
 
   claim draft.only_adds_bookings_to(old draft)
   claim books_from(old draft, draft, day, openings)
+  claim every id in stages {
+    if draft.could_book(id, day) { uses_all(draft, day, openings) }
+  }
 
-  for opening in openings {
+  for done, opening in openings {
     // The proof is found without this, but takes a minute.
     invariant draft.only_adds_bookings_to(old draft)
+    invariant uses_all(draft, day, openings[..done])
 
     id = stages.first_where(id => draft.is_due(id, day)) else break
 
@@ -101,7 +177,9 @@ spec fn books_from(before: Schedule, after: Schedule, day: Date, openings: [Open
 // Then come the stages with the longest chains behind them, since a day that one loses is lost to
 // them all.
 fn by_urgency(schedule: Schedule) -> List<StageId> {
-  claim every id in result { schedule.stages.has(id) }
+  claim every id: StageId {
+    result.has(id) == (schedule.stages.get(id)?.status == :unbooked)
+  }
 
   chains = chain_lengths(schedule)
   var ranked = schedule.unbooked().map(id => {
