@@ -70,6 +70,24 @@ pub type Schedule {
     }
   }
 
+  // The inspections that failed were in order too: each came after all that its stage depends on,
+  // and after the failures before it.
+  claim every stage: StageId {
+    every needed: StageId {
+      if @links.has(stage, needed) {
+        every failure in @stages.at(stage).failures {
+          @stages.at(needed).visit() is some(earlier) and earlier.day < failure.day
+        }
+      }
+    }
+  }
+
+  claim every id: StageId {
+    if @stages.get(id) is some(entry) {
+      every at in 1..entry.failures.size { entry.failures[at - 1].day < entry.failures[at].day }
+    }
+  }
+
 pub fn Entry.visit(self) -> Visit? {
   claim if result is some(visit) {
     @status == :booked(visit) or @status == :passed(visit)
