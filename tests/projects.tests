@@ -1,5 +1,5 @@
 // Runs random projects, and checks each report against a contractor's own diary. The diary knows
-// only what the caller does, and its rules come from the spec's words.
+// only what the caller does, and its rules come from the words of SPEC.md and NOTES.md.
 import json
 import permits { Booking, Horizon, Opening, Plan, Report, Stage, Visit }
 import random
@@ -12,6 +12,10 @@ type Diary {
   booked: Map<Text, Visit> = Map(),
   passed: Map<Text, Visit> = Map(),
   failed: List<(Text, Visit)> = [],
+  // The stages' names, in the order of `Plan.stages`.
+  order: List<Text> = [],
+  // How many questions the lookup had been asked in this test, before the current step.
+  earlier_questions: Size = 0,
 }
 
 // Whether a stage depends on another, directly or not.
@@ -40,6 +44,44 @@ fn Diary.may_inspect(self, name: Str, on: Date) -> Bool {
     })
 }
 
+// How many stages are in the longest chain behind this one.
+fn Diary.chain(self, name: Str) -> Int {
+  behind = @stages.values().filter(other => other.depends_on.has(name))
+  behind.map(other => 1 + @chain(other.name)).max() else 0
+}
+
+// The most urgent stage has the lowest rank.
+fn Diary.rank(self, name: Str) -> (Bool, Int, Int) {
+  (@failures(name).is_empty(), -@chain(name), @order.find(name) else panic("{name} isn't listed"))
+}
+
+// Checks, once a report is in the diary, who got each day's slots and which days were asked about.
+fn Diary.check_choices(self, report: Report, horizon: Horizon, calendar: [Visit], asked: [Date]) {
+  open = report.booked.map(booking => booking.stage) + report.unbooked.map(left => left.stage)
+  made = report.booked.map(booking => booking.visit)
+  earlier_visits = @visits().filter(visit => not made.has(visit))
+  var due_days = List<Date>()
+  for on in horizon.first.through(horizon.last) {
+    due = open.filter(name => @may_inspect(name, on) and (@booked.get(name)?.day else on) >= on)
+    if not due.is_empty() { due_days.push(on) }
+
+    var free = List<Visit>()
+    for visit in calendar {
+      if visit.day == on and not earlier_visits.has(visit) { free.push_unique(visit) }
+    }
+
+    for turn, name in due.sorted_by(name => @rank(name)).first_items(free.size) {
+      expect @booked.get(name) == free[turn]
+    }
+  }
+
+  expect asked == due_days
+}
+
+fn is_earliest_first(bookings: [Booking]) -> Bool {
+  bookings.map(booking => (booking.visit.day, booking.visit.slot)).is_sorted()
+}
+
 // Copies a report into the diary. `moved` is the stage that failed or was rescheduled, if any.
 fn Diary.follow(edit self, report: Report, moved: Str?, horizon: Horizon, calendar: [Visit]) {
   lost = @booked.keys().filter(name => moved is some(it) and (name == it or @depends(name, it)))
@@ -54,7 +96,10 @@ fn Diary.follow(edit self, report: Report, moved: Str?, horizon: Horizon, calend
   }
 
   left = @stages.keys().filter(name => @standing(name) is none)
-  expect report.unbooked.map(unbooked => unbooked.stage).sorted() == left.sorted()
+  expect report.unbooked.map(unbooked => unbooked.stage) == @order.filter(name => left.has(name))
+  expect is_earliest_first(report.withdrawn) and is_earliest_first(report.booked)
+  asked = Department.openings.calls[@earlier_questions..].map(call => call.args.on)
+  @check_choices(report, horizon, calendar, asked)
 
   // No stage went without, or took a later day, while a slot that would have done stayed empty.
   for free in calendar {
@@ -79,6 +124,7 @@ fn Diary.follow(edit self, report: Report, moved: Str?, horizon: Horizon, calend
 fn Diary.check(self, plan: Plan) {
   for name, visit in @booked { expect @may_inspect(name, visit.day) }
   expect Set.of(@visits()).size == @visits().size
+  expect is_earliest_first(plan.bookings())
   expect Map.of(plan.bookings(), booking => (booking.stage, booking.visit)) == @booked
   for name, visit in @passed { expect plan.status(name) == :passed(visit) }
   for name, _ in @stages { expect plan.failures(name) == @failures(name) }
@@ -96,6 +142,11 @@ fn add_stages(edit plan: Plan, edit diary: Diary, edit rng: random.Rng) {
 
   rng.shuffle(edit more)
   plan.add(more)
+  diary.order = plan.stages().map(listed => listed.name)
+  expect diary.order.sorted() == diary.stages.keys().sorted()
+  for at, name in diary.order {
+    expect diary.order[..at].all(earlier => not diary.stages[earlier].depends_on.has(name))
+  }
 }
 
 // Two inspectors' free slots, out of order and with repeats, and with no regard for what's booked.
@@ -106,14 +157,25 @@ fn random_calendar(edit rng: random.Rng) -> List<Visit> {
   })
 }
 
-fn openings_on(calendar: [Visit], on: Date) -> List<Opening> {
-  calendar
-    .filter(visit => visit.day == on)
-    .map(visit => Opening { inspector: visit.inspector, slot: visit.slot })
+// The lookup goes through a port, so that the diary can see what it was asked.
+port Department {
+  openings(on: Date) readonly -> List<Opening>
 }
 
-fn take_step(edit plan: Plan, edit diary: Diary, edit rng: random.Rng) {
-  calendar = random_calendar(edit rng)
+type Published { calendar: List<Visit> }
+
+Published is Department {
+  fn openings(self, on: Date) -> List<Opening> {
+    @calendar
+      .filter(visit => visit.day == on)
+      .map(visit => Opening { inspector: visit.inspector, slot: visit.slot })
+  }
+}
+
+fn lookup(_jurisdiction: Str, on: Date) -> List<Opening> { Department.openings(on) }
+
+fn take_step(edit plan: Plan, edit diary: Diary, edit rng: random.Rng, calendar: [Visit]) {
+  diary.earlier_questions = Department.openings.calls.size
   horizon = days(rng.below(8), 4 + rng.below(16))
   name = copy diary.stages.keys()[rng.below(diary.stages.size)]
   ready = day(rng.below(12))
@@ -122,14 +184,9 @@ fn take_step(edit plan: Plan, edit diary: Diary, edit rng: random.Rng) {
     diary.stages.keys().any(other => diary.depends(name, other) and not diary.passed.has(other))
   match rng.below(8) {
     0 => add_stages(edit plan, edit diary, edit rng)
-    1 => diary.follow(
-      plan.propose(horizon, (_, on) => openings_on(calendar, on)),
-      none,
-      horizon,
-      calendar,
-    )
+    1 => diary.follow(plan.propose(horizon, lookup), none, horizon, calendar)
     2 => if not diary.passed.has(name) {
-      report = plan.reschedule(name, ready, horizon, (_, on) => openings_on(calendar, on))
+      report = plan.reschedule(name, ready, horizon, lookup)
       diary.stages[name].ready = ready
       diary.follow(report, name, horizon, calendar)
     }
@@ -144,13 +201,7 @@ fn take_step(edit plan: Plan, edit diary: Diary, edit rng: random.Rng) {
         plan.record_pass(name, inspected.day)
         diary.passed[name] = inspected
       } else {
-        report = plan.record_failure(
-          name,
-          inspected.day,
-          ready,
-          horizon,
-          (_, on) => openings_on(calendar, on),
-        )
+        report = plan.record_failure(name, inspected.day, ready, horizon, lookup)
         diary.failed.push((name, inspected))
         diary.stages[name].ready = ready
         diary.follow(report, name, horizon, calendar)
@@ -163,7 +214,11 @@ fn run_project(seed: u64) -> Diary {
   var rng = random.new(seed), plan = Plan.new("Alder", []), diary = Diary {}
   for _ in 0..2 { add_stages(edit plan, edit diary, edit rng) }
   for _ in 0..40 {
-    take_step(edit plan, edit diary, edit rng)
+    calendar = random_calendar(edit rng)
+    with Department = Published { calendar } {
+      take_step(edit plan, edit diary, edit rng, calendar)
+    }
+
     if rng.below(8) == 0 { plan = json.decode<Plan>(json.encode(plan)) }
     diary.check(plan)
   }
