@@ -17,11 +17,3 @@ pub spec fn Visit.opening(self) -> Opening { Opening { inspector: @inspector, sl
 pub spec fn Horizon.has(self, day: Date) -> Bool {
   @first.day_number() <= day.day_number() <= @last.day_number()
 }
-
-pub proof fn day_numbers_keep_order() {
-  claim every a: Date {
-    every b: Date { (a < b) == (a.day_number() < b.day_number()) }
-  } by {
-    time.epoch_day_is_monotonic(a, b)
-  }
-}

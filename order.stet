@@ -35,7 +35,6 @@ pub fn needs_first(needs: [List<Size>]) -> List<Size> fails Cycle {
       decreases (unseen.size, path.size)
       invariant path.all(it => it < needs.size)
       invariant is_placed[start] or path.first() == start
-      invariant every done in 0..start { is_placed[done] }
       invariant every it in 0..needs.size { is_placed[it] or unseen.has(it) or path.has(it) }
 
       if needs[position].first_where(it => not is_placed[it]) is some(needed) {

@@ -3,7 +3,7 @@
 import idmap { Id, ManyToMany, NamedIdMap }
 import time { Date }
 
-import ./calendar { Visit, day_numbers_keep_order }
+import ./calendar { Visit }
 import ./refusal { Refusal }
 
 part proofs/schedule
@@ -180,7 +180,6 @@ pub fn Schedule.due_from(self, id: StageId) -> Int? {
     (result is some(first) and first <= day.day_number()) == @could_book(id, day)
   }
 
-  proof day_numbers_keep_order()
   entry = try @stages.get(id)
   if entry.status is not :unbooked { return none }
 

@@ -2,7 +2,7 @@
 // stages that are due.
 import time { Date }
 
-import ./calendar { Horizon, Opening, Visit, day_numbers_keep_order }
+import ./calendar { Horizon, Opening, Visit }
 import ./schedule { Schedule, StageId }
 
 part proofs/sequencer
@@ -19,7 +19,6 @@ pub fn with_bookings<E>(
   claim if succeeds { books_only_openings(schedule, result, jurisdiction, horizon) }
   claim if succeeds { wastes_no_opening(schedule, result, jurisdiction, horizon) }
 
-  proof day_numbers_keep_order()
   var draft = copy schedule, waiting = by_urgency(schedule)
   var soonest = first_due(draft, waiting)
 
