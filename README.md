@@ -70,10 +70,12 @@ demo/main.stet plans a whole house.
 - **The horizon** is the first and last day for new bookings. The package has no clock, so start it
   on the first day that you can still book. If nobody is free, your lookup is asked about every day
   up to the last, so end it where the department's calendar does if asking is slow.
-- **The lookup** may query a calendar, but the compiler refuses one that changes anything. If it
-  fails, your call fails with the same failure and the plan is unchanged, so `record_failure` has
-  recorded nothing. To record a failure while the calendar is down, pass `(_, _) => []` as the
-  lookup, and call `propose` later.
+- **The lookup** may read a calendar from memory, a file or a `readonly` port, and may print. The
+  compiler refuses one that changes anything else. It also refuses any HTTP request, even a GET, so
+  fetch a web calendar before the call.
+- **If the lookup fails,** your call fails with the same failure and the plan is unchanged, so
+  `record_failure` has recorded nothing. To record a failure while the calendar is down, pass
+  `(_, _) => []` as the lookup, and call `propose` later.
 - **Several projects.** A plan only knows its own bookings. Your lookup has to leave out the slots
   that other plans have taken.
 
@@ -88,9 +90,9 @@ demo/main.stet plans a whole house.
   reinspection is on a later day than the failures before it.
 - No booking is before its stage's ready day, and no stage has a result until all that it depends on
   has passed.
-- A call leaves no stage unbooked, and gives none a later day, while a slot that would have done
-  stays empty. The lookup is asked about every day that could have one. Slots aren't swapped to make
-  room, so another arrangement might still fit more stages.
+- A call that books gives each unbooked stage the first day that it can. It passes over a day of the
+  horizon that would have done only if it asked the lookup, and the plan uses every slot on offer.
+  Another arrangement might still fit more stages.
 
 **What each call changes**
 - `new` and `add` give the plan just the stages in your list, unbooked, with just their ready days
@@ -132,12 +134,13 @@ demo/main.stet plans a whole house.
 - Stet's standard library is taken to do what it claims.
 
 ## What's only tested
-Nothing above says which stage gets a scarce slot, or that any list of stages or any file is accepted.
-Examples, random projects that are checked against a separate diary, and sweeps of small cases test
-that:
+Nothing above says which stage gets a scarce slot, or that any list of stages or any file is
+accepted. Examples, random projects that are checked against a separate diary, and sweeps of small
+cases test that:
 - a report gives the right obstacles, a refusal gives the right reason, and lists are in order
 - scarce slots go to reinspections, and then to the longest chains
-- the lookup is asked about a day at most once, and the compiler refuses one that writes
+- the lookup is asked about a day at most once, and only if a stage is due that day
+- the compiler refuses a lookup that writes a file
 - a list of stages is refused only for a repeated name, an unknown dependency or a real cycle
 - a `SavedPlan` comes back from JSON as it was, and loads if it keeps the rules
 
