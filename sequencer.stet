@@ -19,21 +19,22 @@ pub fn with_bookings<E>(
   claim if succeeds { books_only_openings(schedule, result, jurisdiction, horizon) }
   claim if succeeds { wastes_no_opening(schedule, result, jurisdiction, horizon) }
 
-  var draft = copy schedule, waiting = by_urgency(schedule)
-  var soonest = first_due(draft, waiting)
+  waiting = by_urgency(schedule)
+  var draft = copy schedule
+  var next_up = unblocked(draft, waiting)
+  var soonest = first_due(draft, next_up)
 
   // The horizon may have millions of days, so the stages are only looked at on one with openings.
   for number in horizon.first.day_number()..horizon.last.day_number() + 1 {
     invariant draft.only_adds_bookings_to(schedule)
     invariant books_only_openings(schedule, draft, jurisdiction, horizon)
     invariant lookup_never_failed()
-    invariant every id: StageId {
-      waiting.has(id) == (draft.stages.get(id)?.status == :unbooked)
-    }
-
+    invariant every id in next_up { draft.stages.has(id) }
     invariant every id: StageId {
       every day: Date {
-        if draft.could_book(id, day) { soonest is some(first) and first <= day.day_number() }
+        if draft.could_book(id, day) {
+          next_up.has(id) and soonest is some(first) and first <= day.day_number()
+        }
       }
     }
 
@@ -45,7 +46,7 @@ pub fn with_bookings<E>(
     if openings.is_empty() { continue }
 
     spec start = draft
-    fill(edit draft, waiting.filter(id => draft.is_due(id, day)), day, openings)
+    fill(edit draft, next_up.filter(id => draft.is_due(id, day)), day, openings)
     proof filling_leaves_earlier_days(start, draft, day, openings)
     prove every earlier: Date {
       if is_full(start, jurisdiction, earlier) { is_full(draft, jurisdiction, earlier) }
@@ -55,11 +56,25 @@ pub fn with_bookings<E>(
       if draft.could_book(id, day) { is_full(draft, jurisdiction, day) }
     }
 
-    waiting.retain(id => draft.is_unbooked(id))
-    soonest = first_due(draft, waiting)
+    next_up = unblocked(draft, waiting)
+    soonest = first_due(draft, next_up)
   }
 
   draft
+}
+
+// Keeps the stages that need a booking, and don't depend on one that does.
+fn unblocked(schedule: Schedule, stages: [StageId]) -> List<StageId> {
+  claim every id in result { schedule.stages.has(id) }
+  claim every id in stages {
+    every day: Date {
+      if schedule.could_book(id, day) { result.has(id) }
+    }
+  }
+
+  stages.filter(id => {
+    schedule.is_unbooked(id) and not schedule.needs(id).any(needed => schedule.is_unbooked(needed))
+  })
 }
 
 // Returns the number of the first day that any of these stages could be booked for.
