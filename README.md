@@ -76,8 +76,21 @@ demo/main.stet plans a whole house.
 - **If the lookup fails,** your call fails with the same failure and the plan is unchanged, so
   `record_failure` has recorded nothing. To record a failure while the calendar is down, pass
   `(_, _) => []` as the lookup, and call `propose` later.
-- **Several projects.** A plan only knows its own bookings. Your lookup has to leave out the slots
-  that other plans have taken.
+- **A slot** is a day and a starting time, with no length, and a plan only knows its own bookings.
+  Your lookup has to leave out slots that overlap, and those that other plans have taken.
+- **With a live calendar.** A withdrawn slot is used again only if the lookup offers it, and a live
+  calendar shows it as taken until you cancel. So record the result, or reschedule, with a lookup
+  that finds nobody. Cancel what's withdrawn, and then propose:
+  ```stet
+  report = plan.record_failure("foundation", march(1), march(2), horizon, (_, _) => [])
+  for booking in report.withdrawn { cancel(booking) }
+  for booking in plan.propose(horizon, lookup).booked { book(booking) }
+  ```
+- **Overdue bookings** aren't reported, since the package has no clock. A booking stays in the plan
+  until it gets a result or is withdrawn, so you can find them yourself:
+  ```stet
+  overdue = plan.bookings().filter(booking => booking.visit.day < today)
+  ```
 
 ## What's proved
 **Bookings**
@@ -129,7 +142,7 @@ demo/main.stet plans a whole house.
 - The calls that take a lookup are proved with a stand-in for yours, which may fail or answer
   anything. If your lookup panics or never answers, so does the call.
 - Running out of memory isn't ruled out.
-- Loading can't tell whether the lookup once offered a plan's bookings, so a file that was edited to
+- Loading doesn't check that the lookup once offered a plan's bookings, so a file that was edited to
   name another inspector or day may load.
 - Stet's standard library is taken to do what it claims.
 

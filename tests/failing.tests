@@ -1,7 +1,9 @@
-import permits { Plan, Unbooked }
+import permits { Booking, Opening, Plan, Unbooked }
+import time { Date }
 
 import ./helpers {
-  CalendarDown, ana_daily, booking, day, days, down_from, nobody, reinspection, stage, visit,
+  CalendarDown, ana_daily, booking, day, days, down_from, nobody, opening, reinspection, stage,
+  visit,
 }
 
 // Ana comes on days 1 to 4, for these stages in this order.
@@ -97,6 +99,28 @@ test "a reinspection gets the last slot, ahead of a longer chain" {
   plan.add([stage("shed"), stage("shed wiring", ["shed"])])
   report = plan.record_failure("fence", day(4), day(5), days(5, 5), ana_daily)
   expect report.booked == [reinspection("fence", 5)]
+}
+
+// Offers Ana on each day that she isn't booked.
+fn live(calendar: [Booking], on: Date) -> List<Opening> {
+  if calendar.any(held => held.visit.day == on) { [] } else { [opening()] }
+}
+
+test "a live calendar's withdrawn slots are used again if they're canceled before proposing" {
+  var plan = house(), calendar = plan.bookings()
+  var at_once = copy plan
+  expect at_once.record_failure(
+    "foundation",
+    day(1),
+    day(2),
+    days(2, 5),
+    (_, on) => live(calendar, on),
+  ).booked == [reinspection("foundation", 5)]
+
+  report = plan.record_failure("foundation", day(1), day(2), days(2, 5), (_, _) => [])
+  calendar.retain(held => not report.withdrawn.has(held))
+  expect plan.propose(days(2, 5), (_, on) => live(calendar, on)).booked
+    == [reinspection("foundation", 2), booking("framing", 3), booking("insulation", 5)]
 }
 
 test "if the lookup fails, the plan is unchanged and the failure can be recorded again" {

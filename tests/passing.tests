@@ -15,6 +15,14 @@ test "a stage that has passed is no longer an upcoming booking" {
   expect plan.bookings() == [booking("b", 2)]
 }
 
+test "an overdue booking stays among the plan's bookings, and isn't reported" {
+  var plan = booked_plan()
+  plan.record_pass("a", day(1))
+  report = plan.propose(days(20, 29), ana_daily)
+  expect report.withdrawn == [] and report.booked == [booking("late", 20)] and report.unbooked == []
+  expect plan.bookings().filter(booking => booking.visit.day < day(20)) == [booking("b", 2)]
+}
+
 test "a stage can't pass until what it depends on has" {
   var plan = booked_plan()
   expect plan.record_pass("b", day(2)) fails :on_hold("b", "a")
