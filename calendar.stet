@@ -7,6 +7,10 @@ pub data Opening { inspector: Text, slot: TimeOfDay }
 // One inspector's slot on one day.
 pub data Visit { day: Date, inspector: Text, slot: TimeOfDay }
 
+// An inspection that took place. `visit` is what was booked, and `real_day` is when the inspector
+// came, which is that day or a later one.
+pub data Inspection { visit: Visit, real_day: Date }
+
 // The days that new bookings may fall on, including both ends. There are none if `last` is earlier.
 pub data Horizon { first: Date, last: Date }
 

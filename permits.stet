@@ -19,6 +19,7 @@ import ./stages { adds_only, describes, has_stage, stage_at, with_stages }
 pub type Horizon = calendar.Horizon
 pub type Opening = calendar.Opening
 pub type Visit = calendar.Visit
+pub type Inspection = calendar.Inspection
 pub type Status = schedule.Status
 pub type Booking = report.Booking
 pub type Obstacle = report.Obstacle
@@ -91,16 +92,39 @@ pub fn Plan.stages(self) -> List<Stage> {
 
 pub fn Plan.status(self, stage: Str) -> Status fails Refusal {
   claim if @schedule.entry(stage) is some(entry) {
-    succeeds and result == entry.status
+    succeeds and result == entry.status.as_booked()
   } else {
     fails
   }
 
-  @schedule.stages.at(@find(stage)).status
+  @schedule.stages.at(@find(stage)).status.as_booked()
 }
 
-// Lists the inspections that a stage has failed, earliest first.
+// Returns the inspection that a stage passed, with its real day, or none if it hasn't passed.
+pub fn Plan.passed_inspection(self, stage: Str) -> Inspection? fails Refusal {
+  claim if @schedule.entry(stage) is some(entry) {
+    succeeds and if entry.status is :passed(pass) { result == pass } else { result is none }
+  } else {
+    fails
+  }
+
+  :passed(pass) = @schedule.stages.at(@find(stage)).status else return none
+  pass
+}
+
+// Lists the inspections that a stage has failed, as they were booked, earliest first.
 pub fn Plan.failures(self, stage: Str) -> List<Visit> fails Refusal {
+  claim if @schedule.entry(stage) is some(entry) {
+    succeeds and result == entry.failures.map(failure => failure.visit)
+  } else {
+    fails
+  }
+
+  @schedule.stages.at(@find(stage)).failures.map(failure => failure.visit)
+}
+
+// Lists the same inspections as `failures`, with their real days.
+pub fn Plan.failed_inspections(self, stage: Str) -> List<Inspection> fails Refusal {
   claim if @schedule.entry(stage) is some(entry) {
     succeeds and result == entry.failures
   } else {
@@ -145,19 +169,51 @@ pub fn Plan.propose<E>(
   @rebook(@schedule, horizon, lookup)
 }
 
-// Records that a stage passed the inspection that was booked for `day`. All that it depends on has
-// to have passed.
+// Records that a stage passed its inspection on `day`, as booked. All that it depends on has to
+// have passed.
 pub fn Plan.record_pass(edit self, stage: Str, day: Date) fails Refusal {
   claim if fails { identical(self, old self) }
-  claim succeeds == (old @schedule).awaits_result(stage, day)
-  claim if succeeds { @schedule.records_pass(old @schedule, stage) }
+  claim succeeds == (old @schedule).awaits_result(stage, day, day)
+  claim if succeeds { @schedule.records_pass(old @schedule, stage, day) }
+  claim every other: Text {
+    other == stage or @schedule.entry(other) == (old @schedule).entry(other)
+  }
 
-  @schedule.pass(@find(stage), day)
+  @schedule.pass(@find(stage), day, day)
+}
+
+// Records that a stage passed the inspection that was booked for `day`, and took place on
+// `real_day`. Then it books what it can, as `propose` does.
+//
+// If the lookup fails, the pass isn't recorded either.
+pub fn Plan.record_late_pass<E>(
+  edit self,
+  stage: Str,
+  day: Date,
+  real_day: Date,
+  horizon: Horizon,
+  lookup: readonly fn(Str, Date) -> List<Opening> fails E,
+) -> Report fails Refusal | E {
+  claim if fails { identical(self, old self) }
+  claim succeeds
+    == ((old @schedule).awaits_result(stage, day, real_day) and sequencer.lookup_never_failed())
+  claim if succeeds { @schedule.records_pass(old @schedule, stage, real_day) }
+  claim if succeeds { @has_booked(old self, horizon, result) }
+  claim if succeeds { @has_booked_all_it_could(horizon, result) }
+  claim if succeeds {
+    report.keeps_in_step(result, old @schedule, @schedule, inspected: stage)
+  }
+
+  id = @find(stage)
+  var pulled = copy @schedule
+  pulled.pass(id, day, real_day)
+  @rebook(pulled, horizon, lookup)
 }
 
 // Records that a stage failed the inspection that was booked for `day`, and withdraws the bookings
 // of all that depends on it. Then it books the reinspection and the rest, as `propose` does.
-// `ready_again` is the earliest day on which the corrected work could be inspected.
+// `ready_again` is the earliest day on which the corrected work could be inspected. If the
+// inspector came late, `real_day` says when.
 //
 // If the lookup fails, the failed inspection isn't recorded either. To record it while the calendar
 // is down, pass a lookup that finds nobody, and call `propose` later.
@@ -168,10 +224,17 @@ pub fn Plan.record_failure<E>(
   ready_again: Date,
   horizon: Horizon,
   lookup: readonly fn(Str, Date) -> List<Opening> fails E,
+  real_day: Date? = none,
 ) -> Report fails Refusal | E {
+  spec came_on = real_day else day
+
   claim if fails { identical(self, old self) }
-  claim succeeds == ((old @schedule).awaits_result(stage, day) and sequencer.lookup_never_failed())
-  claim if succeeds { @schedule.records_failure(old @schedule, stage, ready_again) }
+  claim succeeds
+    == ((old @schedule).awaits_result(stage, day, came_on) and sequencer.lookup_never_failed())
+  claim if succeeds {
+    @schedule.records_failure(old @schedule, stage, came_on, ready_again)
+  }
+
   claim if succeeds { @has_booked(old self, horizon, result) }
   claim if succeeds { @has_booked_all_it_could(horizon, result) }
   claim if succeeds {
@@ -186,7 +249,7 @@ pub fn Plan.record_failure<E>(
 
   id = @find(stage)
   var pulled = copy @schedule
-  pulled.fail_on(id, day, ready_again)
+  pulled.fail_on(id, day, real_day else day, ready_again)
   proof schedule.pulling_back_spares_the_rest(@schedule, pulled, id)
   proof schedule.pulling_back_reaches_every_dependent(@schedule, pulled, id)
   @rebook(pulled, horizon, lookup)

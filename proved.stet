@@ -15,7 +15,7 @@ spec fn is_cleared_before(schedule: Schedule, id: StageId, day: Date) -> Bool {
   schedule.stages.get(id) is some(entry)
     and entry.visit() is some(latest)
     and latest.day < day
-    and every failure in entry.failures { failure.day < latest.day }
+    and every failure in entry.failures { failure.visit.day < latest.day }
 }
 
 // No stage is booked until everything behind it is cleared, however long the chain.
@@ -65,13 +65,15 @@ pub fn use_any_lookup(
   edit plan: Plan,
   stage: Str,
   day: Date,
+  real_day: Date?,
   ready: Date,
   horizon: Horizon,
   call: Int,
 ) {
   _ = match call {
     0 => plan.propose(horizon, any_lookup)
-    1 => plan.record_failure(stage, day, ready, horizon, any_lookup)
+    1 => plan.record_failure(stage, day, ready, horizon, any_lookup, real_day)
+    2 => plan.record_late_pass(stage, day, real_day else day, horizon, any_lookup)
     else => plan.reschedule(stage, ready, horizon, any_lookup)
   }
 }

@@ -11,6 +11,7 @@ pub type Refusal =
   | already_passed(Text)
   | wrong_day(stage: Text, booked_for: Date)
   | on_hold(stage: Text, not_passed: Text)
+  | before_booked_day(stage: Text, booked_for: Date)
 
 Refusal is Shown {
   fn text(self) -> Text {
@@ -23,6 +24,8 @@ Refusal is Shown {
       :already_passed(stage) => "{stage} has already passed"
       :wrong_day(stage, booked_for) => "{stage} is booked for {booked_for}"
       :on_hold(stage, not_passed) => "{stage} can't be inspected until {not_passed} has passed"
+      :before_booked_day(stage, booked_for) =>
+        "{stage} can't have been inspected before its booked day, {booked_for}"
     }
   }
 }

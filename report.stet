@@ -1,6 +1,6 @@
 // Tells the caller what a call withdrew and booked, and what it couldn't book.
 import ./calendar { Horizon, Visit }
-import ./schedule { Schedule, StageId, Status }
+import ./schedule { Schedule, StageId, State }
 
 pub data Booking { stage: Text, visit: Visit, is_reinspection: Bool = false }
 
@@ -177,7 +177,7 @@ pub spec fn has_booking(schedule: Schedule, booking: Booking) -> Bool {
     and booking.is_reinspection == (entry.failures.size > 0)
 }
 
-spec fn has_status(schedule: Schedule, name: Str, status: Status) -> Bool {
+spec fn has_status(schedule: Schedule, name: Str, status: State) -> Bool {
   any id: StageId {
     schedule.stages.get(id)?.status == status and schedule.stages.name_of(id) == name
   }

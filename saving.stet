@@ -1,7 +1,7 @@
 // Turns a schedule into plain data and back, since a project outlasts the program that plans it.
 import time { Date }
 
-import ./calendar { Visit }
+import ./calendar { Inspection, Visit }
 import ./schedule {
   Entry, Schedule, StageId, Status, pulling_back_reaches_every_dependent,
   pulling_back_spares_the_rest,
@@ -28,8 +28,8 @@ pub fn save(schedule: Schedule) -> List<SavedStage> {
       name: stage.name,
       ready: stage.ready,
       depends_on: stage.depends_on,
-      failures: entry.failures,
-      status: entry.status,
+      failures: entry.failures.map(failure => failure.visit),
+      status: entry.status.as_booked(),
     }
   })
 }
@@ -82,13 +82,15 @@ fn replay(edit schedule: Schedule, id: StageId, saved: SavedStage) -> Bool {
     invariant if is_fresh {
       schedule.changes_only(old schedule, id)
         and schedule.stages.get(id)
-          == Entry { ready: saved.ready_for(attempt), failures: saved.failures[..attempt] }
+          == Entry { ready: saved.ready_for(attempt), failures: saved.entry().failures[..attempt] }
     }
 
     spec start = schedule
     if not try_book(edit schedule, id, failure) { return false }
     spec booked = schedule
-    schedule.fail_on(id, failure.day, saved.ready_for(attempt + 1)) catch _ { return false }
+    schedule.fail_on(id, failure.day, failure.day, saved.ready_for(attempt + 1)) catch _ {
+      return false
+    }
 
     // The failure pulls nothing back, since all that depends on an unbooked stage is unbooked too.
     proof pulling_back_spares_the_rest(booked, schedule, id)
@@ -100,7 +102,7 @@ fn replay(edit schedule: Schedule, id: StageId, saved: SavedStage) -> Bool {
     :booked(visit) => try_book(edit schedule, id, visit)
     :passed(visit) => {
       if not try_book(edit schedule, id, visit) { return false }
-      schedule.pass(id, visit.day) catch _ { return false }
+      schedule.pass(id, visit.day, visit.day) catch _ { return false }
       true
     }
   }
@@ -128,5 +130,13 @@ pub spec fn is_saved_as(schedule: Schedule, saved: [SavedStage]) -> Bool {
 }
 
 spec fn SavedStage.entry(self) -> Entry {
-  Entry { ready: @ready, status: @status, failures: @failures }
+  Entry {
+    ready: @ready,
+    status: match @status {
+      :unbooked => :unbooked
+      :booked(visit) => :booked(visit)
+      :passed(visit) => :passed(Inspection { visit, real_day: visit.day })
+    },
+    failures: @failures.map(visit => Inspection { visit, real_day: visit.day }),
+  }
 }

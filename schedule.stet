@@ -3,19 +3,22 @@
 import idmap { Id, ManyToMany, NamedIdMap }
 import time { Date }
 
-import ./calendar { Visit }
+import ./calendar { Inspection, Visit }
 import ./refusal { Refusal }
 
 part proofs/schedule
 
 pub type Status = unbooked | booked(Visit) | passed(Visit)
 
+// A Status in which a pass has its real day too.
+pub type State = unbooked | booked(Visit) | passed(Inspection)
+
 pub data Entry {
   ready: Date,
   // This is about the latest inspection. A reinspection takes the failed one's place here, so the
   // links to the stage now lead to the reinspection.
-  status: Status = :unbooked,
-  failures: List<Visit> = [],
+  status: State = :unbooked,
+  failures: List<Inspection> = [],
 }
 
 pub type StageId = Id<Entry>
@@ -66,7 +69,7 @@ pub type Schedule {
   // A stage's visit is no sooner than its work is ready, and is on a later day than its failures.
   claim every id: StageId {
     if @stages.get(id) is some(entry) and entry.visit() is some(visit) {
-      entry.ready <= visit.day and every failure in entry.failures { failure.day < visit.day }
+      entry.ready <= visit.day and every failure in entry.failures { failure.visit.day < visit.day }
     }
   }
 
@@ -76,7 +79,7 @@ pub type Schedule {
     every needed: StageId {
       if @links.has(stage, needed) {
         every failure in @stages.at(stage).failures {
-          @stages.at(needed).visit() is some(earlier) and earlier.day < failure.day
+          @stages.at(needed).visit() is some(earlier) and earlier.day < failure.visit.day
         }
       }
     }
@@ -84,35 +87,57 @@ pub type Schedule {
 
   claim every id: StageId {
     if @stages.get(id) is some(entry) {
-      every at in 1..entry.failures.size { entry.failures[at - 1].day < entry.failures[at].day }
+      every at in 1..entry.failures.size {
+        entry.failures[at - 1].visit.day < entry.failures[at].visit.day
+      }
     }
   }
 
+  // No inspection took place before the day that it was booked for.
+  claim every id: StageId {
+    if @stages.get(id) is some(entry) {
+      (if entry.status is :passed(pass) { pass.visit.day <= pass.real_day })
+        and every failure in entry.failures { failure.visit.day <= failure.real_day }
+    }
+  }
+
+pub fn State.as_booked(self) -> Status {
+  match self {
+    :unbooked => :unbooked
+    :booked(visit) => :booked(visit)
+    :passed(pass) => :passed(pass.visit)
+  }
+}
+
 pub fn Entry.visit(self) -> Visit? {
   claim if result is some(visit) {
-    @status == :booked(visit) or @status == :passed(visit)
+    @status == :booked(visit) or (@status is :passed(pass) and pass.visit == visit)
   } else {
     @status is :unbooked
   }
 
   match @status {
     :unbooked => none
-    :booked(visit) | :passed(visit) => visit
+    :booked(visit) => visit
+    :passed(pass) => pass.visit
   }
 }
 
-pub fn Entry.holds(self, visit: Visit) -> Bool { @visit() == visit or @failures.has(visit) }
+pub fn Entry.holds(self, visit: Visit) -> Bool {
+  @visit() == visit or @failures.any(failure => failure.visit == visit)
+}
 
 pub fn Entry.has_failed(self) -> Bool { not @failures.is_empty() }
 
 spec fn Entry.has_result(self) -> Bool { @status is :passed(_) or @failures.size > 0 }
 
-// Whether a stage has this visit as a booking, a pass or a failure.
+// Whether a stage has this visit as a booking, a pass or a failure. A late inspection holds the
+// slot that was booked, and none on its real day.
 spec fn holds(stages: NamedIdMap<Text, Entry>, id: StageId, visit: Visit) -> Bool {
   stages.get(id) is some(entry)
     and (entry.status == :booked(visit)
-      or entry.status == :passed(visit)
-      or entry.failures.has(visit))
+      or (entry.status is :passed(pass) and pass.visit == visit)
+      or any failure in entry.failures { failure.visit == visit })
 }
 
 pub fn Schedule.new() -> Schedule {
@@ -187,10 +212,10 @@ pub fn Schedule.due_from(self, id: StageId) -> Int? {
   for done, failure in entry.failures {
     invariant every day: Date {
       (first <= day.day_number())
-        == (entry.ready <= day and every it in entry.failures[..done] { it.day < day })
+        == (entry.ready <= day and every it in entry.failures[..done] { it.visit.day < day })
     }
 
-    first = max(first, failure.day.day_number() + 1)
+    first = max(first, failure.visit.day.day_number() + 1)
   }
 
   spec own_first = first
@@ -228,42 +253,43 @@ pub fn Schedule.book(edit self, id: StageId, visit: Visit) {
   @stages.at(id).status = :booked(visit)
 }
 
-pub fn Schedule.pass(edit self, id: StageId, day: Date) fails Refusal {
+pub fn Schedule.pass(edit self, id: StageId, day: Date, real_day: Date) fails Refusal {
   proved require @stages.has(id)
 
-  claim succeeds == (old self).can_have_result(id, day)
+  claim succeeds == (old self).can_have_result(id, day, real_day)
   claim @has_stages_of(old self)
   claim if succeeds {
     was = (old @stages).at(id)
     was.status is :booked(visit)
       and visit.day == day
-      and @stages.at(id) == Entry { ..was, status: :passed(visit) }
+      and @stages.at(id) == Entry { ..was, status: :passed(Inspection { visit, real_day }) }
   }
 
   claim @changes_only(old self, id)
 
-  @stages.at(id).status = :passed(@inspected_on(id, day))
+  @stages.at(id).status = :passed(@inspection(id, day, real_day))
 }
 
 // Records a failure, which leaves the stage and all that depends on it unbooked.
-pub fn Schedule.fail_on(edit self, id: StageId, day: Date, ready_again: Date) fails Refusal {
+pub fn Schedule.fail_on(edit self, id: StageId, day: Date, real_day: Date, ready_again: Date)
+    fails Refusal {
   proved require @stages.has(id)
 
-  claim succeeds == (old self).can_have_result(id, day)
+  claim succeeds == (old self).can_have_result(id, day, real_day)
   claim if succeeds { @has_stages_of(old self) and @is_pulled_back(old self, id) }
   claim if succeeds {
     was = (old @stages).at(id)
     entry = @stages.at(id)
-    was.status is :booked(failed)
-      and failed.day == day
-      and entry.failures == was.failures + [failed]
+    was.status is :booked(visit)
+      and visit.day == day
+      and entry.failures == was.failures + [Inspection { visit, real_day }]
       and entry.status is :unbooked
       and entry.ready == ready_again
   }
 
-  visit = @inspected_on(id, day)
+  failure = @inspection(id, day, real_day)
   @pull_back(id, ready_again)
-  @stages.at(id).failures.push(visit)
+  @stages.at(id).failures.push(failure)
 }
 
 // Withdraws the bookings of a stage and of all that depends on it, and sets when the stage is
@@ -302,8 +328,9 @@ pub fn Schedule.pull_back(edit self, id: StageId, ready: Date) {
   }
 }
 
-// Returns the visit that a result is for, or says why the stage can't have a result for this day.
-fn Schedule.inspected_on(self, id: StageId, day: Date) -> Visit fails Refusal {
+// Returns the inspection that a result is for, or says why the stage can't have a result for these
+// days.
+fn Schedule.inspection(self, id: StageId, day: Date, real_day: Date) -> Inspection fails Refusal {
   require @stages.has(id)
 
   name = @stages.name_of(id)
@@ -320,7 +347,8 @@ fn Schedule.inspected_on(self, id: StageId, day: Date) -> Visit fails Refusal {
     if @stages.at(needed).status is not :passed(_) { fail :on_hold(name, @stages.name_of(needed)) }
   }
 
-  visit
+  if real_day < day { fail :before_booked_day(name, day) }
+  Inspection { visit, real_day }
 }
 
 // Whether a stage depends on one that has no booking.
@@ -428,7 +456,7 @@ pub spec fn Schedule.has_used(self, visit: Visit) -> Bool {
 spec fn Schedule.allows(self, id: StageId, day: Date) -> Bool {
   @stages.get(id) is some(entry)
     and entry.ready <= day
-    and (every failure in entry.failures { failure.day < day })
+    and (every failure in entry.failures { failure.visit.day < day })
     and every needed: StageId {
       if @links.has(id, needed) { @has_visit_before(needed, day) }
     }
@@ -438,15 +466,19 @@ spec fn Schedule.has_visit_before(self, id: StageId, day: Date) -> Bool {
   @stages.get(id) is some(entry) and entry.visit() is some(visit) and visit.day < day
 }
 
-// Whether a stage is booked for this day, and all that it depends on has passed.
-pub spec fn Schedule.can_have_result(self, id: StageId, day: Date) -> Bool {
-  @stages.get(id)?.status is some(:booked(visit)) and visit.day == day and every needed: StageId {
-    if @links.has(id, needed) { @stages.get(needed)?.status is some(:passed(_)) }
-  }
+// Whether a stage is booked for `day`, the real day is no earlier, and all that the stage depends
+// on has passed.
+pub spec fn Schedule.can_have_result(self, id: StageId, day: Date, real_day: Date) -> Bool {
+  @stages.get(id)?.status is some(:booked(visit))
+    and visit.day == day
+    and day <= real_day
+    and every needed: StageId {
+      if @links.has(id, needed) { @stages.get(needed)?.status is some(:passed(_)) }
+    }
 }
 
-pub spec fn Schedule.awaits_result(self, stage: Str, day: Date) -> Bool {
-  @stages.find(stage) is some(id) and @can_have_result(id, day)
+pub spec fn Schedule.awaits_result(self, stage: Str, day: Date, real_day: Date) -> Bool {
+  @stages.find(stage) is some(id) and @can_have_result(id, day, real_day)
 }
 
 // Returns what's known of the stage that has this name.
@@ -457,22 +489,30 @@ pub spec fn Schedule.is_open(self, stage: Str) -> Bool {
   @entry(stage) is some(entry) and entry.status is not :passed(_)
 }
 
-// Whether the stage's booking has become a pass, and nothing else has changed.
-pub spec fn Schedule.records_pass(self, before: Schedule, stage: Str) -> Bool {
-  @has_stages_of(before)
-    and before.entry(stage) is some(was)
-    and was.status is :booked(visit)
-    and @entry(stage) == Entry { ..was, status: :passed(visit) }
-    and every other: Text { other == stage or @entry(other) == before.entry(other) }
-}
-
-// Whether the stage's booking has become its latest failure, and it has this ready day.
-pub spec fn Schedule.records_failure(self, before: Schedule, stage: Str, ready: Date) -> Bool {
+// Whether the stage's booking has become a pass on this day, and only bookings have changed
+// besides.
+pub spec fn Schedule.records_pass(self, before: Schedule, stage: Str, real_day: Date) -> Bool {
   @only_moves_bookings(before, stage)
     and before.entry(stage) is some(was)
-    and was.status is :booked(failed)
+    and was.status is :booked(visit)
+    and @entry(stage) == Entry { ..was, status: :passed(Inspection { visit, real_day }) }
+}
+
+// Whether the stage's booking has become its latest failure, on this real day, and it has this
+// ready day.
+pub spec fn Schedule.records_failure(
+  self,
+  before: Schedule,
+  stage: Str,
+  real_day: Date,
+  ready: Date,
+) -> Bool {
+  @only_moves_bookings(before, stage)
+    and before.entry(stage) is some(was)
+    and was.status is :booked(visit)
     and @entry(stage) is some(entry)
-    and entry.failures == was.failures + [failed]
+    and entry.status is not :passed(_)
+    and entry.failures == was.failures + [Inspection { visit, real_day }]
     and entry.ready == ready
 }
 
@@ -481,17 +521,18 @@ pub spec fn Schedule.records_ready_day(self, before: Schedule, stage: Str, ready
   @only_moves_bookings(before, stage)
     and before.entry(stage) is some(was)
     and @entry(stage) is some(entry)
+    and entry.status is not :passed(_)
     and entry.failures == was.failures
     and entry.ready == ready
 }
 
-// Whether the two have the same stages, dependencies and passes, and each stage but `cause` has the
-// same ready day and failures.
+// Whether the two have the same stages and dependencies, and each stage but `cause` has the same
+// ready day and results.
 spec fn Schedule.only_moves_bookings(self, before: Schedule, cause: Str) -> Bool {
   @has_stages_of(before) and every stage: Text {
-    if before.entry(stage) is some(was) and @entry(stage) is some(entry) {
+    if stage != cause and before.entry(stage) is some(was) and @entry(stage) is some(entry) {
       (if was.status is :passed(_) or entry.status is :passed(_) { entry == was })
-        and (stage == cause or entry == Entry { ..was, status: entry.status })
+        and entry == Entry { ..was, status: entry.status }
     }
   }
 }

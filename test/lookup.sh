@@ -25,7 +25,8 @@ END
   stet check tmp/lookup.stet 2>&1
 }
 
-for call in 'propose(' 'record_failure("a", day, day,' 'reschedule("a", day,'; do
+for call in 'propose(' 'record_late_pass("a", day, day,' 'record_failure("a", day, day,' \
+  'reschedule("a", day,'; do
   check "$call" '_ = io.read("calendar")'
   if said=$(check "$call" 'io.save("calendar", "booked")'); then
     echo "$call accepted a lookup that writes"
