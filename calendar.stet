@@ -16,6 +16,8 @@ pub data Horizon { first: Date, last: Date }
 
 pub fn Opening.on(self, day: Date) -> Visit { Visit { day, inspector: @inspector, slot: @slot } }
 
+pub fn Inspection.is_late(self) -> Bool { @visit.day < @real_day }
+
 pub spec fn Visit.opening(self) -> Opening { Opening { inspector: @inspector, slot: @slot } }
 
 pub spec fn Horizon.has(self, day: Date) -> Bool {

@@ -14,6 +14,10 @@ pub data SavedStage {
   depends_on: List<Text>,
   failures: List<Visit>,
   status: Status,
+  // The real day of each of the failures. It's left out if they were all on their booked days.
+  failed_on: List<Date>? = none,
+  // The real day of the pass. It's left out unless there's a late one.
+  passed_on: Date? = none,
 }
 
 pub data SavedPlan { jurisdiction: Text, stages: List<SavedStage> }
@@ -30,6 +34,16 @@ pub fn save(schedule: Schedule) -> List<SavedStage> {
       depends_on: stage.depends_on,
       failures: entry.failures.map(failure => failure.visit),
       status: entry.status.as_booked(),
+      failed_on: if entry.failures.any(failure => failure.is_late()) {
+        entry.failures.map(failure => failure.real_day)
+      } else {
+        none
+      },
+      passed_on: if entry.status is :passed(pass) and pass.is_late() {
+        pass.real_day
+      } else {
+        none
+      },
     }
   })
 }
@@ -38,6 +52,8 @@ pub fn save(schedule: Schedule) -> List<SavedStage> {
 // schedule's rules can't be loaded. It returns none for such data.
 pub fn restore(saved: [SavedStage]) -> Schedule? {
   claim if result is some(restored) { is_saved_as(restored, saved) }
+
+  if not saved.all(stage => stage.real_days_match_results()) { return none }
 
   listed = saved.map(stage => Stage {
     name: stage.name,
@@ -65,7 +81,12 @@ pub fn restore(saved: [SavedStage]) -> Schedule? {
   schedule
 }
 
-// Only the latest ready day is saved. For an attempt that failed, its own day stands in.
+fn SavedStage.real_days_match_results(self) -> Bool {
+  (@failed_on is none or @failed_on?.size == @failures.size)
+    and (@passed_on is none or @status is :passed(_))
+}
+
+// Only the latest ready day is saved. For an attempt that failed, its booked day stands in.
 fn SavedStage.ready_for(self, attempt: Int) -> Date { @failures.get(attempt)?.day else @ready }
 
 // Returns false if the stage couldn't have had this history.
@@ -88,7 +109,8 @@ fn replay(edit schedule: Schedule, id: StageId, saved: SavedStage) -> Bool {
     spec start = schedule
     if not try_book(edit schedule, id, failure) { return false }
     spec booked = schedule
-    schedule.fail_on(id, failure.day, failure.day, saved.ready_for(attempt + 1)) catch _ {
+    real_day = saved.failed_on?.get(attempt) else failure.day
+    schedule.fail_on(id, failure.day, real_day, saved.ready_for(attempt + 1)) catch _ {
       return false
     }
 
@@ -102,7 +124,7 @@ fn replay(edit schedule: Schedule, id: StageId, saved: SavedStage) -> Bool {
     :booked(visit) => try_book(edit schedule, id, visit)
     :passed(visit) => {
       if not try_book(edit schedule, id, visit) { return false }
-      schedule.pass(id, visit.day, visit.day) catch _ { return false }
+      schedule.pass(id, visit.day, saved.passed_on else visit.day) catch _ { return false }
       true
     }
   }
@@ -120,6 +142,7 @@ fn try_book(edit schedule: Schedule, id: StageId, visit: Visit) -> Bool {
 pub spec fn is_saved_as(schedule: Schedule, saved: [SavedStage]) -> Bool {
   (every stage in saved {
     schedule.entry(stage.name) == stage.entry()
+      and stage.real_days_match_results()
       and depends_on_just(schedule, stage.name, stage.depends_on)
   })
     and every name: Text {
@@ -135,8 +158,11 @@ spec fn SavedStage.entry(self) -> Entry {
     status: match @status {
       :unbooked => :unbooked
       :booked(visit) => :booked(visit)
-      :passed(visit) => :passed(Inspection { visit, real_day: visit.day })
+      :passed(visit) => :passed(Inspection { visit, real_day: @passed_on else visit.day })
     },
-    failures: @failures.map(visit => Inspection { visit, real_day: visit.day }),
+    failures: List.filled_by(@failures.size, at => Inspection {
+      visit: @failures[at],
+      real_day: @failed_on?.get(at) else @failures[at].day,
+    }),
   }
 }

@@ -1,4 +1,5 @@
 // The inspector comes on a later day than the one that was booked.
+import json
 import permits { Booking, Inspection, Opening, Plan, Refusal, Stage }
 import time { Date }
 
@@ -80,4 +81,16 @@ test "a late inspection keeps its booked slot, and takes none on its real day" {
   }
 
   expect report.booked == [okafor("b", 2)]
+}
+
+test "saving and loading keeps the real days" {
+  var plan = house()
+  _ = plan.record_failure("foundation", day(1), day(2), days(1, 31), weekdays)
+  _ = plan.record_failure("foundation", day(2), day(5), days(1, 31), weekdays, real_day: day(3))
+  _ = plan.record_late_pass("foundation", day(5), day(6), days(1, 31), weekdays)
+  saved = json.encode(plan)
+  expect saved.contains(`"failed_on":["2027-03-01","2027-03-03"],"passed_on":"2027-03-06"}`)
+  loaded = json.decode<Plan>(saved)
+  expect loaded.failed_inspections("foundation") == [inspection(1, 1), inspection(2, 3)]
+  expect loaded.passed_inspection("foundation") == inspection(5, 6)
 }

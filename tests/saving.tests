@@ -1,5 +1,5 @@
 import json
-import permits { Horizon, Opening, Plan, SavedPlan, SavedStage, Stage, Status, Visit }
+import permits { Horizon, Inspection, Opening, Plan, SavedPlan, SavedStage, Stage, Status, Visit }
 import time { Date }
 
 import ./helpers { ana_daily, day, days, stage, visit }
@@ -37,6 +37,29 @@ const saved: Text = `{"jurisdiction":"Alder","stages":[`
 test "the saved form doesn't change, so that old files still load" {
   expect json.encode(plan_under_way()) == saved
   expect json.encode(json.decode<Plan>(saved)) == saved
+}
+
+test "in a file with no real days, each inspection was on its booked day" {
+  loaded = json.decode<Plan>(saved)
+  expect loaded.failed_inspections("a") == [Inspection { visit: visit(1), real_day: day(1) }]
+  expect loaded.passed_inspection("a") == Inspection { visit: visit(3), real_day: day(3) }
+}
+
+test "a real day isn't loaded if it's before its booked day, or isn't that of a result" {
+  (name, field, loads) = each(
+    ("a", `"passed_on":"2027-03-03"`, true),
+    ("a", `"passed_on":"2027-03-02"`, false),
+    ("b", `"passed_on":"2027-03-04"`, false),
+    ("d", `"passed_on":"2027-03-09"`, false),
+    ("a", `"failed_on":["2027-03-02"]`, true),
+    ("a", `"failed_on":["2027-02-28"]`, false),
+    ("a", `"failed_on":[]`, false),
+    ("a", `"failed_on":["2027-03-01","2027-03-02"]`, false),
+    ("b", `"failed_on":["2027-03-02"]`, false),
+  )
+
+  edited = saved.replace("\"name\":\"{name}\"", "{field},\"name\":\"{name}\"")
+  expect (json.try_decode<Plan>(edited) is not none) == loads
 }
 
 test "saved data that breaks a rule isn't loaded" {
