@@ -1,9 +1,11 @@
 // The inspector comes on a later day than the one that was booked.
 import json
-import permits { Booking, Inspection, Opening, Plan, Refusal, Stage }
+import permits { Booking, Horizon, Inspection, Opening, Plan, Refusal, Report, Stage, Unbooked }
 import time { Date }
 
-import ./helpers { CalendarDown, booking, day, days, down_from, opening, stage, visit }
+import ./helpers {
+  CalendarDown, booking, day, days, down_from, opening, reinspection, stage, visit,
+}
 
 fn weekdays(_jurisdiction: Str, on: Date) -> List<Opening> {
   if on.weekday() <= 5 { [opening("Okafor")] } else { [] }
@@ -93,4 +95,119 @@ test "saving and loading keeps the real days" {
   loaded = json.decode<Plan>(saved)
   expect loaded.failed_inspections("foundation") == [inspection(1, 1), inspection(2, 3)]
   expect loaded.passed_inspection("foundation") == inspection(5, 6)
+}
+
+test "a late pass moves the bookings that now come too soon, and those behind them" {
+  var plan = house()
+  expect plan.record_late_pass("foundation", day(1), day(3), days(4, 31), weekdays) == Report {
+    withdrawn: [okafor("framing", 2), okafor("insulation", 8)],
+    booked: [okafor("framing", 4), okafor("insulation", 8)],
+    unbooked: [],
+  }
+
+  expect plan.status("plumbing") == :booked(visit(10, "Okafor"))
+  expect plan.status("foundation") == :passed(visit(1, "Okafor"))
+  expect plan.passed_inspection("foundation") == inspection(1, 3)
+}
+
+test "a late failure's reinspection comes after its real day" {
+  var plan = house()
+  horizon = days(3, 31)
+  report = plan.record_failure("foundation", day(1), day(3), horizon, weekdays, real_day: day(3))
+  expect report.withdrawn == [okafor("framing", 2), okafor("insulation", 8), okafor("plumbing", 10)]
+  expect report.booked == [
+    reinspection("foundation", 4, "Okafor"),
+    okafor("framing", 5),
+    okafor("insulation", 8),
+    okafor("plumbing", 10),
+  ]
+
+  expect plan.failed_inspections("foundation") == [inspection(1, 3)]
+  expect plan.record_failure(
+    "foundation",
+    day(1),
+    day(3),
+    horizon,
+    weekdays,
+    real_day: day(3),
+  ) fails :wrong_day("foundation", day(4))
+}
+
+// Returns the saved plan once framing, which was booked for the 2nd, has passed on the 5th.
+fn saved_with_late_framing() -> Text {
+  var plan = house()
+  plan.record_pass("foundation", day(1))
+  report = plan.record_late_pass("framing", day(2), day(5), days(8, 31), weekdays)
+  expect report == Report { withdrawn: [], booked: [], unbooked: [] }
+  json.encode(plan)
+}
+
+test "a stage that's added to a loaded plan comes after the real day" {
+  var plan = json.decode<Plan>(saved_with_late_framing())
+  plan.add([stage("sheathing", ["framing"])])
+  expect plan.propose(days(1, 31), weekdays).booked == [okafor("sheathing", 9)]
+}
+
+test "a booking on the real day itself is too soon" {
+  var plan = house()
+  plan.record_pass("foundation", day(1))
+  report = plan.record_late_pass("framing", day(2), day(8), days(8, 31), weekdays)
+  expect report.withdrawn == [okafor("insulation", 8)]
+    and report.booked == [okafor("insulation", 9)]
+}
+
+test "a late pass leaves an unrelated booking on its real day, and reports what no longer fits" {
+  var plan = house([stage("driveway", ready: 3)])
+  expect plan.record_late_pass("foundation", day(1), day(3), days(4, 4), weekdays) == Report {
+    withdrawn: [okafor("framing", 2), okafor("insulation", 8)],
+    booked: [okafor("framing", 4)],
+    unbooked: [Unbooked { stage: "insulation", obstacle: :past_horizon }],
+  }
+
+  expect plan.bookings() == [okafor("driveway", 3), okafor("framing", 4), okafor("plumbing", 10)]
+}
+
+test "if the lookup fails, a late pass isn't recorded" {
+  var plan = house()
+  expect plan.record_late_pass(
+    "foundation",
+    day(1),
+    day(3),
+    days(4, 31),
+    (_, on) => down_from(1, on),
+  ) fails CalendarDown {}
+  expect plan.stand_in() == house().stand_in()
+}
+
+test "a file isn't loaded if its real day is before the booked day, or on a dependent's" {
+  edited = saved_with_late_framing().replace("2027-03-05", each("2027-03-08", "2027-03-01"))
+  expect json.decode<Plan>(edited) fails json.Error { .. }
+}
+
+test "nothing can follow an inspection on the calendar's last day" {
+  var plan = house()
+  last = Date { year: 9999, month: 12, day: 31 }
+  horizon = Horizon { first: day(1), last }
+  report = if each(true, false) {
+    plan.record_late_pass("foundation", day(1), last, horizon, weekdays)
+  } else {
+    plan.record_failure("foundation", day(1), day(2), horizon, weekdays, real_day: last)
+  }
+
+  expect report.withdrawn.size == 3 and plan.bookings() == []
+  expect json.decode<Plan>(json.encode(plan)).stand_in() == plan.stand_in()
+}
+
+test "a file from before there were real days still loads" {
+  saved = `{"jurisdiction":"Alder","stages":[`
+    + `{"name":"foundation","ready":"2027-03-01","depends_on":[],"failures":[],`
+    + `"status":{"passed":{"day":"2027-03-01","inspector":"Okafor","slot":"09:00:00"}}},`
+    + `{"name":"framing","ready":"2027-03-02","depends_on":["foundation"],"failures":[],`
+    + `"status":{"booked":{"day":"2027-03-02","inspector":"Okafor","slot":"09:00:00"}}},`
+    + `{"name":"insulation","ready":"2027-03-08","depends_on":["framing"],"failures":[],`
+    + `"status":{"booked":{"day":"2027-03-08","inspector":"Okafor","slot":"09:00:00"}}},`
+    + `{"name":"plumbing","ready":"2027-03-10","depends_on":["foundation"],"failures":[],`
+    + `"status":{"booked":{"day":"2027-03-10","inspector":"Okafor","slot":"09:00:00"}}}]}`
+
+  expect json.decode<Plan>(saved).passed_inspection("foundation") == inspection(1, 1)
 }
