@@ -204,6 +204,10 @@ pub fn Plan.record_late_pass<E>(
     report.keeps_in_step(result, old @schedule, @schedule, inspected: stage)
   }
 
+  claim if succeeds {
+    report.withdraws_what_has_to_move(result, old @schedule, stage, real_day)
+  }
+
   id = @find(stage)
   var pulled = copy @schedule
   pulled.pass(id, day, real_day)

@@ -9,13 +9,13 @@ import ./permits { Horizon, Opening, Plan }
 import ./schedule { Schedule, StageId }
 import ./sequencer
 
-// Whether a stage is booked or has passed before this day, and after every inspection that it
-// failed.
+// Whether a stage is booked or really passed before this day, and after the real day of every
+// inspection that it failed.
 spec fn is_cleared_before(schedule: Schedule, id: StageId, day: Date) -> Bool {
   schedule.stages.get(id) is some(entry)
+    and entry.comes_before(day)
     and entry.visit() is some(latest)
-    and latest.day < day
-    and every failure in entry.failures { failure.visit.day < latest.day }
+    and every failure in entry.failures { failure.real_day < latest.day }
 }
 
 // No stage is booked until everything behind it is cleared, however long the chain.

@@ -1,4 +1,6 @@
 // Tells the caller what a call withdrew and booked, and what it couldn't book.
+import time { Date }
+
 import ./calendar { Horizon, Visit }
 import ./schedule { Schedule, StageId, State }
 
@@ -154,6 +156,23 @@ pub spec fn withdraws_dependents(report: Report, before: Schedule, cause: Str) -
         and before.stages.find(booking.stage) is some(id)
         and id != cause_id {
       report.withdrawn.has(booking) == before.depends(id, cause_id)
+    }
+  }
+}
+
+// Whether the report withdraws the bookings that come too soon after a late pass, and all that
+// depend on those, and no others.
+pub spec fn withdraws_what_has_to_move(
+  report: Report,
+  before: Schedule,
+  late: Str,
+  real_day: Date,
+) -> Bool {
+  before.stages.find(late) is some(late_id) and every booking: Booking {
+    if has_booking(before, booking)
+        and before.stages.find(booking.stage) is some(id)
+        and id != late_id {
+      report.withdrawn.has(booking) == before.has_to_move(id, late_id, real_day)
     }
   }
 }

@@ -39,11 +39,12 @@ pub type Schedule {
     }
   }
 
-  // A stage has a visit only if all that it depends on has one on an earlier day.
+  // A stage has a visit only if all that it depends on is booked for an earlier day, or really
+  // passed on one.
   claim every stage: StageId {
     every needed: StageId {
       if @links.has(stage, needed) and @stages.at(stage).visit() is some(visit) {
-        @stages.at(needed).visit() is some(earlier) and earlier.day < visit.day
+        @stages.at(needed).comes_before(visit.day)
       }
     }
   }
@@ -66,10 +67,11 @@ pub type Schedule {
     }
   }
 
-  // A stage's visit is no sooner than its work is ready, and is on a later day than its failures.
+  // A stage's visit is no sooner than its work is ready, and is after the real days of its
+  // failures.
   claim every id: StageId {
     if @stages.get(id) is some(entry) and entry.visit() is some(visit) {
-      entry.ready <= visit.day and every failure in entry.failures { failure.visit.day < visit.day }
+      entry.ready <= visit.day and every failure in entry.failures { failure.real_day < visit.day }
     }
   }
 
@@ -79,7 +81,7 @@ pub type Schedule {
     every needed: StageId {
       if @links.has(stage, needed) {
         every failure in @stages.at(stage).failures {
-          @stages.at(needed).visit() is some(earlier) and earlier.day < failure.visit.day
+          @stages.at(needed).comes_before(failure.visit.day)
         }
       }
     }
@@ -88,7 +90,7 @@ pub type Schedule {
   claim every id: StageId {
     if @stages.get(id) is some(entry) {
       every at in 1..entry.failures.size {
-        entry.failures[at - 1].visit.day < entry.failures[at].visit.day
+        entry.failures[at - 1].real_day < entry.failures[at].visit.day
       }
     }
   }
@@ -128,6 +130,15 @@ pub fn Entry.holds(self, visit: Visit) -> Bool {
 }
 
 pub fn Entry.has_failed(self) -> Bool { not @failures.is_empty() }
+
+// Whether the stage is booked for an earlier day than this, or really passed on one.
+pub spec fn Entry.comes_before(self, day: Date) -> Bool {
+  match @status {
+    :unbooked => false
+    :booked(visit) => visit.day < day
+    :passed(pass) => pass.real_day < day
+  }
+}
 
 spec fn Entry.has_result(self) -> Bool { @status is :passed(_) or @failures.size > 0 }
 
@@ -223,8 +234,7 @@ pub fn Schedule.due_from(self, id: StageId) -> Int? {
   for done, needed in needs {
     invariant every day: Date {
       (first <= day.day_number())
-        == (own_first <= day.day_number()
-          and every it in needs[..done] { @has_visit_before(it, day) })
+        == (own_first <= day.day_number() and every it in needs[..done] { @comes_before(it, day) })
     }
 
     visit = try @stages.at(needed).visit()
@@ -420,6 +430,19 @@ pub spec fn Schedule.depends(self, id: StageId, on: StageId) -> Bool {
   }
 }
 
+// Whether a stage depends on `late`, and is booked on or before the day that it was really
+// inspected.
+pub spec fn Schedule.comes_too_soon(self, id: StageId, late: StageId, real_day: Date) -> Bool {
+  @depends(id, late) and @stages.get(id)?.status is some(:booked(visit)) and visit.day <= real_day
+}
+
+// Whether a stage comes too soon after `late`, or depends on one that does.
+pub spec fn Schedule.has_to_move(self, id: StageId, late: StageId, real_day: Date) -> Bool {
+  any soon: StageId {
+    @comes_too_soon(soon, late, real_day) and (id == soon or @depends(id, soon))
+  }
+}
+
 // Whether each booking and pass is as it was, apart from the bookings of `cause` and its
 // dependents.
 pub spec fn Schedule.spares_the_rest(self, before: Schedule, cause: StageId) -> Bool {
@@ -456,14 +479,14 @@ pub spec fn Schedule.has_used(self, visit: Visit) -> Bool {
 spec fn Schedule.allows(self, id: StageId, day: Date) -> Bool {
   @stages.get(id) is some(entry)
     and entry.ready <= day
-    and (every failure in entry.failures { failure.visit.day < day })
+    and (every failure in entry.failures { failure.real_day < day })
     and every needed: StageId {
-      if @links.has(id, needed) { @has_visit_before(needed, day) }
+      if @links.has(id, needed) { @comes_before(needed, day) }
     }
 }
 
-spec fn Schedule.has_visit_before(self, id: StageId, day: Date) -> Bool {
-  @stages.get(id) is some(entry) and entry.visit() is some(visit) and visit.day < day
+spec fn Schedule.comes_before(self, id: StageId, day: Date) -> Bool {
+  @stages.get(id) is some(entry) and entry.comes_before(day)
 }
 
 // Whether a stage is booked for `day`, the real day is no earlier, and all that the stage depends

@@ -1,7 +1,7 @@
 // Runs random projects, and checks each report against a contractor's own diary. The diary knows
 // only what the caller does, and its rules come from the words of SPEC.md and NOTES.md.
 import json
-import permits { Booking, Horizon, Opening, Plan, Report, Stage, Visit }
+import permits { Booking, Horizon, Inspection, Opening, Plan, Report, Stage, Visit }
 import random
 import time { Date }
 
@@ -10,12 +10,15 @@ import ./helpers { day, days, opening, stage }
 type Diary {
   stages: Map<Text, Stage> = Map(),
   booked: Map<Text, Visit> = Map(),
-  passed: Map<Text, Visit> = Map(),
-  failed: List<(Text, Visit)> = [],
+  passed: Map<Text, Inspection> = Map(),
+  failed: List<(Text, Inspection)> = [],
   // The stages' names, in the order of `Plan.stages`.
   order: List<Text> = [],
   // How many questions the lookup had been asked in this test, before the current step.
   earlier_questions: Size = 0,
+  // How many bookings that depended on a late pass were withdrawn by it, and how many were kept.
+  lost_to_late_passes: Int = 0,
+  kept_by_late_passes: Int = 0,
 }
 
 // Whether a stage depends on another, directly or not.
@@ -23,24 +26,33 @@ fn Diary.depends(self, name: Str, on: Str) -> Bool {
   @stages[name].depends_on.any(needed => needed == on or @depends(needed, on))
 }
 
-// The stage's booking or its pass.
-fn Diary.standing(self, name: Str) -> Visit? { @booked.get(name) else @passed.get(name) }
+// The day that the stage is booked for, or really passed on.
+fn Diary.standing(self, name: Str) -> Date? {
+  @booked.get(name)?.day else @passed.get(name)?.real_day
+}
 
-fn Diary.failures(self, name: Str) -> List<Visit> {
+// Lists the booked stages that are one of these, or depend on one.
+fn Diary.booked_from(self, causes: [Text]) -> List<Text> {
+  @booked.keys().filter(name => causes.any(cause => name == cause or @depends(name, cause)))
+}
+
+fn Diary.failures(self, name: Str) -> List<Inspection> {
   @failed.filter(failure => failure.0 == name).map(failure => failure.1)
 }
 
 fn Diary.visits(self) -> List<Visit> {
-  @booked.values() + @passed.values() + @failed.map(failure => failure.1)
+  @booked.values()
+    + @passed.values().map(pass => pass.visit)
+    + @failed.map(failure => failure.1.visit)
 }
 
 fn Diary.may_inspect(self, name: Str, on: Date) -> Bool {
   on >= @stages[name].ready
-    and @failures(name).all(failure => failure.day < on)
+    and @failures(name).all(failure => failure.real_day < on)
     and @stages.keys().filter(other => @depends(name, other)).all(other => {
-      @standing(other) is some(visit)
-        and visit.day < on
-        and @failures(other).all(failure => failure.day < on)
+      @standing(other) is some(earlier)
+        and earlier < on
+        and @failures(other).all(failure => failure.real_day < on)
     })
 }
 
@@ -82,9 +94,10 @@ fn is_earliest_first(bookings: [Booking]) -> Bool {
   bookings.map(booking => (booking.visit.day, booking.visit.slot)).is_sorted()
 }
 
-// Copies a report into the diary. `moved` is the stage that failed or was rescheduled, if any.
-fn Diary.follow(edit self, report: Report, moved: Str?, horizon: Horizon, calendar: [Visit]) {
-  lost = @booked.keys().filter(name => moved is some(it) and (name == it or @depends(name, it)))
+// Copies a report into the diary. `moved` has the stage that failed or was rescheduled, or those
+// that come too soon after a late pass.
+fn Diary.follow(edit self, report: Report, moved: [Text], horizon: Horizon, calendar: [Visit]) {
+  lost = @booked_from(moved)
   expect report.withdrawn.map(booking => booking.stage).sorted() == lost.sorted()
   for booking in report.withdrawn { expect @booked.swap_remove(booking.stage) == booking.visit }
 
@@ -126,8 +139,12 @@ fn Diary.check(self, plan: Plan) {
   expect Set.of(@visits()).size == @visits().size
   expect is_earliest_first(plan.bookings())
   expect Map.of(plan.bookings(), booking => (booking.stage, booking.visit)) == @booked
-  for name, visit in @passed { expect plan.status(name) == :passed(visit) }
-  for name, _ in @stages { expect plan.failures(name) == @failures(name) }
+  for name, pass in @passed { expect plan.status(name) == :passed(pass.visit) }
+  for name, _ in @stages {
+    expect plan.passed_inspection(name) == @passed.get(name)
+    expect plan.failed_inspections(name) == @failures(name)
+    expect plan.failures(name) == @failures(name).map(failure => failure.visit)
+  }
 }
 
 // Adds up to three stages, which the plan is given out of order.
@@ -184,11 +201,11 @@ fn take_step(edit plan: Plan, edit diary: Diary, edit rng: random.Rng, calendar:
     diary.stages.keys().any(other => diary.depends(name, other) and not diary.passed.has(other))
   match rng.below(8) {
     0 => add_stages(edit plan, edit diary, edit rng)
-    1 => diary.follow(plan.propose(horizon, lookup), none, horizon, calendar)
+    1 => diary.follow(plan.propose(horizon, lookup), [], horizon, calendar)
     2 => if not diary.passed.has(name) {
       report = plan.reschedule(name, ready, horizon, lookup)
       diary.stages[name].ready = ready
-      diary.follow(report, name, horizon, calendar)
+      diary.follow(report, [name], horizon, calendar)
     }
     else => if visit is some(inspected) {
       if on_hold {
@@ -197,14 +214,24 @@ fn take_step(edit plan: Plan, edit diary: Diary, edit rng: random.Rng, calendar:
       }
 
       _ = diary.booked.swap_remove(name)
+      real_day = if rng.below(2) == 0 { inspected.day.plus_days(rng.below(6)) } else { none }
+      inspection = Inspection { visit: inspected, real_day: real_day else inspected.day }
       if rng.below(2) == 0 {
-        plan.record_pass(name, inspected.day)
-        diary.passed[name] = inspected
-      } else {
-        report = plan.record_failure(name, inspected.day, ready, horizon, lookup)
-        diary.failed.push((name, inspected))
+        report = plan.record_failure(name, inspected.day, ready, horizon, lookup, real_day)
+        diary.failed.push((name, inspection))
         diary.stages[name].ready = ready
-        diary.follow(report, name, horizon, calendar)
+        diary.follow(report, [name], horizon, calendar)
+      } else if real_day is some(came_on) {
+        report = plan.record_late_pass(name, inspected.day, came_on, horizon, lookup)
+        diary.passed[name] = inspection
+        dependents = diary.booked_from([name])
+        diary.lost_to_late_passes += report.withdrawn.size
+        diary.kept_by_late_passes += dependents.size - report.withdrawn.size
+        too_soon = dependents.filter(other => diary.booked[other].day <= came_on)
+        diary.follow(report, too_soon, horizon, calendar)
+      } else {
+        plan.record_pass(name, inspected.day)
+        diary.passed[name] = inspection
       }
     }
   }
@@ -232,4 +259,10 @@ test "the random projects get far enough to pass and fail many inspections" {
   diaries = List.filled_by(20, seed => run_project(u64(seed)))
   expect diaries.sum(diary => diary.passed.size) >= 40
   expect diaries.sum(diary => diary.failed.size) >= 40
+}
+
+test "the random projects' late passes both withdraw and keep many dependent bookings" {
+  diaries = List.filled_by(60, seed => run_project(u64(seed)))
+  expect diaries.sum(diary => diary.lost_to_late_passes) >= 20
+  expect diaries.sum(diary => diary.kept_by_late_passes) >= 20
 }

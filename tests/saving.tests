@@ -111,6 +111,24 @@ fn histories(name: Str, depends_on: List<Text>) -> List<SavedStage> {
   all
 }
 
+// Lists a history as it is, and with each of its results a day early, a day late and two days late.
+fn with_real_days(history: SavedStage) -> List<SavedStage> {
+  var all: List<SavedStage> = [history]
+  for shift in [-1, 1, 2] {
+    if history.status is :passed(pass) {
+      all.push(SavedStage { ..history, passed_on: pass.day.plus_days(shift) })
+    }
+
+    for at, failure in history.failures {
+      var failed_on = history.failures.map(it => it.day)
+      failed_on[at] = failure.day.plus_days(shift) else panic("that's in 2027")
+      all.push(SavedStage { ..history, failed_on })
+    }
+  }
+
+  all
+}
+
 fn standing(stage: SavedStage) -> List<Visit> {
   match stage.status {
     :unbooked => []
@@ -120,13 +138,22 @@ fn standing(stage: SavedStage) -> List<Visit> {
 
 fn visits(stage: SavedStage) -> List<Visit> { stage.failures + standing(stage) }
 
+// Lists the day that each of `visits` was really on.
+fn real_days(stage: SavedStage) -> List<Date> {
+  (stage.failed_on else stage.failures.map(it => it.day))
+    + standing(stage).map(it => stage.passed_on else it.day)
+}
+
 // This is written from NOTES.md, and shares nothing with the loader.
 fn keeps_the_rules(first: SavedStage, second: SavedStage) -> Bool {
   both = visits(first) + visits(second)
   if Set.of(both).size < both.size { return false }
   for one in [first, second] {
-    on = visits(one).map(it => it.day)
-    if not on.is_sorted() or Set.of(on).size < on.size { return false }
+    real = real_days(one)
+    for at, booked in visits(one) {
+      if real[at] < booked.day or real[..at].any(earlier => earlier >= booked.day) { return false }
+    }
+
     if standing(one).any(it => it.day < one.ready) { return false }
   }
 
@@ -134,12 +161,12 @@ fn keeps_the_rules(first: SavedStage, second: SavedStage) -> Bool {
   has_result = not second.failures.is_empty() or second.status is :passed(_)
   first.status is not :unbooked
     and (first.status is :passed(_) or not has_result)
-    and visits(first).all(earlier => visits(second).all(later => earlier.day < later.day))
+    and real_days(first).all(earlier => visits(second).all(later => earlier < later.day))
 }
 
 test "a plan of two stages is loaded just if its history keeps the rules" {
   seconds = histories("b", ["a"]) + histories("b", [])
-  for first in histories("a", []) {
+  for first in histories("a", []).flat_map(history => with_real_days(history)) {
     for second in seconds {
       // The dependent stage is listed first, as it may be in a file that was edited by hand.
       loaded = Plan.from_stand_in(SavedPlan { jurisdiction: "Alder", stages: [second, first] })
