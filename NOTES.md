@@ -4,7 +4,8 @@
 None.
 
 ## Rules that must always hold
-1. No stage is booked on or before the day of any inspection it depends on.
+1. No stage is booked on or before the real day of any inspection it depends on, and no reinspection
+   on or before the real day of its failure. Without a real day, that's the booked day.
 2. No stage is booked while one of those inspections stands failed and has no reinspection booking.
 3. Every booking is on a day, and with an inspector, that the lookup reported as free.
 4. No inspector is given two bookings in the same slot.
@@ -14,6 +15,7 @@ None.
 8. If I cancel and book what each report says, the department's calendar matches the plan.
 9. No call, and no damaged file, crashes my program.
 10. No stage waits while a slot that would have done stays empty.
+11. A late pass costs me only the bookings that now come too soon, and those that depend on them.
 
 ## Other rules
 - A stage can be booked ahead of a pass, for a later day than everything it depends on. Its *result*
@@ -24,13 +26,19 @@ None.
 - The most urgent stage is a reinspection, then the one with the longest chain of stages behind it,
   then the first in `stages()`. It gets the first free opening in the lookup's list.
 - In one call, the lookup is asked about a day at most once, and only if a stage is due that day.
-- The slot of an inspection that took place is never used again.
+- The slot that was booked for an inspection that took place is never used again. A late one takes no
+  slot on its real day, which needn't be in the horizon or offered by the lookup.
+- A real day before the booked day is refused only if there's no other reason to refuse the result.
+- `record_late_pass` accepts the booked day as the real one. It then withdraws nothing, but still
+  books what it can.
 - `reschedule` gives a stage the same slot again if the lookup still offers it and it's the first
   that would do, so leave a declined slot out of the lookup.
-- A pass is final. It can't later be failed or rescheduled.
+- A pass is final. It can't later be failed or rescheduled, and no result's real day can be changed.
 - `record_failure` and `reschedule` replace the stage's ready day, even with an earlier one. They
   also try again to book every other stage that has no booking.
 - A stage can't be removed, and its dependencies are fixed once it's added. So a new hold point
   can't go in front of an existing stage.
+- A plan with no late inspection is saved with no real days. A file doesn't load if it has a real day
+  that belongs to no result, or has them for only some of a stage's failures.
 - If a list of stages has several cycles, the refusal names one of them.
 - Names of stages and inspectors are compared exactly, so "Ana" and "ana" are two inspectors.

@@ -183,7 +183,8 @@ pub fn Plan.record_pass(edit self, stage: Str, day: Date) fails Refusal {
 }
 
 // Records that a stage passed the inspection that was booked for `day`, and took place on
-// `real_day`. Then it books what it can, as `propose` does.
+// `real_day`. It withdraws each booking that depends on the stage and falls on or before the real
+// day, and all that depends on those. Then it books what it can, as `propose` does.
 //
 // If the lookup fails, the pass isn't recorded either.
 pub fn Plan.record_late_pass<E>(
@@ -217,7 +218,7 @@ pub fn Plan.record_late_pass<E>(
 // Records that a stage failed the inspection that was booked for `day`, and withdraws the bookings
 // of all that depends on it. Then it books the reinspection and the rest, as `propose` does.
 // `ready_again` is the earliest day on which the corrected work could be inspected. If the
-// inspector came late, `real_day` says when.
+// inspector came late, `real_day` says when, and the reinspection comes after that.
 //
 // If the lookup fails, the failed inspection isn't recorded either. To record it while the calendar
 // is down, pass a lookup that finds nobody, and call `propose` later.

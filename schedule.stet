@@ -125,6 +125,15 @@ pub fn Entry.visit(self) -> Visit? {
   }
 }
 
+// Returns the day that the stage is booked for, or really passed on.
+fn Entry.inspection_day(self) -> Date? {
+  match @status {
+    :unbooked => none
+    :booked(visit) => visit.day
+    :passed(pass) => pass.real_day
+  }
+}
+
 pub fn Entry.holds(self, visit: Visit) -> Bool {
   @visit() == visit or @failures.any(failure => failure.visit == visit)
 }
@@ -223,10 +232,10 @@ pub fn Schedule.due_from(self, id: StageId) -> Int? {
   for done, failure in entry.failures {
     invariant every day: Date {
       (first <= day.day_number())
-        == (entry.ready <= day and every it in entry.failures[..done] { it.visit.day < day })
+        == (entry.ready <= day and every it in entry.failures[..done] { it.real_day < day })
     }
 
-    first = max(first, failure.visit.day.day_number() + 1)
+    first = max(first, failure.real_day.day_number() + 1)
   }
 
   spec own_first = first
@@ -237,8 +246,8 @@ pub fn Schedule.due_from(self, id: StageId) -> Int? {
         == (own_first <= day.day_number() and every it in needs[..done] { @comes_before(it, day) })
     }
 
-    visit = try @stages.at(needed).visit()
-    first = max(first, visit.day.day_number() + 1)
+    inspected = try @stages.at(needed).inspection_day()
+    first = max(first, inspected.day_number() + 1)
   }
 
   first
@@ -263,6 +272,8 @@ pub fn Schedule.book(edit self, id: StageId, visit: Visit) {
   @stages.at(id).status = :booked(visit)
 }
 
+// Records a pass, and withdraws the bookings that come too soon after its real day, with all that
+// depends on them.
 pub fn Schedule.pass(edit self, id: StageId, day: Date, real_day: Date) fails Refusal {
   proved require @stages.has(id)
 
@@ -275,9 +286,18 @@ pub fn Schedule.pass(edit self, id: StageId, day: Date, real_day: Date) fails Re
       and @stages.at(id) == Entry { ..was, status: :passed(Inspection { visit, real_day }) }
   }
 
-  claim @changes_only(old self, id)
+  claim if succeeds { @is_pulled_back(old self, id) }
+  claim if fails { identical(self, old self) }
+  claim if real_day == day { @changes_only(old self, id) }
 
-  @stages.at(id).status = :passed(@inspection(id, day, real_day))
+  pass = @inspection(id, day, real_day)
+  too_soon = @links.lefts_of(id).filter(next => {
+    @stages.at(next).status is :booked(visit) and visit.day <= real_day
+  })
+
+  // Most passes withdraw nothing, and needn't look at every stage.
+  if not too_soon.is_empty() { @withdraw(too_soon) }
+  @stages.at(id).status = :passed(pass)
 }
 
 // Records a failure, which leaves the stage and all that depends on it unbooked.
@@ -311,16 +331,41 @@ pub fn Schedule.pull_back(edit self, id: StageId, ready: Date) {
   claim @stages.at(id) == Entry { ..(old @stages).at(id), status: :unbooked, ready }
   claim @is_pulled_back(old self, id)
 
-  @stages.at(id).status = :unbooked
+  @withdraw([id])
   @stages.at(id).ready = ready
+}
+
+// Withdraws the bookings of these stages, and of all that depends on them.
+fn Schedule.withdraw(edit self, causes: [StageId]) {
+  proved require every id in causes { @stages.has(id) and @stages.at(id).status is not :passed(_) }
+
+  claim @has_stages_of(old self)
+  claim every id: StageId {
+    if (old @stages).get(id) is some(was) {
+      loses = was.status is :booked(_) and (causes.has(id) or waits(@stages, @links, id))
+      @stages.get(id) == if loses { Entry { ..was, status: :unbooked } } else { was }
+    }
+  }
+
+  for done, id in causes {
+    invariant every other: StageId {
+      if @stages.has(other) {
+        was = (old @stages).at(other)
+        @stages.at(other)
+          == if causes[..done].has(other) { Entry { ..was, status: :unbooked } } else { was }
+      }
+    }
+
+    @stages.at(id).status = :unbooked
+  }
 
   // One pass is enough, since a stage is stored after all that it depends on.
   for position in 0..@stages.by_id.size() {
-    invariant @stages.at(id) == Entry { ..(old @stages).at(id), status: :unbooked, ready }
     invariant every other: StageId {
-      if @stages.has(other) and other != id {
+      if @stages.has(other) {
         was = (old @stages).at(other)
-        loses = @stages.by_id.position_of(other) < position and waits(@stages, @links, other)
+        loses = causes.has(other)
+          or (@stages.by_id.position_of(other) < position and waits(@stages, @links, other))
         @stages.at(other) == if loses { Entry { ..was, status: :unbooked } } else { was }
       }
     }
@@ -393,11 +438,14 @@ pub spec fn Schedule.has_stages_of(self, before: Schedule) -> Bool {
 }
 
 // Whether the stages other than `cause` are as they were, except that a booking is gone if it
-// depends on a stage that now has none.
+// depends on a stage that no longer comes before it.
 pub spec fn Schedule.is_pulled_back(self, before: Schedule, cause: StageId) -> Bool {
   every id: StageId {
     if before.stages.get(id) is some(was) and id != cause {
-      loses = was.status is :booked(_) and waits(@stages, @links, id)
+      loses = was.status is :booked(visit) and any needed: StageId {
+        @links.has(id, needed) and not @comes_before(needed, visit.day)
+      }
+
       @stages.get(id) == if loses { Entry { ..was, status: :unbooked } } else { was }
     }
   }
