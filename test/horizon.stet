@@ -14,7 +14,7 @@ const ana: Opening = Opening {
 }
 
 type Shape = chain | side_by_side | all_before_the_last
-type Call = propose | record_failure | reschedule
+type Call = propose | record_late_pass | record_failure | reschedule
 
 // Why most of the horizon goes by without a booking.
 type Delay = calendar_runs_out | calendar_opens_late | work_is_ready_late
@@ -50,6 +50,8 @@ fn plan_with(call: Call, shape: Shape, delay: Delay) -> Report fails Refusal {
   plan.add(project(shape, 1000, ready))
   match call {
     :propose => plan.propose(open_ended, (_, day) => openings(delay, day))
+    :record_late_pass =>
+      plan.record_late_pass("site", eve, start, open_ended, (_, day) => openings(delay, day))
     :record_failure =>
       plan.record_failure("site", eve, ready, open_ended, (_, day) => openings(delay, day))
     :reschedule => plan.reschedule("site", ready, open_ended, (_, day) => openings(delay, day))

@@ -1,5 +1,6 @@
 // Plans a development of 500 houses, with 20 stages each, over two years. That's far more than one
-// permit has. Then the inspection that they all depend on fails.
+// permit has. Then the inspection that they all depend on fails, and its reinspection passes a week
+// late.
 import json
 import permits { Horizon, Opening, Plan, Stage }
 import time { Date, TimeOfDay }
@@ -38,6 +39,18 @@ fn main() {
   confirm("every stage to be booked again", report.booked.size == stages.size)
   confirm("no slot to be used twice", Set.of(report.booked.map(b => b.visit)).size == stages.size)
   confirm("the plan to load", json.decode<Plan>(json.encode(plan)).bookings() == report.booked)
+
+  // Only the houses that were to start by the 9th have to move.
+  (booked_for, real_day) = (start.with_day(2), start.with_day(9))
+  started = report.booked.count(b => b.stage.ends_with("stage 0") and b.visit.day <= real_day)
+  late = plan.record_late_pass("grading", booked_for, real_day, horizon, weekdays)
+  confirm("120 houses to move", started == 120 and late.withdrawn.size == started * stages_each)
+  confirm("them to be booked again", late.booked.size == late.withdrawn.size)
+  confirm("nothing to come too soon", plan.bookings().all(b => b.visit.day > real_day))
+  confirm(
+    "the real day to load",
+    json.decode<Plan>(json.encode(plan)).stand_in() == plan.stand_in(),
+  )
 
   // One chain that's listed last stage first, so that sorting it goes as deep as it can.
   chain = List.filled_by(stages.size, n => Stage {
