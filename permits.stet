@@ -212,6 +212,7 @@ pub fn Plan.record_late_pass<E>(
   id = @find(stage)
   var pulled = copy @schedule
   pulled.pass(id, day, real_day)
+  proof schedule.passing_withdraws_what_has_to_move(@schedule, pulled, id, real_day)
   @rebook(pulled, horizon, lookup)
 }
 

@@ -25,27 +25,31 @@ pub data SavedPlan { jurisdiction: Text, stages: List<SavedStage> }
 pub fn save(schedule: Schedule) -> List<SavedStage> {
   claim is_saved_as(schedule, result)
 
-  schedule.ids().map(id => {
-    stage = stage_at(schedule, id)
-    entry = schedule.stages.at(id)
-    SavedStage {
-      name: stage.name,
-      ready: stage.ready,
-      depends_on: stage.depends_on,
-      failures: entry.failures.map(failure => failure.visit),
-      status: entry.status.as_booked(),
-      failed_on: if entry.failures.any(failure => failure.is_late()) {
-        entry.failures.map(failure => failure.real_day)
-      } else {
-        none
-      },
-      passed_on: if entry.status is :passed(pass) and pass.is_late() {
-        pass.real_day
-      } else {
-        none
-      },
-    }
-  })
+  schedule.ids().map(id => save_stage(schedule, id))
+}
+
+fn save_stage(schedule: Schedule, id: StageId) -> SavedStage {
+  require schedule.stages.has(id)
+
+  claim schedule.stages.find(result.name) == id and result.has_no_stray_day()
+  claim result.entry() == schedule.stages.at(id)
+  claim depends_on_just(schedule, result.name, result.depends_on)
+
+  stage = stage_at(schedule, id)
+  entry = schedule.stages.at(id)
+  SavedStage {
+    name: stage.name,
+    ready: stage.ready,
+    depends_on: stage.depends_on,
+    failures: entry.failures.map(failure => failure.visit),
+    status: entry.status.as_booked(),
+    failed_on: if entry.failures.any(failure => failure.is_late()) {
+      entry.failures.map(failure => failure.real_day)
+    } else {
+      none
+    },
+    passed_on: if entry.status is :passed(pass) and pass.is_late() { pass.real_day } else { none },
+  }
 }
 
 // Replays each stage's history through the calls that made it, so data that breaks one of the
@@ -123,8 +127,14 @@ fn replay(edit schedule: Schedule, id: StageId, saved: SavedStage) -> Bool {
     :unbooked => true
     :booked(visit) => try_book(edit schedule, id, visit)
     :passed(visit) => {
+      spec start = schedule
       if not try_book(edit schedule, id, visit) { return false }
+      spec booked = schedule
       schedule.pass(id, visit.day, saved.passed_on else visit.day) catch _ { return false }
+
+      // Nor does a late pass, for the same reason.
+      proof pulling_back_spares_the_rest(booked, schedule, id)
+      proof pulling_back_reaches_every_dependent(booked, start, id)
       true
     }
   }
@@ -142,7 +152,7 @@ fn try_book(edit schedule: Schedule, id: StageId, visit: Visit) -> Bool {
 pub spec fn is_saved_as(schedule: Schedule, saved: [SavedStage]) -> Bool {
   (every stage in saved {
     schedule.entry(stage.name) == stage.entry()
-      and stage.real_days_match_results()
+      and stage.has_no_stray_day()
       and depends_on_just(schedule, stage.name, stage.depends_on)
   })
     and every name: Text {
@@ -150,6 +160,12 @@ pub spec fn is_saved_as(schedule: Schedule, saved: [SavedStage]) -> Bool {
         any stage in saved { stage.name == name }
       }
     }
+}
+
+// Whether `entry` uses each of the saved real days, and has to fill no gap among them.
+spec fn SavedStage.has_no_stray_day(self) -> Bool {
+  (if @failed_on is some(days) { days == @entry().failures.map(failure => failure.real_day) })
+    and if @passed_on is some(day) { @entry().status is :passed(pass) and pass.real_day == day }
 }
 
 spec fn SavedStage.entry(self) -> Entry {

@@ -103,7 +103,12 @@ pub type Schedule {
     }
   }
 
+// Leaves out a pass's real day.
 pub fn State.as_booked(self) -> Status {
+  claim (result is :unbooked) == (self is :unbooked)
+  claim if self is :booked(visit) { result == :booked(visit) }
+  claim if self is :passed(pass) { result == :passed(pass.visit) }
+
   match self {
     :unbooked => :unbooked
     :booked(visit) => :booked(visit)
@@ -291,13 +296,22 @@ pub fn Schedule.pass(edit self, id: StageId, day: Date, real_day: Date) fails Re
   claim if real_day == day { @changes_only(old self, id) }
 
   pass = @inspection(id, day, real_day)
-  too_soon = @links.lefts_of(id).filter(next => {
-    @stages.at(next).status is :booked(visit) and visit.day <= real_day
-  })
+  too_soon = @dependents_booked_by(id, real_day)
+  prove if too_soon.size > 0 { too_soon.has(too_soon[0]) and day < real_day }
 
   // Most passes withdraw nothing, and needn't look at every stage.
   if not too_soon.is_empty() { @withdraw(too_soon) }
   @stages.at(id).status = :passed(pass)
+}
+
+// Lists the stages that depend directly on this one, and are booked on or before this day.
+fn Schedule.dependents_booked_by(self, id: StageId, day: Date) -> List<StageId> {
+  claim every next: StageId {
+    result.has(next)
+      == (@links.has(next, id) and @stages.at(next).status is :booked(visit) and visit.day <= day)
+  }
+
+  @links.lefts_of(id).filter(next => @stages.at(next).status is :booked(visit) and visit.day <= day)
 }
 
 // Records a failure, which leaves the stage and all that depends on it unbooked.
@@ -387,6 +401,11 @@ fn Schedule.withdraw(edit self, causes: [StageId]) {
 // days.
 fn Schedule.inspection(self, id: StageId, day: Date, real_day: Date) -> Inspection fails Refusal {
   require @stages.has(id)
+
+  claim succeeds == @can_have_result(id, day, real_day)
+  claim if succeeds {
+    @stages.at(id).status == :booked(result.visit) and result.real_day == real_day
+  }
 
   name = @stages.name_of(id)
   visit = match @stages.at(id).status {

@@ -68,3 +68,108 @@ pub proof fn pulling_back_reaches_every_dependent(
     dependent_is_unbooked(before, after, cause, id)
   }
 }
+
+proof fn dependent_follows_pass(
+  before: Schedule,
+  after: Schedule,
+  late: StageId,
+  real_day: Date,
+  id: StageId,
+) {
+  require after.has_stages_of(before), after.passed_on(late, real_day)
+  require before.stages.has(id)
+  decreases before.position(id)
+
+  claim if before.depends(id, late) and after.stages.at(id).visit() is some(visit) {
+    real_day < visit.day
+  }
+
+  prove every needed: StageId {
+    if before.links.has(id, needed)
+        and before.depends(needed, late)
+        and after.stages.at(needed).visit() is some(visit) {
+      real_day < visit.day
+    }
+  } by {
+    dependent_follows_pass(before, after, late, real_day, needed)
+  }
+}
+
+proof fn lost_booking_had_to_move(
+  before: Schedule,
+  after: Schedule,
+  late: StageId,
+  real_day: Date,
+  id: StageId,
+) {
+  require after.has_stages_of(before),
+    after.is_pulled_back(before, late),
+    after.passed_on(late, real_day)
+  require before.stages.has(id)
+  decreases before.position(id)
+
+  claim if is_lost(before, after, id) { before.has_to_move(id, late, real_day) }
+
+  prove every needed: StageId {
+    if before.links.has(id, needed) and is_lost(before, after, needed) {
+      before.has_to_move(id, late, real_day)
+    }
+  } by {
+    lost_booking_had_to_move(before, after, late, real_day, needed)
+  }
+
+  prove if is_lost(before, after, id)
+      and before.links.has(id, late)
+      and not after.comes_before(late, (before.stages.at(id).visit()?.day else real_day)) {
+    before.comes_too_soon(id, late, real_day)
+  }
+}
+
+pub proof fn passing_withdraws_what_has_to_move(
+  before: Schedule,
+  after: Schedule,
+  late: StageId,
+  real_day: Date,
+) {
+  require after.has_stages_of(before),
+    after.is_pulled_back(before, late),
+    after.passed_on(late, real_day)
+
+  claim every id: StageId {
+    if before.stages.get(id)?.status is some(:booked(_)) {
+      after.is_unbooked(id) == before.has_to_move(id, late, real_day)
+    }
+  }
+
+  prove every soon: StageId {
+    if before.stages.has(soon) and before.comes_too_soon(soon, late, real_day) {
+      after.stages.get(soon)?.status == :unbooked
+    }
+  } by {
+    dependent_follows_pass(before, after, late, real_day, soon)
+  }
+
+  prove every soon: StageId {
+    every id: StageId {
+      if before.stages.has(id)
+          and before.comes_too_soon(soon, late, real_day)
+          and before.depends(id, soon) {
+        after.stages.get(id)?.status == :unbooked
+      }
+    }
+  } by {
+    if before.comes_too_soon(soon, late, real_day) {
+      pulling_back_reaches_every_dependent(before, after, soon)
+    }
+  }
+
+  prove every id: StageId {
+    if is_lost(before, after, id) { before.has_to_move(id, late, real_day) }
+  } by {
+    lost_booking_had_to_move(before, after, late, real_day, id)
+  }
+}
+
+spec fn Schedule.passed_on(self, id: StageId, real_day: Date) -> Bool {
+  @stages.get(id)?.status is some(:passed(pass)) and pass.real_day == real_day
+}
