@@ -2,8 +2,8 @@
 
 A Stet package that orders a building project's inspections around its hold points. You give it the
 stages and a lookup that says which inspectors are free. It proposes a booking for each stage, plans
-again when an inspection fails, and reports what it can't book. It books nothing with the department
-itself: you do that, from its reports.
+again when an inspection fails or is late, and reports what it can't book. It books nothing with the
+department itself: you do that, from its reports.
 
 Add it to your project with `stet add PATH/TO/THIS/FOLDER local/permits`.
 
@@ -59,23 +59,35 @@ demo/main.stet plans a whole house.
 | `Plan.new(jurisdiction, stages)` | Starts a plan. It refuses a repeated name, an unknown dependency or a cycle. |
 | `add(stages)` | Adds more stages, which may depend on those already there. |
 | `propose(horizon, lookup)` | Books each stage that has no booking, and leaves the other bookings alone. |
-| `record_pass(stage, day)` | Records that the inspection booked for that day passed. |
-| `record_failure(stage, day, ready_again, horizon, lookup)` | Records that it failed, withdraws the bookings that depend on it, and books the reinspection and the rest. |
+| `record_pass(stage, day)` | Records that the inspection booked for that day passed on that day. |
+| `record_late_pass(stage, day, real_day, horizon, lookup)` | Records that it passed on a later day, withdraws the bookings that now come too soon and those that depend on them, and books what it can. |
+| `record_failure(stage, day, ready_again, horizon, lookup)` | Records that it failed, withdraws the bookings that depend on it, and books the reinspection and the rest. If the inspector came late, add `real_day:`. |
 | `reschedule(stage, ready, horizon, lookup)` | Withdraws and books again in the same way, but with no result: the work slipped, the slot was declined or nobody came. |
-| `stages()`, `bookings()`, `status(stage)`, `failures(stage)` | Read the plan. |
+| `stages()`, `bookings()`, `status(stage)`, `failures(stage)` | Read the plan. They give each inspection as it was booked. |
+| `passed_inspection(stage)`, `failed_inspections(stage)` | Read the results, each with the `visit` that was booked and its `real_day`. |
 | `json.encode(plan)`, `json.decode<Plan>(text)` | Save and load it. |
 
 - **Reports.** A call that books returns `withdrawn`, `booked` and `unbooked`. Cancel the withdrawn
   bookings first, since a new one may reuse a slot.
+- **If the inspector comes late,** name the booked day, so that a result that's sent twice is
+  refused, and give the real day as well. Whatever has to follow the inspection then follows the real
+  day. One before the booked day is refused with `before_booked_day`.
+  ```stet
+  // The foundation was booked for the 1st, and passed on the 3rd.
+  report = plan.record_late_pass("foundation", march(1), march(3), horizon, lookup)
+
+  // Or it failed on the 3rd, and will be put right by the 5th.
+  report = plan.record_failure("foundation", march(1), march(5), horizon, lookup, real_day: march(3))
+  ```
 - **The horizon** is the first and last day for new bookings. The package has no clock, so start it
   on the first day that you can still book. If nobody is free, your lookup is asked about every day
   up to the last, so end it where the department's calendar does if asking is slow.
 - **The lookup** may read a calendar from memory, a file or a `readonly` port, and may print. The
   compiler refuses one that changes anything else. It also refuses any HTTP request, even a GET, so
   fetch a web calendar before the call.
-- **If the lookup fails,** your call fails with the same failure and the plan is unchanged, so
-  `record_failure` has recorded nothing. To record a failure while the calendar is down, pass
-  `(_, _) => []` as the lookup, and call `propose` later.
+- **If the lookup fails,** your call fails with the same failure and the plan is unchanged, so no result
+  has been recorded. To record one while the calendar is down, pass `(_, _) => []` as the lookup, and
+  call `propose` later.
 - **A slot** is a day and a starting time, with no length, and a plan only knows its own bookings.
   Your lookup has to leave out slots that overlap, and those that other plans have taken.
 - **With a live calendar.** A withdrawn slot is used again only if the lookup offers it, and a live
@@ -95,12 +107,13 @@ demo/main.stet plans a whole house.
 ## What's proved
 **Bookings**
 - No stage is booked on or before the day of any inspection it depends on, directly or through other
-  stages, or while one of those stands failed with no reinspection booked.
+  stages, or while one of those stands failed with no reinspection booked. For an inspection that has
+  taken place, that's its real day, which is never before its booked day.
 - Each new booking is within the horizon, on a day and in an inspector's slot that the lookup
   offered for the plan's jurisdiction during that call. That includes one that the call withdrew and
   made again.
-- No two of a plan's stages have the same inspector in the same slot, counting past inspections. A
-  reinspection is on a later day than the failures before it.
+- No two of a plan's stages have the same inspector in the same slot, counting the slots that were
+  booked for past inspections. A reinspection is after the real days of the failures before it.
 - No booking is before its stage's ready day, and no stage has a result until all that it depends on
   has passed.
 - A call that books gives each unbooked stage the first day that it can. It passes over a day of the
@@ -111,27 +124,33 @@ demo/main.stet plans a whole house.
 - `new` and `add` give the plan just the stages in your list, unbooked, with just their ready days
   and dependencies. No later call changes a stage's dependencies.
 - `propose` only adds bookings.
-- `record_pass` turns the stage's booking into a pass, and changes nothing else.
-- `record_failure` adds the stage's booking to its failures. It and `reschedule` keep the ready day
-  that you give them, and otherwise change only bookings. They leave alone every booking of another
-  stage that doesn't depend on this one.
-- A result is accepted just if the stage is booked for that day and all that it depends on has
-  passed, and a rescheduling just if there's such a stage and it hasn't passed. Apart from those
-  refusals, a call that books fails only if your lookup does.
+- `record_pass` turns the stage's booking into a pass on that day, and changes nothing else.
+- `record_late_pass` turns it into a pass on the real day, and otherwise changes only bookings.
+- `record_failure` adds the stage's booking to its failures, with the real day if you give one and
+  the booked day if you don't. It and `reschedule` keep the ready day that you give them, and
+  otherwise change only bookings. They leave alone every booking of another stage that doesn't depend
+  on this one.
+- A result is accepted just if the stage is booked for that day, the real day is no earlier, and all
+  that the stage depends on has passed. A rescheduling is accepted just if there's such a stage and
+  it hasn't passed. Apart from those refusals, a call that books fails only if your lookup does.
 - A call that fails leaves the plan as it was.
 
 **Reports and reading**
 - If you hold the plan's bookings, cancel a report's `withdrawn` and make its `booked`, you hold the
   plan's bookings again. Neither list repeats a stage, and you're never told to cancel a booking
-  that you don't hold, or the inspection that just failed.
+  that you don't hold, or the inspection that just took place.
 - `withdrawn` has the booking of every stage that depends on the one that failed or was rescheduled,
   however long the chain, and a rescheduled stage's own. It has no others.
+- After a late pass, `withdrawn` has each booking that depends on the stage and is on or before the
+  real day, and every booking that depends on one of those. It has no others.
 - A report's unbooked stages are exactly the plan's.
-- `stages`, `bookings`, `status` and `failures` give what's in the plan, and leave nothing out.
+- `stages`, `bookings`, `status`, `failures`, `passed_inspection` and `failed_inspections` give
+  what's in the plan, and leave out no stage, booking or result.
 
 **Saving and loading**
-- A `SavedPlan` has all of the plan's stages, dependencies, bookings and results. If one loads, the
-  plan has exactly what was in it, and keeps the rules on order, ready days and slots.
+- A `SavedPlan` has all of the plan's stages, dependencies, bookings, results and real days. If one
+  loads, the plan has exactly what was in it, and keeps the rules on order, ready days and slots. A
+  result with no saved real day is loaded as being on its booked day.
 
 **Panics**
 - No call panics or runs forever, and nor does saving a plan, or loading any text as one. A damaged
@@ -156,8 +175,9 @@ cases test that:
 - the compiler refuses a lookup that writes a file
 - a list of stages is refused only for a repeated name, an unknown dependency or a real cycle
 - a `SavedPlan` comes back from JSON as it was, and loads if it keeps the rules
+- files from before there were real days still load
 
 Time grows with the number of stages times the number of stages and dependencies, plus one question
 to your lookup for each day that a stage waits for an inspector. test/large.stet plans 10,000
-stages, plans them again after a failure, and saves and loads them, in about 2 seconds and 25 MB.
-test/horizon.stet tries horizons that run to the year 9999.
+stages, plans them again after a failure and after a late pass, and saves and loads them, in about 2
+seconds and 35 MB. test/horizon.stet tries horizons that run to the year 9999.
