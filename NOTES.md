@@ -14,8 +14,14 @@ None.
 7. A failure costs me only the bookings that depend on it, and never a pass.
 8. If I cancel and book what each report says, the department's calendar matches the plan.
 9. No call, and no damaged file, crashes my program.
-10. No stage waits while a slot that would have done stays empty.
-11. A late pass costs me only the bookings that now come too soon, and those that depend on them.
+10. No stage waits while a slot that would have done stays empty. That's judged when it's booked: a
+    booking that could now be earlier stays until I reschedule it.
+11. A late pass costs me only the bookings that now come too soon, and those that depend on them. A
+    booking that has lost part of its wait comes too soon.
+12. A stage that has had no result is never booked with less than its full wait after each inspection
+    that it depends on.
+13. Changing a wait or the crew's calendar costs me only the bookings that now come too soon, and
+    those that depend on them. It never undoes a result.
 
 ## Other rules
 - A stage can be booked ahead of a pass, for a later day than everything it depends on. Its *result*
@@ -24,7 +30,8 @@ None.
 - There's no search for a better arrangement, and no booking is moved to make room. So with very few
   slots, a stage or even a reinspection can be left unbooked though another arrangement would fit.
 - The most urgent stage is a reinspection, then the one with the longest chain of stages behind it,
-  then the first in `stages()`. It gets the first free opening in the lookup's list.
+  then the first in `stages()`. It gets the first free opening in the lookup's list. Each link of a
+  chain counts as 1 plus the number in its wait, of either kind.
 - In one call, the lookup is asked about a day at most once, and only if a stage is due that day.
 - The slot that was booked for an inspection that took place is never used again. A late one takes no
   slot on its real day, which needn't be in the horizon or offered by the lookup.
@@ -40,5 +47,13 @@ None.
   can't go in front of an existing stage.
 - A plan with no late inspection is saved with no real days. A file doesn't load if it has a real day
   that belongs to no result, or has them for only some of a stage's failures.
+- A wait of 0 is no wait, so `stages()` and saved plans leave it out. It's still refused if it's on
+  something that isn't a direct dependency, or is one of two on the same dependency.
+- `stages()` lists a stage's waits in the order of its dependencies. The crew's calendar reads back
+  just as it was given, with any repeats.
+- A stage that has failed still takes a new wait, and its waits still read back. They have no effect.
+- A wait that's wrong in several ways is refused for its length first, then for what it's on, and
+  then for being a second one.
+- A plan with no waits and the usual crew's calendar is saved with neither.
 - If a list of stages has several cycles, the refusal names one of them.
 - Names of stages and inspectors are compared exactly, so "Ana" and "ana" are two inspectors.
