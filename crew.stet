@@ -1,6 +1,8 @@
 // Counts the days that a crew has for its work between two inspections.
 import time { Date, DayNumber }
 
+import ./refusal { Refusal }
+
 pub type Weekday = monday | tuesday | wednesday | thursday | friday | saturday | sunday
 
 // A work day is in the working week, and isn't a day off. This has no bearing on which days an
@@ -29,9 +31,8 @@ pub type Crew {
   lost_days: List<DayNumber>,
 }
 
-// Returns none if the working week has no days.
-pub fn Crew.of(calendar: CrewCalendar) -> Crew? {
-  if calendar.working_week.is_empty() { return none }
+pub fn Crew.of(calendar: CrewCalendar) -> Crew fails Refusal {
+  if calendar.working_week.is_empty() { fail :empty_working_week }
 
   works = Weekday.all.map(weekday => calendar.working_week.has(weekday))
   var lost_days =

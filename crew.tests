@@ -1,8 +1,7 @@
 fn date(text: Str) -> Date { Date.parse(text) else panic("{text} isn't a date") }
 
 fn first_date(calendar: CrewCalendar, gap: Gap, inspected: Date) -> Date? {
-  crew = Crew.of(calendar) else panic("the week has no days")
-  inspected.plus_days(crew.first_day_after(gap, inspected) - inspected.day_number())
+  inspected.plus_days(Crew.of(calendar).first_day_after(gap, inspected) - inspected.day_number())
 }
 
 // Goes through the days one at a time, as a contractor would on a wall calendar.
@@ -27,7 +26,9 @@ test "a gap counts neither inspection's day, and may end on any day" {
   expect first_date(usual, Gap { days: 4, kind: :calendar }, tuesday) == date("2027-03-14")
 }
 
-test "a working week needs a day" { expect Crew.of(CrewCalendar { working_week: [] }) is none }
+test "a working week needs a day" {
+  expect Crew.of(CrewCalendar { working_week: [] }) fails :empty_working_week
+}
 
 test "every working week is counted as it would be by hand, near the first and last dates too" {
   start = date(each("0000-01-01", "1969-12-20", "2027-03-01", "9999-12-10"))

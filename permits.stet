@@ -9,6 +9,7 @@ import json { Json }
 import time { Date }
 
 import ./calendar
+import ./crew { Crew }
 import ./refusal
 import ./report
 import ./saving
@@ -27,6 +28,10 @@ pub type Unbooked = report.Unbooked
 pub type Report = report.Report
 pub type Refusal = refusal.Refusal
 pub type Stage = stages.Stage
+pub type Wait = stages.Wait
+pub type DayKind = crew.DayKind
+pub type Weekday = crew.Weekday
+pub type CrewCalendar = crew.CrewCalendar
 pub type SavedStage = saving.SavedStage
 pub type SavedPlan = saving.SavedPlan
 
@@ -54,16 +59,21 @@ pub Plan is StandIn {
 }
 
 // Starts a plan in which nothing is booked. The stages may be listed in any order.
-pub fn Plan.new(jurisdiction: Str, project: [Stage]) -> Plan fails Refusal {
+pub fn Plan.new(
+  jurisdiction: Str,
+  project: [Stage],
+  crew_calendar: CrewCalendar = CrewCalendar {},
+) -> Plan fails Refusal {
   claim if succeeds {
     every stage in project { has_stage(result.schedule, stage) }
   }
 
   claim if succeeds {
-    result.jurisdiction == jurisdiction and adds_only(result.schedule, Schedule.new(), project)
+    result.jurisdiction == jurisdiction
+      and adds_only(result.schedule, Schedule.new(result.schedule.crew), project)
   }
 
-  Plan { jurisdiction, schedule: with_stages(Schedule.new(), project) }
+  Plan { jurisdiction, schedule: with_stages(Schedule.new(Crew.of(crew_calendar)), project) }
 }
 
 // Adds stages, which may depend on each other and on those that the plan already has.
@@ -88,6 +98,12 @@ pub fn Plan.stages(self) -> List<Stage> {
   }
 
   @schedule.ids().map(id => stage_at(@schedule, id))
+}
+
+pub fn Plan.crew_calendar(self) -> CrewCalendar {
+  claim result == @schedule.crew.calendar
+
+  @schedule.crew.calendar
 }
 
 pub fn Plan.status(self, stage: Str) -> Status fails Refusal {

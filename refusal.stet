@@ -1,6 +1,6 @@
 import time { Date }
 
-// Why a plan refused a call. Each case begins with the stage that it's about.
+// Why a plan refused a call. A case that's about a stage begins with it.
 pub type Refusal =
   | duplicate_stage(Text)
   | unknown_dependency(stage: Text, needed: Text)
@@ -12,6 +12,10 @@ pub type Refusal =
   | wrong_day(stage: Text, booked_for: Date)
   | on_hold(stage: Text, not_passed: Text)
   | before_booked_day(stage: Text, booked_for: Date)
+  | wait_out_of_range(stage: Text, days: Int)
+  | not_a_dependency(stage: Text, after: Text)
+  | duplicate_wait(stage: Text, after: Text)
+  | empty_working_week
 
 Refusal is Shown {
   fn text(self) -> Text {
@@ -26,6 +30,11 @@ Refusal is Shown {
       :on_hold(stage, not_passed) => "{stage} can't be inspected until {not_passed} has passed"
       :before_booked_day(stage, booked_for) =>
         "{stage} can't have been inspected before its booked day, {booked_for}"
+      :wait_out_of_range(stage, days) => "{stage} can wait 0 to 999 days, but not {days}"
+      :not_a_dependency(stage, after) =>
+        "{stage} can't wait after {after}, which isn't one of its direct dependencies"
+      :duplicate_wait(stage, after) => "{stage} has more than one wait after {after}"
+      :empty_working_week => "the working week has no days"
     }
   }
 }

@@ -11,7 +11,7 @@ pub type Obstacle =
   // This stage, which it depends on, has no booking either.
   | waits_for(Text)
   // The horizon ends before the work is ready, or before the day after an inspection it must
-  // follow.
+  // follow, or before a wait is over.
   | past_horizon
   // On each day that would do, the lookup offered no slot that the plan hadn't used.
   | no_inspector

@@ -2,6 +2,7 @@
 import time { Date }
 
 import ./calendar { Inspection, Visit }
+import ./crew { Crew, CrewCalendar }
 import ./schedule {
   Entry, Schedule, StageId, Status, pulling_back_reaches_every_dependent,
   pulling_back_spares_the_rest,
@@ -65,7 +66,7 @@ pub fn restore(saved: [SavedStage]) -> Schedule? {
     depends_on: stage.depends_on,
   })
 
-  var schedule = with_stages(Schedule.new(), listed) catch _ { return none }
+  var schedule = with_stages(Schedule.new(Crew.of(CrewCalendar {})), listed) catch _ { return none }
   by_name = Map.of(saved, stage => (stage.name, stage))
   spec fresh = schedule
   ids = schedule.ids()

@@ -4,6 +4,7 @@ import idmap { Id, ManyToMany, NamedIdMap }
 import time { Date }
 
 import ./calendar { Inspection, Visit }
+import ./crew { Crew, Gap }
 import ./refusal { Refusal }
 
 part proofs/schedule
@@ -25,8 +26,9 @@ pub type StageId = Id<Entry>
 
 pub type Schedule {
   pub readonly stages: NamedIdMap<Text, Entry> = NamedIdMap.new(),
-  // Links each stage, on the left, to those that it depends on.
-  pub readonly links: ManyToMany<Entry, Entry, ()> = ManyToMany.new(),
+  // Links each stage, on the left, to those that it depends on. A link holds the stage's wait.
+  pub readonly links: ManyToMany<Entry, Entry, Gap> = ManyToMany.new(),
+  pub readonly crew: Crew,
 }
   claim @links.joins(@stages.by_id, @stages.by_id)
 
@@ -154,7 +156,7 @@ pub spec fn Entry.comes_before(self, day: Date) -> Bool {
   }
 }
 
-spec fn Entry.has_result(self) -> Bool { @status is :passed(_) or @failures.size > 0 }
+fn Entry.has_result(self) -> Bool { @status is :passed(_) or @has_failed() }
 
 // Whether a stage has this visit as a booking, a pass or a failure. A late inspection holds the
 // slot that was booked, and none on its real day.
@@ -165,10 +167,10 @@ spec fn holds(stages: NamedIdMap<Text, Entry>, id: StageId, visit: Visit) -> Boo
       or any failure in entry.failures { failure.visit == visit })
 }
 
-pub fn Schedule.new() -> Schedule {
+pub fn Schedule.new(crew: Crew) -> Schedule {
   claim every name: Text { result.stages.find(name) is none }
 
-  Schedule {}
+  Schedule { crew }
 }
 
 // Lists the stages, each after all that it depends on.
@@ -212,8 +214,15 @@ pub fn Schedule.add(edit self, name: Str, ready: Date, needs: [StageId]) -> Stag
   claim @keeps_all_of(old self)
 
   id = try @stages.add(name, Entry { ready })
-  for needed in needs { _ = @links.add(id, needed, ()) }
+  for needed in needs { _ = @links.add(id, needed, Gap {}) }
   id
+}
+
+// Replaces a stage's wait after one that it depends on.
+pub fn Schedule.set_gap(edit self, id: StageId, needed: StageId, gap: Gap) {
+  proved require @links.has(id, needed)
+
+  @links.at(id, needed) = gap
 }
 
 // Returns true if the stage needs a booking, and nothing holds it back from this day.
@@ -252,7 +261,8 @@ pub fn Schedule.due_from(self, id: StageId) -> Int? {
     }
 
     inspected = try @stages.at(needed).inspection_day()
-    first = max(first, inspected.day_number() + 1)
+    gap = if entry.has_result() { Gap {} } else { @links.at(id, needed) }
+    first = max(first, @crew.first_day_after(gap, inspected))
   }
 
   first
@@ -428,7 +438,7 @@ fn Schedule.inspection(self, id: StageId, day: Date, real_day: Date) -> Inspecti
 // Whether a stage depends on one that has no booking.
 spec fn waits(
   stages: NamedIdMap<Text, Entry>,
-  links: ManyToMany<Entry, Entry, ()>,
+  links: ManyToMany<Entry, Entry, Gap>,
   id: StageId,
 ) -> Bool {
   any needed: StageId {

@@ -1,6 +1,7 @@
 // Checks the caller's list of stages, and adds it to a schedule.
 import time { Date }
 
+import ./crew { DayKind, Gap, WaitDays }
 import ./order
 import ./refusal { Refusal }
 import ./schedule { Entry, Schedule, StageId }
@@ -11,7 +12,13 @@ pub data Stage {
   ready: Date,
   // The names of the stages whose inspections have to pass first.
   depends_on: List<Text> = [],
+  // The time that the work takes. There may be one wait for each of `depends_on`.
+  waits: List<Wait> = [],
 }
+
+// This many days of this kind have to lie between the inspection of the stage called `after` and
+// this stage's, counting neither. It no longer applies once this stage has had a result.
+pub data Wait { after: Text, days: Int, kind: DayKind }
 
 // Returns the schedule with these stages added. They may be listed in any order.
 pub fn with_stages(schedule: Schedule, stages: [Stage]) -> Schedule fails Refusal {
@@ -46,6 +53,37 @@ pub fn stage_at(schedule: Schedule, id: StageId) -> Stage {
     name: schedule.stages.name_of(id),
     ready: schedule.stages.at(id).ready,
     depends_on: schedule.needs(id).map(needed => copy schedule.stages.name_of(needed)),
+    waits: schedule.needs(id).filter_map(needed => {
+      gap = schedule.links.at(id, needed)
+      if gap.days == 0 { return none }
+      Wait { after: schedule.stages.name_of(needed), days: gap.days, kind: gap.kind }
+    }),
+  }
+}
+
+// Gives a stage this wait, in place of the one that it had after the same dependency.
+pub fn set_wait(edit schedule: Schedule, id: StageId, wait: Wait) fails Refusal {
+  proved require schedule.stages.has(id)
+
+  name = schedule.stages.name_of(id)
+  days = WaitDays.of(wait.days) else fail :wait_out_of_range(name, wait.days)
+  needed = schedule.stages.find(wait.after) else fail :not_a_dependency(name, wait.after)
+  if not schedule.links.has(id, needed) { fail :not_a_dependency(name, wait.after) }
+  schedule.set_gap(id, needed, Gap { days, kind: wait.kind })
+}
+
+// Gives a stage its list of waits.
+pub fn add_waits(edit schedule: Schedule, id: StageId, waits: [Wait]) fails Refusal {
+  proved require schedule.stages.has(id)
+
+  var seen = Set<Text>()
+  for wait in waits {
+    set_wait(edit schedule, id, wait)
+    if seen.has(wait.after) {
+      fail :duplicate_wait(schedule.stages.name_of(id), wait.after)
+    }
+
+    seen.add(wait.after)
   }
 }
 
@@ -69,7 +107,8 @@ fn add_stage(edit schedule: Schedule, stage: Stage) fails Refusal {
     needs.push(schedule.stages.find(name) else fail :unknown_dependency(stage.name, name))
   }
 
-  _ = schedule.add(stage.name, stage.ready, needs) else fail :duplicate_stage(stage.name)
+  id = schedule.add(stage.name, stage.ready, needs) else fail :duplicate_stage(stage.name)
+  add_waits(edit schedule, id, stage.waits)
 }
 
 fn in_dependency_order(stages: [Stage]) -> List<Stage> fails Refusal {

@@ -1,4 +1,4 @@
-import permits { Booking, Horizon, Opening, Stage, Visit }
+import permits { Booking, Horizon, Opening, Stage, Visit, Wait }
 import time { Date, TimeOfDay }
 
 // Day 1 is 1 March 2027.
@@ -6,8 +6,19 @@ pub fn day(n: Int) -> Date {
   Date { year: 2027, month: 3, day: 1 }.plus_days(n - 1) else panic("day {n} is off the calendar")
 }
 
-pub fn stage(name: Str, depends_on: List<Text> = [], ready: Int = 1) -> Stage {
-  Stage { name, depends_on, ready: day(ready) }
+pub fn stage(
+  name: Str,
+  depends_on: List<Text> = [],
+  ready: Int = 1,
+  waits: List<Wait> = [],
+) -> Stage {
+  Stage { name, depends_on, ready: day(ready), waits }
+}
+
+pub fn work_days(count: Int, after: Str) -> Wait { Wait { after, days: count, kind: :work } }
+
+pub fn calendar_days(count: Int, after: Str) -> Wait {
+  Wait { after, days: count, kind: :calendar }
 }
 
 pub fn days(first: Int, last: Int) -> Horizon { Horizon { first: day(first), last: day(last) } }
@@ -35,6 +46,12 @@ pub fn ana_daily(_jurisdiction: Str, _day: Date) -> List<Opening> { [opening("An
 pub fn both_daily(_jurisdiction: Str, _day: Date) -> List<Opening> {
   [opening("Ana"), opening("Bo")]
 }
+
+pub fn weekdays(_jurisdiction: Str, on: Date) -> List<Opening> {
+  if on.weekday() <= 5 { [opening("Okafor")] } else { [] }
+}
+
+pub fn okafor(name: Str, n: Int) -> Booking { booking(name, n, "Okafor") }
 
 pub data CalendarDown {}
 

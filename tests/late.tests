@@ -1,17 +1,11 @@
 // The inspector comes on a later day than the one that was booked.
 import json
-import permits { Booking, Horizon, Inspection, Opening, Plan, Refusal, Report, Stage, Unbooked }
+import permits { Horizon, Inspection, Plan, Refusal, Report, Stage, Unbooked }
 import time { Date }
 
 import ./helpers {
-  CalendarDown, booking, day, days, down_from, opening, reinspection, stage, visit,
+  CalendarDown, day, days, down_from, okafor, reinspection, stage, visit, weekdays,
 }
-
-fn weekdays(_jurisdiction: Str, on: Date) -> List<Opening> {
-  if on.weekday() <= 5 { [opening("Okafor")] } else { [] }
-}
-
-fn okafor(name: Str, n: Int) -> Booking { booking(name, n, "Okafor") }
 
 fn inspection(booked_for: Int, came_on: Int) -> Inspection {
   Inspection { visit: visit(booked_for, "Okafor"), real_day: day(came_on) }
