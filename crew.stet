@@ -46,6 +46,11 @@ pub fn Crew.of(calendar: CrewCalendar) -> Crew fails Refusal {
   }
 }
 
+// Whether `day` is after an inspection, with at least this gap between the two.
+pub fn Crew.leaves(self, gap: Gap, inspected: Date, day: Date) -> Bool {
+  @first_day_after(gap, inspected) <= day.day_number()
+}
+
 // Returns the number of the first day that leaves this gap after an inspection. It may be past the
 // last date.
 pub fn Crew.first_day_after(self, gap: Gap, inspected: Date) -> Int {

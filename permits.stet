@@ -200,7 +200,8 @@ pub fn Plan.record_pass(edit self, stage: Str, day: Date) fails Refusal {
 
 // Records that a stage passed the inspection that was booked for `day`, and took place on
 // `real_day`. It withdraws each booking that depends on the stage and falls on or before the real
-// day, and all that depends on those. Then it books what it can, as `propose` does.
+// day or has lost part of its wait, and all that depends on those. Then it books what it can, as
+// `propose` does.
 //
 // If the lookup fails, the pass isn't recorded either.
 pub fn Plan.record_late_pass<E>(

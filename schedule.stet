@@ -306,7 +306,7 @@ pub fn Schedule.pass(edit self, id: StageId, day: Date, real_day: Date) fails Re
   claim if real_day == day { @changes_only(old self, id) }
 
   pass = @inspection(id, day, real_day)
-  too_soon = @dependents_booked_by(id, real_day)
+  too_soon = @booked_too_soon_after(id, real_day)
   prove if too_soon.size > 0 { too_soon.has(too_soon[0]) and day < real_day }
 
   // Most passes withdraw nothing, and needn't look at every stage.
@@ -314,14 +314,18 @@ pub fn Schedule.pass(edit self, id: StageId, day: Date, real_day: Date) fails Re
   @stages.at(id).status = :passed(pass)
 }
 
-// Lists the stages that depend directly on this one, and are booked on or before this day.
-fn Schedule.dependents_booked_by(self, id: StageId, day: Date) -> List<StageId> {
+// Lists the stages that depend directly on this one, and would come too soon if it were inspected
+// on this day.
+fn Schedule.booked_too_soon_after(self, id: StageId, day: Date) -> List<StageId> {
   claim every next: StageId {
     result.has(next)
       == (@links.has(next, id) and @stages.at(next).status is :booked(visit) and visit.day <= day)
   }
 
-  @links.lefts_of(id).filter(next => @stages.at(next).status is :booked(visit) and visit.day <= day)
+  @links.lefts_of(id).filter(next => {
+    @stages.at(next).status is :booked(visit)
+      and not @crew.leaves(@links.at(next, id), day, visit.day)
+  })
 }
 
 // Records a failure, which leaves the stage and all that depends on it unbooked.

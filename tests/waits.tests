@@ -136,3 +136,21 @@ expect "{Refusal.duplicate_wait("siding", "framing")}"
   == "siding has more than one wait after framing"
 
 expect "{Refusal.empty_working_week}" == "the working week has no days"
+
+test "a late pass moves the bookings that have lost part of their wait, and those behind them" {
+  var plan = booked_house()
+  expect plan.record_late_pass("foundation", day(1), day(2), days(3, 31), weekdays) == Report {
+    withdrawn: [okafor("framing", 9), okafor("insulation", 15), okafor("drywall", 22)],
+    booked: [okafor("framing", 10), okafor("insulation", 16), okafor("drywall", 23)],
+    unbooked: [],
+  }
+
+  expect plan.bookings().has(okafor("plumbing", 17))
+}
+
+test "a pass that's late only by days that the crew doesn't work moves nothing" {
+  var plan =
+    Plan.new("Alder", [stage("a", ready: 5), stage("b", ["a"], waits: [work_days(2, "a")])])
+  expect plan.propose(days(1, 31), weekdays).booked == [okafor("a", 5), okafor("b", 10)]
+  expect plan.record_late_pass("a", day(5), day(7), days(8, 31), weekdays).withdrawn == []
+}
