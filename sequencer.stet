@@ -204,17 +204,18 @@ fn by_urgency(schedule: Schedule) -> List<StageId> {
   ranked.map(((_, id)) => id)
 }
 
-// Returns, by each stage's position, how many stages are in the longest chain that waits on it.
-fn chain_lengths(schedule: Schedule) -> List<Size> {
+// Returns, by each stage's position, the length of the longest chain that waits on it. Each link
+// counts as 1 plus the number in its wait, of either kind.
+fn chain_lengths(schedule: Schedule) -> List<Int> {
   claim result.size == schedule.stages.by_id.size()
 
   ids = schedule.ids()
-  var lengths = List<Size>.filled(ids.size, 0)
+  var lengths = List<Int>.filled(ids.size, 0)
   for position, id in reverse ids {
     through_here = lengths[position] + 1
     for needed in schedule.needs(id) {
       at = schedule.position(needed)
-      lengths[at] = max(lengths[at], through_here)
+      lengths[at] = max(lengths[at], through_here + schedule.links.at(id, needed).days)
     }
   }
 
