@@ -48,13 +48,19 @@ pub Plan is StandIn {
   fn stand_in(self) -> SavedPlan {
     claim @is_saved_as(result)
 
-    SavedPlan { jurisdiction: @jurisdiction, stages: saving.save(@schedule) }
+    crew_calendar = @crew_calendar()
+    SavedPlan {
+      jurisdiction: @jurisdiction,
+      stages: saving.save(@schedule),
+      crew_calendar: if crew_calendar == CrewCalendar {} { none } else { crew_calendar },
+    }
   }
 
   fn from_stand_in(take saved: SavedPlan) -> Plan? {
     claim if result is some(plan) { plan.is_saved_as(old saved) }
 
-    Plan { jurisdiction: saved.jurisdiction, schedule: try saving.restore(saved.stages) }
+    counted = Crew.of(saved.crew_calendar else CrewCalendar {}) catch _ { return none }
+    Plan { jurisdiction: saved.jurisdiction, schedule: try saving.restore(saved.stages, counted) }
   }
 }
 

@@ -7,7 +7,7 @@ import ./schedule {
   Entry, Schedule, StageId, Status, pulling_back_reaches_every_dependent,
   pulling_back_spares_the_rest,
 }
-import ./stages { Stage, depends_on_just, stage_at, with_stages }
+import ./stages { Stage, Wait, add_waits, depends_on_just, stage_at, with_stages }
 
 pub data SavedStage {
   name: Text,
@@ -19,9 +19,16 @@ pub data SavedStage {
   failed_on: List<Date>? = none,
   // The real day of the pass. It's left out unless there's a late one.
   passed_on: Date? = none,
+  // It's left out if the stage has none.
+  waits: List<Wait>? = none,
 }
 
-pub data SavedPlan { jurisdiction: Text, stages: List<SavedStage> }
+pub data SavedPlan {
+  jurisdiction: Text,
+  stages: List<SavedStage>,
+  // It's left out if it's the usual one.
+  crew_calendar: CrewCalendar? = none,
+}
 
 pub fn save(schedule: Schedule) -> List<SavedStage> {
   claim is_saved_as(schedule, result)
@@ -50,12 +57,13 @@ fn save_stage(schedule: Schedule, id: StageId) -> SavedStage {
       none
     },
     passed_on: if entry.status is :passed(pass) and pass.is_late() { pass.real_day } else { none },
+    waits: if stage.waits.is_empty() { none } else { stage.waits },
   }
 }
 
 // Replays each stage's history through the calls that made it, so data that breaks one of the
 // schedule's rules can't be loaded. It returns none for such data.
-pub fn restore(saved: [SavedStage]) -> Schedule? {
+pub fn restore(saved: [SavedStage], crew: Crew) -> Schedule? {
   claim if result is some(restored) { is_saved_as(restored, saved) }
 
   if not saved.all(stage => stage.real_days_match_results()) { return none }
@@ -66,7 +74,7 @@ pub fn restore(saved: [SavedStage]) -> Schedule? {
     depends_on: stage.depends_on,
   })
 
-  var schedule = with_stages(Schedule.new(Crew.of(CrewCalendar {})), listed) catch _ { return none }
+  var schedule = with_stages(Schedule.new(crew), listed) catch _ { return none }
   by_name = Map.of(saved, stage => (stage.name, stage))
   spec fresh = schedule
   ids = schedule.ids()
@@ -83,7 +91,23 @@ pub fn restore(saved: [SavedStage]) -> Schedule? {
     if not replay(edit schedule, id, by_name[schedule.stages.name_of(id)]) { return none }
   }
 
-  schedule
+  if restore_waits(edit schedule, saved) { schedule } else { none }
+}
+
+// Returns false if a wait is refused, or a booking lacks one. The waits come after the histories,
+// since a result stands even if its stage's wait would now rule that day out.
+fn restore_waits(edit schedule: Schedule, saved: [SavedStage]) -> Bool {
+  proved require every stage in saved { schedule.entry(stage.name) is not none }
+
+  for stage in saved {
+    waits = stage.waits else continue
+    id = schedule.stages.find(stage.name) else never
+    was_unbooked = schedule.is_unbooked(id)
+    add_waits(edit schedule, id, waits) catch _ { return false }
+    if schedule.is_unbooked(id) != was_unbooked { return false }
+  }
+
+  true
 }
 
 fn SavedStage.real_days_match_results(self) -> Bool {

@@ -218,11 +218,24 @@ pub fn Schedule.add(edit self, name: Str, ready: Date, needs: [StageId]) -> Stag
   id
 }
 
-// Replaces a stage's wait after one that it depends on.
+// Replaces a stage's wait after one that it depends on. If its booking then comes too soon, that's
+// withdrawn, with all that depends on it.
 pub fn Schedule.set_gap(edit self, id: StageId, needed: StageId, gap: Gap) {
   proved require @links.has(id, needed)
 
+  if @would_lack(id, needed, gap, @crew) { @withdraw([id]) }
   @links.at(id, needed) = gap
+}
+
+// Whether a stage that has had no result is booked too soon to leave this gap after another.
+fn Schedule.would_lack(self, id: StageId, needed: StageId, gap: Gap, crew: Crew) -> Bool {
+  require @links.has(id, needed)
+
+  entry = @stages.at(id)
+  entry.status is :booked(visit)
+    and not entry.has_result()
+    and @stages.at(needed).inspection_day() is some(inspected)
+    and not crew.leaves(gap, inspected, visit.day)
 }
 
 // Returns true if the stage needs a booking, and nothing holds it back from this day.
