@@ -319,6 +319,38 @@ pub fn Plan.reschedule<E>(
   @rebook(pulled, horizon, lookup)
 }
 
+// Sets or replaces one wait of a stage that hasn't passed. If the stage's booking now comes too
+// soon, it withdraws that and all that depends on it. Then it books what it can, as `propose` does.
+// A booking that could now be earlier stays until you reschedule it.
+pub fn Plan.set_wait<E>(
+  edit self,
+  stage: Str,
+  wait: Wait,
+  horizon: Horizon,
+  lookup: readonly fn(Str, Date) -> List<Opening> fails E,
+) -> Report fails Refusal | E {
+  id = @find(stage)
+  if @status(stage) is :passed(_) { fail Refusal.already_passed(stage) }
+
+  var pulled = copy @schedule
+  stages.set_wait(edit pulled, id, wait)
+  @rebook(pulled, horizon, lookup)
+}
+
+// Replaces the crew's calendar, for past days too. It withdraws the bookings that now come too
+// soon, and all that depends on those. Then it books what it can, as `propose` does. A booking that
+// could now be earlier stays until you reschedule it.
+pub fn Plan.set_crew_calendar<E>(
+  edit self,
+  crew_calendar: CrewCalendar,
+  horizon: Horizon,
+  lookup: readonly fn(Str, Date) -> List<Opening> fails E,
+) -> Report fails Refusal | E {
+  var pulled = copy @schedule
+  pulled.set_crew(Crew.of(crew_calendar))
+  @rebook(pulled, horizon, lookup)
+}
+
 // Books what it can in `pulled`, which is the plan's schedule less any bookings that were pulled
 // back. The plan only changes once the lookup has given its last answer.
 fn Plan.rebook<E>(

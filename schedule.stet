@@ -227,6 +227,17 @@ pub fn Schedule.set_gap(edit self, id: StageId, needed: StageId, gap: Gap) {
   @links.at(id, needed) = gap
 }
 
+// Replaces the crew's calendar, and withdraws the bookings that then come too soon, with all that
+// depends on them.
+pub fn Schedule.set_crew(edit self, crew: Crew) {
+  too_soon = @ids().filter(id => {
+    @needs(id).any(needed => @would_lack(id, needed, @links.at(id, needed), crew))
+  })
+
+  @withdraw(too_soon)
+  @crew = crew
+}
+
 // Whether a stage that has had no result is booked too soon to leave this gap after another.
 fn Schedule.would_lack(self, id: StageId, needed: StageId, gap: Gap, crew: Crew) -> Bool {
   require @links.has(id, needed)

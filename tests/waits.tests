@@ -4,8 +4,8 @@ import permits { CrewCalendar, Horizon, Plan, Refusal, Report, SavedPlan, Stage,
 import time { Date }
 
 import ./helpers {
-  ana_daily, booking, calendar_days, day, days, okafor, opening, reinspection, stage, weekdays,
-  work_days,
+  CalendarDown, ana_daily, calendar_days, day, days, down_from, okafor, opening, reinspection,
+  stage, weekdays, work_days,
 }
 
 fn house() -> List<Stage> {
@@ -216,4 +216,103 @@ test "a stage that has had a result loads with any wait that isn't refused" {
   loaded = json.decode<Plan>(saved.replace(`"days":7`, `"days":999`))
   expect json.encode(loaded).replace(`"days":999`, `"days":7`) == saved
   expect json.decode<Plan>(saved.replace(`"days":7`, `"days":1000`)) fails json.Error { .. }
+}
+
+const no_change: Report = Report { withdrawn: [], booked: [], unbooked: [] }
+
+test "a day off moves just the bookings that it cuts short, and taking it away moves none" {
+  var plan = booked_house()
+  rain = CrewCalendar { days_off: [day(17)] }
+  expect plan.set_crew_calendar(rain, days(1, 31), weekdays)
+    == Report { withdrawn: [okafor("drywall", 22)], booked: [okafor("drywall", 23)], unbooked: [] }
+  expect plan.bookings().has(okafor("plumbing", 17)) and plan.crew_calendar() == rain
+
+  expect plan.set_crew_calendar(CrewCalendar {}, days(1, 31), weekdays) == no_change
+  expect plan.reschedule("drywall", day(1), days(1, 31), weekdays).booked == [okafor("drywall", 22)]
+}
+
+test "a longer wait moves a booking only if it now comes too soon, along with those behind it" {
+  var plan = booked_house()
+  expect plan.set_wait("plumbing", work_days(11, "foundation"), days(1, 31), weekdays) == no_change
+  expect plan.set_wait("insulation", work_days(5, "framing"), days(1, 31), weekdays) == Report {
+    withdrawn: [okafor("insulation", 15), okafor("drywall", 22)],
+    booked: [okafor("insulation", 18), okafor("drywall", 25)],
+    unbooked: [],
+  }
+
+  for stages in [plan.stages(), json.decode<Plan>(json.encode(plan)).stages()] {
+    expect stages[2].waits == [work_days(5, "framing")]
+    expect stages[4].waits == [work_days(11, "foundation")]
+  }
+}
+
+test "a shorter wait moves no booking, but may let an unbooked stage in" {
+  var plan = Plan.new("Alder", house())
+  _ = plan.propose(days(1, 19), weekdays)
+  expect plan.set_wait("framing", work_days(0, "foundation"), days(1, 19), weekdays).booked == []
+  expect plan.set_wait("drywall", calendar_days(2, "insulation"), days(1, 19), weekdays)
+    == Report { ..no_change, booked: [okafor("drywall", 18)] }
+  expect plan.stages()[1].waits == []
+}
+
+test "no change undoes a result or moves a reinspection" {
+  var plan = booked_house()
+  plan.record_pass("foundation", day(1))
+  plan.record_pass("framing", day(9))
+  horizon = days(16, 31)
+  expect plan.record_failure("insulation", day(15), day(16), horizon, weekdays).booked
+    == [reinspection("insulation", 16, "Okafor"), okafor("drywall", 23)]
+
+  rain = CrewCalendar { days_off: [day(10), day(11), day(12)] }
+  expect plan.set_crew_calendar(rain, horizon, weekdays) == no_change
+  loaded = json.decode<Plan>(json.encode(plan))
+  expect loaded.bookings() == plan.bookings() and loaded.crew_calendar() == rain
+  for listed in house() {
+    expect loaded.passed_inspection(listed.name) == plan.passed_inspection(listed.name)
+    expect loaded.failed_inspections(listed.name) == plan.failed_inspections(listed.name)
+  }
+
+  expect plan.set_wait("insulation", work_days(999, "framing"), horizon, weekdays) == no_change
+  expect plan.stages()[2].waits == [work_days(999, "framing")]
+}
+
+test "a bad wait is refused, but an unknown or passed stage is refused first" {
+  var plan = booked_house()
+  plan.record_pass("foundation", day(1))
+  before = plan.stand_in()
+  (name, wait, reason) = each(
+    ("drywall", work_days(1, "framing"), Refusal.not_a_dependency("drywall", "framing")),
+    ("drywall", work_days(-1, "insulation"), Refusal.wait_out_of_range("drywall", -1)),
+    ("drywall", work_days(1000, "insulation"), Refusal.wait_out_of_range("drywall", 1000)),
+    ("foundation", work_days(1000, "x"), Refusal.already_passed("foundation")),
+    ("x", work_days(1000, "x"), Refusal.unknown_stage("x")),
+  )
+
+  expect plan.set_wait(name, wait, days(1, 31), weekdays) fails Refusal(reason)
+  expect plan.stand_in() == before
+}
+
+test "a working week with no days is refused" {
+  var plan = booked_house()
+  idle = CrewCalendar { working_week: [] }
+  expect plan.set_crew_calendar(idle, days(1, 31), weekdays) fails :empty_working_week
+  expect plan.stand_in() == booked_house().stand_in()
+}
+
+test "if the lookup fails, neither a wait nor the crew's calendar changes" {
+  var plan = booked_house()
+  rain = CrewCalendar { days_off: [day(17)] }
+  longer = work_days(5, "insulation")
+  expect plan.set_crew_calendar(
+    rain,
+    days(1, 31),
+    (_, on) => down_from(1, on),
+  ) fails CalendarDown {}
+  expect plan.set_wait(
+    "drywall",
+    longer,
+    days(1, 31),
+    (_, on) => down_from(1, on),
+  ) fails CalendarDown {}
+  expect plan.stand_in() == booked_house().stand_in()
 }
