@@ -1,13 +1,18 @@
 // Runs random projects, and checks each report against a contractor's own diary. The diary knows
 // only what the caller does, and its rules come from the words of SPEC.md and NOTES.md.
 import json
-import permits { Booking, Horizon, Inspection, Opening, Plan, Report, Stage, Visit }
+import permits {
+  Booking, CrewCalendar, Horizon, Inspection, Opening, Plan, Report, Stage, Visit, Wait, Weekday,
+}
 import random
 import time { Date }
 
 import ./helpers { day, days, opening, stage }
 
 type Diary {
+  // Whether this project uses waits at all.
+  has_waits: Bool,
+  crew_calendar: CrewCalendar = CrewCalendar {},
   stages: Map<Text, Stage> = Map(),
   booked: Map<Text, Visit> = Map(),
   passed: Map<Text, Inspection> = Map(),
@@ -19,6 +24,9 @@ type Diary {
   // How many bookings that depended on a late pass were withdrawn by it, and how many were kept.
   lost_to_late_passes: Int = 0,
   kept_by_late_passes: Int = 0,
+  // How many bookings were withdrawn by a new wait, and how many by a new crew's calendar.
+  lost_to_waits: Int = 0,
+  lost_to_calendars: Int = 0,
 }
 
 // Whether a stage depends on another, directly or not.
@@ -46,8 +54,29 @@ fn Diary.visits(self) -> List<Visit> {
     + @failed.map(failure => failure.1.visit)
 }
 
+fn Diary.is_work_day(self, on: Date) -> Bool {
+  @crew_calendar.working_week.has(Weekday.all[on.weekday() - 1])
+    and not @crew_calendar.days_off.has(on)
+}
+
+// Whether this day would give the stage each wait that applies to it.
+fn Diary.meets_waits(self, name: Str, on: Date) -> Bool {
+  if @passed.has(name) or not @failures(name).is_empty() { return true }
+  @stages[name].waits.all(wait => {
+    earlier = @standing(wait.after) else return false
+    between = earlier.through(on).filter(it => it != earlier and it != on)
+    between.count(it => wait.kind is :calendar or @is_work_day(it)) >= wait.days
+  })
+}
+
+// Lists the stages whose bookings lack part of a wait.
+fn Diary.cut_short(self) -> List<Text> {
+  @booked.keys().filter(name => not @meets_waits(name, @booked[name].day))
+}
+
 fn Diary.may_inspect(self, name: Str, on: Date) -> Bool {
   on >= @stages[name].ready
+    and @meets_waits(name, on)
     and @failures(name).all(failure => failure.real_day < on)
     and @stages.keys().filter(other => @depends(name, other)).all(other => {
       @standing(other) is some(earlier)
@@ -56,10 +85,17 @@ fn Diary.may_inspect(self, name: Str, on: Date) -> Bool {
     })
 }
 
-// How many stages are in the longest chain behind this one.
+// The length of the longest chain behind this stage.
 fn Diary.chain(self, name: Str) -> Int {
   behind = @stages.values().filter(other => other.depends_on.has(name))
-  behind.map(other => 1 + @chain(other.name)).max() else 0
+  behind
+      .map(other => {
+        1
+          + other.waits.filter(wait => wait.after == name).sum(wait => wait.days)
+          + @chain(other.name)
+      })
+      .max()
+    else 0
 }
 
 // The most urgent stage has the lowest rank.
@@ -95,7 +131,7 @@ fn is_earliest_first(bookings: [Booking]) -> Bool {
 }
 
 // Copies a report into the diary. `moved` has the stage that failed or was rescheduled, or those
-// that come too soon after a late pass.
+// that come too soon after a late pass or a change.
 fn Diary.follow(edit self, report: Report, moved: [Text], horizon: Horizon, calendar: [Visit]) {
   lost = @booked_from(moved)
   expect report.withdrawn.map(booking => booking.stage).sorted() == lost.sorted()
@@ -140,10 +176,27 @@ fn Diary.check(self, plan: Plan) {
   expect is_earliest_first(plan.bookings())
   expect Map.of(plan.bookings(), booking => (booking.stage, booking.visit)) == @booked
   for name, pass in @passed { expect plan.status(name) == :passed(pass.visit) }
+  expect plan.crew_calendar() == @crew_calendar
+  for listed in plan.stages() {
+    expect Set.of(listed.waits) == Set.of(@stages[listed.name].waits.filter(wait => wait.days > 0))
+  }
+
   for name, _ in @stages {
     expect plan.passed_inspection(name) == @passed.get(name)
     expect plan.failed_inspections(name) == @failures(name)
     expect plan.failures(name) == @failures(name).map(failure => failure.visit)
+  }
+}
+
+fn random_wait(edit rng: random.Rng, after: Str) -> Wait {
+  Wait { after, days: rng.below(4), kind: if rng.below(3) == 0 { :calendar } else { :work } }
+}
+
+// Its days are out of order, and may be repeated.
+fn random_crew_calendar(edit rng: random.Rng) -> CrewCalendar {
+  CrewCalendar {
+    working_week: List.filled_by(1 + rng.below(14), _ => Weekday.all[rng.below(7)]),
+    days_off: List.filled_by(rng.below(6), _ => day(rng.below(20))),
   }
 }
 
@@ -152,7 +205,9 @@ fn add_stages(edit plan: Plan, edit diary: Diary, edit rng: random.Rng) {
   var more = List<Stage>()
   for _ in 0..=rng.below(3) {
     needs = diary.stages.keys().filter(_ => rng.below(4) == 0)
-    added = stage("stage {diary.stages.size}", needs, ready: rng.below(8))
+    waited_for = needs.filter(_ => diary.has_waits and rng.below(3) > 0)
+    waits = waited_for.map(needed => random_wait(edit rng, needed))
+    added = stage("stage {diary.stages.size}", needs, ready: rng.below(8), waits: waits)
     diary.stages[added.name] = added
     more.push(added)
   }
@@ -199,13 +254,27 @@ fn take_step(edit plan: Plan, edit diary: Diary, edit rng: random.Rng, calendar:
   visit = copy diary.booked.get(name)
   on_hold =
     diary.stages.keys().any(other => diary.depends(name, other) and not diary.passed.has(other))
-  match rng.below(8) {
+  match rng.below(if diary.has_waits { 11 } else { 8 }) {
     0 => add_stages(edit plan, edit diary, edit rng)
     1 => diary.follow(plan.propose(horizon, lookup), [], horizon, calendar)
     2 => if not diary.passed.has(name) {
       report = plan.reschedule(name, ready, horizon, lookup)
       diary.stages[name].ready = ready
       diary.follow(report, [name], horizon, calendar)
+    }
+    8 | 9 => if not diary.passed.has(name) {
+      wait = random_wait(edit rng, rng.choice(diary.stages[name].depends_on) else return)
+      report = plan.set_wait(name, wait, horizon, lookup)
+      diary.stages[name].waits.retain(other => other.after != wait.after)
+      diary.stages[name].waits.push(wait)
+      diary.lost_to_waits += report.withdrawn.size
+      diary.follow(report, diary.cut_short(), horizon, calendar)
+    }
+    10 => {
+      diary.crew_calendar = random_crew_calendar(edit rng)
+      report = plan.set_crew_calendar(diary.crew_calendar, horizon, lookup)
+      diary.lost_to_calendars += report.withdrawn.size
+      diary.follow(report, diary.cut_short(), horizon, calendar)
     }
     else => if visit is some(inspected) {
       if on_hold {
@@ -228,7 +297,7 @@ fn take_step(edit plan: Plan, edit diary: Diary, edit rng: random.Rng, calendar:
         diary.lost_to_late_passes += report.withdrawn.size
         diary.kept_by_late_passes += dependents.size - report.withdrawn.size
         too_soon = dependents.filter(other => diary.booked[other].day <= came_on)
-        diary.follow(report, too_soon, horizon, calendar)
+        diary.follow(report, too_soon + diary.cut_short(), horizon, calendar)
       } else {
         plan.record_pass(name, inspected.day)
         diary.passed[name] = inspection
@@ -237,8 +306,8 @@ fn take_step(edit plan: Plan, edit diary: Diary, edit rng: random.Rng, calendar:
   }
 }
 
-fn run_project(seed: u64) -> Diary {
-  var rng = random.new(seed), plan = Plan.new("Alder", []), diary = Diary {}
+fn run_project(seed: u64, has_waits: Bool = false) -> Diary {
+  var rng = random.new(seed), plan = Plan.new("Alder", []), diary = Diary { has_waits }
   for _ in 0..2 { add_stages(edit plan, edit diary, edit rng) }
   for _ in 0..40 {
     calendar = random_calendar(edit rng)
@@ -255,6 +324,8 @@ fn run_project(seed: u64) -> Diary {
 
 test "a project keeps every rule, whatever happens to it" (seed: u64) { _ = run_project(seed) }
 
+test "so does a project with waits" (seed: u64) { _ = run_project(seed, has_waits: true) }
+
 test "the random projects get far enough to pass and fail many inspections" {
   diaries = List.filled_by(20, seed => run_project(u64(seed)))
   expect diaries.sum(diary => diary.passed.size) >= 40
@@ -265,4 +336,13 @@ test "the random projects' late passes both withdraw and keep many dependent boo
   diaries = List.filled_by(60, seed => run_project(u64(seed)))
   expect diaries.sum(diary => diary.lost_to_late_passes) >= 20
   expect diaries.sum(diary => diary.kept_by_late_passes) >= 20
+}
+
+test "the random projects with waits have many results, and lose bookings to each kind of change" {
+  diaries = List.filled_by(50, seed => run_project(u64(seed), has_waits: true))
+  expect diaries.sum(diary => diary.passed.size) >= 50
+  expect diaries.sum(diary => diary.failed.size) >= 50
+  expect diaries.sum(diary => diary.lost_to_late_passes) >= 20
+  expect diaries.sum(diary => diary.lost_to_waits) >= 20
+  expect diaries.sum(diary => diary.lost_to_calendars) >= 20
 }
