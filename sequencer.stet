@@ -22,18 +22,18 @@ pub fn with_bookings<E>(
   waiting = by_urgency(schedule)
   var draft = copy schedule
   var next_up = unblocked(draft, waiting)
-  var soonest = first_due(draft, next_up)
+  var soonest = first_due(next_up)
 
   // The horizon may have millions of days, so the stages are only looked at on one with openings.
   for number in horizon.first.day_number()..horizon.last.day_number() + 1 {
     invariant draft.only_adds_bookings_to(schedule)
     invariant books_only_openings(schedule, draft, jurisdiction, horizon)
     invariant lookup_never_failed()
-    invariant every id in next_up { draft.stages.has(id) }
+    invariant every due in next_up { draft.stages.has(due.id) }
     invariant every id: StageId {
       every day: Date {
         if draft.could_book(id, day) {
-          next_up.has(id) and soonest is some(first) and first <= day.day_number()
+          is_listed(next_up, id, day) and soonest is some(first) and first <= day.day_number()
         }
       }
     }
@@ -46,7 +46,7 @@ pub fn with_bookings<E>(
     if openings.is_empty() { continue }
 
     spec start = draft
-    fill(edit draft, next_up.filter(id => draft.is_due(id, day)), day, openings)
+    fill(edit draft, due_on(next_up, day), day, openings)
     proof filling_leaves_earlier_days(start, draft, day, openings)
     prove every earlier: Date {
       if is_full(start, jurisdiction, earlier) { is_full(draft, jurisdiction, earlier) }
@@ -57,35 +57,51 @@ pub fn with_bookings<E>(
     }
 
     next_up = unblocked(draft, waiting)
-    soonest = first_due(draft, next_up)
+    soonest = first_due(next_up)
   }
 
   draft
 }
 
+// A stage, and the number of the first day that it could be booked for.
+data Due { id: StageId, from: Int }
+
 // Keeps the stages that need a booking, and don't depend on one that does.
-fn unblocked(schedule: Schedule, stages: [StageId]) -> List<StageId> {
-  claim every id in result { schedule.stages.has(id) }
+fn unblocked(schedule: Schedule, stages: [StageId]) -> List<Due> {
+  claim every due in result { schedule.stages.has(due.id) }
   claim every id in stages {
     every day: Date {
-      if schedule.could_book(id, day) { result.has(id) }
+      if schedule.could_book(id, day) { is_listed(result, id, day) }
     }
   }
 
-  stages.filter(id => {
-    schedule.is_unbooked(id) and not schedule.needs(id).any(needed => schedule.is_unbooked(needed))
+  stages.filter_map(id => {
+    // Most stages are booked or blocked, and this rules them out before any days are counted.
+    if not schedule.is_unbooked(id) or schedule.needs(id).any(it => schedule.is_unbooked(it)) {
+      return none
+    }
+
+    Due { id, from: try schedule.due_from(id) }
   })
 }
 
 // Returns the number of the first day that any of these stages could be booked for.
-fn first_due(schedule: Schedule, stages: [StageId]) -> Int? {
-  claim every id in stages {
-    every day: Date {
-      if schedule.could_book(id, day) { result is some(first) and first <= day.day_number() }
-    }
-  }
+fn first_due(stages: [Due]) -> Int? {
+  claim every due in stages { result is some(first) and first <= due.from }
 
-  stages.filter_map(id => schedule.due_from(id)).min()
+  stages.map(due => due.from).min()
+}
+
+// Lists those of these stages that could be booked for this day.
+fn due_on(stages: [Due], day: Date) -> List<StageId> {
+  claim every id: StageId { result.has(id) == is_listed(stages, id, day) }
+
+  number = day.day_number()
+  stages.filter_map(due => if due.from <= number { due.id } else { none })
+}
+
+spec fn is_listed(stages: [Due], id: StageId, day: Date) -> Bool {
+  any due in stages { due.id == id and due.from <= day.day_number() }
 }
 
 // The lookup is only called from here, which gives claims a name for its answers.
