@@ -17,6 +17,10 @@ import ./schedule { Schedule, StageId }
 import ./sequencer
 import ./stages { adds_only, describes, has_stage, stage_at, with_stages }
 
+pub type WaitDays = crew.WaitDays
+
+pub type Gap = crew.Gap
+
 pub type Horizon = calendar.Horizon
 pub type Opening = calendar.Opening
 pub type Visit = calendar.Visit
