@@ -125,7 +125,7 @@ fn CrewCalendar.has_weekday(self, weekday: Int) -> Bool {
 }
 
 // Whether `day` is after an inspection, and the gap's days lie between the two, counting neither.
-pub spec fn CrewCalendar.leaves(self, gap: Gap, inspected: Date, day: Date) -> Bool {
+internal spec fn CrewCalendar.leaves(self, gap: Gap, inspected: Date, day: Date) -> Bool {
   opaque
 
   claim if result { inspected < day }

@@ -17,10 +17,6 @@ import ./schedule { Schedule, StageId }
 import ./sequencer
 import ./stages { adds_only, describes, has_stage, stage_at, with_stages }
 
-pub type WaitDays = crew.WaitDays
-
-pub type Gap = crew.Gap
-
 pub type Horizon = calendar.Horizon
 pub type Opening = calendar.Opening
 pub type Visit = calendar.Visit
@@ -80,6 +76,7 @@ pub fn Plan.new(
 
   claim if succeeds {
     result.jurisdiction == jurisdiction
+      and result.schedule.crew.calendar == crew_calendar
       and adds_only(result.schedule, Schedule.new(result.schedule.crew), project)
   }
 
@@ -192,7 +189,9 @@ pub fn Plan.propose<E>(
     report.keeps_in_step(result, old @schedule, @schedule, inspected: none)
   }
 
-  @rebook(@schedule, horizon, lookup)
+  outcome = @rebook(@schedule, horizon, lookup)
+  prove if outcome.withdrawn.size > 0 { outcome.withdrawn.has(outcome.withdrawn[0]) }
+  outcome
 }
 
 // Records that a stage passed its inspection on `day`, as booked. All that it depends on has to
@@ -333,11 +332,35 @@ pub fn Plan.set_wait<E>(
   horizon: Horizon,
   lookup: readonly fn(Str, Date) -> List<Opening> fails E,
 ) -> Report fails Refusal | E {
+  spec found = (old @schedule).stages.find(stage)
+
+  claim if fails { identical(self, old self) }
+  claim succeeds
+    == ((old @schedule).is_open(stage)
+      and found is some(id)
+      and stages.can_wait(old @schedule, id, wait)
+      and sequencer.lookup_never_failed())
+  claim if succeeds {
+    found is some(id) and stages.sets_wait(@schedule, old @schedule, id, wait)
+  }
+
+  claim if succeeds { @schedule.keeps_results_of(old @schedule) }
+  claim if succeeds { @has_booked(old self, horizon, result) }
+  claim if succeeds { @has_booked_all_it_could(horizon, result) }
+  claim if succeeds {
+    report.keeps_in_step(result, old @schedule, @schedule, inspected: none)
+  }
+
+  claim if succeeds {
+    report.withdraws_what_is_cut_short(result, old @schedule, @schedule)
+  }
+
   id = @find(stage)
   if @status(stage) is :passed(_) { fail Refusal.already_passed(stage) }
 
   var pulled = copy @schedule
   stages.set_wait(edit pulled, id, wait)
+  proof schedule.changing_withdraws_what_has_to_move(@schedule, pulled)
   @rebook(pulled, horizon, lookup)
 }
 
@@ -350,8 +373,26 @@ pub fn Plan.set_crew_calendar<E>(
   horizon: Horizon,
   lookup: readonly fn(Str, Date) -> List<Opening> fails E,
 ) -> Report fails Refusal | E {
+  claim if fails { identical(self, old self) }
+  claim succeeds == (crew_calendar.working_week.size > 0 and sequencer.lookup_never_failed())
+  claim if succeeds {
+    @schedule.crew.calendar == crew_calendar and identical(@schedule.links, old @schedule.links)
+  }
+
+  claim if succeeds { @schedule.keeps_results_of(old @schedule) }
+  claim if succeeds { @has_booked(old self, horizon, result) }
+  claim if succeeds { @has_booked_all_it_could(horizon, result) }
+  claim if succeeds {
+    report.keeps_in_step(result, old @schedule, @schedule, inspected: none)
+  }
+
+  claim if succeeds {
+    report.withdraws_what_is_cut_short(result, old @schedule, @schedule)
+  }
+
   var pulled = copy @schedule
   pulled.set_crew(Crew.of(crew_calendar))
+  proof schedule.changing_withdraws_what_has_to_move(@schedule, pulled)
   @rebook(pulled, horizon, lookup)
 }
 
@@ -374,11 +415,11 @@ fn Plan.rebook<E>(
   }
 
   claim if succeeds { report.is_true_of(result, @schedule) }
-  claim if succeeds and pulled.has_stages_of(old @schedule) {
+  claim if succeeds and pulled.has_names_of(old @schedule) {
     report.lists_changes(result, old @schedule, pulled, @schedule)
   }
 
-  claim if succeeds and pulled.has_stages_of(old @schedule) {
+  claim if succeeds and pulled.has_names_of(old @schedule) {
     @has_booked_all_it_could(horizon, result)
   }
 
@@ -414,5 +455,7 @@ spec fn Plan.has_booked_all_it_could(self, horizon: Horizon, outcome: Report) ->
 }
 
 spec fn Plan.is_saved_as(self, saved: SavedPlan) -> Bool {
-  @jurisdiction == saved.jurisdiction and saving.is_saved_as(@schedule, saved.stages)
+  @jurisdiction == saved.jurisdiction
+    and saving.is_saved_as(@schedule, saved.stages)
+    and @schedule.crew.calendar == (saved.crew_calendar else CrewCalendar {})
 }

@@ -5,7 +5,7 @@ must terminate
 import json
 import time { Date }
 
-import ./permits { Horizon, Opening, Plan }
+import ./permits { CrewCalendar, Horizon, Opening, Plan, Wait }
 import ./schedule { Schedule, StageId }
 import ./sequencer
 
@@ -34,6 +34,25 @@ pub proof fn nothing_is_covered_up(schedule: Schedule, id: StageId, behind: Stag
     }
   } by {
     nothing_is_covered_up(schedule, needed, behind)
+  }
+}
+
+// No crew is rushed. Whatever its calendar, a stage that has had no result is booked more than its
+// wait's number of days after each inspection of its dependency, including those that failed.
+pub proof fn no_crew_is_rushed(schedule: Schedule, id: StageId, needed: StageId) {
+  require schedule.links.has(id, needed)
+
+  spec days = schedule.links.at(id, needed).days
+  spec earlier = schedule.stages.at(needed)
+
+  claim if schedule.stages.at(id).first_booking() is some(visit) {
+    last_day = visit.day.day_number() - days - 1
+    (every failure in earlier.failures { failure.real_day.day_number() <= last_day })
+      and match earlier.status {
+        :unbooked => false
+        :booked(ahead) => ahead.day.day_number() <= last_day
+        :passed(pass) => pass.real_day.day_number() <= last_day
+      }
   }
 }
 
@@ -67,6 +86,8 @@ pub fn use_any_lookup(
   day: Date,
   real_day: Date?,
   ready: Date,
+  wait: Wait,
+  crew_calendar: CrewCalendar,
   horizon: Horizon,
   call: Int,
 ) {
@@ -74,6 +95,8 @@ pub fn use_any_lookup(
     0 => plan.propose(horizon, any_lookup)
     1 => plan.record_failure(stage, day, ready, horizon, any_lookup, real_day)
     2 => plan.record_late_pass(stage, day, real_day else day, horizon, any_lookup)
+    3 => plan.set_wait(stage, wait, horizon, any_lookup)
+    4 => plan.set_crew_calendar(crew_calendar, horizon, any_lookup)
     else => plan.reschedule(stage, ready, horizon, any_lookup)
   }
 }

@@ -66,7 +66,7 @@ pub fn bookings_of(schedule: Schedule, ids: [StageId]) -> List<Booking> {
 // pulled back, and after the new ones were made.
 pub fn of_call(before: Schedule, pulled: Schedule, after: Schedule, horizon: Horizon) -> Report {
   claim is_true_of(result, after)
-  claim if pulled.has_stages_of(before) and after.has_stages_of(pulled) {
+  claim if pulled.has_names_of(before) and after.has_stages_of(pulled) {
     lists_changes(result, before, pulled, after)
   }
 
@@ -173,6 +173,16 @@ pub spec fn withdraws_what_has_to_move(
         and before.stages.find(booking.stage) is some(id)
         and id != late_id {
       report.withdrawn.has(booking) == before.has_to_move(id, late_id, real_day)
+    }
+  }
+}
+
+// Whether the report withdraws the bookings that come too soon by the waits and the crew's calendar
+// of `after`, and all that depend on those, and no others.
+pub spec fn withdraws_what_is_cut_short(report: Report, before: Schedule, after: Schedule) -> Bool {
+  every booking: Booking {
+    if has_booking(before, booking) and before.stages.find(booking.stage) is some(id) {
+      report.withdrawn.has(booking) == before.has_to_move_for(id, after.links, after.crew.calendar)
     }
   }
 }

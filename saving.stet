@@ -7,7 +7,7 @@ import ./schedule {
   Entry, Schedule, StageId, Status, pulling_back_reaches_every_dependent,
   pulling_back_spares_the_rest,
 }
-import ./stages { Stage, Wait, add_waits, depends_on_just, stage_at, with_stages }
+import ./stages { Stage, Wait, add_waits, depends_on_just, stage_at, waits_just, with_stages }
 
 pub data SavedStage {
   name: Text,
@@ -42,6 +42,7 @@ fn save_stage(schedule: Schedule, id: StageId) -> SavedStage {
   claim schedule.stages.find(result.name) == id and result.has_no_stray_day()
   claim result.entry() == schedule.stages.at(id)
   claim depends_on_just(schedule, result.name, result.depends_on)
+  claim waits_just(schedule, id, result.wait_list())
 
   stage = stage_at(schedule, id)
   entry = schedule.stages.at(id)
@@ -61,10 +62,27 @@ fn save_stage(schedule: Schedule, id: StageId) -> SavedStage {
   }
 }
 
-// Replays each stage's history through the calls that made it, so data that breaks one of the
-// schedule's rules can't be loaded. It returns none for such data.
+// Returns none for data that breaks one of the schedule's rules. The waits come after the
+// histories, since a result stands even if its stage's wait would now rule that day out.
 pub fn restore(saved: [SavedStage], crew: Crew) -> Schedule? {
-  claim if result is some(restored) { is_saved_as(restored, saved) }
+  claim if result is some(restored) {
+    is_saved_as(restored, saved) and identical(restored.crew, crew)
+  }
+
+  var schedule = try restore_histories(saved, crew)
+  if restore_waits(edit schedule, saved) { schedule } else { none }
+}
+
+// Replays each stage's history through the calls that made it, so one that breaks a rule can't be
+// loaded.
+fn restore_histories(saved: [SavedStage], crew: Crew) -> Schedule? {
+  claim if result is some(restored) {
+    has_histories(restored, saved) and identical(restored.crew, crew)
+  }
+
+  claim if result is some(restored) {
+    saved.all_distinct(stage => stage.name) and lacks_waits(restored, saved)
+  }
 
   if not saved.all(stage => stage.real_days_match_results()) { return none }
 
@@ -91,15 +109,21 @@ pub fn restore(saved: [SavedStage], crew: Crew) -> Schedule? {
     if not replay(edit schedule, id, by_name[schedule.stages.name_of(id)]) { return none }
   }
 
-  if restore_waits(edit schedule, saved) { schedule } else { none }
+  schedule
 }
 
-// Returns false if a wait is refused, or a booking lacks one. The waits come after the histories,
-// since a result stands even if its stage's wait would now rule that day out.
+// Returns false if a wait is refused, or a booking lacks one.
 fn restore_waits(edit schedule: Schedule, saved: [SavedStage]) -> Bool {
-  proved require every stage in saved { schedule.entry(stage.name) is not none }
+  proved require saved.all_distinct(stage => stage.name) and lacks_waits(schedule, saved)
 
-  for stage in saved {
+  claim if result {
+    only_changes_waits(schedule, old schedule) and has_waits(schedule, saved)
+  }
+
+  for done, stage in saved {
+    invariant only_changes_waits(schedule, old schedule)
+    invariant has_waits(schedule, saved[..done]) and lacks_waits(schedule, saved[done..])
+
     waits = stage.waits else continue
     id = schedule.stages.find(stage.name) else never
     was_unbooked = schedule.is_unbooked(id)
@@ -173,8 +197,12 @@ fn try_book(edit schedule: Schedule, id: StageId, visit: Visit) -> Bool {
   true
 }
 
-// Whether the schedule has just these stages, each with its saved dependencies and history.
+// Whether the schedule has just these stages, each with its saved dependencies, history and waits.
 pub spec fn is_saved_as(schedule: Schedule, saved: [SavedStage]) -> Bool {
+  has_histories(schedule, saved) and has_waits(schedule, saved)
+}
+
+spec fn has_histories(schedule: Schedule, saved: [SavedStage]) -> Bool {
   (every stage in saved {
     schedule.entry(stage.name) == stage.entry()
       and stage.has_no_stray_day()
@@ -186,6 +214,26 @@ pub spec fn is_saved_as(schedule: Schedule, saved: [SavedStage]) -> Bool {
       }
     }
 }
+
+spec fn has_waits(schedule: Schedule, saved: [SavedStage]) -> Bool {
+  every stage in saved {
+    schedule.stages.find(stage.name) is some(id) and waits_just(schedule, id, stage.wait_list())
+  }
+}
+
+spec fn lacks_waits(schedule: Schedule, saved: [SavedStage]) -> Bool {
+  every stage in saved {
+    schedule.stages.find(stage.name) is some(id) and schedule.has_no_waits(id)
+  }
+}
+
+spec fn only_changes_waits(schedule: Schedule, before: Schedule) -> Bool {
+  identical(schedule.stages, before.stages)
+    and identical(schedule.crew, before.crew)
+    and schedule.has_dependencies_of(before)
+}
+
+spec fn SavedStage.wait_list(self) -> List<Wait> { @waits else [] }
 
 // Whether `entry` uses each of the saved real days, and has to fill no gap among them.
 spec fn SavedStage.has_no_stray_day(self) -> Bool {

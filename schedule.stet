@@ -4,7 +4,7 @@ import idmap { Id, ManyToMany, NamedIdMap }
 import time { Date }
 
 import ./calendar { Inspection, Visit }
-import ./crew { Crew, Gap }
+import ./crew { Crew, CrewCalendar, Gap }
 import ./refusal { Refusal }
 
 part proofs/schedule
@@ -23,11 +23,12 @@ pub data Entry {
 }
 
 pub type StageId = Id<Entry>
+pub type Links = ManyToMany<Entry, Entry, Gap>
 
 pub type Schedule {
   pub readonly stages: NamedIdMap<Text, Entry> = NamedIdMap.new(),
   // Links each stage, on the left, to those that it depends on. A link holds the stage's wait.
-  pub readonly links: ManyToMany<Entry, Entry, Gap> = ManyToMany.new(),
+  pub readonly links: Links = ManyToMany.new(),
   pub readonly crew: Crew,
 }
   claim @links.joins(@stages.by_id, @stages.by_id)
@@ -47,6 +48,15 @@ pub type Schedule {
     every needed: StageId {
       if @links.has(stage, needed) and @stages.at(stage).visit() is some(visit) {
         @stages.at(needed).comes_before(visit.day)
+      }
+    }
+  }
+
+  // A stage that has had no result is booked only with its full wait after each of those.
+  claim every stage: StageId {
+    every needed: StageId {
+      if @links.has(stage, needed) and @stages.at(stage).first_booking() is some(visit) {
+        @stages.at(needed).leaves(@links.at(stage, needed), @crew.calendar, visit.day)
       }
     }
   }
@@ -156,7 +166,22 @@ pub spec fn Entry.comes_before(self, day: Date) -> Bool {
   }
 }
 
-fn Entry.has_result(self) -> Bool { @status is :passed(_) or @has_failed() }
+// Whether this gap lies between the day that the stage is booked for, or really passed on, and
+// `day`.
+pub spec fn Entry.leaves(self, gap: Gap, crew_calendar: CrewCalendar, day: Date) -> Bool {
+  match @status {
+    :unbooked => false
+    :booked(visit) => crew_calendar.leaves(gap, visit.day, day)
+    :passed(pass) => crew_calendar.leaves(gap, pass.real_day, day)
+  }
+}
+
+spec fn Entry.has_result(self) -> Bool { @status is :passed(_) or @failures.size > 0 }
+
+// The stage's booking, if it has had no result. That's the only kind that waits apply to.
+pub spec fn Entry.first_booking(self) -> Visit? {
+  if @status is :booked(visit) and @failures.size == 0 { visit } else { none }
+}
 
 // Whether a stage has this visit as a booking, a pass or a failure. A late inspection holds the
 // slot that was booked, and none on its real day.
@@ -169,6 +194,7 @@ spec fn holds(stages: NamedIdMap<Text, Entry>, id: StageId, visit: Visit) -> Boo
 
 pub fn Schedule.new(crew: Crew) -> Schedule {
   claim every name: Text { result.stages.find(name) is none }
+  claim identical(result.crew, crew)
 
   Schedule { crew }
 }
@@ -204,13 +230,17 @@ pub fn Schedule.add(edit self, name: Str, ready: Date, needs: [StageId]) -> Stag
   claim if result is some(id) {
     @stages.find(name) == id
       and every needed: StageId { @links.has(id, needed) == needs.has(needed) }
+      and @has_no_waits(id)
   }
 
   claim every other: Text {
     other == name or @stages.find(other) == (old @stages).find(other)
   }
 
-  claim if result is some(id) { @stages.get(id) == Entry { ready } }
+  claim if result is some(id) {
+    @stages.get(id) == Entry { ready } and not (old @stages).has(id)
+  }
+
   claim @keeps_all_of(old self)
 
   id = try @stages.add(name, Entry { ready })
@@ -223,6 +253,10 @@ pub fn Schedule.add(edit self, name: Str, ready: Date, needs: [StageId]) -> Stag
 pub fn Schedule.set_gap(edit self, id: StageId, needed: StageId, gap: Gap) {
   proved require @links.has(id, needed)
 
+  claim @has_dependencies_of(old self) and @is_pulled_back(old self, cause: none)
+  claim @changes_one_gap(old self, id, needed) and @links.at(id, needed) == gap
+  claim identical(@stages, old @stages) or (@is_unbooked(id) and not (old self).is_unbooked(id))
+
   if @would_lack(id, needed, gap, @crew) { @withdraw([id]) }
   @links.at(id, needed) = gap
 }
@@ -230,21 +264,37 @@ pub fn Schedule.set_gap(edit self, id: StageId, needed: StageId, gap: Gap) {
 // Replaces the crew's calendar, and withdraws the bookings that then come too soon, with all that
 // depends on them.
 pub fn Schedule.set_crew(edit self, crew: Crew) {
-  too_soon = @ids().filter(id => {
-    @needs(id).any(needed => @would_lack(id, needed, @links.at(id, needed), crew))
-  })
+  claim @has_dependencies_of(old self) and @is_pulled_back(old self, cause: none)
+  claim identical(@links, old @links) and identical(@crew, crew)
 
-  @withdraw(too_soon)
+  @withdraw(@cut_short_by(crew))
   @crew = crew
+}
+
+// Lists the stages whose bookings would lack part of a wait, with this crew.
+fn Schedule.cut_short_by(self, crew: Crew) -> List<StageId> {
+  claim every id: StageId { result.has(id) == @is_cut_short(id, @links, crew.calendar) }
+
+  @ids().filter(id => @would_lack_any(id, crew))
+}
+
+fn Schedule.would_lack_any(self, id: StageId, crew: Crew) -> Bool {
+  claim result == @is_cut_short(id, @links, crew.calendar)
+
+  @needs(id).any(needed => @would_lack(id, needed, @links.at(id, needed), crew))
 }
 
 // Whether a stage that has had no result is booked too soon to leave this gap after another.
 fn Schedule.would_lack(self, id: StageId, needed: StageId, gap: Gap, crew: Crew) -> Bool {
   require @links.has(id, needed)
 
+  claim result
+    == (@stages.at(id).first_booking() is some(visit)
+      and not @stages.at(needed).leaves(gap, crew.calendar, visit.day))
+
   entry = @stages.at(id)
   entry.status is :booked(visit)
-    and not entry.has_result()
+    and not entry.has_failed()
     and @stages.at(needed).inspection_day() is some(inspected)
     and not crew.leaves(gap, inspected, visit.day)
 }
@@ -281,11 +331,11 @@ pub fn Schedule.due_from(self, id: StageId) -> Int? {
   for done, needed in needs {
     invariant every day: Date {
       (first <= day.day_number())
-        == (own_first <= day.day_number() and every it in needs[..done] { @comes_before(it, day) })
+        == (own_first <= day.day_number() and every it in needs[..done] { @clears(id, it, day) })
     }
 
     inspected = try @stages.at(needed).inspection_day()
-    gap = if entry.has_result() { Gap {} } else { @links.at(id, needed) }
+    gap = if entry.has_failed() { Gap {} } else { @links.at(id, needed) }
     first = max(first, @crew.first_day_after(gap, inspected))
   }
 
@@ -343,7 +393,9 @@ pub fn Schedule.pass(edit self, id: StageId, day: Date, real_day: Date) fails Re
 fn Schedule.booked_too_soon_after(self, id: StageId, day: Date) -> List<StageId> {
   claim every next: StageId {
     result.has(next)
-      == (@links.has(next, id) and @stages.at(next).status is :booked(visit) and visit.day <= day)
+      == (@links.has(next, id)
+        and @stages.at(next).status is :booked(visit)
+        and not @crew.calendar.leaves(@links.at(next, id), day, visit.day))
   }
 
   @links.lefts_of(id).filter(next => {
@@ -464,43 +516,67 @@ fn Schedule.inspection(self, id: StageId, day: Date, real_day: Date) -> Inspecti
 }
 
 // Whether a stage depends on one that has no booking.
-spec fn waits(
-  stages: NamedIdMap<Text, Entry>,
-  links: ManyToMany<Entry, Entry, Gap>,
-  id: StageId,
-) -> Bool {
+spec fn waits(stages: NamedIdMap<Text, Entry>, links: Links, id: StageId) -> Bool {
   any needed: StageId {
     links.has(id, needed) and stages.get(needed) is some(entry) and entry.status is :unbooked
   }
 }
 
-// Whether each stage that was there before is unchanged, and has the same name and links.
+// Whether each stage that was there before is unchanged, and has the same name, links and waits,
+// and the crew's calendar is the same.
 pub spec fn Schedule.keeps_all_of(self, before: Schedule) -> Bool {
-  (every name: Text {
-    if before.stages.find(name) is some(id) { @stages.find(name) == id }
-  })
+  identical(@crew, before.crew)
+    and (every name: Text {
+      if before.stages.find(name) is some(id) { @stages.find(name) == id }
+    })
     and every id: StageId {
       if before.stages.get(id) is some(was) {
         @stages.get(id) == was
-          and every needed: StageId { @links.has(id, needed) == before.links.has(id, needed) }
+          and every needed: StageId { @links.get(id, needed) == before.links.get(id, needed) }
       }
     }
 }
 
-// Whether the two have the same stages, with the same names and links.
+// Whether the two have the same stages, with the same names, links and waits, and the same crew's
+// calendar.
 pub spec fn Schedule.has_stages_of(self, before: Schedule) -> Bool {
-  identical(@links, before.links)
-    and (every id: StageId { @stages.has(id) == before.stages.has(id) })
+  identical(@links, before.links) and identical(@crew, before.crew) and @has_names_of(before)
+}
+
+// The same, except that the waits and the crew's calendar may differ.
+pub spec fn Schedule.has_dependencies_of(self, before: Schedule) -> Bool {
+  @has_names_of(before) and every id: StageId {
+    every needed: StageId { @links.has(id, needed) == before.links.has(id, needed) }
+  }
+}
+
+pub spec fn Schedule.has_names_of(self, before: Schedule) -> Bool {
+  (every id: StageId { @stages.has(id) == before.stages.has(id) })
     and every name: Text { @stages.find(name) == before.stages.find(name) }
 }
 
+pub spec fn Schedule.has_no_waits(self, id: StageId) -> Bool {
+  every needed: StageId {
+    if @links.has(id, needed) { @links.at(id, needed).days == 0 }
+  }
+}
+
+// Whether the crew's calendar is as it was, and so is each wait but this one.
+pub spec fn Schedule.changes_one_gap(self, before: Schedule, id: StageId, needed: StageId) -> Bool {
+  identical(@crew, before.crew) and every left: StageId {
+    every right: StageId {
+      (left == id and right == needed) or @links.get(left, right) == before.links.get(left, right)
+    }
+  }
+}
+
 // Whether the stages other than `cause` are as they were, except that a booking is gone if it
-// depends on a stage that no longer comes before it.
-pub spec fn Schedule.is_pulled_back(self, before: Schedule, cause: StageId) -> Bool {
+// depends on a stage that no longer comes long enough before it.
+pub spec fn Schedule.is_pulled_back(self, before: Schedule, cause: StageId?) -> Bool {
   every id: StageId {
     if before.stages.get(id) is some(was) and id != cause {
       loses = was.status is :booked(visit) and any needed: StageId {
-        @links.has(id, needed) and not @comes_before(needed, visit.day)
+        @links.has(id, needed) and not @clears(id, needed, visit.day)
       }
 
       @stages.get(id) == if loses { Entry { ..was, status: :unbooked } } else { was }
@@ -536,15 +612,46 @@ pub spec fn Schedule.depends(self, id: StageId, on: StageId) -> Bool {
 }
 
 // Whether a stage depends on `late`, and is booked on or before the day that it was really
-// inspected.
+// inspected, or with less than its wait after that day.
 pub spec fn Schedule.comes_too_soon(self, id: StageId, late: StageId, real_day: Date) -> Bool {
-  @depends(id, late) and @stages.get(id)?.status is some(:booked(visit)) and visit.day <= real_day
+  @depends(id, late)
+    and @stages.get(id)?.status is some(:booked(visit))
+    and (visit.day <= real_day
+      or (@links.has(id, late)
+        and not @crew.calendar.leaves(@links.at(id, late), real_day, visit.day)))
 }
 
 // Whether a stage comes too soon after `late`, or depends on one that does.
 pub spec fn Schedule.has_to_move(self, id: StageId, late: StageId, real_day: Date) -> Bool {
   any soon: StageId {
     @comes_too_soon(soon, late, real_day) and (id == soon or @depends(id, soon))
+  }
+}
+
+// Whether a stage that has had no result is booked with less than one of its waits, going by these
+// links and this calendar.
+spec fn Schedule.is_cut_short(
+  self,
+  id: StageId,
+  links: Links,
+  crew_calendar: CrewCalendar,
+) -> Bool {
+  @stages.get(id) is some(entry) and entry.first_booking() is some(visit) and any needed: StageId {
+    links.has(id, needed)
+      and @stages.get(needed) is some(earlier)
+      and not earlier.leaves(links.at(id, needed), crew_calendar, visit.day)
+  }
+}
+
+// Whether a stage is cut short, or depends on one that is.
+pub spec fn Schedule.has_to_move_for(
+  self,
+  id: StageId,
+  links: Links,
+  crew_calendar: CrewCalendar,
+) -> Bool {
+  any soon: StageId {
+    @is_cut_short(soon, links, crew_calendar) and (id == soon or @depends(id, soon))
   }
 }
 
@@ -580,14 +687,23 @@ pub spec fn Schedule.has_used(self, visit: Visit) -> Bool {
   any id: StageId { holds(@stages, id, visit) }
 }
 
-// Whether the work is ready on this day, which is after its failures and all that it depends on.
+// Whether the work is ready on this day, which is after its failures and clear of all that it
+// depends on.
 spec fn Schedule.allows(self, id: StageId, day: Date) -> Bool {
   @stages.get(id) is some(entry)
     and entry.ready <= day
     and (every failure in entry.failures { failure.real_day < day })
     and every needed: StageId {
-      if @links.has(id, needed) { @comes_before(needed, day) }
+      if @links.has(id, needed) { @clears(id, needed, day) }
     }
+}
+
+// Whether this day is after a stage's dependency, by its full wait if it has had no result.
+spec fn Schedule.clears(self, id: StageId, needed: StageId, day: Date) -> Bool {
+  @links.has(id, needed)
+    and @comes_before(needed, day)
+    and (@stages.at(id).has_result()
+      or @stages.at(needed).leaves(@links.at(id, needed), @crew.calendar, day))
 }
 
 spec fn Schedule.comes_before(self, id: StageId, day: Date) -> Bool {
@@ -659,6 +775,16 @@ pub spec fn Schedule.records_ready_day(self, before: Schedule, stage: Str, ready
 spec fn Schedule.only_moves_bookings(self, before: Schedule, cause: Str) -> Bool {
   @has_stages_of(before) and every stage: Text {
     if stage != cause and before.entry(stage) is some(was) and @entry(stage) is some(entry) {
+      (if was.status is :passed(_) or entry.status is :passed(_) { entry == was })
+        and entry == Entry { ..was, status: entry.status }
+    }
+  }
+}
+
+// Whether the two have the same stages and dependencies, with the same ready days and results.
+pub spec fn Schedule.keeps_results_of(self, before: Schedule) -> Bool {
+  @has_dependencies_of(before) and every id: StageId {
+    if before.stages.get(id) is some(was) and @stages.get(id) is some(entry) {
       (if was.status is :passed(_) or entry.status is :passed(_) { entry == was })
         and entry == Entry { ..was, status: entry.status }
     }

@@ -223,13 +223,17 @@ fn by_urgency(schedule: Schedule) -> List<StageId> {
 // Returns, by each stage's position, the length of the longest chain that waits on it. Each link
 // counts as 1 plus the number in its wait, of either kind.
 fn chain_lengths(schedule: Schedule) -> List<Int> {
-  claim result.size == schedule.stages.by_id.size()
+  claim result.size == schedule.stages.by_id.size() and every length in result { length >= 0 }
 
   ids = schedule.ids()
   var lengths = List<Int>.filled(ids.size, 0)
   for position, id in reverse ids {
+    invariant every length in lengths { 0 <= length <= 1000 * (ids.size - position) }
+
     through_here = lengths[position] + 1
     for needed in schedule.needs(id) {
+      invariant every length in lengths { 0 <= length <= 1000 * (ids.size - position) }
+
       at = schedule.position(needed)
       lengths[at] = max(lengths[at], through_here + schedule.links.at(id, needed).days)
     }

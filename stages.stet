@@ -52,18 +52,53 @@ pub fn stage_at(schedule: Schedule, id: StageId) -> Stage {
   Stage {
     name: schedule.stages.name_of(id),
     ready: schedule.stages.at(id).ready,
-    depends_on: schedule.needs(id).map(needed => copy schedule.stages.name_of(needed)),
-    waits: schedule.needs(id).filter_map(needed => {
-      gap = schedule.links.at(id, needed)
-      if gap.days == 0 { return none }
-      Wait { after: schedule.stages.name_of(needed), days: gap.days, kind: gap.kind }
-    }),
+    depends_on: dependencies_at(schedule, id),
+    waits: waits_at(schedule, id),
   }
+}
+
+fn dependencies_at(schedule: Schedule, id: StageId) -> List<Text> {
+  require schedule.stages.has(id)
+
+  claim depends_on_just(schedule, schedule.stages.name_of(id), result)
+
+  schedule.needs(id).map(needed => copy schedule.stages.name_of(needed))
+}
+
+// Lists a stage's waits, leaving out those of 0.
+fn waits_at(schedule: Schedule, id: StageId) -> List<Wait> {
+  claim waits_just(schedule, id, result)
+
+  var waits = List<Wait>()
+  needs = schedule.needs(id)
+  for done, needed in needs {
+    invariant every wait in waits { has_wait(schedule, id, wait) }
+    invariant every it in needs[..done] {
+      schedule.links.at(id, it).days == 0
+        or any wait in waits { schedule.stages.find(wait.after) == it }
+    }
+
+    gap = schedule.links.at(id, needed)
+    if gap.days > 0 {
+      waits.push(Wait { after: schedule.stages.name_of(needed), days: gap.days, kind: gap.kind })
+    }
+  }
+
+  waits
 }
 
 // Gives a stage this wait, in place of the one that it had after the same dependency.
 pub fn set_wait(edit schedule: Schedule, id: StageId, wait: Wait) fails Refusal {
   proved require schedule.stages.has(id)
+
+  claim succeeds == can_wait(old schedule, id, wait)
+  claim schedule.has_dependencies_of(old schedule)
+  claim if succeeds {
+    sets_wait(schedule, old schedule, id, wait)
+      and schedule.is_pulled_back(old schedule, cause: none)
+  }
+
+  claim if succeeds { keeps_bookings_or_loses(schedule, old schedule, id) }
 
   name = schedule.stages.name_of(id)
   days = WaitDays.of(wait.days) else fail :wait_out_of_range(name, wait.days)
@@ -76,8 +111,25 @@ pub fn set_wait(edit schedule: Schedule, id: StageId, wait: Wait) fails Refusal 
 pub fn add_waits(edit schedule: Schedule, id: StageId, waits: [Wait]) fails Refusal {
   proved require schedule.stages.has(id)
 
+  claim if succeeds and (old schedule).has_no_waits(id) { waits_just(schedule, id, waits) }
+  claim if succeeds {
+    changes_waits_of(schedule, old schedule, id)
+      and keeps_bookings_or_loses(schedule, old schedule, id)
+  }
+
+  claim if succeeds { waits.all_distinct(wait => wait.after) }
+
   var seen = Set<Text>()
-  for wait in waits {
+  for done, wait in waits {
+    invariant schedule.stages.has(id) and changes_waits_of(schedule, old schedule, id)
+    invariant keeps_bookings_or_loses(schedule, old schedule, id)
+    invariant every earlier in waits[..done] {
+      seen.has(earlier.after) and has_wait(schedule, id, earlier)
+    }
+
+    invariant waits[..done].all_distinct(earlier => earlier.after)
+    invariant if (old schedule).has_no_waits(id) { has_no_other_waits(schedule, id, waits[..done]) }
+
     set_wait(edit schedule, id, wait)
     if seen.has(wait.after) {
       fail :duplicate_wait(schedule.stages.name_of(id), wait.after)
@@ -133,11 +185,13 @@ fn in_dependency_order(stages: [Stage]) -> List<Stage> fails Refusal {
   sorted.map(position => stages[position])
 }
 
-// Whether the schedule has this stage, with its ready day and links to just those that it depends
-// on.
+// Whether the schedule has this stage, with its ready day, links to just those that it depends on,
+// and just its waits.
 pub spec fn describes(stage: Stage, schedule: Schedule) -> Bool {
   schedule.entry(stage.name)?.ready == stage.ready
     and depends_on_just(schedule, stage.name, stage.depends_on)
+    and schedule.stages.find(stage.name) is some(id)
+    and waits_just(schedule, id, stage.waits)
 }
 
 pub spec fn depends_on_just(schedule: Schedule, stage: Str, names: [Text]) -> Bool {
@@ -150,6 +204,57 @@ pub spec fn depends_on_just(schedule: Schedule, stage: Str, names: [Text]) -> Bo
         any name in names { schedule.stages.find(name) == needed }
       }
     }
+}
+
+// Whether a stage has these waits, and all its others are 0.
+pub spec fn waits_just(schedule: Schedule, id: StageId, waits: [Wait]) -> Bool {
+  (every wait in waits { has_wait(schedule, id, wait) }) and has_no_other_waits(schedule, id, waits)
+}
+
+spec fn has_wait(schedule: Schedule, id: StageId, wait: Wait) -> Bool {
+  schedule.stages.find(wait.after) is some(needed)
+    and schedule.links.get(id, needed) is some(gap)
+    and gap.days == wait.days
+    and gap.kind == wait.kind
+}
+
+spec fn has_no_other_waits(schedule: Schedule, id: StageId, waits: [Wait]) -> Bool {
+  every needed: StageId {
+    if schedule.links.has(id, needed) and schedule.links.at(id, needed).days > 0 {
+      any wait in waits { schedule.stages.find(wait.after) == needed }
+    }
+  }
+}
+
+// Whether a wait is 0 to 999 days, and is on one of the stage's direct dependencies.
+pub spec fn can_wait(schedule: Schedule, id: StageId, wait: Wait) -> Bool {
+  0 <= wait.days <= 999
+    and schedule.stages.find(wait.after) is some(needed)
+    and schedule.links.has(id, needed)
+}
+
+// Whether a stage has this wait, and every other wait and the crew's calendar are as they were.
+pub spec fn sets_wait(schedule: Schedule, before: Schedule, id: StageId, wait: Wait) -> Bool {
+  has_wait(schedule, id, wait)
+    and before.stages.find(wait.after) is some(needed)
+    and schedule.changes_one_gap(before, id, needed)
+}
+
+// Whether the dependencies, the crew's calendar and every other stage's waits are as they were.
+spec fn changes_waits_of(schedule: Schedule, before: Schedule, id: StageId) -> Bool {
+  schedule.has_dependencies_of(before)
+    and identical(schedule.crew, before.crew)
+    and every other: StageId {
+      every needed: StageId {
+        other == id or schedule.links.get(other, needed) == before.links.get(other, needed)
+      }
+    }
+}
+
+// Whether every stage is as it was, unless this one has lost its booking.
+spec fn keeps_bookings_or_loses(schedule: Schedule, before: Schedule, id: StageId) -> Bool {
+  identical(schedule.stages, before.stages)
+    or (schedule.is_unbooked(id) and not before.is_unbooked(id))
 }
 
 // Whether the schedule has this stage as it starts out, with no booking or result.

@@ -38,7 +38,7 @@ pub proof fn pulling_back_spares_the_rest(before: Schedule, after: Schedule, cau
 }
 
 proof fn dependent_is_unbooked(before: Schedule, after: Schedule, cause: StageId, id: StageId) {
-  require after.has_stages_of(before), after.stages.get(cause)?.status == :unbooked
+  require after.has_dependencies_of(before), after.stages.get(cause)?.status == :unbooked
   require before.stages.has(id)
   decreases before.position(id)
 
@@ -58,7 +58,7 @@ pub proof fn pulling_back_reaches_every_dependent(
   after: Schedule,
   cause: StageId,
 ) {
-  require after.has_stages_of(before), after.stages.get(cause)?.status == :unbooked
+  require after.has_dependencies_of(before), after.stages.get(cause)?.status == :unbooked
 
   claim every id: StageId {
     if before.stages.has(id) and before.depends(id, cause) {
@@ -120,7 +120,7 @@ proof fn lost_booking_had_to_move(
 
   prove if is_lost(before, after, id)
       and before.links.has(id, late)
-      and not after.comes_before(late, (before.stages.at(id).visit()?.day else real_day)) {
+      and not after.clears(id, late, (before.stages.at(id).visit()?.day else real_day)) {
     before.comes_too_soon(id, late, real_day)
   }
 }
@@ -134,6 +134,7 @@ pub proof fn passing_withdraws_what_has_to_move(
   require after.has_stages_of(before),
     after.is_pulled_back(before, late),
     after.passed_on(late, real_day)
+  require before.stages.get(late)?.status is some(:booked(_))
 
   claim every id: StageId {
     if before.stages.get(id)?.status is some(:booked(_)) {
@@ -172,4 +173,64 @@ pub proof fn passing_withdraws_what_has_to_move(
 
 spec fn Schedule.passed_on(self, id: StageId, real_day: Date) -> Bool {
   @stages.get(id)?.status is some(:passed(pass)) and pass.real_day == real_day
+}
+
+proof fn lost_booking_was_cut_short(before: Schedule, after: Schedule, id: StageId) {
+  require after.has_dependencies_of(before), after.is_pulled_back(before, cause: none)
+  require before.stages.has(id)
+  decreases before.position(id)
+
+  claim if is_lost(before, after, id) {
+    before.has_to_move_for(id, after.links, after.crew.calendar)
+  }
+
+  prove every needed: StageId {
+    if before.links.has(id, needed) and is_lost(before, after, needed) {
+      before.has_to_move_for(id, after.links, after.crew.calendar)
+    }
+  } by {
+    lost_booking_was_cut_short(before, after, needed)
+  }
+
+  prove if is_lost(before, after, id) {
+    before.is_cut_short(id, after.links, after.crew.calendar) or any needed: StageId {
+      before.links.has(id, needed) and is_lost(before, after, needed)
+    }
+  }
+}
+
+pub proof fn changing_withdraws_what_has_to_move(before: Schedule, after: Schedule) {
+  require after.has_dependencies_of(before), after.is_pulled_back(before, cause: none)
+
+  claim every id: StageId {
+    if before.stages.get(id)?.status is some(:booked(_)) {
+      after.is_unbooked(id) == before.has_to_move_for(id, after.links, after.crew.calendar)
+    }
+  }
+
+  prove every soon: StageId {
+    if before.is_cut_short(soon, after.links, after.crew.calendar) {
+      after.stages.get(soon)?.status == :unbooked
+    }
+  }
+
+  prove every soon: StageId {
+    every id: StageId {
+      if before.stages.has(id)
+          and before.is_cut_short(soon, after.links, after.crew.calendar)
+          and before.depends(id, soon) {
+        after.stages.get(id)?.status == :unbooked
+      }
+    }
+  } by {
+    if before.is_cut_short(soon, after.links, after.crew.calendar) {
+      pulling_back_reaches_every_dependent(before, after, soon)
+    }
+  }
+
+  prove every id: StageId {
+    if is_lost(before, after, id) { before.has_to_move_for(id, after.links, after.crew.calendar) }
+  } by {
+    lost_booking_was_cut_short(before, after, id)
+  }
 }
