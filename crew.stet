@@ -113,7 +113,6 @@ fn Crew.work_days_before(self, number: Int) -> Int {
 
   since_monday = number + 3  // Day 0 was a Thursday.
   lost_before = @lost_days.partition_point(lost => lost < number)
-  proof counts_up_to(@lost_days, number, lost_before)
   since_monday.floor_div(7) * @week_so_far[7]
     + @week_so_far[since_monday.floor_mod(7)]
     - lost_before

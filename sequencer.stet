@@ -228,10 +228,12 @@ fn chain_lengths(schedule: Schedule) -> List<Int> {
   ids = schedule.ids()
   var lengths = List<Int>.filled(ids.size, 0)
   for position, id in reverse ids {
+    // A link adds at most 1,000, so no length can overflow.
     invariant every length in lengths { 0 <= length <= 1000 * (ids.size - position) }
 
     through_here = lengths[position] + 1
     for needed in schedule.needs(id) {
+      // The same holds partway through a stage's links.
       invariant every length in lengths { 0 <= length <= 1000 * (ids.size - position) }
 
       at = schedule.position(needed)

@@ -27,21 +27,12 @@ spec fn weekdays_before(week_so_far: [DayCount], number: Int) -> Int {
   (number + 3).floor_div(7) * week_so_far[7] + week_so_far[(number + 3).floor_mod(7)]
 }
 
-proof fn counts_up_to(numbers: [DayNumber], number: Int, at: Int) {
-  require 0 <= at <= numbers.size
-  require every i in 0..numbers.size { (numbers[i] < number) == (i < at) }
-
-  claim numbers.count(it => it < number) == at
-}
-
 proof fn one_more_weekday(week_so_far: [DayCount], calendar: CrewCalendar, number: DayNumber) {
   require counts_week(week_so_far, calendar)
 
   claim weekdays_before(week_so_far, number + 1)
     == weekdays_before(week_so_far, number)
       + Int(calendar.has_weekday(Date.from_day_number(number).weekday()))
-
-  prove Date.from_day_number(number).weekday() == (number + 3).floor_mod(7) + 1
 }
 
 proof fn one_more_lost_day(lost_days: [DayNumber], number: DayNumber) {
