@@ -1,5 +1,6 @@
 // Plans a development of 500 houses, with 20 stages each, in which every stage has the longest wait
-// that there is. Then it changes the crew's calendar and a wait that they all depend on.
+// that there is. Then it changes the crew's calendar and a wait that they all depend on, and the
+// first inspection passes two weeks late.
 import json
 import permits { CrewCalendar, Horizon, Opening, Plan, Stage, Wait }
 import time { Date, TimeOfDay }
@@ -53,6 +54,8 @@ fn main() {
   longer =
     plan.set_wait("grading", Wait { after: "survey", days: 999, kind: :work }, horizon, openings)
   confirm("grading and every house to move", longer.booked.size == stages.size - 1)
+  late = plan.record_late_pass("survey", start, start.with_day(15), horizon, openings)
+  confirm("them all to move again", late.booked.size == stages.size - 1)
   loaded = json.decode<Plan>(json.encode(plan))
   confirm("the plan to load", loaded.stand_in() == plan.stand_in())
 }
