@@ -446,7 +446,7 @@ fn Schedule.withdraw(edit self, causes: [StageId]) {
   claim @has_stages_of(old self)
   claim every id: StageId {
     if (old @stages).get(id) is some(was) {
-      loses = was.status is :booked(_) and (causes.has(id) or waits(@stages, @links, id))
+      loses = was.status is :booked(_) and (causes.has(id) or is_blocked(@stages, @links, id))
       @stages.get(id) == if loses { Entry { ..was, status: :unbooked } } else { was }
     }
   }
@@ -469,7 +469,7 @@ fn Schedule.withdraw(edit self, causes: [StageId]) {
       if @stages.has(other) {
         was = (old @stages).at(other)
         loses = causes.has(other)
-          or (@stages.by_id.position_of(other) < position and waits(@stages, @links, other))
+          or (@stages.by_id.position_of(other) < position and is_blocked(@stages, @links, other))
         @stages.at(other) == if loses { Entry { ..was, status: :unbooked } } else { was }
       }
     }
@@ -516,7 +516,7 @@ fn Schedule.inspection(self, id: StageId, day: Date, real_day: Date) -> Inspecti
 }
 
 // Whether a stage depends on one that has no booking.
-spec fn waits(stages: NamedIdMap<Text, Entry>, links: Links, id: StageId) -> Bool {
+spec fn is_blocked(stages: NamedIdMap<Text, Entry>, links: Links, id: StageId) -> Bool {
   any needed: StageId {
     links.has(id, needed) and stages.get(needed) is some(entry) and entry.status is :unbooked
   }
