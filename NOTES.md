@@ -1,7 +1,9 @@
 # Notes
 
 ## Open questions about the spec
-None.
+- Today's programs are to need no change, and each new refusal is to have its own reason. The reasons
+  are four new cases of `Refusal`, so a program that matches every case with no `else` needs more
+  arms before it compiles, as it did for `before_booked_day`. Is that acceptable?
 
 ## Rules that must always hold
 1. No stage is booked on or before the real day of any inspection it depends on, and no reinspection

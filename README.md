@@ -1,9 +1,9 @@
 # permits
 
 A Stet package that orders a building project's inspections around its hold points. You give it the
-stages and a lookup that says which inspectors are free. It proposes a booking for each stage, plans
-again when an inspection fails or is late, and reports what it can't book. It books nothing with the
-department itself: you do that, from its reports.
+stages and a lookup that says which inspectors are free. It proposes a booking for each stage, leaves
+time for the work between them, plans again when an inspection fails or is late, and reports what it
+can't book. It books nothing with the department itself: you do that, from its reports.
 
 Add it to your project with `stet add PATH/TO/THIS/FOLDER local/permits`.
 
@@ -56,19 +56,46 @@ demo/main.stet plans a whole house.
 
 | Call | What it does |
 |-|-|
-| `Plan.new(jurisdiction, stages)` | Starts a plan. It refuses a repeated name, an unknown dependency or a cycle. |
+| `Plan.new(jurisdiction, stages)` | Starts a plan. It refuses a repeated name, an unknown dependency, a cycle or a bad wait. The crew's calendar is an optional third argument. |
 | `add(stages)` | Adds more stages, which may depend on those already there. |
 | `propose(horizon, lookup)` | Books each stage that has no booking, and leaves the other bookings alone. |
 | `record_pass(stage, day)` | Records that the inspection booked for that day passed on that day. |
 | `record_late_pass(stage, day, real_day, horizon, lookup)` | Records that it passed on a later day, withdraws the bookings that now come too soon and those that depend on them, and books what it can. |
 | `record_failure(stage, day, ready_again, horizon, lookup)` | Records that it failed, withdraws the bookings that depend on it, and books the reinspection and the rest. If the inspector came late, add `real_day:`. |
 | `reschedule(stage, ready, horizon, lookup)` | Withdraws and books again in the same way, but with no result: the work slipped, the slot was declined or nobody came. |
-| `stages()`, `bookings()`, `status(stage)`, `failures(stage)` | Read the plan. They give each inspection as it was booked. |
+| `set_wait(stage, wait, horizon, lookup)` | Sets or replaces one wait of a stage that hasn't passed, withdraws the bookings that now come too soon and those that depend on them, and books what it can. |
+| `set_crew_calendar(crew_calendar, horizon, lookup)` | Replaces the crew's calendar, for past days too, and withdraws and books in the same way. |
+| `stages()`, `bookings()`, `status(stage)`, `failures(stage)` | Read the plan. They give each stage with its waits, and each inspection as it was booked. |
+| `crew_calendar()` | Reads the crew's calendar. |
 | `passed_inspection(stage)`, `failed_inspections(stage)` | Read the results, each with the `visit` that was booked and its `real_day`. |
 | `json.encode(plan)`, `json.decode<Plan>(text)` | Save and load it. |
 
 - **Reports.** A call that books returns `withdrawn`, `booked` and `unbooked`. Cancel the withdrawn
   bookings first, since a new one may reuse a slot.
+- **Waits** leave time for the work. A stage may have one, of 0 to 999 days, after each of its direct
+  dependencies. That many `:work` days or `:calendar` days have to lie between the two inspections,
+  counting neither. Once a stage has had a result its own waits no longer apply, so a reinspection
+  ignores them. To take a wait away, set it to 0.
+  ```stet
+  cure = Wait { after: "foundation", days: 7, kind: :calendar }
+  framing = Stage { name: "framing", ready: march(1), depends_on: ["foundation"], waits: [cure] }
+
+  longer = Wait { after: "framing", days: 5, kind: :work }
+  report = plan.set_wait("insulation", longer, horizon, lookup)
+  ```
+  A wait is refused with `wait_out_of_range`, `not_a_dependency` or, if a new stage has two after the
+  same dependency, `duplicate_wait`.
+- **The crew's calendar** says which days are work days: those in its `working_week` that aren't in
+  its `days_off`. It's Monday to Friday and none unless you give them, and a week with no days is
+  refused with `empty_working_week`. An inspection can still be on any day that the lookup offers.
+  ```stet
+  // Rain is due on the 17th.
+  var crew_calendar = plan.crew_calendar()
+  crew_calendar.days_off.push(march(17))
+  report = plan.set_crew_calendar(crew_calendar, horizon, lookup)
+  ```
+  After a shorter wait or fewer days off, a booking that could be earlier stays until you
+  `reschedule` it.
 - **If the inspector comes late,** name the booked day, so that a result that's sent twice is
   refused, and give the real day as well. Whatever has to follow the inspection then follows the real
   day. One before the booked day is refused with `before_booked_day`.
@@ -85,9 +112,9 @@ demo/main.stet plans a whole house.
 - **The lookup** may read a calendar from memory, a file or a `readonly` port, and may print. The
   compiler refuses one that changes anything else. It also refuses any HTTP request, even a GET, so
   fetch a web calendar before the call.
-- **If the lookup fails,** your call fails with the same failure and the plan is unchanged, so no result
-  has been recorded. To record one while the calendar is down, pass `(_, _) => []` as the lookup, and
-  call `propose` later.
+- **If the lookup fails,** your call fails with the same failure and the plan is unchanged, so no
+  result or change has been recorded. To record one while the calendar is down, pass `(_, _) => []`
+  as the lookup, and call `propose` later.
 - **A slot** is a day and a starting time, with no length, and a plan only knows its own bookings.
   Your lookup has to leave out slots that overlap, and those that other plans have taken.
 - **With a live calendar.** A withdrawn slot is used again only if the lookup offers it, and a live
@@ -109,6 +136,9 @@ demo/main.stet plans a whole house.
 - No stage is booked on or before the day of any inspection it depends on, directly or through other
   stages, or while one of those stands failed with no reinspection booked. For an inspection that has
   taken place, that's its real day, which is never before its booked day.
+- A stage that has had no result is never booked with less than its full wait after each of its
+  direct dependencies, by the crew's calendar as it now is. That's counted from the dependency's real
+  day, or from its booked day until it has passed.
 - Each new booking is within the horizon, on a day and in an inspector's slot that the lookup
   offered for the plan's jurisdiction during that call. That includes one that the call withdrew and
   made again.
@@ -121,8 +151,9 @@ demo/main.stet plans a whole house.
   Another arrangement might still fit more stages.
 
 **What each call changes**
-- `new` and `add` give the plan just the stages in your list, unbooked, with just their ready days
-  and dependencies. No later call changes a stage's dependencies.
+- `new` and `add` give the plan just the stages in your list, unbooked, with just their ready days,
+  dependencies and waits, and `new` gives it your crew's calendar. No later call changes a stage's
+  dependencies, and only `set_wait` and `set_crew_calendar` change a wait or that calendar.
 - `propose` only adds bookings.
 - `record_pass` turns the stage's booking into a pass on that day, and changes nothing else.
 - `record_late_pass` turns it into a pass on the real day, and otherwise changes only bookings.
@@ -130,9 +161,13 @@ demo/main.stet plans a whole house.
   the booked day if you don't. It and `reschedule` keep the ready day that you give them, and
   otherwise change only bookings. They leave alone every booking of another stage that doesn't depend
   on this one.
+- `set_wait` replaces that one wait, and `set_crew_calendar` that calendar. Otherwise they change
+  only bookings, so neither undoes a result.
 - A result is accepted just if the stage is booked for that day, the real day is no earlier, and all
   that the stage depends on has passed. A rescheduling is accepted just if there's such a stage and
-  it hasn't passed. Apart from those refusals, a call that books fails only if your lookup does.
+  it hasn't passed. So is a change of wait, if the wait is also 0 to 999 days and on a direct
+  dependency. A change of the crew's calendar is accepted just if its week has a day. Apart from
+  those refusals, a call that books fails only if your lookup does.
 - A call that fails leaves the plan as it was.
 
 **Reports and reading**
@@ -142,15 +177,19 @@ demo/main.stet plans a whole house.
 - `withdrawn` has the booking of every stage that depends on the one that failed or was rescheduled,
   however long the chain, and a rescheduled stage's own. It has no others.
 - After a late pass, `withdrawn` has each booking that depends on the stage and is on or before the
-  real day, and every booking that depends on one of those. It has no others.
+  real day or has lost part of its wait, and every booking that depends on one of those. It has no
+  others.
+- After a change to a wait or the crew's calendar, `withdrawn` has each booking that now lacks part
+  of a wait that applies to it, and every booking that depends on one of those. It has no others.
 - A report's unbooked stages are exactly the plan's.
-- `stages`, `bookings`, `status`, `failures`, `passed_inspection` and `failed_inspections` give
-  what's in the plan, and leave out no stage, booking or result.
+- `stages`, `bookings`, `status`, `failures`, `passed_inspection`, `failed_inspections` and
+  `crew_calendar` give what's in the plan, and leave out no stage, booking, result or wait above 0.
 
 **Saving and loading**
-- A `SavedPlan` has all of the plan's stages, dependencies, bookings, results and real days. If one
-  loads, the plan has exactly what was in it, and keeps the rules on order, ready days and slots. A
-  result with no saved real day is loaded as being on its booked day.
+- A `SavedPlan` has all of the plan's stages, dependencies, waits, bookings, results and real days,
+  and its crew's calendar. If one loads, the plan has exactly what was in it, and keeps the rules on
+  order, waits, ready days and slots. A result with no saved real day is loaded as being on its
+  booked day.
 
 **Panics**
 - No call panics or runs forever, and nor does saving a plan, or loading any text as one. A damaged
@@ -170,14 +209,18 @@ Nothing above says which stage gets a scarce slot, or that any list of stages or
 accepted. Examples, random projects that are checked against a separate diary, and sweeps of small
 cases test that:
 - a report gives the right obstacles, a refusal gives the right reason, and lists are in order
-- scarce slots go to reinspections, and then to the longest chains
+- scarce slots go to reinspections, and then to the longest chains, counting their waits
+- each `Weekday`, such as `:monday`, stands for the right day of the week
 - the lookup is asked about a day at most once, and only if a stage is due that day
 - the compiler refuses a lookup that writes a file
-- a list of stages is refused only for a repeated name, an unknown dependency or a real cycle
+- a list of stages is refused only for a repeated name, an unknown dependency, a real cycle or a bad
+  wait, and two waits after the same dependency are refused
 - a `SavedPlan` comes back from JSON as it was, and loads if it keeps the rules
-- files from before there were real days still load
+- files from before there were real days or waits still load
 
 Time grows with the number of stages times the number of stages and dependencies, plus one question
 to your lookup for each day that a stage waits for an inspector. test/large.stet plans 10,000
 stages, plans them again after a failure and after a late pass, and saves and loads them, in about 2
-seconds and 35 MB. test/horizon.stet tries horizons that run to the year 9999.
+seconds and 35 MB. test/waits.stet gives as many stages waits of 999 work days, and plans them again
+after 91,000 days off, a new wait and a late pass, in about the same time and memory.
+test/horizon.stet tries horizons that run to the year 9999.
