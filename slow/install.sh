@@ -1,0 +1,53 @@
+#!/bin/sh
+# Does what a new user does, with no proofs remembered. Run it from the package's top folder.
+set -eu
+package=$PWD
+work=$(mktemp -d)
+trap 'rm -rf "$work"' EXIT
+export STET_CACHE="$work/cache"
+
+# Prints the first block of README.md that's in the language $1.
+readme_block() {
+  awk -v open="\`\`\`$1" 'inside && $0 == "```" { exit } inside; $0 == open { inside = 1 }' \
+    "$package/README.md"
+}
+
+# Installs the package in the folder $1, by the command in README.md.
+install() {
+  name=$(sed -n 's|.*`stet add PATH/TO/THIS/FOLDER \([^`]*\)`.*|\1|p' "$package/README.md")
+  code=0
+  said=$(stet add "$1" "$name" 2>&1) || code=$?
+  if [ "$code" != 0 ] || echo "$said" | grep -q -e 'NOT PROVED' -e 'NOT READY'; then
+    echo "$said"
+    echo "the install failed, with exit code $code"
+    exit 1
+  fi
+}
+
+start_project() {
+  stet new "$work/$1" tool empty > /dev/null
+  cd "$work/$1"
+}
+
+start_project new
+started=$(date +%s)
+install "$package"
+echo "the install took $(($(date +%s) - started)) seconds"
+
+readme_block stet > src/main.stet
+stet build
+tmp/main > "$work/printed"
+readme_block text | diff - "$work/printed"
+
+stet prove deps
+
+# An install replaces another version of the package.
+mkdir "$work/earlier"
+cp "$package/package.stet" "$work/earlier"
+printf 'pub module\n\npub data Plan {}\n' > "$work/earlier/permits.stet"
+start_project upgraded
+install "$work/earlier"
+install "$package"
+diff -r "$work/new/deps/local.permits" deps/local.permits
+
+echo "install.sh: passed"
