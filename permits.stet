@@ -13,9 +13,11 @@ import ./crew { Crew }
 import ./refusal
 import ./report
 import ./saving
-import ./schedule { Schedule, StageId }
+import ./schedule { Entry, Schedule, StageId }
 import ./sequencer
 import ./stages { adds_only, describes, has_stage, stage_at, with_stages }
+
+part proofs/permits
 
 pub type Horizon = calendar.Horizon
 pub type Opening = calendar.Opening
@@ -190,7 +192,7 @@ pub fn Plan.propose<E>(
   }
 
   outcome = @rebook(@schedule, horizon, lookup)
-  prove if outcome.withdrawn.size > 0 { outcome.withdrawn.has(outcome.withdrawn[0]) }
+  proof proposal_is_reported(old @schedule, @schedule, outcome)
   outcome
 }
 
@@ -238,8 +240,9 @@ pub fn Plan.record_late_pass<E>(
   id = @find(stage)
   var pulled = copy @schedule
   pulled.pass(id, day, real_day)
-  proof schedule.passing_withdraws_what_has_to_move(@schedule, pulled, id, real_day)
-  @rebook(pulled, horizon, lookup)
+  outcome = @rebook(pulled, horizon, lookup)
+  proof late_pass_is_reported(old @schedule, pulled, @schedule, outcome, stage, id, real_day)
+  outcome
 }
 
 // Records that a stage failed the inspection that was booked for `day`, and withdraws the bookings
@@ -282,9 +285,18 @@ pub fn Plan.record_failure<E>(
   id = @find(stage)
   var pulled = copy @schedule
   pulled.fail_on(id, day, real_day else day, ready_again)
-  proof schedule.pulling_back_spares_the_rest(@schedule, pulled, id)
-  proof schedule.pulling_back_reaches_every_dependent(@schedule, pulled, id)
-  @rebook(pulled, horizon, lookup)
+  outcome = @rebook(pulled, horizon, lookup)
+  proof failure_is_reported(
+    old @schedule,
+    pulled,
+    @schedule,
+    outcome,
+    stage,
+    id,
+    came_on,
+    ready_again,
+  )
+  outcome
 }
 
 // Gives up a stage's booking without a result, as when the work slips, the department declines the
@@ -317,9 +329,9 @@ pub fn Plan.reschedule<E>(
 
   var pulled = copy @schedule
   pulled.pull_back(id, ready)
-  proof schedule.pulling_back_spares_the_rest(@schedule, pulled, id)
-  proof schedule.pulling_back_reaches_every_dependent(@schedule, pulled, id)
-  @rebook(pulled, horizon, lookup)
+  outcome = @rebook(pulled, horizon, lookup)
+  proof rescheduling_is_reported(old @schedule, pulled, @schedule, outcome, stage, id, ready)
+  outcome
 }
 
 // Sets or replaces one wait of a stage that hasn't passed. If the stage's booking now comes too
@@ -360,8 +372,9 @@ pub fn Plan.set_wait<E>(
 
   var pulled = copy @schedule
   stages.set_wait(edit pulled, id, wait)
-  proof schedule.changing_withdraws_what_has_to_move(@schedule, pulled)
-  @rebook(pulled, horizon, lookup)
+  outcome = @rebook(pulled, horizon, lookup)
+  proof change_is_reported(old @schedule, pulled, @schedule, outcome)
+  outcome
 }
 
 // Replaces the crew's calendar, for past days too. It withdraws the bookings that now come too
@@ -392,8 +405,9 @@ pub fn Plan.set_crew_calendar<E>(
 
   var pulled = copy @schedule
   pulled.set_crew(Crew.of(crew_calendar))
-  proof schedule.changing_withdraws_what_has_to_move(@schedule, pulled)
-  @rebook(pulled, horizon, lookup)
+  outcome = @rebook(pulled, horizon, lookup)
+  proof change_is_reported(old @schedule, pulled, @schedule, outcome)
+  outcome
 }
 
 // Books what it can in `pulled`, which is the plan's schedule less any bookings that were pulled
@@ -423,8 +437,24 @@ fn Plan.rebook<E>(
     @has_booked_all_it_could(horizon, result)
   }
 
+  claim if succeeds and adds_no_booking(old @schedule, pulled) {
+    @has_booked(old self, horizon, result)
+  }
+
   booked = sequencer.with_bookings(pulled, @jurisdiction, horizon, lookup)
   outcome = report.of_call(@schedule, pulled, booked, horizon)
+
+  // These two are about the lookup's answers, so they can't be left to a lemma.
+  prove if pulled.has_names_of(@schedule) {
+    every booking in outcome.booked { sequencer.was_offered(booking.visit, @jurisdiction, horizon) }
+  } by {
+    listed_bookings_are_new(@schedule, pulled, booked, outcome)
+  }
+
+  prove if adds_no_booking(@schedule, pulled) {
+    sequencer.books_only_openings(@schedule, booked, @jurisdiction, horizon)
+  }
+
   @schedule = booked
   outcome
 }

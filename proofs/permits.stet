@@ -1,0 +1,148 @@
+// Shows that what's true once a call has pulled bookings back is still true when it has booked
+// again. A function that takes a lookup is proved anew for each one, and in each install, where a
+// long search may fail. These lemmas take no lookup, and leave those functions little to prove.
+part of permits
+
+// Whether `after` and the report are what booking again made of `pulled`.
+spec fn is_rebooked(before: Schedule, pulled: Schedule, after: Schedule, outcome: Report) -> Bool {
+  after.only_adds_bookings_to(pulled) and report.lists_changes(outcome, before, pulled, after)
+}
+
+// Whether the two have the same stages, and `pulled` has no booking that `before` lacks.
+spec fn adds_no_booking(before: Schedule, pulled: Schedule) -> Bool {
+  pulled.has_names_of(before) and every id: StageId { pulled.new_booking(before, id) is none }
+}
+
+proof fn listed_bookings_are_new(
+  before: Schedule,
+  pulled: Schedule,
+  after: Schedule,
+  outcome: Report,
+) {
+  require is_rebooked(before, pulled, after, outcome)
+
+  claim every booking in outcome.booked {
+    after.stages.find(booking.stage) is some(id)
+      and pulled.stages.get(id)?.status == :unbooked
+      and after.new_booking(pulled, id) == booking.visit
+  }
+
+  claim if adds_no_booking(before, pulled) {
+    every id: StageId {
+      if after.new_booking(before, id) is some(visit) { after.new_booking(pulled, id) == visit }
+    }
+  }
+
+  claim every id: StageId {
+    if after.stages.get(id)?.status == :unbooked { pulled.stages.get(id)?.status == :unbooked }
+  }
+}
+
+proof fn proposal_is_reported(before: Schedule, after: Schedule, outcome: Report) {
+  require is_rebooked(before, before, after, outcome)
+
+  claim outcome.withdrawn.size == 0
+  claim report.keeps_in_step(outcome, before, after, inspected: none)
+
+  prove if outcome.withdrawn.size > 0 { outcome.withdrawn.has(outcome.withdrawn[0]) }
+}
+
+proof fn late_pass_is_reported(
+  before: Schedule,
+  pulled: Schedule,
+  after: Schedule,
+  outcome: Report,
+  stage: Str,
+  id: StageId,
+  real_day: Date,
+) {
+  require before.stages.find(stage) == id, is_rebooked(before, pulled, after, outcome)
+  require pulled.has_stages_of(before), pulled.is_pulled_back(before, id)
+  require before.stages.get(id) is some(was)
+    and was.status is :booked(visit)
+    and pulled.stages.get(id) == Entry { ..was, status: :passed(Inspection { visit, real_day }) }
+
+  claim adds_no_booking(before, pulled) and after.records_pass(before, stage, real_day)
+  claim report.keeps_in_step(outcome, before, after, inspected: stage)
+  claim report.withdraws_what_has_to_move(outcome, before, stage, real_day) by {
+    schedule.passing_withdraws_what_has_to_move(before, pulled, id, real_day)
+  }
+}
+
+proof fn failure_is_reported(
+  before: Schedule,
+  pulled: Schedule,
+  after: Schedule,
+  outcome: Report,
+  stage: Str,
+  id: StageId,
+  real_day: Date,
+  ready: Date,
+) {
+  require before.stages.find(stage) == id, is_rebooked(before, pulled, after, outcome)
+  require pulled.has_stages_of(before), pulled.is_pulled_back(before, id)
+  require before.stages.get(id) is some(was)
+    and was.status is :booked(visit)
+    and pulled.stages.get(id) is some(entry)
+    and entry.failures == was.failures + [Inspection { visit, real_day }]
+    and entry.status is :unbooked
+    and entry.ready == ready
+
+  claim adds_no_booking(before, pulled) and after.records_failure(before, stage, real_day, ready)
+  claim report.keeps_in_step(outcome, before, after, inspected: stage)
+  claim report.withdraws_dependents(outcome, before, stage) and after.spares_the_rest(before, id)
+
+  only_dependents_are_withdrawn(before, pulled, after, outcome, stage, id)
+}
+
+proof fn rescheduling_is_reported(
+  before: Schedule,
+  pulled: Schedule,
+  after: Schedule,
+  outcome: Report,
+  stage: Str,
+  id: StageId,
+  ready: Date,
+) {
+  require before.stages.find(stage) == id, is_rebooked(before, pulled, after, outcome)
+  require pulled.has_stages_of(before), pulled.is_pulled_back(before, id)
+  require before.stages.get(id) is some(was)
+    and was.status is not :passed(_)
+    and pulled.stages.get(id) == Entry { ..was, status: :unbooked, ready }
+
+  claim adds_no_booking(before, pulled) and after.records_ready_day(before, stage, ready)
+  claim report.keeps_in_step(outcome, before, after, inspected: none)
+  claim report.withdraws_dependents(outcome, before, stage) and after.spares_the_rest(before, id)
+  claim report.withdraws_stage(outcome, before, stage)
+
+  only_dependents_are_withdrawn(before, pulled, after, outcome, stage, id)
+}
+
+proof fn only_dependents_are_withdrawn(
+  before: Schedule,
+  pulled: Schedule,
+  after: Schedule,
+  outcome: Report,
+  stage: Str,
+  id: StageId,
+) {
+  require before.stages.find(stage) == id, is_rebooked(before, pulled, after, outcome)
+  require pulled.has_stages_of(before), pulled.is_pulled_back(before, id)
+  require before.is_open(stage), pulled.is_unbooked(id)
+
+  claim report.withdraws_dependents(outcome, before, stage) and after.spares_the_rest(before, id)
+
+  schedule.pulling_back_spares_the_rest(before, pulled, id)
+  schedule.pulling_back_reaches_every_dependent(before, pulled, id)
+}
+
+proof fn change_is_reported(before: Schedule, pulled: Schedule, after: Schedule, outcome: Report) {
+  require is_rebooked(before, pulled, after, outcome)
+  require pulled.has_dependencies_of(before), pulled.is_pulled_back(before, cause: none)
+
+  claim adds_no_booking(before, pulled) and after.keeps_results_of(before)
+  claim report.keeps_in_step(outcome, before, after, inspected: none)
+  claim report.withdraws_what_is_cut_short(outcome, before, after) by {
+    schedule.changing_withdraws_what_has_to_move(before, pulled)
+  }
+}
