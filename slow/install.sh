@@ -40,7 +40,7 @@ tmp/main > "$work/printed"
 readme_block text | diff - "$work/printed"
 
 stet prove deps
-"$package/test/no_panic.sh" "$work/new"
+(cd "$package" && test/no_panic.sh "$work/new")
 
 # An install replaces another version of the package.
 mkdir "$work/earlier"
