@@ -6,8 +6,9 @@ pub data Cycle { positions: List<Size> }
 
 // Returns every position in `needs`, each after those that are listed there for it. Positions that
 // are already in such an order stay in it. It fails with the first cycle that it finds.
+// allow(slow-guard): it goes through those lists anyway
 pub fn needs_first(needs: [List<Size>]) -> List<Size> fails Cycle {
-  proved require every listed in needs { listed.all(position => position < needs.size) }
+  require every listed in needs { listed.all(position => position < needs.size) }
 
   claim if fails Cycle(cycle) { cycle.positions.all(position => position < needs.size) }
   claim if succeeds { result.all(position => position < needs.size) }

@@ -2,6 +2,8 @@
 
 pub module
 
+// The package has no `proved require`. A user's own `must not panic` can't rely on one, and this
+// line has every plain `require` proved too.
 must not panic
 must terminate
 
@@ -460,7 +462,11 @@ fn Plan.rebook<E>(
 }
 
 fn Plan.find(self, stage: Str) -> StageId fails Refusal {
-  @schedule.stages.find(stage) else fail :unknown_stage(stage)
+  id = @schedule.stages.find(stage) else fail :unknown_stage(stage)
+
+  // The calls that take a lookup are generic, so their guards can use this test but not a claim.
+  if not @schedule.stages.has(id) { never }
+  id
 }
 
 // What every call that books promises: its new bookings are the lookup's openings within the

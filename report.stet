@@ -39,8 +39,9 @@ pub data Report {
 }
 
 // Lists the bookings of these stages, earliest first.
+// allow(slow-guard): it goes through the ids anyway
 pub fn bookings_of(schedule: Schedule, ids: [StageId]) -> List<Booking> {
-  proved require every id in ids { schedule.stages.has(id) }
+  require every id in ids { schedule.stages.has(id) }
 
   claim every booking in result { has_status(schedule, booking.stage, :booked(booking.visit)) }
   claim every booking: Booking {

@@ -113,16 +113,21 @@ fn restore_histories(saved: [SavedStage], crew: Crew) -> Schedule? {
 }
 
 // Returns false if a wait is refused, or a booking lacks one.
+// allow(slow-guard): it goes through the saved stages anyway
 fn restore_waits(edit schedule: Schedule, saved: [SavedStage]) -> Bool {
-  proved require saved.all_distinct(stage => stage.name) and lacks_waits(schedule, saved)
+  require every stage in saved { schedule.stages.find(stage.name) is not none }
 
-  claim if result {
+  spec is_fresh = saved.all_distinct(stage => stage.name) and lacks_waits(old schedule, saved)
+
+  claim if result and is_fresh {
     only_changes_waits(schedule, old schedule) and has_waits(schedule, saved)
   }
 
   for done, stage in saved {
     invariant only_changes_waits(schedule, old schedule)
-    invariant has_waits(schedule, saved[..done]) and lacks_waits(schedule, saved[done..])
+    invariant if is_fresh {
+      has_waits(schedule, saved[..done]) and lacks_waits(schedule, saved[done..])
+    }
 
     waits = stage.waits else continue
     id = schedule.stages.find(stage.name) else never
@@ -144,7 +149,7 @@ fn SavedStage.ready_for(self, attempt: Int) -> Date { @failures.get(attempt)?.da
 
 // Returns false if the stage couldn't have had this history.
 fn replay(edit schedule: Schedule, id: StageId, saved: SavedStage) -> Bool {
-  proved require schedule.stages.has(id)
+  require schedule.stages.has(id)
 
   spec is_fresh = (old schedule).stages.get(id) == Entry { ready: saved.ready_for(0) }
 
@@ -190,7 +195,7 @@ fn replay(edit schedule: Schedule, id: StageId, saved: SavedStage) -> Bool {
 }
 
 fn try_book(edit schedule: Schedule, id: StageId, visit: Visit) -> Bool {
-  proved require schedule.stages.has(id)
+  require schedule.stages.has(id)
 
   if not schedule.is_due(id, visit.day) or schedule.is_taken(visit) { return false }
   schedule.book(id, visit)

@@ -224,8 +224,9 @@ pub fn Schedule.is_unbooked(self, id: StageId) -> Bool {
 pub fn Schedule.needs(self, id: StageId) -> List<StageId> { @links.rights_of(id) }
 
 // Adds a stage, or returns none if its name is taken.
+// allow(slow-guard): it goes through the needs anyway
 pub fn Schedule.add(edit self, name: Str, ready: Date, needs: [StageId]) -> StageId? {
-  proved require every needed in needs { @stages.has(needed) }
+  require every needed in needs { @stages.has(needed) }
 
   claim if result is some(id) {
     @stages.find(name) == id
@@ -251,7 +252,7 @@ pub fn Schedule.add(edit self, name: Str, ready: Date, needs: [StageId]) -> Stag
 // Replaces a stage's wait after one that it depends on. If its booking then comes too soon, that's
 // withdrawn, with all that depends on it.
 pub fn Schedule.set_gap(edit self, id: StageId, needed: StageId, gap: Gap) {
-  proved require @links.has(id, needed)
+  require @links.has(id, needed)
 
   claim @has_dependencies_of(old self) and @is_pulled_back(old self, cause: none)
   claim @changes_one_gap(old self, id, needed) and @links.at(id, needed) == gap
@@ -353,7 +354,7 @@ pub fn Schedule.is_taken(self, visit: Visit) -> Bool {
 }
 
 pub fn Schedule.book(edit self, id: StageId, visit: Visit) {
-  proved require @stages.has(id) and @is_due(id, visit.day) and not @is_taken(visit)
+  require @is_due(id, visit.day) and not @is_taken(visit)
 
   claim @only_adds_bookings_to(old self) and @stages.at(id).status == :booked(visit)
   claim @changes_only(old self, id)
@@ -364,7 +365,7 @@ pub fn Schedule.book(edit self, id: StageId, visit: Visit) {
 // Records a pass, and withdraws the bookings that come too soon after its real day, with all that
 // depends on them.
 pub fn Schedule.pass(edit self, id: StageId, day: Date, real_day: Date) fails Refusal {
-  proved require @stages.has(id)
+  require @stages.has(id)
 
   claim succeeds == (old self).can_have_result(id, day, real_day)
   claim @has_stages_of(old self)
@@ -407,7 +408,7 @@ fn Schedule.booked_too_soon_after(self, id: StageId, day: Date) -> List<StageId>
 // Records a failure, which leaves the stage and all that depends on it unbooked.
 pub fn Schedule.fail_on(edit self, id: StageId, day: Date, real_day: Date, ready_again: Date)
     fails Refusal {
-  proved require @stages.has(id)
+  require @stages.has(id)
 
   claim succeeds == (old self).can_have_result(id, day, real_day)
   claim if succeeds { @has_stages_of(old self) and @is_pulled_back(old self, id) }
@@ -429,7 +430,7 @@ pub fn Schedule.fail_on(edit self, id: StageId, day: Date, real_day: Date, ready
 // Withdraws the bookings of a stage and of all that depends on it, and sets when the stage is
 // ready.
 pub fn Schedule.pull_back(edit self, id: StageId, ready: Date) {
-  proved require @stages.has(id) and @stages.at(id).status is not :passed(_)
+  require @stages.has(id) and @stages.at(id).status is not :passed(_)
 
   claim @has_stages_of(old self)
   claim @stages.at(id) == Entry { ..(old @stages).at(id), status: :unbooked, ready }
@@ -440,8 +441,9 @@ pub fn Schedule.pull_back(edit self, id: StageId, ready: Date) {
 }
 
 // Withdraws the bookings of these stages, and of all that depends on them.
+// allow(slow-guard): it goes through the causes anyway
 fn Schedule.withdraw(edit self, causes: [StageId]) {
-  proved require every id in causes { @stages.has(id) and @stages.at(id).status is not :passed(_) }
+  require every id in causes { @stages.has(id) and @stages.at(id).status is not :passed(_) }
 
   claim @has_stages_of(old self)
   claim every id: StageId {

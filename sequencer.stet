@@ -29,7 +29,6 @@ pub fn with_bookings<E>(
     invariant draft.only_adds_bookings_to(schedule)
     invariant books_only_openings(schedule, draft, jurisdiction, horizon)
     invariant lookup_never_failed()
-    invariant every due in next_up { draft.stages.has(due.id) }
     invariant every id: StageId {
       every day: Date {
         if draft.could_book(id, day) {
@@ -173,8 +172,6 @@ spec fn uses_all(schedule: Schedule, day: Date, openings: [Opening]) -> Bool {
 
 // Gives each opening that's still free to the first of these stages that's still due.
 fn fill(edit draft: Schedule, stages: [StageId], day: Date, openings: [Opening]) {
-  proved require every id in stages { draft.stages.has(id) }
-
   claim draft.only_adds_bookings_to(old draft)
   claim books_from(old draft, draft, day, openings)
   claim every id in stages {

@@ -89,7 +89,7 @@ fn waits_at(schedule: Schedule, id: StageId) -> List<Wait> {
 
 // Gives a stage this wait, in place of the one that it had after the same dependency.
 pub fn set_wait(edit schedule: Schedule, id: StageId, wait: Wait) fails Refusal {
-  proved require schedule.stages.has(id)
+  require schedule.stages.has(id)
 
   claim succeeds == can_wait(old schedule, id, wait)
   claim schedule.has_dependencies_of(old schedule)
@@ -109,7 +109,7 @@ pub fn set_wait(edit schedule: Schedule, id: StageId, wait: Wait) fails Refusal 
 
 // Gives a stage its list of waits.
 pub fn add_waits(edit schedule: Schedule, id: StageId, waits: [Wait]) fails Refusal {
-  proved require schedule.stages.has(id)
+  require schedule.stages.has(id)
 
   claim if succeeds and (old schedule).has_no_waits(id) { waits_just(schedule, id, waits) }
   claim if succeeds {
@@ -172,12 +172,23 @@ fn in_dependency_order(stages: [Stage]) -> List<Stage> fails Refusal {
 
   var positions = Map<Text, Size>()
   for position, stage in stages {
+    invariant every name: Text {
+      if positions.get(name) is some(at) { at < stages.size }
+    }
+
     if positions.has(stage.name) { fail :duplicate_stage(stage.name) }
     positions[stage.name] = position
   }
 
   // A name that isn't in this list has no bearing on its order. It may be in the schedule already.
   needs = stages.map(stage => stage.depends_on.filter_map(name => positions.get(name)))
+
+  // Without these, the `require` of needs_first takes a long search, which a user's proof may miss.
+  prove needs.size == stages.size
+  prove every listed in needs {
+    every position in listed { position < stages.size }
+  }
+
   sorted = order.needs_first(needs) catch cycle {
     fail :cycle(cycle.positions.map(position => stages[position].name))
   }
