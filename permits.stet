@@ -446,13 +446,14 @@ fn Plan.rebook<E>(
   booked = sequencer.with_bookings(pulled, @jurisdiction, horizon, lookup)
   outcome = report.of_call(@schedule, pulled, booked, horizon)
 
-  // These two are about the lookup's answers, so they can't be left to a lemma.
+  // This is about the lookup's answers, so it can't all be left to a lemma.
   prove if pulled.has_names_of(@schedule) {
     every booking in outcome.booked { sequencer.was_offered(booking.visit, @jurisdiction, horizon) }
   } by {
     listed_bookings_are_new(@schedule, pulled, booked, outcome)
   }
 
+  // A booking that's new since the call began is new since `pulled` too.
   prove if adds_no_booking(@schedule, pulled) {
     sequencer.books_only_openings(@schedule, booked, @jurisdiction, horizon)
   }
