@@ -42,6 +42,43 @@ readme_block text | diff - "$work/printed"
 stet prove deps
 (cd "$package" && test/no_panic.sh "$work/new")
 
+# A program that forbids panics can make every call, with a lookup that can fail and one that can't.
+cat > src/main.stet <<'END'
+must not panic
+
+import json
+import local/permits { Horizon, Opening, Plan, Stage, Wait }
+import time { Date, TimeOfDay }
+
+data CalendarDown {}
+
+fn lookup(jurisdiction: Str, _day: Date) -> List<Opening> {
+  if jurisdiction.is_empty() { fail CalendarDown {} }
+  [Opening { inspector: "Okafor", slot: TimeOfDay { hour: 9, minute: 0, second: 0, ms: 0 } }]
+}
+
+fn main() {
+  day = Date { year: 2027, month: 3, day: 1 }
+  horizon = Horizon { first: day, last: day }
+  var plan = json.decode<Plan>(json.encode(Plan.new("Alder", [Stage { name: "a", ready: day }])))
+  plan.add(plan.stages())
+  _ = plan.propose(horizon, lookup)
+  plan.record_pass("a", day)
+  _ = plan.record_late_pass("a", day, day, horizon, lookup)
+  _ = plan.record_failure("a", day, day, horizon, lookup)
+  _ = plan.reschedule("a", day, horizon, lookup)
+  _ = plan.set_wait("a", Wait { after: "b", days: 1, kind: :work }, horizon, lookup)
+  _ = plan.set_crew_calendar(plan.crew_calendar(), horizon, (_, _) => [])
+  _ = (plan.bookings(), plan.status("a"), plan.failures("a"))
+  _ = (plan.passed_inspection("a"), plan.failed_inspections("a"))
+}
+END
+for call in $(sed -n 's/^pub fn Plan\(\.[a-z_]*\).*/\1(/p' "$package/permits.stet"); do
+  grep -q -F "$call" src/main.stet || { echo "add a call of $call) to this script"; exit 1; }
+done
+
+stet prove
+
 # An install replaces another version of the package.
 mkdir "$work/earlier"
 cp "$package/package.stet" "$work/earlier"

@@ -2,9 +2,15 @@
 # A user's program that begins with `must not panic` can call the package. That's only tried when
 # the package is in deps/. $1 may name a project that has it installed.
 set -eu
-calls=$(sed -n 's/^pub fn Plan\(\.[a-z_]*\).*/\1(/p' permits.stet)
 work=$(mktemp -d)
 trap 'rm -rf "$work"' EXIT
+
+# The program below makes only two calls, and this rules out the known cause for the rest.
+# slow/install.sh tries them all.
+if grep -n '^ *proved require' ./*.stet proofs/*.stet; then
+  echo "a user's \`must not panic\` can't rely on a \`proved require\`, so write a plain one"
+  exit 1
+fi
 
 if [ $# = 0 ]; then
   # The package's `must` lines make an install take minutes, and don't help the user's proof.
@@ -39,40 +45,3 @@ fn main() {
 END
 stet prove
 [ "$(stet run)" = "book foundation on 2027-03-01" ]
-
-# Every call, with a lookup that can fail and one that can't.
-cat > src/main.stet <<'END'
-must not panic
-
-import json
-import local/permits { Horizon, Opening, Plan, Stage, Wait }
-import time { Date, TimeOfDay }
-
-data CalendarDown {}
-
-fn lookup(jurisdiction: Str, _day: Date) -> List<Opening> {
-  if jurisdiction.is_empty() { fail CalendarDown {} }
-  [Opening { inspector: "Okafor", slot: TimeOfDay { hour: 9, minute: 0, second: 0, ms: 0 } }]
-}
-
-fn main() {
-  day = Date { year: 2027, month: 3, day: 1 }
-  horizon = Horizon { first: day, last: day }
-  var plan = json.decode<Plan>(json.encode(Plan.new("Alder", [Stage { name: "a", ready: day }])))
-  plan.add(plan.stages())
-  _ = plan.propose(horizon, lookup)
-  plan.record_pass("a", day)
-  _ = plan.record_late_pass("a", day, day, horizon, lookup)
-  _ = plan.record_failure("a", day, day, horizon, lookup)
-  _ = plan.reschedule("a", day, horizon, lookup)
-  _ = plan.set_wait("a", Wait { after: "b", days: 1, kind: :work }, horizon, lookup)
-  _ = plan.set_crew_calendar(plan.crew_calendar(), horizon, (_, _) => [])
-  _ = (plan.bookings(), plan.status("a"), plan.failures("a"))
-  _ = (plan.passed_inspection("a"), plan.failed_inspections("a"))
-}
-END
-for call in $calls; do
-  grep -q -F "$call" src/main.stet || { echo "add a call of $call) to this script"; exit 1; }
-done
-
-stet prove
