@@ -1,9 +1,7 @@
 # Notes
 
 ## Open questions about the spec
-- Today's programs are to need no change, and each new refusal is to have its own reason. The reasons
-  are four new cases of `Refusal`, so a program that matches every case with no `else` needs more
-  arms before it compiles, as it did for `before_booked_day`. Is that acceptable?
+None.
 
 ## Rules that must always hold
 1. No stage is booked on or before the real day of any inspection it depends on, and no reinspection
@@ -24,6 +22,8 @@
     that it depends on.
 13. Changing a wait or the crew's calendar costs me only the bookings that now come too soon, and
     those that depend on them. It never undoes a result.
+14. The package installs in a new project with no error, by the command in README.md.
+15. Calling the package doesn't stop my program from passing `must not panic`.
 
 ## Other rules
 - A stage can be booked ahead of a pass, for a later day than everything it depends on. Its *result*

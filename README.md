@@ -5,7 +5,8 @@ stages and a lookup that says which inspectors are free. It proposes a booking f
 time for the work between them, plans again when an inspection fails or is late, and reports what it
 can't book. It books nothing with the department itself: you do that, from its reports.
 
-Add it to your project with `stet add PATH/TO/THIS/FOLDER local/permits`.
+Add it to your project with `stet add PATH/TO/THIS/FOLDER local/permits`. That proves the
+package on your machine, which took 3 minutes on four cores with no proofs remembered.
 
 ```stet
 import local/permits { Horizon, Opening, Plan, Stage }
@@ -72,6 +73,8 @@ demo/main.stet plans a whole house.
 
 - **Reports.** A call that books returns `withdrawn`, `booked` and `unbooked`. Cancel the withdrawn
   bookings first, since a new one may reuse a slot.
+- **Refusals.** A call that's refused fails with a `Refusal`, which gives the reason. Later versions
+  may add reasons, so a `match` on every reason needs an `else` arm, or else a new arm each time.
 - **Waits** leave time for the work. A stage may have one, of 0 to 999 days, after each of its direct
   dependencies. That many `:work` days or `:calendar` days have to lie between the two inspections,
   counting neither. Once a stage has had a result its own waits no longer apply, so a reinspection
@@ -194,7 +197,9 @@ demo/main.stet plans a whole house.
 **Panics**
 - No call panics or runs forever, and nor does saving a plan, or loading any text as one. A damaged
   file fails with a `json.Error`, unless it still reads as a plan that keeps the rules.
-  `stet add` proves this again for the package's calls, which takes a minute or two.
+  `stet add` proves this again for the package's calls.
+- Your program may begin with `must not panic`, so long as your lookup can't panic. Proving it then
+  covers the calls that you make, which adds up to a minute the first time.
 
 ### Where the proofs stop
 - The calls that take a lookup are proved with a stand-in for yours, which may fail or answer
@@ -217,6 +222,12 @@ cases test that:
   wait, and two waits after the same dependency are refused
 - a `SavedPlan` comes back from JSON as it was, and loads if it keeps the rules
 - files from before there were real days or waits still load
+
+slow/install.sh installs the package in a new project with no proofs remembered. There it runs the
+first example, proves all the package's claims, and proves a program that forbids panics and makes
+every call. Run it after any change to the package, since a proof that passes here can still fail in
+an install. It takes about 7 minutes, so `stet test --scripts` leaves it out, and runs only the
+quicker test/no_panic.sh.
 
 Time grows with the number of stages times the number of stages and dependencies, plus one question
 to your lookup for each day that a stage waits for an inspector. test/large.stet plans 10,000
