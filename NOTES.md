@@ -1,7 +1,10 @@
 # Notes
 
 ## Open questions about the spec
-None.
+- When a stage in the middle of a chain is dropped, should the stages after it take over its
+  dependencies? The ticket only takes it out of theirs, so they don't. If framing depends only on
+  footing, and footing on erosion, then once footing is dropped, framing can be booked and pass before
+  erosion, and keeps its booking if erosion fails.
 
 ## Rules that must always hold
 1. No stage is booked on or before the real day of any inspection it depends on, and no reinspection
@@ -24,6 +27,8 @@ None.
     those that depend on them. It never undoes a result.
 14. The package installs in a new project with no error, by the command in README.md.
 15. Calling the package doesn't stop my program from passing `must not panic`.
+16. Dropping a stage costs me no booking but its own, and never a result.
+17. A dropped stage is never booked, and nothing waits for it.
 
 ## Other rules
 - A stage can be booked ahead of a pass, for a later day than everything it depends on. Its *result*
@@ -45,8 +50,9 @@ None.
 - A pass is final. It can't later be failed or rescheduled, and no result's real day can be changed.
 - `record_failure` and `reschedule` replace the stage's ready day, even with an earlier one. They
   also try again to book every other stage that has no booking.
-- A stage can't be removed, and its dependencies are fixed once it's added. So a new hold point
-  can't go in front of an existing stage.
+- A stage gains no dependency once it's added, and loses one only when that stage is dropped. So a
+  new hold point can't go in front of an existing stage, even under a dropped stage's name.
+- After a drop, each stage's other dependencies and waits stay in the order that they had.
 - A plan with no late inspection is saved with no real days. A file doesn't load if it has a real day
   that belongs to no result, or has them for only some of a stage's failures.
 - A wait of 0 is no wait, so `stages()` and saved plans leave it out. It's still refused if it's on
