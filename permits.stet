@@ -412,6 +412,27 @@ pub fn Plan.set_crew_calendar<E>(
   outcome
 }
 
+// Takes a stage that has had no result out of the plan, with its waits and those after it, and
+// withdraws its booking. Then it books what it can, as `propose` does. Every other booking stays.
+//
+// The stages that depended on it don't take over its dependencies.
+pub fn Plan.drop<E>(
+  edit self,
+  stage: Str,
+  horizon: Horizon,
+  lookup: readonly fn(Str, Date) -> List<Opening> fails E,
+) -> Report fails Refusal | E {
+  id = @find(stage)
+  entry = @schedule.stages.at(id)
+  if entry.status is :passed(_) or entry.has_failed() { fail Refusal.has_result(stage) }
+
+  var rest = Plan { jurisdiction: @jurisdiction, schedule: @schedule.without(id) }
+  proposal = rest.propose(horizon, lookup)
+  outcome = Report { ..proposal, withdrawn: report.bookings_of(@schedule, [id]) }
+  @schedule = rest.schedule
+  outcome
+}
+
 // Books what it can in `pulled`, which is the plan's schedule less any bookings that were pulled
 // back. The plan only changes once the lookup has given its last answer.
 fn Plan.rebook<E>(

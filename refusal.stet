@@ -16,6 +16,7 @@ pub type Refusal =
   | not_a_dependency(stage: Text, after: Text)
   | duplicate_wait(stage: Text, after: Text)
   | empty_working_week
+  | has_result(Text)
 
 Refusal is Shown {
   fn text(self) -> Text {
@@ -35,6 +36,7 @@ Refusal is Shown {
         "{stage} can't wait after {after}, which isn't one of its direct dependencies"
       :duplicate_wait(stage, after) => "{stage} has more than one wait after {after}"
       :empty_working_week => "the working week has no days"
+      :has_result(stage) => "{stage} can't be dropped, because it has had a result"
     }
   }
 }

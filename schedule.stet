@@ -249,6 +249,25 @@ pub fn Schedule.add(edit self, name: Str, ready: Date, needs: [StageId]) -> Stag
   id
 }
 
+// Returns the schedule without this stage and its links. The other stages may have new ids there.
+//
+// It's built anew, since removing a stage or a link would move the last one into the gap. That
+// would change their order, and could put a stage before one that it depends on.
+pub fn Schedule.without(self, dropped: StageId) -> Schedule {
+  var stages = NamedIdMap<Text, Entry>.new(), links: Links = ManyToMany.new()
+  for id in @ids() {
+    if id == dropped { continue }
+    new_id = stages.add(@stages.name_of(id), @stages.at(id)) else never
+    for needed in @needs(id) {
+      if needed == dropped { continue }
+      new_needed = stages.find(@stages.name_of(needed)) else never
+      _ = links.add(new_id, new_needed, @links.at(id, needed))
+    }
+  }
+
+  Schedule { stages, links, crew: @crew }
+}
+
 // Replaces a stage's wait after one that it depends on. If its booking then comes too soon, that's
 // withdrawn, with all that depends on it.
 pub fn Schedule.set_gap(edit self, id: StageId, needed: StageId, gap: Gap) {
