@@ -27,6 +27,11 @@ type Diary {
   // How many bookings were withdrawn by a new wait, and how many by a new crew's calendar.
   lost_to_waits: Int = 0,
   lost_to_calendars: Int = 0,
+  // How many drops were refused, how many others kept a dependent's booking, and how many bookings
+  // the drops made.
+  refused_drops: Int = 0,
+  drops_with_booked_dependents: Int = 0,
+  booked_by_drops: Int = 0,
 }
 
 // Whether a stage depends on another, directly or not.
@@ -130,8 +135,8 @@ fn is_earliest_first(bookings: [Booking]) -> Bool {
   bookings.map(booking => (booking.visit.day, booking.visit.slot)).is_sorted()
 }
 
-// Copies a report into the diary. `moved` has the stage that failed or was rescheduled, or those
-// that come too soon after a late pass or a change.
+// Copies a report into the diary. `moved` has the stage that failed, was rescheduled or was
+// dropped, or those that come too soon after a late pass or a change.
 fn Diary.follow(edit self, report: Report, moved: [Text], horizon: Horizon, calendar: [Visit]) {
   lost = @booked_from(moved)
   expect report.withdrawn.map(booking => booking.stage).sorted() == lost.sorted()
@@ -170,6 +175,16 @@ fn Diary.follow(edit self, report: Report, moved: [Text], horizon: Horizon, cale
   }
 }
 
+// Takes a stage out of the diary, apart from its booking, which a report has to withdraw.
+fn Diary.forget(edit self, name: Str) {
+  @stages.retain((other, _) => other != name)
+  @order.retain(other => other != name)
+  for other in @order {
+    @stages[other].depends_on.retain(needed => needed != name)
+    @stages[other].waits.retain(wait => wait.after != name)
+  }
+}
+
 fn Diary.check(self, plan: Plan) {
   for name, visit in @booked { expect @may_inspect(name, visit.day) }
   expect Set.of(@visits()).size == @visits().size
@@ -177,7 +192,10 @@ fn Diary.check(self, plan: Plan) {
   expect Map.of(plan.bookings(), booking => (booking.stage, booking.visit)) == @booked
   for name, pass in @passed { expect plan.status(name) == :passed(pass.visit) }
   expect plan.crew_calendar() == @crew_calendar
+  expect plan.stages().map(listed => listed.name) == @order
   for listed in plan.stages() {
+    expect listed.ready == @stages[listed.name].ready
+    expect listed.depends_on == @stages[listed.name].depends_on
     expect Set.of(listed.waits) == Set.of(@stages[listed.name].waits.filter(wait => wait.days > 0))
   }
 
@@ -186,6 +204,13 @@ fn Diary.check(self, plan: Plan) {
     expect plan.failed_inspections(name) == @failures(name)
     expect plan.failures(name) == @failures(name).map(failure => failure.visit)
   }
+}
+
+// It may be a name that a dropped stage had.
+fn Diary.unused_name(self) -> Text {
+  var number = 0
+  while @stages.has("stage {number}") { number += 1 }
+  "stage {number}"
 }
 
 fn random_wait(edit rng: random.Rng, after: Str) -> Wait {
@@ -207,7 +232,7 @@ fn add_stages(edit plan: Plan, edit diary: Diary, edit rng: random.Rng) {
     needs = diary.stages.keys().filter(_ => rng.below(4) == 0)
     waited_for = needs.filter(_ => diary.has_waits and rng.below(3) > 0)
     waits = waited_for.map(needed => random_wait(edit rng, needed))
-    added = stage("stage {diary.stages.size}", needs, ready: rng.below(8), waits: waits)
+    added = stage(diary.unused_name(), needs, ready: rng.below(8), waits: waits)
     diary.stages[added.name] = added
     more.push(added)
   }
@@ -306,13 +331,39 @@ fn take_step(edit plan: Plan, edit diary: Diary, edit rng: random.Rng, calendar:
   }
 }
 
-fn run_project(seed: u64, has_waits: Bool = false) -> Diary {
+fn drop_a_stage(edit plan: Plan, edit diary: Diary, edit rng: random.Rng, calendar: [Visit]) {
+  diary.earlier_questions = Department.openings.calls.size
+  horizon = days(rng.below(8), 4 + rng.below(16))
+
+  // The booked stages have the most to lose, so they're three times as likely.
+  choices = diary.order + diary.booked.keys() + diary.booked.keys()
+  name = choices[rng.below(choices.size)]
+  if diary.passed.has(name) or not diary.failures(name).is_empty() {
+    expect plan.drop(name, horizon, lookup) fails :has_result(_)
+    diary.refused_drops += 1
+    return
+  }
+
+  report = plan.drop(name, horizon, lookup)
+  if diary.booked_from([name]).size > 1 { diary.drops_with_booked_dependents += 1 }
+  diary.booked_by_drops += report.booked.size
+  diary.forget(name)
+  diary.follow(report, [name], horizon, calendar)
+  expect plan.status(name) fails :unknown_stage(_)
+  if diary.order.is_empty() { add_stages(edit plan, edit diary, edit rng) }
+}
+
+fn run_project(seed: u64, has_waits: Bool = false, has_drops: Bool = false) -> Diary {
   var rng = random.new(seed), plan = Plan.new("Alder", []), diary = Diary { has_waits }
   for _ in 0..2 { add_stages(edit plan, edit diary, edit rng) }
   for _ in 0..40 {
     calendar = random_calendar(edit rng)
     with Department = Published { calendar } {
-      take_step(edit plan, edit diary, edit rng, calendar)
+      if has_drops and rng.below(6) == 0 {
+        drop_a_stage(edit plan, edit diary, edit rng, calendar)
+      } else {
+        take_step(edit plan, edit diary, edit rng, calendar)
+      }
     }
 
     if rng.below(8) == 0 { plan = json.decode<Plan>(json.encode(plan)) }
@@ -325,6 +376,10 @@ fn run_project(seed: u64, has_waits: Bool = false) -> Diary {
 test "a project keeps every rule, whatever happens to it" (seed: u64) { _ = run_project(seed) }
 
 test "so does a project with waits" (seed: u64) { _ = run_project(seed, has_waits: true) }
+
+test "so does a project whose stages may be dropped" (seed: u64) {
+  _ = run_project(seed, has_waits: true, has_drops: true)
+}
 
 test "the random projects get far enough to pass and fail many inspections" {
   diaries = List.filled_by(20, seed => run_project(u64(seed)))
@@ -345,4 +400,11 @@ test "the random projects with waits have many results, and lose bookings to eac
   expect diaries.sum(diary => diary.lost_to_late_passes) >= 20
   expect diaries.sum(diary => diary.lost_to_waits) >= 20
   expect diaries.sum(diary => diary.lost_to_calendars) >= 20
+}
+
+test "the random projects' drops are often refused, keep dependent bookings and make new ones" {
+  diaries = List.filled_by(50, seed => run_project(u64(seed), has_waits: true, has_drops: true))
+  expect diaries.sum(diary => diary.refused_drops) >= 20
+  expect diaries.sum(diary => diary.drops_with_booked_dependents) >= 20
+  expect diaries.sum(diary => diary.booked_by_drops) >= 20
 }
