@@ -1,6 +1,6 @@
 // Plans a development of 500 houses, with 20 stages each, over two years. That's far more than one
 // permit has. Then the inspection that they all depend on fails, and its reinspection passes a week
-// late.
+// late. In a second plan, that inspection is dropped.
 import json
 import permits { Horizon, Opening, Plan, Stage }
 import time { Date, TimeOfDay }
@@ -51,6 +51,14 @@ fn main() {
     "the real day to load",
     json.decode<Plan>(json.encode(plan)).stand_in() == plan.stand_in(),
   )
+
+  // Every house is held up by grading, until that's dropped.
+  var waived = Plan.new("Alder County", stages)
+  freed = waived.drop("grading", horizon, weekdays).booked
+  confirm("every house to be booked", freed.size == houses * stages_each)
+  cut = waived.drop("house 0, stage 1", horizon, weekdays)
+  confirm("one booking to be lost", cut.withdrawn.size == 1 and cut.booked.is_empty())
+  confirm("the rest to stay", waived.bookings() == freed.filter(b => not cut.withdrawn.has(b)))
 
   // One chain that's listed last stage first, so that sorting it goes as deep as it can.
   chain = List.filled_by(stages.size, n => Stage {
