@@ -422,13 +422,31 @@ pub fn Plan.drop<E>(
   horizon: Horizon,
   lookup: readonly fn(Str, Date) -> List<Opening> fails E,
 ) -> Report fails Refusal | E {
+  claim if fails { identical(self, old self) }
+  claim succeeds
+    == ((old @schedule).entry(stage) is some(was)
+      and not was.has_result()
+      and sequencer.lookup_never_failed())
+  claim if succeeds { @schedule.records_drop(old @schedule, stage) }
+  claim if succeeds { @schedule.loses_only_booking_of(old @schedule, stage) }
+  claim if succeeds { @has_listed_openings(@jurisdiction, horizon, result) }
+  claim if succeeds { @has_booked_all_it_could(horizon, result) }
+  claim if succeeds {
+    report.keeps_in_step(result, old @schedule, @schedule, inspected: none)
+  }
+
+  claim if succeeds { report.withdraws_only(result, old @schedule, stage) }
+
   id = @find(stage)
   entry = @schedule.stages.at(id)
   if entry.status is :passed(_) or entry.has_failed() { fail Refusal.has_result(stage) }
 
   var rest = Plan { jurisdiction: @jurisdiction, schedule: @schedule.without(id) }
-  proposal = rest.propose(horizon, lookup)
-  outcome = Report { ..proposal, withdrawn: report.bookings_of(@schedule, [id]) }
+  spec pulled = rest.schedule
+  var outcome = rest.propose(horizon, lookup)
+  spec proposal = outcome
+  outcome.withdrawn = report.bookings_of(@schedule, [id])
+  proof drop_is_reported(@schedule, pulled, rest.schedule, proposal, outcome, stage)
   @schedule = rest.schedule
   outcome
 }
@@ -495,9 +513,18 @@ fn Plan.find(self, stage: Str) -> StageId fails Refusal {
 // horizon, even one that it withdrew and made again, and its report tells the truth.
 spec fn Plan.has_booked(self, before: Plan, horizon: Horizon, outcome: Report) -> Bool {
   sequencer.books_only_openings(before.schedule, @schedule, before.jurisdiction, horizon)
-    and (every booking in outcome.booked {
-      sequencer.was_offered(booking.visit, before.jurisdiction, horizon)
-    })
+    and @has_listed_openings(before.jurisdiction, horizon, outcome)
+}
+
+// The part of that which compares no ids with earlier ones, and so applies to a drop too. There
+// it's `keeps_in_step` that says that the report lists every new booking.
+spec fn Plan.has_listed_openings(
+  self,
+  jurisdiction: Str,
+  horizon: Horizon,
+  outcome: Report,
+) -> Bool {
+  (every booking in outcome.booked { sequencer.was_offered(booking.visit, jurisdiction, horizon) })
     and report.is_true_of(outcome, @schedule)
 }
 

@@ -97,6 +97,7 @@ pub fn use_any_lookup(
     2 => plan.record_late_pass(stage, day, real_day else day, horizon, any_lookup)
     3 => plan.set_wait(stage, wait, horizon, any_lookup)
     4 => plan.set_crew_calendar(crew_calendar, horizon, any_lookup)
+    5 => plan.drop(stage, horizon, any_lookup)
     else => plan.reschedule(stage, ready, horizon, any_lookup)
   }
 }

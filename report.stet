@@ -195,6 +195,13 @@ pub spec fn withdraws_stage(report: Report, before: Schedule, stage: Str) -> Boo
   }
 }
 
+// Whether the report withdraws this stage's own booking, if it had one, and nothing else.
+pub spec fn withdraws_only(report: Report, before: Schedule, stage: Str) -> Bool {
+  every booking: Booking {
+    report.withdrawn.has(booking) == (booking.stage == stage and has_booking(before, booking))
+  }
+}
+
 spec fn has_no_repeats(report: Report) -> Bool {
   report.withdrawn.all_distinct(booking => booking.stage)
     and report.booked.all_distinct(booking => booking.stage)

@@ -176,7 +176,7 @@ pub spec fn Entry.leaves(self, gap: Gap, crew_calendar: CrewCalendar, day: Date)
   }
 }
 
-spec fn Entry.has_result(self) -> Bool { @status is :passed(_) or @failures.size > 0 }
+pub spec fn Entry.has_result(self) -> Bool { @status is :passed(_) or @failures.size > 0 }
 
 // The stage's booking, if it has had no result. That's the only kind that waits apply to.
 pub spec fn Entry.first_booking(self) -> Visit? {
@@ -254,18 +254,85 @@ pub fn Schedule.add(edit self, name: Str, ready: Date, needs: [StageId]) -> Stag
 // It's built anew, since removing a stage or a link would move the last one into the gap. That
 // would change their order, and could put a stage before one that it depends on.
 pub fn Schedule.without(self, dropped: StageId) -> Schedule {
-  var stages = NamedIdMap<Text, Entry>.new(), links: Links = ManyToMany.new()
-  for id in @ids() {
+  require @stages.has(dropped)
+
+  claim result.is_without(self, @stages.name_of(dropped))
+
+  stages = @stages_without(dropped)
+  links = @links_among(stages)
+  proof copy_keeps_rules(self, stages, links, dropped)
+  rest = Schedule { stages, links, crew: @crew }
+  proof copy_is_without(self, rest, dropped)
+  rest
+}
+
+fn Schedule.stages_without(self, dropped: StageId) -> NamedIdMap<Text, Entry> {
+  require @stages.has(dropped)
+
+  claim @has_copied(result, dropped, @stages.by_id.size())
+
+  var kept = NamedIdMap<Text, Entry>.new()
+  for position in 0..@stages.by_id.size() {
+    invariant kept.by_id.size() == @position_without(position, dropped)
+    invariant @has_copied(kept, dropped, position)
+
+    id = @stages.by_id.id_at(position)
+    prove @stages.by_id.position_of(id) == position
+    prove (id == dropped) == (@stages.by_id.position_of(dropped) == position)
+    prove kept.find(@stages.name_of(id)) is none
     if id == dropped { continue }
-    new_id = stages.add(@stages.name_of(id), @stages.at(id)) else never
-    for needed in @needs(id) {
-      if needed == dropped { continue }
-      new_needed = stages.find(@stages.name_of(needed)) else never
-      _ = links.add(new_id, new_needed, @links.at(id, needed))
+    spec start = kept
+    _ = kept.add(@stages.name_of(id), @stages.at(id))
+    prove kept.by_id.size() == start.by_id.size() + 1
+    prove kept.find(@stages.name_of(id)) is some(new_id)
+      and kept.by_id.position_of(new_id) == start.by_id.size()
+    prove every other: StageId {
+      if start.has(other) {
+        kept.has(other) and kept.by_id.position_of(other) == start.by_id.position_of(other)
+      }
     }
   }
 
-  Schedule { stages, links, crew: @crew }
+  kept
+}
+
+// Links these stages just as the schedule links those that have their names.
+fn Schedule.links_among(self, kept: NamedIdMap<Text, Entry>) -> Links {
+  claim @has_copied_links(kept, result)
+
+  var links: Links = ManyToMany.new()
+  for position in 0..kept.by_id.size() {
+    invariant every left: StageId {
+      every right: StageId {
+        is_done = kept.has(left) and kept.by_id.position_of(left) < position
+        links.get(left, right) == if is_done { @gap_among(kept, left, right) } else { none }
+      }
+    }
+
+    id = kept.by_id.id_at(position)
+    old_id = @stages.find(kept.name_of(id)) else continue
+    needs = @needs(old_id)
+    spec start = links
+    for done, old_needed in needs {
+      invariant every left: StageId {
+        every right: StageId {
+          is_done = left == id and @origin(kept, right) is some(it) and needs[..done].has(it)
+          links.get(left, right)
+            == if is_done { @gap_among(kept, left, right) } else { start.get(left, right) }
+        }
+      }
+
+      prove every right: StageId {
+        (@origin(kept, right) == old_needed) == (kept.find(@stages.name_of(old_needed)) == right)
+      }
+
+      needed = kept.find(@stages.name_of(old_needed)) else continue
+      prove @gap_among(kept, id, needed) == @links.at(old_id, old_needed)
+      _ = links.add(id, needed, @links.at(old_id, old_needed))
+    }
+  }
+
+  links
 }
 
 // Replaces a stage's wait after one that it depends on. If its booking then comes too soon, that's
@@ -816,5 +883,54 @@ pub spec fn Schedule.keeps_results_of(self, before: Schedule) -> Bool {
 pub spec fn Schedule.changes_only(self, before: Schedule, id: StageId) -> Bool {
   every other: StageId {
     other == id or @stages.get(other) == before.stages.get(other)
+  }
+}
+
+// Returns a stage's wait after another, or none if it doesn't depend directly on that one.
+pub spec fn Schedule.gap(self, stage: Str, needed: Str) -> Gap? {
+  @links.get(try @stages.find(stage), try @stages.find(needed))
+}
+
+// Whether this stage and its links are gone, and all else is as it was. This and the next go by
+// names, since a drop changes the ids.
+pub spec fn Schedule.is_without(self, before: Schedule, dropped: Str) -> Bool {
+  @keeps_other_links(before, dropped) and every stage: Text {
+    @entry(stage) == if stage == dropped { none } else { before.entry(stage) }
+  }
+}
+
+// The same, except that stages that had no booking may now have one.
+pub spec fn Schedule.records_drop(self, before: Schedule, dropped: Str) -> Bool {
+  @keeps_other_links(before, dropped) and every stage: Text {
+    if stage != dropped and before.entry(stage) is some(was) {
+      @entry(stage) is some(entry)
+        and (entry == was or (was.status is :unbooked and entry.status is :booked(_)))
+        and entry == Entry { ..was, status: entry.status }
+    } else {
+      @stages.find(stage) is none
+    }
+  }
+}
+
+// Whether every result is still on the record, this stage's too, and every booking but this
+// stage's.
+pub spec fn Schedule.loses_only_booking_of(self, before: Schedule, dropped: Str) -> Bool {
+  every stage: Text {
+    if before.entry(stage) is some(was) {
+      has_to_stay = was.status is :passed(_) or (was.status is :booked(_) and stage != dropped)
+      (if has_to_stay { @entry(stage)?.status == was.status })
+        and if was.failures.size > 0 { @entry(stage)?.failures == was.failures }
+    }
+  }
+}
+
+// Whether nothing is linked with this stage, and the other dependencies and waits and the crew's
+// calendar are as they were.
+spec fn Schedule.keeps_other_links(self, before: Schedule, dropped: Str) -> Bool {
+  identical(@crew, before.crew) and every stage: Text {
+    every needed: Text {
+      is_gone = stage == dropped or needed == dropped
+      @gap(stage, needed) == if is_gone { none } else { before.gap(stage, needed) }
+    }
   }
 }

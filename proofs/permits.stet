@@ -146,3 +146,22 @@ proof fn change_is_reported(before: Schedule, pulled: Schedule, after: Schedule,
     schedule.changing_withdraws_what_has_to_move(before, pulled)
   }
 }
+
+proof fn drop_is_reported(
+  before: Schedule,
+  pulled: Schedule,
+  after: Schedule,
+  proposal: Report,
+  outcome: Report,
+  stage: Str,
+) {
+  require before.entry(stage) is some(was) and not was.has_result()
+  require pulled.is_without(before, stage), after.only_adds_bookings_to(pulled)
+  require report.keeps_in_step(proposal, pulled, after, inspected: none),
+    proposal.withdrawn.size == 0
+  require outcome.booked == proposal.booked, report.withdraws_only(outcome, before, stage)
+  require outcome.withdrawn.all_distinct(booking => booking.stage)
+
+  claim after.records_drop(before, stage) and after.loses_only_booking_of(before, stage)
+  claim report.keeps_in_step(outcome, before, after, inspected: none)
+}

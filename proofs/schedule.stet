@@ -234,3 +234,167 @@ pub proof fn changing_withdraws_what_has_to_move(before: Schedule, after: Schedu
     lost_booking_was_cut_short(before, after, id)
   }
 }
+
+// Returns the schedule's id for the stage that has this id in `kept`.
+spec fn Schedule.origin(self, kept: NamedIdMap<Text, Entry>, id: StageId) -> StageId? {
+  if kept.has(id) { @stages.find(kept.name_of(id)) } else { none }
+}
+
+spec fn Schedule.gap_among(
+  self,
+  kept: NamedIdMap<Text, Entry>,
+  id: StageId,
+  needed: StageId,
+) -> Gap? {
+  @links.get(try @origin(kept, id), try @origin(kept, needed))
+}
+
+spec fn Schedule.position_without(self, position: Int, dropped: StageId) -> Int {
+  if @stages.has(dropped) and @stages.by_id.position_of(dropped) < position {
+    position - 1
+  } else {
+    position
+  }
+}
+
+// Whether `kept` has just the stages before position `end`, apart from `dropped`, in their order.
+spec fn Schedule.has_copied(
+  self,
+  kept: NamedIdMap<Text, Entry>,
+  dropped: StageId,
+  end: Int,
+) -> Bool {
+  every name: Text {
+    if @stages.find(name) is some(was) and was != dropped and @stages.by_id.position_of(was) < end {
+      kept.find(name) is some(id)
+        and kept.get(id) == @stages.get(was)
+        and kept.by_id.position_of(id) == @position_without(@stages.by_id.position_of(was), dropped)
+    } else {
+      kept.find(name) is none
+    }
+  }
+}
+
+spec fn Schedule.has_copied_links(self, kept: NamedIdMap<Text, Entry>, links: Links) -> Bool {
+  every id: StageId {
+    every needed: StageId { links.get(id, needed) == @gap_among(kept, id, needed) }
+  }
+}
+
+// Whether `kept` and `links` are the schedule's stages and links, less `dropped`.
+spec fn Schedule.is_copied_as(
+  self,
+  kept: NamedIdMap<Text, Entry>,
+  links: Links,
+  dropped: StageId,
+) -> Bool {
+  @stages.has(dropped)
+    and @has_copied(kept, dropped, @stages.by_id.size())
+    and @has_copied_links(kept, links)
+}
+
+proof fn copy_has_origin(
+  before: Schedule,
+  kept: NamedIdMap<Text, Entry>,
+  dropped: StageId,
+  id: StageId,
+) {
+  require before.has_copied(kept, dropped, before.stages.by_id.size())
+
+  claim if kept.has(id) {
+    before.origin(kept, id) is some(was)
+      and was != dropped
+      and before.stages.has(was)
+      and kept.at(id) == before.stages.at(was)
+      and kept.by_id.position_of(id)
+        == before.position_without(before.stages.by_id.position_of(was), dropped)
+  }
+
+  prove if kept.has(id) { kept.find(kept.name_of(id)) == id }
+}
+
+proof fn copied_link_keeps_rules(
+  before: Schedule,
+  kept: NamedIdMap<Text, Entry>,
+  links: Links,
+  dropped: StageId,
+  id: StageId,
+  needed: StageId,
+) {
+  require before.is_copied_as(kept, links, dropped)
+
+  claim if links.has(id, needed) { link_keeps_rules(kept, links, before.crew, id, needed) }
+
+  if not links.has(id, needed) { return }
+  copy_has_origin(before, kept, dropped, id)
+  copy_has_origin(before, kept, dropped, needed)
+  prove links.get(id, needed) == before.gap_among(kept, id, needed)
+  was = before.origin(kept, id) else return
+  was_needed = before.origin(kept, needed) else return
+  prove before.links.has(was, was_needed)
+    and links.at(id, needed) == before.links.at(was, was_needed)
+  prove link_keeps_rules(before.stages, before.links, before.crew, was, was_needed)
+}
+
+// What the claims below Schedule ask of one link.
+spec fn link_keeps_rules(
+  stages: NamedIdMap<Text, Entry>,
+  links: Links,
+  crew: Crew,
+  id: StageId,
+  needed: StageId,
+) -> Bool {
+  links.has(id, needed)
+    and stages.get(id) is some(entry)
+    and stages.get(needed) is some(earlier)
+    and stages.by_id.position_of(needed) < stages.by_id.position_of(id)
+    and (if entry.visit() is some(visit) { earlier.comes_before(visit.day) })
+    and (if entry.first_booking() is some(visit) {
+      earlier.leaves(links.at(id, needed), crew.calendar, visit.day)
+    })
+    and (if entry.has_result() { earlier.status is :passed(_) })
+    and every failure in entry.failures { earlier.comes_before(failure.visit.day) }
+}
+
+proof fn copy_keeps_rules(
+  before: Schedule,
+  kept: NamedIdMap<Text, Entry>,
+  links: Links,
+  dropped: StageId,
+) {
+  require before.is_copied_as(kept, links, dropped)
+
+  claim every id: StageId {
+    every needed: StageId {
+      if links.has(id, needed) { link_keeps_rules(kept, links, before.crew, id, needed) }
+    }
+  } by {
+    copied_link_keeps_rules(before, kept, links, dropped, id, needed)
+  }
+}
+
+proof fn copy_is_without(before: Schedule, after: Schedule, dropped: StageId) {
+  require before.is_copied_as(after.stages, after.links, dropped),
+    identical(after.crew, before.crew)
+
+  claim after.is_without(before, before.stages.name_of(dropped))
+
+  prove every stage: Text {
+    (after.stages.find(stage) is none)
+      == (stage == before.stages.name_of(dropped) or before.stages.find(stage) is none)
+  }
+
+  prove every stage: Text {
+    if after.stages.find(stage) is some(id) {
+      before.origin(after.stages, id) == before.stages.find(stage)
+    }
+  }
+
+  prove every stage: Text {
+    every needed: Text {
+      if after.stages.find(stage) is some(id) and after.stages.find(needed) is some(needed_id) {
+        after.links.get(id, needed_id) == before.gap(stage, needed)
+      }
+    }
+  }
+}

@@ -69,6 +69,7 @@ fn main() {
   _ = plan.reschedule("a", day, horizon, lookup)
   _ = plan.set_wait("a", Wait { after: "b", days: 1, kind: :work }, horizon, lookup)
   _ = plan.set_crew_calendar(plan.crew_calendar(), horizon, (_, _) => [])
+  _ = plan.drop("a", horizon, lookup)
   _ = (plan.bookings(), plan.status("a"), plan.failures("a"))
   _ = (plan.passed_inspection("a"), plan.failed_inspections("a"))
 }
