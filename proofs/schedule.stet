@@ -1,4 +1,5 @@
-// Shows that pulling back, which looks one link at a time, reaches just the cause's dependents.
+// Shows that pulling back, which looks one link at a time, reaches just the cause's dependents,
+// and that copying a schedule without one of its stages keeps the rules.
 part of schedule
 
 // Whether a stage had a booking or a pass, and now has neither.
@@ -309,8 +310,6 @@ proof fn copy_has_origin(
       and kept.by_id.position_of(id)
         == before.position_without(before.stages.by_id.position_of(was), dropped)
   }
-
-  prove if kept.has(id) { kept.find(kept.name_of(id)) == id }
 }
 
 proof fn copied_link_keeps_rules(
@@ -327,12 +326,14 @@ proof fn copied_link_keeps_rules(
 
   if not links.has(id, needed) { return }
   copy_has_origin(before, kept, dropped, id)
-  copy_has_origin(before, kept, dropped, needed)
+  copy_has_origin(before, kept, dropped, needed)  // Both ends of the link are copies.
   prove links.get(id, needed) == before.gap_among(kept, id, needed)
   was = before.origin(kept, id) else return
   was_needed = before.origin(kept, needed) else return
   prove before.links.has(was, was_needed)
     and links.at(id, needed) == before.links.at(was, was_needed)
+
+  // The link that this one was copied from kept the rules.
   prove link_keeps_rules(before.stages, before.links, before.crew, was, was_needed)
 }
 
@@ -387,14 +388,6 @@ proof fn copy_is_without(before: Schedule, after: Schedule, dropped: StageId) {
   prove every stage: Text {
     if after.stages.find(stage) is some(id) {
       before.origin(after.stages, id) == before.stages.find(stage)
-    }
-  }
-
-  prove every stage: Text {
-    every needed: Text {
-      if after.stages.find(stage) is some(id) and after.stages.find(needed) is some(needed_id) {
-        after.links.get(id, needed_id) == before.gap(stage, needed)
-      }
     }
   }
 }
