@@ -277,23 +277,22 @@ fn Schedule.stages_without(self, dropped: StageId) -> NamedIdMap<Text, Entry> {
     invariant @has_copied(kept, dropped, position)
 
     id = @stages.by_id.id_at(position)
-    prove @stages.by_id.position_of(id) == position
-    prove (id == dropped) == (@stages.by_id.position_of(dropped) == position)
-    prove kept.find(@stages.name_of(id)) is none
-    if id == dropped { continue }
     spec start = kept
-    _ = kept.add(@stages.name_of(id), @stages.at(id))
-    prove kept.by_id.size() == start.by_id.size() + 1
-    prove kept.find(@stages.name_of(id)) is some(new_id)
-      and kept.by_id.position_of(new_id) == start.by_id.size()
-    prove every other: StageId {
-      if start.has(other) {
-        kept.has(other) and kept.by_id.position_of(other) == start.by_id.position_of(other)
-      }
-    }
+    proof next_is_not_copied(self, kept, dropped, position)
+    if id != dropped { add_last(edit kept, @stages.name_of(id), @stages.at(id)) }
+    proof next_is_copied(self, start, kept, dropped, position)
   }
 
   kept
+}
+
+// NamedIdMap.add makes no claim about positions, and a longer function's proof may not find them.
+fn add_last(edit stages: NamedIdMap<Text, Entry>, name: Str, entry: Entry) {
+  require stages.find(name) is none
+
+  claim ends_with(stages, old stages, name, entry)
+
+  _ = stages.add(name, entry)
 }
 
 // Links these stages just as the schedule links those that have their names.
@@ -301,16 +300,17 @@ fn Schedule.links_among(self, kept: NamedIdMap<Text, Entry>) -> Links {
   claim @has_copied_links(kept, result)
 
   var links: Links = ManyToMany.new()
-  for position in 0..kept.by_id.size() {
+  for position in 0..@stages.by_id.size() {
     invariant every left: StageId {
       every right: StageId {
-        is_done = kept.has(left) and kept.by_id.position_of(left) < position
+        is_done = @origin(kept, left) is some(it) and @stages.by_id.position_of(it) < position
         links.get(left, right) == if is_done { @gap_among(kept, left, right) } else { none }
       }
     }
 
-    id = kept.by_id.id_at(position)
-    old_id = @stages.find(kept.name_of(id)) else continue
+    old_id = @stages.by_id.id_at(position)
+    proof copy_has_one_id(self, kept, old_id)
+    id = kept.find(@stages.name_of(old_id)) else continue
     needs = @needs(old_id)
     spec start = links
     for done, old_needed in needs {
@@ -322,12 +322,10 @@ fn Schedule.links_among(self, kept: NamedIdMap<Text, Entry>) -> Links {
         }
       }
 
-      prove every right: StageId {
-        (@origin(kept, right) == old_needed) == (kept.find(@stages.name_of(old_needed)) == right)
-      }
-
+      proof copy_has_one_id(self, kept, old_needed)
       needed = kept.find(@stages.name_of(old_needed)) else continue
       prove @gap_among(kept, id, needed) == @links.at(old_id, old_needed)
+      prove not links.has(id, needed) or needs[..done].has(old_needed)
       _ = links.add(id, needed, @links.at(old_id, old_needed))
     }
   }

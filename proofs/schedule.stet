@@ -276,6 +276,74 @@ spec fn Schedule.has_copied(
   }
 }
 
+// Whether `after` is `before` with one more stage, which comes last.
+spec fn ends_with(
+  after: NamedIdMap<Text, Entry>,
+  before: NamedIdMap<Text, Entry>,
+  name: Str,
+  entry: Entry,
+) -> Bool {
+  after.by_id.size() == before.by_id.size() + 1
+    and after.find(name) is some(last)
+    and after.get(last) == entry
+    and after.by_id.position_of(last) == before.by_id.size()
+    and (every other: Text { other == name or after.find(other) == before.find(other) })
+    and every id: StageId {
+      if before.has(id) {
+        after.get(id) == before.get(id)
+          and after.by_id.position_of(id) == before.by_id.position_of(id)
+      }
+    }
+}
+
+proof fn next_is_not_copied(
+  before: Schedule,
+  kept: NamedIdMap<Text, Entry>,
+  dropped: StageId,
+  position: Size,
+) {
+  require position < before.stages.by_id.size(), before.has_copied(kept, dropped, position)
+
+  claim kept.find(before.stages.name_of(before.stages.by_id.id_at(position))) is none
+}
+
+proof fn next_is_copied(
+  before: Schedule,
+  start: NamedIdMap<Text, Entry>,
+  kept: NamedIdMap<Text, Entry>,
+  dropped: StageId,
+  position: Size,
+) {
+  require position < before.stages.by_id.size(), before.stages.has(dropped)
+  require before.has_copied(start, dropped, position)
+  require start.by_id.size() == before.position_without(position, dropped)
+
+  spec id = before.stages.by_id.id_at(position)
+
+  require if id == dropped {
+    identical(kept, start)
+  } else {
+    ends_with(kept, start, before.stages.name_of(id), before.stages.at(id))
+  }
+
+  claim kept.by_id.size() == before.position_without(position + 1, dropped)
+  claim before.has_copied(kept, dropped, position + 1)
+
+  prove every name: Text {
+    if before.stages.find(name) is some(was) {
+      (before.stages.by_id.position_of(was) == position) == (name == before.stages.name_of(id))
+    }
+  }
+}
+
+proof fn copy_has_one_id(before: Schedule, kept: NamedIdMap<Text, Entry>, was: StageId) {
+  require before.stages.has(was)
+
+  claim every id: StageId {
+    (before.origin(kept, id) == was) == (kept.find(before.stages.name_of(was)) == id)
+  }
+}
+
 spec fn Schedule.has_copied_links(self, kept: NamedIdMap<Text, Entry>, links: Links) -> Bool {
   every id: StageId {
     every needed: StageId { links.get(id, needed) == @gap_among(kept, id, needed) }
