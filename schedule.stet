@@ -273,12 +273,14 @@ fn Schedule.stages_without(self, dropped: StageId) -> NamedIdMap<Text, Entry> {
 
   var kept = NamedIdMap<Text, Entry>.new()
   for position in 0..@stages.by_id.size() {
-    invariant kept.by_id.size() == @position_without(position, dropped)
+    // The stages before this position have been copied, in their order.
     invariant @has_copied(kept, dropped, position)
+
+    // So the next one lands in the right place.
+    invariant kept.by_id.size() == @position_without(position, dropped)
 
     id = @stages.by_id.id_at(position)
     spec start = kept
-    proof next_is_not_copied(self, kept, dropped, position)
     if id != dropped { add_last(edit kept, @stages.name_of(id), @stages.at(id)) }
     proof next_is_copied(self, start, kept, dropped, position)
   }

@@ -296,17 +296,6 @@ spec fn ends_with(
     }
 }
 
-proof fn next_is_not_copied(
-  before: Schedule,
-  kept: NamedIdMap<Text, Entry>,
-  dropped: StageId,
-  position: Size,
-) {
-  require position < before.stages.by_id.size(), before.has_copied(kept, dropped, position)
-
-  claim kept.find(before.stages.name_of(before.stages.by_id.id_at(position))) is none
-}
-
 proof fn next_is_copied(
   before: Schedule,
   start: NamedIdMap<Text, Entry>,
@@ -328,12 +317,6 @@ proof fn next_is_copied(
 
   claim kept.by_id.size() == before.position_without(position + 1, dropped)
   claim before.has_copied(kept, dropped, position + 1)
-
-  prove every name: Text {
-    if before.stages.find(name) is some(was) {
-      (before.stages.by_id.position_of(was) == position) == (name == before.stages.name_of(id))
-    }
-  }
 }
 
 proof fn copy_has_one_id(before: Schedule, kept: NamedIdMap<Text, Entry>, was: StageId) {
@@ -398,8 +381,6 @@ proof fn copied_link_keeps_rules(
   prove links.get(id, needed) == before.gap_among(kept, id, needed)
   was = before.origin(kept, id) else return
   was_needed = before.origin(kept, needed) else return
-  prove before.links.has(was, was_needed)
-    and links.at(id, needed) == before.links.at(was, was_needed)
 
   // The link that this one was copied from kept the rules.
   prove link_keeps_rules(before.stages, before.links, before.crew, was, was_needed)
