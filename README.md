@@ -66,6 +66,7 @@ demo/main.stet plans a whole house.
 | `reschedule(stage, ready, horizon, lookup)` | Withdraws and books again in the same way, but with no result: the work slipped, the slot was declined or nobody came. |
 | `set_wait(stage, wait, horizon, lookup)` | Sets or replaces one wait of a stage that hasn't passed, withdraws the bookings that now come too soon and those that depend on them, and books what it can. |
 | `set_crew_calendar(crew_calendar, horizon, lookup)` | Replaces the crew's calendar, for past days too, and withdraws and books in the same way. |
+| `drop(stage, horizon, lookup)` | Takes out a stage that has had no result, withdraws only its own booking, and books what it can. |
 | `stages()`, `bookings()`, `status(stage)`, `failures(stage)` | Read the plan. They give each stage with its waits, and each inspection as it was booked. |
 | `crew_calendar()` | Reads the crew's calendar. |
 | `passed_inspection(stage)`, `failed_inspections(stage)` | Read the results, each with the `visit` that was booked and its `real_day`. |
@@ -109,6 +110,15 @@ demo/main.stet plans a whole house.
   // Or it failed on the 3rd, and will be put right by the 5th.
   report = plan.record_failure("foundation", march(1), march(5), horizon, lookup, real_day: march(3))
   ```
+- **A stage that's no longer required** can be dropped, and its name used again. Its waits go with
+  it, and so do those that other stages had after it. Every other booking stays, even one that could
+  now be earlier. A stage that has passed or failed is refused with `has_result`.
+  ```stet
+  report = plan.drop("driveway", horizon, lookup)
+  ```
+  The stages that depended on it don't take over its dependencies. If you dropped framing from the
+  first example, insulation would no longer wait for the foundation. So if a hold point has to
+  outlast a drop, list it in `depends_on` directly.
 - **The horizon** is the first and last day for new bookings. The package has no clock, so start it
   on the first day that you can still book. If nobody is free, your lookup is asked about every day
   up to the last, so end it where the department's calendar does if asking is slow.
@@ -155,8 +165,9 @@ demo/main.stet plans a whole house.
 
 **What each call changes**
 - `new` and `add` give the plan just the stages in your list, unbooked, with just their ready days,
-  dependencies and waits, and `new` gives it your crew's calendar. No later call changes a stage's
-  dependencies, and only `set_wait` and `set_crew_calendar` change a wait or that calendar.
+  dependencies and waits, and `new` gives it your crew's calendar. Apart from `drop`, no later call
+  changes a stage's dependencies, and only `set_wait` and `set_crew_calendar` change a wait or that
+  calendar.
 - `propose` only adds bookings.
 - `record_pass` turns the stage's booking into a pass on that day, and changes nothing else.
 - `record_late_pass` turns it into a pass on the real day, and otherwise changes only bookings.
@@ -166,11 +177,15 @@ demo/main.stet plans a whole house.
   on this one.
 - `set_wait` replaces that one wait, and `set_crew_calendar` that calendar. Otherwise they change
   only bookings, so neither undoes a result.
+- `drop` removes the stage, so that its name is unknown, it isn't booked, and no stage depends on it
+  or has a wait after it. Otherwise it only adds bookings. So it costs you no booking but that
+  stage's, and never a result.
 - A result is accepted just if the stage is booked for that day, the real day is no earlier, and all
   that the stage depends on has passed. A rescheduling is accepted just if there's such a stage and
   it hasn't passed. So is a change of wait, if the wait is also 0 to 999 days and on a direct
-  dependency. A change of the crew's calendar is accepted just if its week has a day. Apart from
-  those refusals, a call that books fails only if your lookup does.
+  dependency. A change of the crew's calendar is accepted just if its week has a day, and a drop
+  just if there's such a stage and it has had no result. Apart from those refusals, a call that books
+  fails only if your lookup does.
 - A call that fails leaves the plan as it was.
 
 **Reports and reading**
@@ -184,6 +199,7 @@ demo/main.stet plans a whole house.
   others.
 - After a change to a wait or the crew's calendar, `withdrawn` has each booking that now lacks part
   of a wait that applies to it, and every booking that depends on one of those. It has no others.
+- After a drop, `withdrawn` has the dropped stage's booking, if it had one, and no others.
 - A report's unbooked stages are exactly the plan's.
 - `stages`, `bookings`, `status`, `failures`, `passed_inspection`, `failed_inspections` and
   `crew_calendar` give what's in the plan, and leave out no stage, booking, result or wait above 0.
@@ -214,6 +230,7 @@ Nothing above says which stage gets a scarce slot, or that any list of stages or
 accepted. Examples, random projects that are checked against a separate diary, and sweeps of small
 cases test that:
 - a report gives the right obstacles, a refusal gives the right reason, and lists are in order
+- after a drop, the other stages and their dependencies and waits keep their order
 - scarce slots go to reinspections, and then to the longest chains, counting their waits
 - each `Weekday`, such as `:monday`, stands for the right day of the week
 - the lookup is asked about a day at most once, and only if a stage is due that day
@@ -231,7 +248,7 @@ quicker test/no_panic.sh.
 
 Time grows with the number of stages times the number of stages and dependencies, plus one question
 to your lookup for each day that a stage waits for an inspector. test/large.stet plans 10,000
-stages, plans them again after a failure and after a late pass, and saves and loads them, in about 2
-seconds and 35 MB. test/waits.stet gives as many stages waits of 999 work days, and plans them again
-after 91,000 days off, a new wait and a late pass, in about the same time and memory.
+stages, plans them again after a failure and after a late pass, drops two, and saves and loads them,
+in about 2 seconds and 35 MB. test/waits.stet gives as many stages waits of 999 work days, and plans
+them again after 91,000 days off, a new wait and a late pass, in about the same time and memory.
 test/horizon.stet tries horizons that run to the year 9999.
