@@ -5,8 +5,9 @@ stages and a lookup that says which inspectors are free. It proposes a booking f
 time for the work between them, plans again when an inspection fails or is late, and reports what it
 can't book. It books nothing with the department itself: you do that, from its reports.
 
-Add it to your project with `stet add PATH/TO/THIS/FOLDER local/permits`. That proves the
-package on your machine, which took 3 minutes on four cores with no proofs remembered.
+Add it to your project with `stet add PATH/TO/THIS/FOLDER local/permits`. That proves on your
+machine that the package can't panic or run forever, which took 3 minutes on four cores with no
+proofs remembered. `stet prove deps` then proves the rest of its claims.
 
 ```stet
 import local/permits { Horizon, Opening, Plan, Stage }
@@ -159,15 +160,15 @@ demo/main.stet plans a whole house.
   booked for past inspections. A reinspection is after the real days of the failures before it.
 - No booking is before its stage's ready day, and no stage has a result until all that it depends on
   has passed.
-- A call that books gives each unbooked stage the first day that it can. It passes over a day of the
-  horizon that would have done only if it asked the lookup, and the plan uses every slot on offer.
-  Another arrangement might still fit more stages.
+- A call that books gives each unbooked stage the first day that it can. It skips a suitable day of
+  the horizon only if the plan has used every slot that the lookup offered for that day. Another
+  arrangement might still fit more stages.
 
 **What each call changes**
-- `new` and `add` give the plan just the stages in your list, unbooked, with just their ready days,
-  dependencies and waits, and `new` gives it your crew's calendar. Apart from `drop`, no later call
-  changes a stage's dependencies, and only `set_wait` and `set_crew_calendar` change a wait or that
-  calendar.
+- `new` and `add` put in just the stages that you list, unbooked, with the ready days, dependencies
+  and waits that you give. `new` keeps your crew's calendar, and `add` changes no earlier stage.
+- After that, only `drop` changes a stage's dependencies, only `set_wait` and `drop` change its
+  waits, and only `set_crew_calendar` changes the crew's calendar.
 - `propose` only adds bookings.
 - `record_pass` turns the stage's booking into a pass on that day, and changes nothing else.
 - `record_late_pass` turns it into a pass on the real day, and otherwise changes only bookings.
@@ -180,20 +181,27 @@ demo/main.stet plans a whole house.
 - `drop` removes the stage, so that its name is unknown, it isn't booked, and no stage depends on it
   or has a wait after it. Otherwise it only adds bookings. So it costs you no booking but that
   stage's, and never a result.
-- A result is accepted just if the stage is booked for that day, the real day is no earlier, and all
-  that the stage depends on has passed. A rescheduling is accepted just if there's such a stage and
-  it hasn't passed. So is a change of wait, if the wait is also 0 to 999 days and on a direct
-  dependency. A change of the crew's calendar is accepted just if its week has a day, and a drop
-  just if there's such a stage and it has had no result. Apart from those refusals, a call that books
-  fails only if your lookup does.
 - A call that fails leaves the plan as it was.
+
+**When a call is accepted**
+
+Each of these is refused unless its conditions are met. If they are, it fails only if your lookup
+does.
+- A result: the stage is booked for that day, the real day is no earlier, and all that the stage
+  depends on has passed.
+- `reschedule`: the stage exists and hasn't passed.
+- `set_wait`: the stage exists and hasn't passed, and the wait is 0 to 999 days, on a direct
+  dependency.
+- `set_crew_calendar`: the working week has a day.
+- `drop`: the stage exists and has had no result.
+- `propose` has no conditions.
 
 **Reports and reading**
 - If you hold the plan's bookings, cancel a report's `withdrawn` and make its `booked`, you hold the
   plan's bookings again. Neither list repeats a stage, and you're never told to cancel a booking
   that you don't hold, or the inspection that just took place.
-- `withdrawn` has the booking of every stage that depends on the one that failed or was rescheduled,
-  however long the chain, and a rescheduled stage's own. It has no others.
+- After a failure or a rescheduling, `withdrawn` has every booking that depends on the stage, however
+  long the chain, and a rescheduled stage's own. It has no others.
 - After a late pass, `withdrawn` has each booking that depends on the stage and is on or before the
   real day or has lost part of its wait, and every booking that depends on one of those. It has no
   others.
@@ -205,24 +213,27 @@ demo/main.stet plans a whole house.
   `crew_calendar` give what's in the plan, and leave out no stage, booking, result or wait above 0.
 
 **Saving and loading**
-- A `SavedPlan` has all of the plan's stages, dependencies, waits, bookings, results and real days,
-  and its crew's calendar. If one loads, the plan has exactly what was in it, and keeps the rules on
-  order, waits, ready days and slots. A result with no saved real day is loaded as being on its
-  booked day.
+- A plan is saved as a `SavedPlan`, which has all of its stages, dependencies, waits, bookings,
+  results and real days, and its crew's calendar.
+- If a `SavedPlan` loads, the plan has exactly what was in it, and keeps the rules on order, waits,
+  ready days and slots. A result with no saved real day is loaded as being on its booked day.
 
 **Panics**
 - No call panics or runs forever, and nor does saving a plan, or loading any text as one. A damaged
   file fails with a `json.Error`, unless it still reads as a plan that keeps the rules.
   `stet add` proves this again for the package's calls.
-- Your program may begin with `must not panic`, so long as your lookup can't panic. Proving it then
-  covers the calls that you make, which adds up to a minute the first time.
 
 ### Where the proofs stop
+- The rules go by the dependencies as they are now. Dropping a stage cuts every chain that ran
+  through it, so a later stage can then be booked, and pass, while an earlier one stands failed.
 - The calls that take a lookup are proved with a stand-in for yours, which may fail or answer
   anything. If your lookup panics or never answers, so does the call.
 - Running out of memory isn't ruled out.
 - Loading doesn't check that the lookup once offered a plan's bookings, so a file that was edited to
   name another inspector or day may load.
+- `json.decode` skips a field that it doesn't know. So a file in which `waits` or `crew_calendar` is
+  misspelled loads without it, and stages may then be booked too soon. `json.decode_strict<Plan>`
+  refuses an unknown field.
 - Stet's standard library is taken to do what it claims.
 
 ## What's only tested
@@ -239,6 +250,10 @@ cases test that:
   wait, and two waits after the same dependency are refused
 - a `SavedPlan` comes back from JSON as it was, and loads if it keeps the rules
 - files from before there were real days or waits still load
+
+Your program may begin with `must not panic`, so long as your lookup can't panic. The calls that you
+make are then proved again with your lookup, which adds up to a minute the first time. That this
+proof goes through is only tested, on sample programs.
 
 slow/install.sh installs the package in a new project with no proofs remembered. There it runs the
 first example, proves all the package's claims, and proves a program that forbids panics and makes
