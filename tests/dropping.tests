@@ -144,10 +144,68 @@ test "the other stages, their dependencies and their waits keep their order" {
   expect plan.jurisdiction == "Alder" and plan.crew_calendar() == crew_calendar
 }
 
-test "dropping the middle of a chain leaves its ends independent" {
+test "a hold point outlasts the drop of the stage after it, and is saved with the plan" {
   var plan = booked_site()
-  _ = plan.drop("footing", days(1, 31), weekdays)
-  expect plan.stages() == [stage("erosion"), stage("framing"), stage("driveway")]
-  expect plan.record_failure("erosion", day(1), day(8), days(2, 31), weekdays)
-    == Report { withdrawn: [], booked: [reinspection("erosion", 8, "Okafor")], unbooked: [] }
+  expect plan.drop("footing", days(1, 31), weekdays)
+    == Report { withdrawn: [okafor("footing", 4)], booked: [], unbooked: [] }
+  expect plan.bookings() == [okafor("erosion", 1), okafor("driveway", 2), okafor("framing", 5)]
+  expect plan.stages() == [stage("erosion"), stage("framing", ["erosion"]), stage("driveway")]
+
+  var loaded = json.decode<Plan>(json.encode(plan))
+  expect loaded.record_failure("erosion", day(1), day(15), days(2, 31), weekdays) == Report {
+    withdrawn: [okafor("framing", 5)],
+    booked: [reinspection("erosion", 15, "Okafor"), okafor("framing", 16)],
+    unbooked: [],
+  }
+
+  expect loaded.record_pass("framing", day(16)) fails :on_hold("framing", "erosion")
+}
+
+test "a drop books nothing behind an inspection that stands failed" {
+  var plan = booked_site()
+  _ = plan.record_failure("erosion", day(1), day(15), days(2, 12), weekdays)
+  expect plan.drop("footing", days(2, 12), weekdays) == Report {
+    withdrawn: [],
+    booked: [],
+    unbooked: [
+      Unbooked { stage: "erosion", obstacle: :past_horizon },
+      Unbooked { stage: "framing", obstacle: :waits_for("erosion") },
+    ],
+  }
+}
+
+test "dependencies are handed down through several drops, and a stage keeps its own wait" {
+  var plan = Plan.new("Alder", site())
+  waits = [calendar_days(7, "erosion")]
+  plan.add([
+    stage("roof", ["footing", "driveway", "erosion"], waits: waits),
+    stage("porch", ["framing", "driveway"]),
+  ])
+
+  expect plan.drop("footing", days(1, 1), weekdays).booked == [okafor("erosion", 1)]
+  expect plan.drop("framing", days(1, 31), weekdays).booked
+    == [okafor("driveway", 2), okafor("porch", 3), okafor("roof", 9)]
+  expect plan.stages() == [
+    stage("erosion"),
+    stage("driveway"),
+    stage("roof", ["driveway", "erosion"], waits: waits),
+    stage("porch", ["driveway", "erosion"]),
+  ]
+}
+
+test "dependencies that are taken over come last, in the dropped stage's order, with no waits" {
+  var plan = Plan.new("Alder", [
+    stage("a"),
+    stage("b"),
+    stage("c"),
+    stage("d", ["c", "b", "a"], waits: [work_days(1, "c"), work_days(2, "b")]),
+    stage("e", ["d", "b"], waits: [work_days(3, "d")]),
+  ])
+
+  _ = plan.drop("d", days(1, 31), nobody)
+  expect plan.stages().last() == stage("e", ["b", "c", "a"])
+
+  // They can be given waits, like any others.
+  _ = plan.set_wait("e", work_days(4, "a"), days(1, 31), nobody)
+  expect plan.stages().last() == stage("e", ["b", "c", "a"], waits: [work_days(4, "a")])
 }
