@@ -429,6 +429,7 @@ pub fn Plan.drop<E>(
       and sequencer.lookup_never_failed())
   claim if succeeds { @schedule.records_drop(old @schedule, stage) }
   claim if succeeds { @schedule.loses_only_booking_of(old @schedule, stage) }
+  claim if succeeds { @schedule.keeps_hold_points(old @schedule, stage) }
   claim if succeeds { @has_listed_openings(@jurisdiction, horizon, result) }
   claim if succeeds { @has_booked_all_it_could(horizon, result) }
   claim if succeeds {

@@ -924,6 +924,23 @@ pub spec fn Schedule.loses_only_booking_of(self, before: Schedule, dropped: Str)
   }
 }
 
+// Whether each of the other stages depends on just those that it did, apart from this one, however
+// long the chain between them.
+pub spec fn Schedule.keeps_hold_points(self, before: Schedule, dropped: Str) -> Bool {
+  every stage: Text {
+    every earlier: Text {
+      if stage != dropped and earlier != dropped {
+        @is_behind(stage, earlier) == before.is_behind(stage, earlier)
+      }
+    }
+  }
+}
+
+// This is `depends`, by names.
+spec fn Schedule.is_behind(self, stage: Str, earlier: Str) -> Bool {
+  @stages.find(stage) is some(id) and @stages.find(earlier) is some(on) and @depends(id, on)
+}
+
 // Whether nothing is linked with this stage, and the other dependencies and waits and the crew's
 // calendar are as they were.
 spec fn Schedule.keeps_other_links(self, before: Schedule, dropped: Str) -> Bool {

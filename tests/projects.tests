@@ -32,6 +32,8 @@ type Diary {
   refused_drops: Int = 0,
   drops_with_booked_dependents: Int = 0,
   booked_by_drops: Int = 0,
+  // How many dependencies were taken over from dropped stages.
+  taken_over: Int = 0,
 }
 
 // Whether a stage depends on another, directly or not.
@@ -177,9 +179,14 @@ fn Diary.follow(edit self, report: Report, moved: [Text], horizon: Horizon, cale
 
 // Takes a stage out of the diary, apart from its booking, which a report has to withdraw.
 fn Diary.forget(edit self, name: Str) {
+  handed_down = copy @stages[name].depends_on
   @stages.retain((other, _) => other != name)
   @order.retain(other => other != name)
   for other in @order {
+    if not @stages[other].depends_on.has(name) { continue }
+    gained = handed_down.filter(needed => not @stages[other].depends_on.has(needed))
+    @taken_over += gained.size
+    @stages[other].depends_on.extend(gained)
     @stages[other].depends_on.retain(needed => needed != name)
     @stages[other].waits.retain(wait => wait.after != name)
   }
@@ -331,6 +338,14 @@ fn take_step(edit plan: Plan, edit diary: Diary, edit rng: random.Rng, calendar:
   }
 }
 
+// Lists each stage with each that it depends on, directly or not, going only by the plan's own
+// list.
+fn hold_points(plan: Plan) -> List<(Text, Text)> {
+  listed = Diary { has_waits: true, stages: Map.of(plan.stages(), it => (it.name, it)) }
+  names = listed.stages.keys()
+  names.flat_map(name => names.filter(on => listed.depends(name, on)).map(on => (name, on)))
+}
+
 fn drop_a_stage(edit plan: Plan, edit diary: Diary, edit rng: random.Rng, calendar: [Visit]) {
   diary.earlier_questions = Department.openings.calls.size
   horizon = days(rng.below(8), 4 + rng.below(16))
@@ -344,7 +359,9 @@ fn drop_a_stage(edit plan: Plan, edit diary: Diary, edit rng: random.Rng, calend
     return
   }
 
+  to_keep = hold_points(plan).filter(((later, earlier)) => later != name and earlier != name)
   report = plan.drop(name, horizon, lookup)
+  expect hold_points(plan) == to_keep
   if diary.booked_from([name]).size > 1 { diary.drops_with_booked_dependents += 1 }
   diary.booked_by_drops += report.booked.size
   diary.forget(name)
@@ -407,4 +424,5 @@ test "the random projects' drops are often refused, keep dependent bookings and 
   expect diaries.sum(diary => diary.refused_drops) >= 20
   expect diaries.sum(diary => diary.drops_with_booked_dependents) >= 20
   expect diaries.sum(diary => diary.booked_by_drops) >= 20
+  expect diaries.sum(diary => diary.taken_over) >= 20
 }
