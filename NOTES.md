@@ -1,10 +1,7 @@
 # Notes
 
 ## Open questions about the spec
-- When a stage in the middle of a chain is dropped, should the stages after it take over its
-  dependencies? The ticket only takes it out of theirs, so they don't. If framing depends only on
-  footing, and footing on erosion, then once footing is dropped, framing can be booked and pass before
-  erosion, and keeps its booking if erosion fails.
+None.
 
 ## Rules that must always hold
 1. No stage is booked on or before the real day of any inspection it depends on, and no reinspection
@@ -29,6 +26,8 @@
 15. Calling the package doesn't stop my program from passing `must not panic`.
 16. Dropping a stage costs me no booking but its own, and never a result.
 17. A dropped stage is never booked, and nothing waits for it.
+18. Dropping a stage never frees another stage from any inspection but the dropped one, however long
+    the chain between them.
 
 ## Other rules
 - A stage can be booked ahead of a pass, for a later day than everything it depends on. Its *result*
@@ -50,8 +49,8 @@
 - A pass is final. It can't later be failed or rescheduled, and no result's real day can be changed.
 - `record_failure` and `reschedule` replace the stage's ready day, even with an earlier one. They
   also try again to book every other stage that has no booking.
-- A stage gains no dependency once it's added, and loses one only when that stage is dropped. So a
-  new hold point can't go in front of an existing stage, even under a dropped stage's name.
+- Once a stage is added, its dependencies change only when one of them is dropped. So a new hold
+  point can't go in front of an existing stage, even under a dropped stage's name.
 - After a drop, each stage's other dependencies and waits stay in the order that they had.
 - A plan with no late inspection is saved with no real days. A file doesn't load if it has a real day
   that belongs to no result, or has them for only some of a stage's failures.

@@ -67,7 +67,7 @@ demo/main.stet plans a whole house.
 | `reschedule(stage, ready, horizon, lookup)` | Withdraws and books again in the same way, but with no result: the work slipped, the slot was declined or nobody came. |
 | `set_wait(stage, wait, horizon, lookup)` | Sets or replaces one wait of a stage that hasn't passed, withdraws the bookings that now come too soon and those that depend on them, and books what it can. |
 | `set_crew_calendar(crew_calendar, horizon, lookup)` | Replaces the crew's calendar, for past days too, and withdraws and books in the same way. |
-| `drop(stage, horizon, lookup)` | Takes out a stage that has had no result, withdraws only its own booking, and books what it can. |
+| `drop(stage, horizon, lookup)` | Takes out a stage that has had no result, hands its dependencies to those that depended on it, withdraws only its own booking, and books what it can. |
 | `stages()`, `bookings()`, `status(stage)`, `failures(stage)` | Read the plan. They give each stage with its waits, and each inspection as it was booked. |
 | `crew_calendar()` | Reads the crew's calendar. |
 | `passed_inspection(stage)`, `failed_inspections(stage)` | Read the results, each with the `visit` that was booked and its `real_day`. |
@@ -117,9 +117,10 @@ demo/main.stet plans a whole house.
   ```stet
   report = plan.drop("driveway", horizon, lookup)
   ```
-  The stages that depended on it don't take over its dependencies. If you dropped framing from the
-  first example, insulation would no longer wait for the foundation. So if a hold point has to
-  outlast a drop, list it in `depends_on` directly.
+  Each stage that depended on it directly takes over its dependencies, so if you dropped framing from
+  the first example, insulation would depend on the foundation. A stage lists them after its own, in
+  the dropped stage's order, leaving out any that it already has. They bring no waits, and a wait
+  that it already has after one of them stays. From then on they're dependencies like any other.
 - **The horizon** is the first and last day for new bookings. The package has no clock, so start it
   on the first day that you can still book. If nobody is free, your lookup is asked about every day
   up to the last, so end it where the department's calendar does if asking is slow.
@@ -179,8 +180,11 @@ demo/main.stet plans a whole house.
 - `set_wait` replaces that one wait, and `set_crew_calendar` that calendar. Otherwise they change
   only bookings, so neither undoes a result.
 - `drop` removes the stage, so that its name is unknown, it isn't booked, and no stage depends on it
-  or has a wait after it. Otherwise it only adds bookings. So it costs you no booking but that
-  stage's, and never a result.
+  or has a wait after it. Each stage that depended on it directly gains those of its dependencies
+  that it lacked, with no waits. Otherwise `drop` only adds bookings. So it costs you no booking but
+  that stage's, and never a result.
+- A drop frees no stage from any inspection but the dropped one, however long the chain between
+  them, and puts none behind an inspection that it wasn't behind before.
 - A call that fails leaves the plan as it was.
 
 **When a call is accepted**
@@ -224,8 +228,6 @@ does.
   `stet add` proves this again for the package's calls.
 
 ### Where the proofs stop
-- The rules go by the dependencies as they are now. Dropping a stage cuts every chain that ran
-  through it, so a later stage can then be booked, and pass, while an earlier one stands failed.
 - The calls that take a lookup are proved with a stand-in for yours, which may fail or answer
   anything. If your lookup panics or never answers, so does the call.
 - Running out of memory isn't ruled out.
@@ -241,7 +243,8 @@ Nothing above says which stage gets a scarce slot, or that any list of stages or
 accepted. Examples, random projects that are checked against a separate diary, and sweeps of small
 cases test that:
 - a report gives the right obstacles, a refusal gives the right reason, and lists are in order
-- after a drop, the other stages and their dependencies and waits keep their order
+- after a drop, the other stages and their dependencies and waits keep their order, and the
+  dependencies that a stage takes over come last, in the dropped stage's order
 - scarce slots go to reinspections, and then to the longest chains, counting their waits
 - each `Weekday`, such as `:monday`, stands for the right day of the week
 - the lookup is asked about a day at most once, and only if a stage is due that day

@@ -415,7 +415,8 @@ pub fn Plan.set_crew_calendar<E>(
 // Takes a stage that has had no result out of the plan, with its waits and those after it, and
 // withdraws its booking. Then it books what it can, as `propose` does. Every other booking stays.
 //
-// The stages that depended on it don't take over its dependencies.
+// Each stage that depended on it directly takes over those of its dependencies that it lacks. They
+// come after the stage's own, and bring no waits.
 pub fn Plan.drop<E>(
   edit self,
   stage: Str,

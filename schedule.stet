@@ -249,7 +249,8 @@ pub fn Schedule.add(edit self, name: Str, ready: Date, needs: [StageId]) -> Stag
   id
 }
 
-// Returns the schedule without this stage and its links. The other stages may have new ids there.
+// Returns the schedule without this stage and its links. Those that depended on it take over its
+// dependencies. The other stages may have new ids there.
 //
 // It's built anew, since removing a stage or a link would move the last one into the gap. That
 // would change their order, and could put a stage before one that it depends on.
@@ -259,7 +260,7 @@ pub fn Schedule.without(self, dropped: StageId) -> Schedule {
   claim result.is_without(self, @stages.name_of(dropped))
 
   stages = @stages_without(dropped)
-  links = @links_among(stages)
+  links = @links_among(stages, dropped)
   proof copy_keeps_rules(self, stages, links, dropped)
   rest = Schedule { stages, links, crew: @crew }
   proof copy_is_without(self, rest, dropped)
@@ -297,42 +298,57 @@ fn add_last(edit stages: NamedIdMap<Text, Entry>, name: Str, entry: Entry) {
   _ = stages.add(name, entry)
 }
 
-// Links these stages just as the schedule links those that have their names.
-fn Schedule.links_among(self, kept: NamedIdMap<Text, Entry>) -> Links {
-  claim @has_copied_links(kept, result)
+// Links these stages as the schedule links those that have their names, directly or through
+// `dropped`.
+fn Schedule.links_among(self, kept: NamedIdMap<Text, Entry>, dropped: StageId) -> Links {
+  claim @has_copied_links(kept, result, dropped)
 
   var links: Links = ManyToMany.new()
   for position in 0..@stages.by_id.size() {
     invariant every left: StageId {
       every right: StageId {
         is_done = @origin(kept, left) is some(it) and @stages.by_id.position_of(it) < position
-        links.get(left, right) == if is_done { @gap_among(kept, left, right) } else { none }
+        links.get(left, right)
+          == if is_done { @gap_among(kept, dropped, left, right) } else { none }
       }
     }
 
     old_id = @stages.by_id.id_at(position)
     proof copy_has_one_id(self, kept, old_id)
     id = kept.find(@stages.name_of(old_id)) else continue
-    needs = @needs(old_id)
+    needs = @needs_through(old_id, dropped)
     spec start = links
     for done, old_needed in needs {
       invariant every left: StageId {
         every right: StageId {
           is_done = left == id and @origin(kept, right) is some(it) and needs[..done].has(it)
           links.get(left, right)
-            == if is_done { @gap_among(kept, left, right) } else { start.get(left, right) }
+            == if is_done { @gap_among(kept, dropped, left, right) } else { start.get(left, right) }
         }
       }
 
       proof copy_has_one_id(self, kept, old_needed)
       needed = kept.find(@stages.name_of(old_needed)) else continue
-      prove @gap_among(kept, id, needed) == @links.at(old_id, old_needed)
+
+      // A dependency that's taken over brings no wait.
+      gap = @links.get(old_id, old_needed) else Gap {}
+      prove @gap_among(kept, dropped, id, needed) == gap
       prove not links.has(id, needed) or needs[..done].has(old_needed)
-      _ = links.add(id, needed, @links.at(old_id, old_needed))
+      _ = links.add(id, needed, gap)
     }
   }
 
   links
+}
+
+// Lists a stage's direct dependencies, and then those of `dropped` if that's one of them. A stage
+// may be listed twice.
+fn Schedule.needs_through(self, id: StageId, dropped: StageId) -> List<StageId> {
+  claim every needed: StageId {
+    result.has(needed) == (@gap_through(id, needed, dropped) is not none)
+  }
+
+  if @links.has(id, dropped) { @needs(id) + @needs(dropped) } else { @needs(id) }
 }
 
 // Replaces a stage's wait after one that it depends on. If its booking then comes too soon, that's
@@ -891,17 +907,17 @@ pub spec fn Schedule.gap(self, stage: Str, needed: Str) -> Gap? {
   @links.get(try @stages.find(stage), try @stages.find(needed))
 }
 
-// Whether this stage and its links are gone, and all else is as it was. This and the next go by
-// names, since a drop changes the ids.
+// Whether this stage is gone, its dependencies are handed down, and all else is as it was. This and
+// the next go by names, since a drop changes the ids.
 pub spec fn Schedule.is_without(self, before: Schedule, dropped: Str) -> Bool {
-  @keeps_other_links(before, dropped) and every stage: Text {
+  @hands_down_links(before, dropped) and every stage: Text {
     @entry(stage) == if stage == dropped { none } else { before.entry(stage) }
   }
 }
 
 // The same, except that stages that had no booking may now have one.
 pub spec fn Schedule.records_drop(self, before: Schedule, dropped: Str) -> Bool {
-  @keeps_other_links(before, dropped) and every stage: Text {
+  @hands_down_links(before, dropped) and every stage: Text {
     if stage != dropped and before.entry(stage) is some(was) {
       @entry(stage) is some(entry)
         and (entry == was or (was.status is :unbooked and entry.status is :booked(_)))
@@ -941,13 +957,18 @@ spec fn Schedule.is_behind(self, stage: Str, earlier: Str) -> Bool {
   @stages.find(stage) is some(id) and @stages.find(earlier) is some(on) and @depends(id, on)
 }
 
-// Whether nothing is linked with this stage, and the other dependencies and waits and the crew's
-// calendar are as they were.
-spec fn Schedule.keeps_other_links(self, before: Schedule, dropped: Str) -> Bool {
+// Whether nothing is linked with this stage, and each stage that depended on it directly has gained
+// those of its dependencies that it lacked, with no waits. The other dependencies and waits and the
+// crew's calendar are as they were.
+spec fn Schedule.hands_down_links(self, before: Schedule, dropped: Str) -> Bool {
   identical(@crew, before.crew) and every stage: Text {
     every needed: Text {
       is_gone = stage == dropped or needed == dropped
-      @gap(stage, needed) == if is_gone { none } else { before.gap(stage, needed) }
+      is_gained = before.gap(stage, needed) is none
+        and before.gap(stage, dropped) is not none
+        and before.gap(dropped, needed) is not none
+      @gap(stage, needed)
+        == if is_gone { none } else if is_gained { Gap {} } else { before.gap(stage, needed) }
     }
   }
 }

@@ -163,5 +163,9 @@ proof fn drop_is_reported(
   require outcome.withdrawn.all_distinct(booking => booking.stage)
 
   claim after.records_drop(before, stage) and after.loses_only_booking_of(before, stage)
+  claim after.keeps_hold_points(before, stage) by {
+    schedule.dropping_keeps_hold_points(before, after, stage)
+  }
+
   claim report.keeps_in_step(outcome, before, after, inspected: none)
 }

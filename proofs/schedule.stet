@@ -1,5 +1,5 @@
 // Shows that pulling back, which looks one link at a time, reaches just the cause's dependents,
-// and that copying a schedule without one of its stages keeps the rules.
+// and that copying a schedule without one of its stages keeps the rules and the hold points.
 part of schedule
 
 // Whether a stage had a booking or a pass, and now has neither.
@@ -241,13 +241,20 @@ spec fn Schedule.origin(self, kept: NamedIdMap<Text, Entry>, id: StageId) -> Sta
   if kept.has(id) { @stages.find(kept.name_of(id)) } else { none }
 }
 
+// Returns a stage's wait after one that it depends on, directly or through just `dropped`.
+spec fn Schedule.gap_through(self, id: StageId, needed: StageId, dropped: StageId) -> Gap? {
+  if @links.has(id, needed) { return @links.at(id, needed) }
+  if @links.has(id, dropped) and @links.has(dropped, needed) { Gap {} } else { none }
+}
+
 spec fn Schedule.gap_among(
   self,
   kept: NamedIdMap<Text, Entry>,
+  dropped: StageId,
   id: StageId,
   needed: StageId,
 ) -> Gap? {
-  @links.get(try @origin(kept, id), try @origin(kept, needed))
+  @gap_through(try @origin(kept, id), try @origin(kept, needed), dropped)
 }
 
 spec fn Schedule.position_without(self, position: Int, dropped: StageId) -> Int {
@@ -327,9 +334,16 @@ proof fn copy_has_one_id(before: Schedule, kept: NamedIdMap<Text, Entry>, was: S
   }
 }
 
-spec fn Schedule.has_copied_links(self, kept: NamedIdMap<Text, Entry>, links: Links) -> Bool {
+spec fn Schedule.has_copied_links(
+  self,
+  kept: NamedIdMap<Text, Entry>,
+  links: Links,
+  dropped: StageId,
+) -> Bool {
   every id: StageId {
-    every needed: StageId { links.get(id, needed) == @gap_among(kept, id, needed) }
+    every needed: StageId {
+      links.get(id, needed) == @gap_among(kept, dropped, id, needed)
+    }
   }
 }
 
@@ -342,7 +356,7 @@ spec fn Schedule.is_copied_as(
 ) -> Bool {
   @stages.has(dropped)
     and @has_copied(kept, dropped, @stages.by_id.size())
-    and @has_copied_links(kept, links)
+    and @has_copied_links(kept, links, dropped)
 }
 
 proof fn copy_has_origin(
@@ -378,12 +392,17 @@ proof fn copied_link_keeps_rules(
   if not links.has(id, needed) { return }
   copy_has_origin(before, kept, dropped, id)
   copy_has_origin(before, kept, dropped, needed)  // Both ends of the link are copies.
-  prove links.get(id, needed) == before.gap_among(kept, id, needed)
+  prove links.get(id, needed) == before.gap_among(kept, dropped, id, needed)
   was = before.origin(kept, id) else return
   was_needed = before.origin(kept, needed) else return
 
-  // The link that this one was copied from kept the rules.
-  prove link_keeps_rules(before.stages, before.links, before.crew, was, was_needed)
+  // The link that this one was copied from kept the rules, or else the two that it stands for did.
+  if before.links.has(was, was_needed) {
+    prove link_keeps_rules(before.stages, before.links, before.crew, was, was_needed)
+  } else {
+    prove link_keeps_rules(before.stages, before.links, before.crew, was, dropped)
+    prove link_keeps_rules(before.stages, before.links, before.crew, dropped, was_needed)
+  }
 }
 
 // What the claims below Schedule ask of one link.
@@ -438,5 +457,61 @@ proof fn copy_is_without(before: Schedule, after: Schedule, dropped: StageId) {
     if after.stages.find(stage) is some(id) {
       before.origin(after.stages, id) == before.stages.find(stage)
     }
+  }
+}
+
+proof fn hold_point_is_kept(
+  before: Schedule,
+  after: Schedule,
+  dropped: Str,
+  stage: Str,
+  earlier: Str,
+) {
+  require after.records_drop(before, dropped), stage != dropped, earlier != dropped
+  decreases if before.stages.find(stage) is some(id) { before.position(id) } else { 0 }
+
+  claim after.is_behind(stage, earlier) == before.is_behind(stage, earlier)
+
+  prove every needed: Text {
+    if after.gap(stage, needed) is not none {
+      after.is_behind(needed, earlier) == before.is_behind(needed, earlier)
+    }
+  } by {
+    hold_point_is_kept(before, after, dropped, needed, earlier)
+  }
+
+  chain_starts_with_a_link(after, stage, earlier)
+  chain_starts_with_a_link(before, stage, earlier)
+  chain_starts_with_a_link(before, dropped, earlier)
+}
+
+proof fn chain_starts_with_a_link(schedule: Schedule, stage: Str, earlier: Str) {
+  claim schedule.is_behind(stage, earlier) == any needed: Text {
+    schedule.gap(stage, needed) is not none
+      and (needed == earlier or schedule.is_behind(needed, earlier))
+  }
+
+  id = schedule.stages.find(stage) else return
+  prove every needed: StageId {
+    if schedule.links.has(id, needed) {
+      schedule.stages.find(schedule.stages.name_of(needed)) == needed
+        and schedule.gap(stage, schedule.stages.name_of(needed)) is not none
+    }
+  }
+}
+
+pub proof fn dropping_keeps_hold_points(before: Schedule, after: Schedule, dropped: Str) {
+  require after.records_drop(before, dropped)
+
+  claim after.keeps_hold_points(before, dropped)
+
+  prove every stage: Text {
+    every earlier: Text {
+      if stage != dropped and earlier != dropped {
+        after.is_behind(stage, earlier) == before.is_behind(stage, earlier)
+      }
+    }
+  } by {
+    hold_point_is_kept(before, after, dropped, stage, earlier)
   }
 }

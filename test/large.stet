@@ -60,6 +60,18 @@ fn main() {
   confirm("one booking to be lost", cut.withdrawn.size == 1 and cut.booked.is_empty())
   confirm("the rest to stay", waived.bookings() == freed.filter(b => not cut.withdrawn.has(b)))
 
+  // A stage with 200 before it and 200 after, so that its drop hands down 40,000 dependencies.
+  earlier = List.filled_by(200, n => Stage { name: "before {n}", ready: start })
+  middle = Stage { name: "middle", ready: start, depends_on: earlier.map(it => it.name) }
+  later =
+    List.filled_by(200, n => Stage { name: "after {n}", ready: start, depends_on: ["middle"] })
+  var wide = Plan.new("Alder County", earlier + [middle] + later)
+  confirm("the rest to be booked", wide.drop("middle", horizon, weekdays).booked.size == 400)
+  confirm(
+    "every dependency to be handed down",
+    wide.stages() == earlier + later.map(it => Stage { ..it, depends_on: middle.depends_on }),
+  )
+
   // One chain that's listed last stage first, so that sorting it goes as deep as it can.
   chain = List.filled_by(stages.size, n => Stage {
     name: "{n}",
