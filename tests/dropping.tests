@@ -1,25 +1,10 @@
 // A stage that's no longer required is dropped from the plan.
 import json
-import permits { CrewCalendar, Plan, Refusal, Report, Stage, Unbooked }
+import permits { CrewCalendar, Plan, Refusal, Report, Unbooked }
 
 import ./helpers {
-  CalendarDown, calendar_days, day, days, down_from, nobody, okafor, reinspection, stage, weekdays,
-  work_days,
-}
-
-fn site() -> List<Stage> {
-  [
-    stage("erosion"),
-    stage("footing", ["erosion"], waits: [work_days(2, "erosion")]),
-    stage("framing", ["footing"]),
-    stage("driveway"),
-  ]
-}
-
-fn booked_site() -> Plan {
-  var plan = Plan.new("Alder", site())
-  _ = plan.propose(days(1, 31), weekdays)
-  plan
+  CalendarDown, booked_site, calendar_days, day, days, down_from, nobody, okafor, reinspection,
+  site, stage, weekdays, work_days,
 }
 
 test "a stage that was held up only by the dropped one is booked at once" {

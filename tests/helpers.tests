@@ -1,4 +1,4 @@
-import permits { Booking, Horizon, Opening, Stage, Visit, Wait }
+import permits { Booking, Horizon, Opening, Plan, Stage, Visit, Wait }
 import time { Date, TimeOfDay }
 
 // Day 1 is 1 March 2027.
@@ -52,6 +52,22 @@ pub fn weekdays(_jurisdiction: Str, on: Date) -> List<Opening> {
 }
 
 pub fn okafor(name: Str, n: Int) -> Booking { booking(name, n, "Okafor") }
+
+pub fn site() -> List<Stage> {
+  [
+    stage("erosion"),
+    stage("footing", ["erosion"], waits: [work_days(2, "erosion")]),
+    stage("framing", ["footing"]),
+    stage("driveway"),
+  ]
+}
+
+// Erosion is booked for the 1st, driveway for the 2nd, footing for the 4th and framing for the 5th.
+pub fn booked_site() -> Plan {
+  var plan = Plan.new("Alder", site())
+  _ = plan.propose(days(1, 31), weekdays)
+  plan
+}
 
 pub data CalendarDown {}
 
