@@ -4,7 +4,7 @@ import permits { Horizon, Inspection, Plan, Refusal, Report, Stage, Unbooked }
 import time { Date }
 
 import ./helpers {
-  CalendarDown, day, days, down_from, okafor, reinspection, stage, visit, weekdays,
+  CalendarDown, booked_site, day, days, down_from, okafor, reinspection, stage, visit, weekdays,
 }
 
 fn inspection(booked_for: Int, came_on: Int) -> Inspection {
@@ -204,4 +204,71 @@ test "a file from before there were real days still loads" {
     + `"status":{"booked":{"day":"2027-03-10","inspector":"Okafor","slot":"09:00:00"}}}]}`
 
   expect json.decode<Plan>(saved).passed_inspection("foundation") == inspection(1, 1)
+}
+
+const mistyped: Date = Date { year: 2072, month: 3, day: 3 }
+
+test "a real day that's more than 180 days after the booked day is refused" {
+  var plan = booked_site()
+  real_day = each(mistyped, Date { year: 2027, month: 8, day: 29 })
+  horizon = days(1, 31)
+  if each(true, false) {
+    expect plan.record_late_pass("erosion", day(1), real_day, horizon, weekdays) fails Refusal(_)
+  } else {
+    expect plan.record_failure(
+      "erosion",
+      day(1),
+      day(2),
+      horizon,
+      weekdays,
+      real_day,
+    ) fails Refusal(_)
+  }
+
+  expect plan.stand_in() == booked_site().stand_in()
+}
+
+test "a real day that's just 180 days after the booked day is accepted" {
+  var plan = booked_site()
+  real_day = Date { year: 2027, month: 8, day: 28 }
+  report = if each(true, false) {
+    plan.record_late_pass("erosion", day(1), real_day, days(1, 31), weekdays)
+  } else {
+    plan.record_failure("erosion", day(1), day(2), days(1, 31), weekdays, real_day)
+  }
+
+  expect report.withdrawn == [okafor("footing", 4), okafor("framing", 5)]
+}
+
+// This is what the package saved after erosion's pass on the mistyped day, before it had a limit.
+const saved_with_mistyped_pass: Text = `{"jurisdiction":"Alder","stages":[`
+  + `{"name":"erosion","ready":"2027-03-01","depends_on":[],"failures":[],`
+  + `"status":{"passed":{"day":"2027-03-01","inspector":"Okafor","slot":"09:00:00"}},`
+  + `"passed_on":"2072-03-03"},`
+  + `{"name":"footing","ready":"2027-03-01","depends_on":["erosion"],"failures":[],`
+  + `"status":"unbooked","waits":[{"after":"erosion","days":2,"kind":"work"}]},`
+  + `{"name":"framing","ready":"2027-03-01","depends_on":["footing"],"failures":[],`
+  + `"status":"unbooked"},`
+  + `{"name":"driveway","ready":"2027-03-01","depends_on":[],"failures":[],`
+  + `"status":{"booked":{"day":"2027-03-02","inspector":"Okafor","slot":"09:00:00"}}}]}`
+
+test "a file from before real days had a limit still loads, and is saved as it was" {
+  loaded = json.decode<Plan>(saved_with_mistyped_pass)
+  expect loaded.passed_inspection("erosion")
+    == Inspection { visit: visit(1, "Okafor"), real_day: mistyped }
+  expect json.encode(loaded) == saved_with_mistyped_pass
+}
+
+test "so does one with a failure on such a day" {
+  var plan = booked_site()
+  _ = plan.record_failure("erosion", day(1), day(2), days(1, 1), weekdays, real_day: day(3))
+  saved = json.encode(plan).replace("2027-03-03", "2072-03-03")
+  var loaded = json.decode<Plan>(saved)
+  expect loaded.failed_inspections("erosion")
+    == [Inspection { visit: visit(1, "Okafor"), real_day: mistyped }]
+  expect json.encode(loaded) == saved
+
+  // The rest of the plan can still be used.
+  _ = loaded.record_late_pass("driveway", day(2), day(3), days(4, 31), weekdays)
+  expect loaded.passed_inspection("driveway") == inspection(2, 3)
 }
