@@ -43,6 +43,9 @@ pub type SavedPlan = saving.SavedPlan
 pub type Plan { pub readonly jurisdiction: Text, schedule: Schedule }
   claim every pub method { @jurisdiction == old @jurisdiction }
 
+  // This is about calls, since a plan that was saved before there was a limit may break it.
+  claim every pub method { @schedule.gains_no_result_too_late(old @schedule) }
+
 // A plan can be saved with `json.encode`, and loaded with `json.decode<Plan>`.
 pub Plan is Json
 

@@ -864,6 +864,22 @@ pub spec fn Schedule.records_failure(
     and entry.ready == ready
 }
 
+// Whether each result whose real day is more than 180 days after its booked day was there before.
+pub spec fn Schedule.gains_no_result_too_late(self, before: Schedule) -> Bool {
+  every stage: Text {
+    every inspection: Inspection {
+      days_late = inspection.real_day.day_number() - inspection.visit.day.day_number()
+      if days_late > 180 and @has_had(stage, inspection) { before.has_had(stage, inspection) }
+    }
+  }
+}
+
+// Whether a stage passed or failed this inspection.
+spec fn Schedule.has_had(self, stage: Str, inspection: Inspection) -> Bool {
+  @entry(stage) is some(entry)
+    and (entry.status == :passed(inspection) or entry.failures.has(inspection))
+}
+
 // Whether the stage has this ready day, and the failures that it had before.
 pub spec fn Schedule.records_ready_day(self, before: Schedule, stage: Str, ready: Date) -> Bool {
   @only_moves_bookings(before, stage)
