@@ -28,6 +28,7 @@ None.
 17. A dropped stage is never booked, and nothing waits for it.
 18. Dropping a stage never frees another stage from any inspection but the dropped one, however long
     the chain between them.
+19. No call records a result with a real day more than 180 days after its booked day.
 
 ## Other rules
 - A stage can be booked ahead of a pass, for a later day than everything it depends on. Its *result*
@@ -41,7 +42,8 @@ None.
 - In one call, the lookup is asked about a day at most once, and only if a stage is due that day.
 - The slot that was booked for an inspection that took place is never used again. A late one takes no
   slot on its real day, which needn't be in the horizon or offered by the lookup.
-- A real day before the booked day is refused only if there's no other reason to refuse the result.
+- A real day before the booked day, or more than 180 days after it, is refused only if there's no
+  other reason to refuse the result. The lookup isn't asked first.
 - `record_late_pass` accepts the booked day as the real one. It then withdraws nothing, but still
   books what it can.
 - `reschedule` gives a stage the same slot again if the lookup still offers it and it's the first

@@ -103,7 +103,8 @@ demo/main.stet plans a whole house.
   `reschedule` it.
 - **If the inspector comes late,** name the booked day, so that a result that's sent twice is
   refused, and give the real day as well. Whatever has to follow the inspection then follows the real
-  day. One before the booked day is refused with `before_booked_day`.
+  day. One before the booked day is refused with `before_booked_day`, and one more than 180 days
+  after it with `too_long_after_booked_day`.
   ```stet
   // The foundation was booked for the 1st, and passed on the 3rd.
   report = plan.record_late_pass("foundation", march(1), march(3), horizon, lookup)
@@ -111,6 +112,9 @@ demo/main.stet plans a whole house.
   // Or it failed on the 3rd, and will be put right by the 5th.
   report = plan.record_failure("foundation", march(1), march(5), horizon, lookup, real_day: march(3))
   ```
+- **Results are final.** A mistyped real day that's within the 180 days is accepted, and is undone
+  only by loading an earlier save. So keep a save from before each result. A plan that was already
+  saved with a later real day still loads.
 - **A stage that's no longer required** can be dropped, and its name used again. Its waits go with
   it, and so do those that other stages had after it. Every other booking stays, even one that could
   now be earlier. A stage that has passed or failed is refused with `has_result`.
@@ -177,6 +181,7 @@ demo/main.stet plans a whole house.
   the booked day if you don't. It and `reschedule` keep the ready day that you give them, and
   otherwise change only bookings. They leave alone every booking of another stage that doesn't depend
   on this one.
+- No call records a result with a real day more than 180 days after its booked day.
 - `set_wait` replaces that one wait, and `set_crew_calendar` that calendar. Otherwise they change
   only bookings, so neither undoes a result.
 - `drop` removes the stage, so that its name is unknown, it isn't booked, and no stage depends on it
@@ -191,8 +196,8 @@ demo/main.stet plans a whole house.
 
 Each of these is refused unless its conditions are met. If they are, it fails only if your lookup
 does.
-- A result: the stage is booked for that day, the real day is no earlier, and all that the stage
-  depends on has passed.
+- A result: the stage is booked for that day, the real day is 0 to 180 days after it, and all that
+  the stage depends on has passed.
 - `reschedule`: the stage exists and hasn't passed.
 - `set_wait`: the stage exists and hasn't passed, and the wait is 0 to 999 days, on a direct
   dependency.
@@ -232,7 +237,7 @@ does.
   anything. If your lookup panics or never answers, so does the call.
 - Running out of memory isn't ruled out.
 - Loading doesn't check that the lookup once offered a plan's bookings, so a file that was edited to
-  name another inspector or day may load.
+  name another inspector or day may load. Nor does it apply the limit of 180 days.
 - `json.decode` skips a field that it doesn't know. So a file in which `waits` or `crew_calendar` is
   misspelled loads without it, and stages may then be booked too soon. `json.decode_strict<Plan>`
   refuses an unknown field.
@@ -252,7 +257,7 @@ cases test that:
 - a list of stages is refused only for a repeated name, an unknown dependency, a real cycle or a bad
   wait, and two waits after the same dependency are refused
 - a `SavedPlan` comes back from JSON as it was, and loads if it keeps the rules
-- files from before there were real days or waits still load
+- files from before there were real days, waits or a limit on real days still load
 
 Your program may begin with `must not panic`, so long as your lookup can't panic. The calls that you
 make are then proved again with your lookup, which adds up to a minute the first time. That this

@@ -215,9 +215,9 @@ pub fn Plan.record_pass(edit self, stage: Str, day: Date) fails Refusal {
 }
 
 // Records that a stage passed the inspection that was booked for `day`, and took place on
-// `real_day`. It withdraws each booking that depends on the stage and falls on or before the real
-// day or has lost part of its wait, and all that depends on those. Then it books what it can, as
-// `propose` does.
+// `real_day`, at most 180 days later. It withdraws each booking that depends on the stage and falls
+// on or before the real day or has lost part of its wait, and all that depends on those. Then it
+// books what it can, as `propose` does.
 //
 // If the lookup fails, the pass isn't recorded either.
 pub fn Plan.record_late_pass<E>(
@@ -245,6 +245,7 @@ pub fn Plan.record_late_pass<E>(
   id = @find(stage)
   var pulled = copy @schedule
   pulled.pass(id, day, real_day)
+  refuse_if_too_late(stage, day, real_day)
   outcome = @rebook(pulled, horizon, lookup)
   proof late_pass_is_reported(old @schedule, pulled, @schedule, outcome, stage, id, real_day)
   outcome
@@ -253,7 +254,8 @@ pub fn Plan.record_late_pass<E>(
 // Records that a stage failed the inspection that was booked for `day`, and withdraws the bookings
 // of all that depends on it. Then it books the reinspection and the rest, as `propose` does.
 // `ready_again` is the earliest day on which the corrected work could be inspected. If the
-// inspector came late, `real_day` says when, and the reinspection comes after that.
+// inspector came late, by at most 180 days, `real_day` says when, and the reinspection comes after
+// that.
 //
 // If the lookup fails, the failed inspection isn't recorded either. To record it while the calendar
 // is down, pass a lookup that finds nobody, and call `propose` later.
@@ -290,6 +292,7 @@ pub fn Plan.record_failure<E>(
   id = @find(stage)
   var pulled = copy @schedule
   pulled.fail_on(id, day, real_day else day, ready_again)
+  refuse_if_too_late(stage, day, real_day else day)
   outcome = @rebook(pulled, horizon, lookup)
   proof failure_is_reported(
     old @schedule,
@@ -512,6 +515,14 @@ fn Plan.find(self, stage: Str) -> StageId fails Refusal {
   // The calls that take a lookup are generic, so their guards can use this test but not a claim.
   if not @schedule.stages.has(id) { never }
   id
+}
+
+// This comes after the schedule's own refusals. It isn't one of them, since loading replays a
+// plan's results through the schedule, and a saved plan may have a later day.
+fn refuse_if_too_late(stage: Str, day: Date, real_day: Date) fails Refusal {
+  if real_day.day_number() - day.day_number() > calendar.max_days_late {
+    fail :too_long_after_booked_day(stage, day)
+  }
 }
 
 // What every call that books promises: its new bookings are the lookup's openings within the

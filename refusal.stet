@@ -1,5 +1,7 @@
 import time { Date }
 
+import ./calendar { max_days_late }
+
 // Why a plan refused a call. A case that's about a stage begins with it.
 pub type Refusal =
   | duplicate_stage(Text)
@@ -17,6 +19,7 @@ pub type Refusal =
   | duplicate_wait(stage: Text, after: Text)
   | empty_working_week
   | has_result(Text)
+  | too_long_after_booked_day(stage: Text, booked_for: Date)
 
 Refusal is Shown {
   fn text(self) -> Text {
@@ -37,6 +40,8 @@ Refusal is Shown {
       :duplicate_wait(stage, after) => "{stage} has more than one wait after {after}"
       :empty_working_week => "the working week has no days"
       :has_result(stage) => "{stage} can't be dropped, because it has had a result"
+      :too_long_after_booked_day(stage, booked_for) =>
+        "{stage}'s real day is more than {max_days_late} days after its booked day, {booked_for}"
     }
   }
 }

@@ -825,8 +825,11 @@ pub spec fn Schedule.can_have_result(self, id: StageId, day: Date, real_day: Dat
     }
 }
 
+// What a new result needs: all of that, and a real day that's at most 180 days late.
 pub spec fn Schedule.awaits_result(self, stage: Str, day: Date, real_day: Date) -> Bool {
-  @stages.find(stage) is some(id) and @can_have_result(id, day, real_day)
+  @stages.find(stage) is some(id)
+    and @can_have_result(id, day, real_day)
+    and real_day.day_number() <= day.day_number() + 180
 }
 
 // Returns what's known of the stage that has this name.

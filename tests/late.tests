@@ -182,10 +182,12 @@ test "nothing can follow an inspection on the calendar's last day" {
   var plan = house()
   last = Date { year: 9999, month: 12, day: 31 }
   horizon = Horizon { first: day(1), last }
+  booked_for = last.with_day(1)
+  expect plan.reschedule("foundation", booked_for, horizon, weekdays).booked.size == 4
   report = if each(true, false) {
-    plan.record_late_pass("foundation", day(1), last, horizon, weekdays)
+    plan.record_late_pass("foundation", booked_for, last, horizon, weekdays)
   } else {
-    plan.record_failure("foundation", day(1), day(2), horizon, weekdays, real_day: last)
+    plan.record_failure("foundation", booked_for, day(2), horizon, weekdays, real_day: last)
   }
 
   expect report.withdrawn.size == 3 and plan.bookings() == []
@@ -212,21 +214,43 @@ test "a real day that's more than 180 days after the booked day is refused" {
   var plan = booked_site()
   real_day = each(mistyped, Date { year: 2027, month: 8, day: 29 })
   horizon = days(1, 31)
-  if each(true, false) {
-    expect plan.record_late_pass("erosion", day(1), real_day, horizon, weekdays) fails Refusal(_)
-  } else {
-    expect plan.record_failure(
-      "erosion",
-      day(1),
-      day(2),
-      horizon,
-      weekdays,
-      real_day,
-    ) fails Refusal(_)
-  }
+  reason = Refusal.too_long_after_booked_day("erosion", day(1))
+  expect plan.record_late_pass("erosion", day(1), real_day, horizon, weekdays) fails Refusal(reason)
+  expect plan.record_failure("erosion", day(1), day(2), horizon, weekdays, real_day) fails Refusal(
+    reason
+  )
 
+  // The lookup isn't asked, so it can't hide the reason.
+  expect plan.record_late_pass(
+    "erosion",
+    day(1),
+    real_day,
+    days(1, 400),
+    (_, on) => down_from(1, on),
+  ) fails Refusal(reason)
   expect plan.stand_in() == booked_site().stand_in()
 }
+
+test "the other refusals come before that one" {
+  var plan = booked_site()
+  plan.record_pass("driveway", day(2))
+  plan.add([stage("roof")])
+  (name, booked_for, reason) = each(
+    ("footing", 4, Refusal.on_hold("footing", "erosion")),
+    ("erosion", 2, Refusal.wrong_day("erosion", day(1))),
+    ("driveway", 2, Refusal.already_passed("driveway")),
+    ("roof", 1, Refusal.not_booked("roof")),
+    ("x", 1, Refusal.unknown_stage("x")),
+  )
+
+  on = day(booked_for)
+  horizon = days(1, 31)
+  expect plan.record_late_pass(name, on, mistyped, horizon, weekdays) fails Refusal(reason)
+  expect plan.record_failure(name, on, on, horizon, weekdays, mistyped) fails Refusal(reason)
+}
+
+expect "{Refusal.too_long_after_booked_day("erosion", day(1))}"
+  == "erosion's real day is more than 180 days after its booked day, 2027-03-01"
 
 test "a real day that's just 180 days after the booked day is accepted" {
   var plan = booked_site()

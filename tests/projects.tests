@@ -314,6 +314,11 @@ fn take_step(edit plan: Plan, edit diary: Diary, edit rng: random.Rng, calendar:
         return
       }
 
+      too_late = inspected.day.plus_days(181) else panic("that's in 2027")
+      expect plan.record_late_pass(
+        name, inspected.day, too_late, horizon, lookup,
+      ) fails :too_long_after_booked_day(_, _)
+
       _ = diary.booked.swap_remove(name)
       real_day = if rng.below(2) == 0 { inspected.day.plus_days(rng.below(6)) } else { none }
       inspection = Inspection { visit: inspected, real_day: real_day else inspected.day }
