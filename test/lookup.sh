@@ -27,7 +27,7 @@ END
 
 for call in 'propose(' 'record_late_pass("a", day, day,' 'record_failure("a", day, day,' \
   'reschedule("a", day,' 'set_wait("a", permits.Wait { after: "b", days: 1, kind: :work },' \
-  'set_crew_calendar(permits.CrewCalendar {},'; do
+  'set_crew_calendar(permits.CrewCalendar {},' 'drop("a",'; do
   check "$call" '_ = io.read("calendar")'
   if said=$(check "$call" 'io.save("calendar", "booked")'); then
     echo "$call accepted a lookup that writes"
