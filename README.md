@@ -128,9 +128,23 @@ demo/main.stet plans a whole house.
 - **The horizon** is the first and last day for new bookings. The package has no clock, so start it
   on the first day that you can still book. If nobody is free, your lookup is asked about every day
   up to the last, so end it where the department's calendar does if asking is slow.
-- **The lookup** may read a calendar from memory, a file or a `readonly` port, and may print. The
-  compiler refuses one that changes anything else. It also refuses any HTTP request, even a GET, so
-  fetch a web calendar before the call.
+- **The lookup** may read a calendar from memory, a file or a `readonly` port, and may print. Except
+  in a web page, the compiler refuses one that changes anything else. It also refuses any HTTP
+  request, even a GET, so fetch a web calendar before the call.
+
+  **In a web page, that isn't so:** a page's lookup isn't stopped from sending requests or changing
+  the page. If yours posts to the department's booking address, a proposal books. So fetch the
+  calendar first, and make the lookup a stored function, by calling it with `_`. The compiler then
+  refuses one that sends a request, prints, or uses the page's vars.
+  ```stet
+  fn free_on(calendar: Map<Date, List<Opening>>, _jurisdiction: Str, day: Date) -> List<Opening> {
+    calendar.get(day) else []
+  }
+
+  // In an action, once `calendar` has been fetched:
+  lookup = free_on(calendar, _, _)
+  report = plan.propose(horizon, lookup)
+  ```
 - **If the lookup fails,** your call fails with the same failure and the plan is unchanged, so no
   result or change has been recorded. To record one while the calendar is down, pass `(_, _) => []`
   as the lookup, and call `propose` later.
@@ -253,7 +267,8 @@ cases test that:
 - scarce slots go to reinspections, and then to the longest chains, counting their waits
 - each `Weekday`, such as `:monday`, stands for the right day of the week
 - the lookup is asked about a day at most once, and only if a stage is due that day
-- the compiler refuses a lookup that writes a file
+- in a command, the compiler refuses a lookup that writes a file, and in a web page, a stored
+  function that sends a request or changes a var
 - a list of stages is refused only for a repeated name, an unknown dependency, a real cycle or a bad
   wait, and two waits after the same dependency are refused
 - a `SavedPlan` comes back from JSON as it was, and loads if it keeps the rules

@@ -178,7 +178,8 @@ pub fn Plan.bookings(self) -> List<Booking> {
 // Books each stage that has no booking, as early as it can. Earlier bookings stay where they are.
 //
 // `lookup` is given the jurisdiction and a day, and lists who is free then, best choice first. It's
-// asked about a day at most once, and only if some stage could be inspected on that day.
+// asked about a day at most once, and only if some stage could be inspected on that day. In a web
+// page, `readonly` doesn't stop it from sending requests or changing the page (see README.md).
 pub fn Plan.propose<E>(
   edit self,
   horizon: Horizon,

@@ -50,6 +50,16 @@ check_plain() {
 }" "_ = ${2-} plan.propose(horizon, lookup)"
 }
 
+# Checks a page whose lookup is a stored function, as README.md advises, and runs the statement $1.
+check_stored() {
+  check "fn free_on(calendar: Map<Date, List<Opening>>, _jurisdiction: Str, day: Date) -> List<Opening> {
+  $1
+  calendar.get(day) else []
+}" "calendar = Map<Date, List<Opening>>()
+  lookup = free_on(calendar, _, _)
+  _ = plan.propose(horizon, lookup)"
+}
+
 post='_ = await web.send_json("POST", "/api/book/{day}", "1")'
 change='@asked += day.day'
 
@@ -63,3 +73,13 @@ if ! tr -s ' \n' ' ' < "$package/README.md" | grep -q -F "$limit"; then
   echo "README.md doesn't say that $limit"
   exit 1
 fi
+
+check_stored ''
+for statement in "$post" "$change" 'Console.print("{day}")' '_ = @asked'; do
+  if said=$(check_stored "$statement"); then
+    echo "a stored function was accepted with $statement"
+    exit 1
+  fi
+
+  echo "$said" | grep "effect-not-allowed: A stored function can't"
+done
