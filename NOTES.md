@@ -29,6 +29,7 @@ None.
 18. Dropping a stage never frees another stage from any inspection but the dropped one, however long
     the chain between them.
 19. No call records a result with a real day more than 180 days after its booked day.
+20. Loading as README.md shows never skips a field.
 
 ## Other rules
 - A stage can be booked ahead of a pass, for a later day than everything it depends on. Its *result*

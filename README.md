@@ -71,7 +71,7 @@ demo/main.stet plans a whole house.
 | `stages()`, `bookings()`, `status(stage)`, `failures(stage)` | Read the plan. They give each stage with its waits, and each inspection as it was booked. |
 | `crew_calendar()` | Reads the crew's calendar. |
 | `passed_inspection(stage)`, `failed_inspections(stage)` | Read the results, each with the `visit` that was booked and its `real_day`. |
-| `json.encode(plan)`, `json.decode<Plan>(text)` | Save and load it. |
+| `json.encode(plan)`, `json.decode_strict<Plan>(text)` | Save and load it. Loading refuses an unknown field, at any depth, and names it. |
 
 - **Reports.** A call that books returns `withdrawn`, `booked` and `unbooked`. Cancel the withdrawn
   bookings first, since a new one may reuse a slot.
@@ -125,6 +125,14 @@ demo/main.stet plans a whole house.
   the first example, insulation would depend on the foundation. A stage lists them after its own, in
   the dropped stage's order, leaving out any that it already has. They bring no waits, and a wait
   that it already has after one of them stays. From then on they're dependencies like any other.
+- **Load with `json.decode_strict`,** even if the plan is inside a record of your own. An unknown
+  field fails with a `json.Error`, whose `path` names it, as in `stages[1].wails`. Show the error's
+  `public_message()`, since its plain text leaves out a name that's nothing like a real one. For a
+  field that follows `booked` or `passed` inside a `status`, the path names only that status.
+
+  `json.decode` and `json.try_decode` load a plan too, but skip a field that they don't know. So a
+  file in which `waits`, `crew_calendar` or `days_off` is misspelled loads without it, and stages may
+  then be booked too soon.
 - **The horizon** is the first and last day for new bookings. The package has no clock, so start it
   on the first day that you can still book. If nobody is free, your lookup is asked about every day
   up to the last, so end it where the department's calendar does if asking is slow.
@@ -252,9 +260,6 @@ does.
 - Running out of memory isn't ruled out.
 - Loading doesn't check that the lookup once offered a plan's bookings, so a file that was edited to
   name another inspector or day may load. Nor does it apply the limit of 180 days.
-- `json.decode` skips a field that it doesn't know. So a file in which `waits` or `crew_calendar` is
-  misspelled loads without it, and stages may then be booked too soon. `json.decode_strict<Plan>`
-  refuses an unknown field.
 - Stet's standard library is taken to do what it claims.
 
 ## What's only tested
@@ -272,6 +277,7 @@ cases test that:
 - a list of stages is refused only for a repeated name, an unknown dependency, a real cycle or a bad
   wait, and two waits after the same dependency are refused
 - a `SavedPlan` comes back from JSON as it was, and loads if it keeps the rules
+- `json.decode_strict` refuses an unknown field anywhere in a plan, and says where it is
 - files from before there were real days, waits or a limit on real days still load
 
 Your program may begin with `must not panic`, so long as your lookup can't panic. The calls that you

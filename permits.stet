@@ -46,7 +46,8 @@ pub type Plan { pub readonly jurisdiction: Text, schedule: Schedule }
   // This is about calls, since a plan that was saved before there was a limit may break it.
   claim every pub method { @schedule.gains_no_result_too_late(old @schedule) }
 
-// A plan can be saved with `json.encode`, and loaded with `json.decode<Plan>`.
+// A plan can be saved with `json.encode`, and loaded with `json.decode_strict<Plan>`. Plain
+// `json.decode` would skip a misspelled field, and so could lose a wait.
 pub Plan is Json
 
 pub Plan is StandIn {

@@ -105,4 +105,6 @@ pub fn use_any_lookup(
 // These bring the reading and writing of a plan's JSON under the `must` lines above.
 pub fn save(plan: Plan) -> Text { json.encode(plan) }
 
-pub fn load(text: Str) -> Plan { json.decode<Plan>(text) }
+pub fn load(text: Str) -> Plan { json.decode_strict<Plan>(text) }
+
+pub fn load_skipping_unknown_fields(text: Str) -> Plan { json.decode<Plan>(text) }

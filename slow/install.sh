@@ -60,7 +60,9 @@ fn lookup(jurisdiction: Str, _day: Date) -> List<Opening> {
 fn main() {
   day = Date { year: 2027, month: 3, day: 1 }
   horizon = Horizon { first: day, last: day }
-  var plan = json.decode<Plan>(json.encode(Plan.new("Alder", [Stage { name: "a", ready: day }])))
+  saved = json.encode(Plan.new("Alder", [Stage { name: "a", ready: day }]))
+  var plan = json.decode_strict<Plan>(saved)
+  _ = json.decode<Plan>(saved)
   plan.add(plan.stages())
   _ = plan.propose(horizon, lookup)
   plan.record_pass("a", day)

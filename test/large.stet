@@ -38,7 +38,10 @@ fn main() {
   confirm("every house to be pulled back", report.withdrawn.size == houses * stages_each)
   confirm("every stage to be booked again", report.booked.size == stages.size)
   confirm("no slot to be used twice", Set.of(report.booked.map(b => b.visit)).size == stages.size)
-  confirm("the plan to load", json.decode<Plan>(json.encode(plan)).bookings() == report.booked)
+  confirm(
+    "the plan to load",
+    json.decode_strict<Plan>(json.encode(plan)).bookings() == report.booked,
+  )
 
   // Only the houses that were to start by the 9th have to move.
   (booked_for, real_day) = (start.with_day(2), start.with_day(9))
@@ -49,7 +52,7 @@ fn main() {
   confirm("nothing to come too soon", plan.bookings().all(b => b.visit.day > real_day))
   confirm(
     "the real day to load",
-    json.decode<Plan>(json.encode(plan)).stand_in() == plan.stand_in(),
+    json.decode_strict<Plan>(json.encode(plan)).stand_in() == plan.stand_in(),
   )
 
   // Every house is held up by grading, until that's dropped.

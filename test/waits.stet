@@ -56,6 +56,6 @@ fn main() {
   confirm("grading and every house to move", longer.booked.size == stages.size - 1)
   late = plan.record_late_pass("survey", start, start.with_day(15), horizon, openings)
   confirm("them all to move again", late.booked.size == stages.size - 1)
-  loaded = json.decode<Plan>(json.encode(plan))
+  loaded = json.decode_strict<Plan>(json.encode(plan))
   confirm("the plan to load", loaded.stand_in() == plan.stand_in())
 }

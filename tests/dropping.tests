@@ -51,7 +51,7 @@ test "a dropped stage isn't saved, and its name can be used again" {
   expect plan.drop("framing", days(1, 31), weekdays)
     == Report { withdrawn: [okafor("framing", 5)], booked: [], unbooked: [] }
 
-  var loaded = json.decode<Plan>(json.encode(plan))
+  var loaded = json.decode_strict<Plan>(json.encode(plan))
   expect loaded.stages().map(it => it.name) == ["erosion", "footing", "driveway"]
   expect loaded.bookings() == [okafor("erosion", 1), okafor("driveway", 2), okafor("footing", 4)]
   expect loaded.status("framing") fails :unknown_stage("framing")
@@ -111,7 +111,7 @@ test "every stage can be dropped" {
       == Report { withdrawn: [okafor(name, n)], booked: [], unbooked: [] }
   }
 
-  expect plan.stages() == [] and json.decode<Plan>(json.encode(plan)).stages() == []
+  expect plan.stages() == [] and json.decode_strict<Plan>(json.encode(plan)).stages() == []
 }
 
 test "the other stages, their dependencies and their waits keep their order" {
@@ -136,7 +136,7 @@ test "a hold point outlasts the drop of the stage after it, and is saved with th
   expect plan.bookings() == [okafor("erosion", 1), okafor("driveway", 2), okafor("framing", 5)]
   expect plan.stages() == [stage("erosion"), stage("framing", ["erosion"]), stage("driveway")]
 
-  var loaded = json.decode<Plan>(json.encode(plan))
+  var loaded = json.decode_strict<Plan>(json.encode(plan))
   expect loaded.record_failure("erosion", day(1), day(15), days(2, 31), weekdays) == Report {
     withdrawn: [okafor("framing", 5)],
     booked: [reinspection("erosion", 15, "Okafor"), okafor("framing", 16)],

@@ -86,7 +86,7 @@ test "saving and loading keeps the real days" {
   _ = plan.record_late_pass("foundation", day(5), day(6), days(1, 31), weekdays)
   saved = json.encode(plan)
   expect saved.contains(`"failed_on":["2027-03-01","2027-03-03"],"passed_on":"2027-03-06"}`)
-  loaded = json.decode<Plan>(saved)
+  loaded = json.decode_strict<Plan>(saved)
   expect loaded.failed_inspections("foundation") == [inspection(1, 1), inspection(2, 3)]
   expect loaded.passed_inspection("foundation") == inspection(5, 6)
 }
@@ -137,7 +137,7 @@ fn saved_with_late_framing() -> Text {
 }
 
 test "a stage that's added to a loaded plan comes after the real day" {
-  var plan = json.decode<Plan>(saved_with_late_framing())
+  var plan = json.decode_strict<Plan>(saved_with_late_framing())
   plan.add([stage("sheathing", ["framing"])])
   expect plan.propose(days(1, 31), weekdays).booked == [okafor("sheathing", 9)]
 }
@@ -191,7 +191,7 @@ test "nothing can follow an inspection on the calendar's last day" {
   }
 
   expect report.withdrawn.size == 3 and plan.bookings() == []
-  expect json.decode<Plan>(json.encode(plan)).stand_in() == plan.stand_in()
+  expect json.decode_strict<Plan>(json.encode(plan)).stand_in() == plan.stand_in()
 }
 
 test "a file from before there were real days still loads" {
@@ -205,7 +205,7 @@ test "a file from before there were real days still loads" {
     + `{"name":"plumbing","ready":"2027-03-10","depends_on":["foundation"],"failures":[],`
     + `"status":{"booked":{"day":"2027-03-10","inspector":"Okafor","slot":"09:00:00"}}}]}`
 
-  expect json.decode<Plan>(saved).passed_inspection("foundation") == inspection(1, 1)
+  expect json.decode_strict<Plan>(saved).passed_inspection("foundation") == inspection(1, 1)
 }
 
 const mistyped: Date = Date { year: 2072, month: 3, day: 3 }
@@ -277,7 +277,7 @@ const saved_with_mistyped_pass: Text = `{"jurisdiction":"Alder","stages":[`
   + `"status":{"booked":{"day":"2027-03-02","inspector":"Okafor","slot":"09:00:00"}}}]}`
 
 test "a file from before real days had a limit still loads, and is saved as it was" {
-  loaded = json.decode<Plan>(saved_with_mistyped_pass)
+  loaded = json.decode_strict<Plan>(saved_with_mistyped_pass)
   expect loaded.passed_inspection("erosion")
     == Inspection { visit: visit(1, "Okafor"), real_day: mistyped }
   expect json.encode(loaded) == saved_with_mistyped_pass
@@ -287,7 +287,7 @@ test "so does one with a failure on such a day" {
   var plan = booked_site()
   _ = plan.record_failure("erosion", day(1), day(2), days(1, 1), weekdays, real_day: day(3))
   saved = json.encode(plan).replace("2027-03-03", "2072-03-03")
-  var loaded = json.decode<Plan>(saved)
+  var loaded = json.decode_strict<Plan>(saved)
   expect loaded.failed_inspections("erosion")
     == [Inspection { visit: visit(1, "Okafor"), real_day: mistyped }]
   expect json.encode(loaded) == saved

@@ -388,7 +388,7 @@ fn run_project(seed: u64, has_waits: Bool = false, has_drops: Bool = false) -> D
       }
     }
 
-    if rng.below(8) == 0 { plan = json.decode<Plan>(json.encode(plan)) }
+    if rng.below(8) == 0 { plan = json.decode_strict<Plan>(json.encode(plan)) }
     diary.check(plan)
   }
 

@@ -1,8 +1,10 @@
 import json
-import permits { Horizon, Inspection, Opening, Plan, SavedPlan, SavedStage, Stage, Status, Visit }
+import permits {
+  CrewCalendar, Horizon, Inspection, Opening, Plan, SavedPlan, SavedStage, Stage, Status, Visit,
+}
 import time { Date }
 
-import ./helpers { ana_daily, day, days, stage, visit }
+import ./helpers { ana_daily, booked_site, day, days, stage, visit, weekdays }
 
 // "a" failed on 1 March and passed on the 3rd. "b" is booked for the 4th, and "c" for the 7th.
 fn plan_under_way() -> Plan {
@@ -16,7 +18,7 @@ fn plan_under_way() -> Plan {
 
 test "a loaded plan is the one that was saved" {
   plan = plan_under_way()
-  loaded = json.decode<Plan>(json.encode(plan))
+  loaded = json.decode_strict<Plan>(json.encode(plan))
   expect loaded.jurisdiction == "Alder" and loaded.stages() == plan.stages()
   for name in ["a", "b", "c", "d"] {
     expect loaded.status(name) == plan.status(name)
@@ -36,11 +38,11 @@ const saved: Text = `{"jurisdiction":"Alder","stages":[`
 
 test "the saved form doesn't change, so that old files still load" {
   expect json.encode(plan_under_way()) == saved
-  expect json.encode(json.decode<Plan>(saved)) == saved
+  expect json.encode(json.decode_strict<Plan>(saved)) == saved
 }
 
 test "in a file with no real days, each inspection was on its booked day" {
-  loaded = json.decode<Plan>(saved)
+  loaded = json.decode_strict<Plan>(saved)
   expect loaded.failed_inspections("a") == [Inspection { visit: visit(1), real_day: day(1) }]
   expect loaded.passed_inspection("a") == Inspection { visit: visit(3), real_day: day(3) }
 }
@@ -83,10 +85,55 @@ test "a file that was cut short isn't loaded" {
   }
 }
 
+// Returns a file that has every field that can be saved, and every status.
+fn saved_with_every_field() -> Text {
+  var plan = booked_site()
+  horizon = days(1, 31)
+  _ = plan.set_crew_calendar(CrewCalendar { days_off: [day(2)] }, horizon, weekdays)
+  _ = plan.record_failure("erosion", day(1), day(4), horizon, weekdays, real_day: day(2))
+  _ = plan.record_late_pass("erosion", day(4), day(5), horizon, weekdays)
+  plan.add([stage("fence")])
+  json.encode(plan)
+}
+
+fn with_insertion(text: Str, at: Size, inserted: Str) -> Text {
+  "{text[..at]}{inserted}{text[at..]}"
+}
+
+test "an unknown field is refused wherever it is, and the error says where" {
+  file = saved_with_every_field()
+  expect json.encode(json.decode_strict<Plan>(file)) == file
+  for at, byte in file.bytes {
+    edited = match byte {
+      '{' => with_insertion(file, at + 1, `"zzz":1,`)
+      '}' => with_insertion(file, at, `,"zzz":1`)
+      ':' if file[..at].ends_with(`"`) => with_insertion(file, at - 1, "zzz")
+      else => continue
+    }
+
+    _ = json.decode_strict<Plan>(edited) catch e {
+      // A status has just one name. If a second follows it, the error points to the first.
+      if byte == '}' and file[..at].ends_with(`:00"}`) {
+        expect e.path.ends_with("status.booked") or e.path.ends_with("status.passed")
+      } else {
+        expect e.path.ends_with("zzz") and e.public_message().contains("zzz")
+      }
+
+      continue
+    }
+
+    panic("this was loaded: {edited}")
+  }
+}
+
+test "plain json.decode still loads a plan, and skips an unknown field" {
+  expect json.encode(json.decode<Plan>(with_insertion(saved, 1, `"zzz":1,`))) == saved
+}
+
 test "any name, day and slot is loaded as it was saved" (name: Text, on: Date, free: Opening) {
   var plan = Plan.new(name, [Stage { name, ready: on }])
   expect plan.propose(Horizon { first: on, last: on }, (_, _) => [free]).booked.size == 1
-  loaded = json.decode<Plan>(json.encode(plan))
+  loaded = json.decode_strict<Plan>(json.encode(plan))
   expect loaded.jurisdiction == name and loaded.stages() == plan.stages()
   expect loaded.bookings() == plan.bookings()
 }

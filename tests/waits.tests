@@ -167,7 +167,7 @@ test "saving and loading keeps the waits and the crew's calendar" {
       + `"days_off":["2027-03-08","2027-03-07","2027-03-08"]}}`
   )
 
-  loaded = json.decode<Plan>(saved)
+  loaded = json.decode_strict<Plan>(saved)
   expect loaded.stages() == house() and loaded.crew_calendar() == calendar
   expect loaded.bookings() == plan.bookings()
 }
@@ -213,7 +213,7 @@ test "a stage that has had a result loads with any wait that isn't refused" {
   }
 
   saved = json.encode(plan)
-  loaded = json.decode<Plan>(saved.replace(`"days":7`, `"days":999`))
+  loaded = json.decode_strict<Plan>(saved.replace(`"days":7`, `"days":999`))
   expect json.encode(loaded).replace(`"days":999`, `"days":7`) == saved
   expect json.decode<Plan>(saved.replace(`"days":7`, `"days":1000`)) fails json.Error { .. }
 }
@@ -240,7 +240,7 @@ test "a longer wait moves a booking only if it now comes too soon, along with th
     unbooked: [],
   }
 
-  for stages in [plan.stages(), json.decode<Plan>(json.encode(plan)).stages()] {
+  for stages in [plan.stages(), json.decode_strict<Plan>(json.encode(plan)).stages()] {
     expect stages[2].waits == [work_days(5, "framing")]
     expect stages[4].waits == [work_days(11, "foundation")]
   }
@@ -265,7 +265,7 @@ test "no change undoes a result or moves a reinspection" {
 
   rain = CrewCalendar { days_off: [day(10), day(11), day(12)] }
   expect plan.set_crew_calendar(rain, horizon, weekdays) == no_change
-  loaded = json.decode<Plan>(json.encode(plan))
+  loaded = json.decode_strict<Plan>(json.encode(plan))
   expect loaded.bookings() == plan.bookings() and loaded.crew_calendar() == rain
   for listed in house() {
     expect loaded.passed_inspection(listed.name) == plan.passed_inspection(listed.name)
