@@ -75,6 +75,10 @@ demo/main.stet plans a whole house.
 
 - **Reports.** A call that books returns `withdrawn`, `booked` and `unbooked`. Cancel the withdrawn
   bookings first, since a new one may reuse a slot.
+- **Record your results before any other change.** The package has no clock, so until you record an
+  inspection's result, it takes that inspection to be still to come. A new wait, a new crew's
+  calendar, a rescheduling or a drop can then withdraw it, with no warning, and its result is
+  refused for the day that it took place. Once it's recorded, no change undoes it.
 - **Refusals.** A call that's refused fails with a `Refusal`, which gives the reason. Later versions
   may add reasons, so a `match` on every reason needs an `else` arm, or else a new arm each time.
 - **Waits** leave time for the work. A stage may have one, of 0 to 999 days, after each of its direct

@@ -4,8 +4,8 @@ import permits { CrewCalendar, Horizon, Plan, Refusal, Report, SavedPlan, Stage,
 import time { Date }
 
 import ./helpers {
-  CalendarDown, ana_daily, calendar_days, day, days, down_from, okafor, opening, reinspection,
-  stage, weekdays, work_days,
+  CalendarDown, ana_daily, booked_site, calendar_days, day, days, down_from, okafor, opening,
+  reinspection, stage, weekdays, work_days,
 }
 
 fn house() -> List<Stage> {
@@ -315,4 +315,24 @@ test "if the lookup fails, neither a wait nor the crew's calendar changes" {
     (_, on) => down_from(1, on),
   ) fails CalendarDown {}
   expect plan.stand_in() == booked_house().stand_in()
+}
+
+test "a change withdraws an inspection that has taken place, unless its result is recorded first" {
+  var plan = booked_site()
+  plan.record_pass("erosion", day(1))
+  with_day_off = CrewCalendar { days_off: [day(2)] }
+
+  var changed_first = copy plan
+  expect changed_first.set_crew_calendar(with_day_off, days(5, 31), weekdays) == Report {
+    withdrawn: [okafor("footing", 4), okafor("framing", 5)],
+    booked: [okafor("footing", 5), okafor("framing", 8)],
+    unbooked: [],
+  }
+
+  expect changed_first.record_pass("footing", day(4)) fails :wrong_day("footing", day(5))
+
+  plan.record_pass("footing", day(4))
+  expect plan.set_crew_calendar(with_day_off, days(5, 31), weekdays) == no_change
+  expect plan.passed_inspection("footing")?.real_day == day(4)
+  expect plan.bookings() == [okafor("driveway", 2), okafor("framing", 5)]
 }
