@@ -118,7 +118,7 @@ demo/main.stet plans a whole house.
   ```
 - **Results are final.** A mistyped real day that's within the 180 days is accepted, and is undone
   only by loading an earlier save. So keep a save from before each result. A plan that was already
-  saved with a later real day still loads.
+  saved with a real day beyond that limit still loads.
 - **A stage that's no longer required** can be dropped, and its name used again. Its waits go with
   it, and so do those that other stages had after it. Every other booking stays, even one that could
   now be earlier. A stage that has passed or failed is refused with `has_result`.
@@ -300,3 +300,6 @@ stages, plans them again after a failure and after a late pass, drops two, and s
 in about 2 seconds and 35 MB. test/waits.stet gives as many stages waits of 999 work days, and plans
 them again after 91,000 days off, a new wait and a late pass, in about the same time and memory.
 test/horizon.stet tries horizons that run to the year 9999.
+
+A drop can add many dependencies, since each stage after it takes over each one before it. With 1,000
+on each side that's a million, which took about a second and 280 MB.
