@@ -4,32 +4,30 @@
 None.
 
 ## Rules that must always hold
-1. No stage is booked on or before the real day of any inspection it depends on, and no reinspection
-   on or before the real day of its failure. Without a real day, that's the booked day.
-2. No stage is booked while one of those inspections stands failed and has no reinspection booking.
-3. Every booking is on a day, and with an inspector, that the lookup reported as free.
+1. No stage is booked on or before the real day of any inspection it depends on, or while one of those
+   stands failed with no reinspection booked. No reinspection is booked on or before the real day of
+   its failure. Without a real day, that's the booked day.
+2. A stage that has had no result is never booked with less than its full wait after each inspection
+   that it depends on.
+3. Every booking is on a day, and with an inspector, that the lookup reported as free. None is made
+   before its work could be ready, or outside the horizon.
 4. No inspector is given two bookings in the same slot.
-5. No stage is booked before its work could be ready, or outside the horizon.
-6. No stage is forgotten: each one has passed, is booked, or is reported as unbooked.
-7. A failure costs me only the bookings that depend on it, and never a pass.
-8. If I cancel and book what each report says, the department's calendar matches the plan.
-9. No call, and no damaged file, crashes my program.
-10. No stage waits while a slot that would have done stays empty. That's judged when it's booked: a
-    booking that could now be earlier stays until I reschedule it.
-11. A late pass costs me only the bookings that now come too soon, and those that depend on them. A
-    booking that has lost part of its wait comes too soon.
-12. A stage that has had no result is never booked with less than its full wait after each inspection
-    that it depends on.
-13. Changing a wait or the crew's calendar costs me only the bookings that now come too soon, and
-    those that depend on them. It never undoes a result.
-14. The package installs in a new project with no error, by the command in README.md.
-15. Calling the package doesn't stop my program from passing `must not panic`.
-16. Dropping a stage costs me no booking but its own, and never a result.
-17. A dropped stage is never booked, and nothing waits for it.
-18. Dropping a stage never frees another stage from any inspection but the dropped one, however long
-    the chain between them.
-19. No call records a result with a real day more than 180 days after its booked day.
-20. Loading as README.md shows never skips a field.
+5. No stage is forgotten: each one has passed, is booked, or is reported as unbooked.
+6. No stage is held back while a slot that would have done stays empty. That's judged when it's
+   booked: a booking that could now be earlier stays until I reschedule it.
+7. A change costs me only the bookings that it has to, and never a result.
+   - A failure costs those that depend on the stage, and a rescheduling those and the stage's own.
+   - A late pass, a new wait or a new crew's calendar costs those that now come too soon, by rule 1
+     or 2, and those that depend on them.
+   - A drop costs the dropped stage's own.
+8. A dropped stage is never booked and holds nothing up. Dropping it frees no stage from any other
+   inspection, however long the chain between them.
+9. If I cancel and book what each report says, the department's calendar matches the plan.
+10. No call records a result with a real day more than 180 days after its booked day.
+11. Loading as README.md shows never skips a field.
+12. No call, and no damaged file, crashes my program, and calling the package doesn't stop my program
+    from passing `must not panic`.
+13. The package installs in a new project with no error, by the command in README.md.
 
 ## Other rules
 - A stage can be booked ahead of a pass, for a later day than everything it depends on. Its *result*
