@@ -194,3 +194,20 @@ test "dependencies that are taken over come last, in the dropped stage's order, 
   _ = plan.set_wait("e", work_days(4, "a"), days(1, 31), nobody)
   expect plan.stages().last() == stage("e", ["b", "c", "a"], waits: [work_days(4, "a")])
 }
+
+test "a stage that takes over a late pass is booked after its real day, with no wait" {
+  var plan = booked_site()
+  late = plan.record_late_pass("erosion", day(1), day(10), days(10, 10), weekdays)
+  expect late.withdrawn == [okafor("footing", 4), okafor("framing", 5)] and late.booked == []
+  expect plan.drop("footing", days(1, 31), weekdays)
+    == Report { withdrawn: [], booked: [okafor("framing", 11)], unbooked: [] }
+}
+
+test "a wait after a dependency that was taken over moves a booking that now comes too soon" {
+  var plan = booked_site()
+  _ = plan.drop("footing", days(1, 31), weekdays)
+  expect plan.set_wait("framing", work_days(3, "erosion"), days(1, 31), weekdays)
+    == Report { withdrawn: [], booked: [], unbooked: [] }
+  expect plan.set_wait("framing", work_days(4, "erosion"), days(1, 31), weekdays)
+    == Report { withdrawn: [okafor("framing", 5)], booked: [okafor("framing", 8)], unbooked: [] }
+}

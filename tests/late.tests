@@ -4,7 +4,8 @@ import permits { Horizon, Inspection, Plan, Refusal, Report, Stage, Unbooked }
 import time { Date }
 
 import ./helpers {
-  CalendarDown, booked_site, day, days, down_from, okafor, reinspection, stage, visit, weekdays,
+  CalendarDown, booked_site, day, days, down_from, okafor, reinspection, site, stage, visit,
+  weekdays,
 }
 
 fn inspection(booked_for: Int, came_on: Int) -> Inspection {
@@ -295,4 +296,29 @@ test "so does one with a failure on such a day" {
   // The rest of the plan can still be used.
   _ = loaded.record_late_pass("driveway", day(2), day(3), days(4, 31), weekdays)
   expect loaded.passed_inspection("driveway") == inspection(2, 3)
+}
+
+test "a late pass on the booked day itself withdraws nothing, and still books what it can" {
+  var plan = Plan.new("Alder", site())
+  _ = plan.propose(days(1, 2), weekdays)
+  plan.record_pass("driveway", day(2))
+  expect plan.bookings() == [okafor("erosion", 1)]
+  expect plan.record_late_pass("erosion", day(1), day(1), days(1, 31), weekdays)
+    == Report { withdrawn: [], booked: [okafor("footing", 4), okafor("framing", 5)], unbooked: [] }
+}
+
+test "a reinspection's 180 days are counted from its own booked day" {
+  var plan = booked_site()
+  expect plan.record_failure("erosion", day(1), day(15), days(2, 31), weekdays).booked.first()
+    == reinspection("erosion", 15, "Okafor")
+
+  last_allowed = Date { year: 2027, month: 9, day: 11 }
+  too_late = last_allowed.with_day(12)
+  horizon = days(1, 31)
+  reason = Refusal.too_long_after_booked_day("erosion", day(15))
+  expect plan.record_late_pass("erosion", day(15), too_late, horizon, weekdays) fails Refusal(
+    reason
+  )
+  report = plan.record_late_pass("erosion", day(15), last_allowed, horizon, weekdays)
+  expect report.withdrawn == [okafor("footing", 18), okafor("framing", 19)] and report.booked == []
 }

@@ -1,8 +1,8 @@
-import permits { Horizon, Opening, Plan, Stage }
+import permits { Horizon, Opening, Plan, Stage, Unbooked }
 import time { Date }
 
 import ./helpers {
-  CalendarDown, ana_daily, both_daily, day, days, down_from, opening, stage, visit,
+  CalendarDown, ana_daily, booking, both_daily, day, days, down_from, opening, site, stage, visit,
 }
 
 test "a stage waits for the day after its last dependency, though inspectors are free sooner" {
@@ -86,4 +86,12 @@ test "if the lookup fails, its failure is passed on and nothing is booked" {
 
 test "a stage that isn't in the plan has no status" {
   expect Plan.new("Alder", [stage("a")]).status("b") fails :unknown_stage("b")
+}
+
+test "two spellings of a name are two stages, or two inspectors" {
+  var plan = Plan.new("Alder", site())
+  plan.add([stage("Driveway")])
+  report = plan.propose(days(1, 1), (_, _) => ["Okafor", "Okafor", "okafor"].map(it => opening(it)))
+  expect report.booked == [booking("erosion", 1, "Okafor"), booking("driveway", 1, "okafor")]
+  expect report.unbooked.has(Unbooked { stage: "Driveway", obstacle: :no_inspector })
 }

@@ -221,3 +221,13 @@ test "a plan of two stages is loaded just if its history keeps the rules" {
     }
   }
 }
+
+test "a file that spells out a wait of 0 and the usual crew's calendar is saved without them" {
+  file = json.encode(booked_site())
+  no_wait = `"waits":[{"after":"footing","days":0,"kind":"work"}],`
+  usual = `"crew_calendar":{"working_week":["monday","tuesday","wednesday","thursday","friday"],`
+    + `"days_off":[]},`
+  edited = with_insertion(file, 1, usual).replace(`"name":"framing"`, no_wait + `"name":"framing"`)
+  expect edited.contains(no_wait)
+  expect json.encode(json.decode_strict<Plan>(edited)) == file
+}

@@ -5,7 +5,7 @@ import time { Date }
 
 import ./helpers {
   CalendarDown, ana_daily, booked_site, calendar_days, day, days, down_from, okafor, opening,
-  reinspection, stage, weekdays, work_days,
+  reinspection, site, stage, weekdays, work_days,
 }
 
 fn house() -> List<Stage> {
@@ -335,4 +335,15 @@ test "a change withdraws an inspection that has taken place, unless its result i
   expect plan.set_crew_calendar(with_day_off, days(5, 31), weekdays) == no_change
   expect plan.passed_inspection("footing")?.real_day == day(4)
   expect plan.bookings() == [okafor("driveway", 2), okafor("framing", 5)]
+}
+
+test "a second wait is refused for its length, or for what it's after, before it is as a repeat" {
+  (after, second, reason) = each(
+    ("erosion", 1000, Refusal.wait_out_of_range("roof", 1000)),
+    ("framing", 2, Refusal.not_a_dependency("roof", "framing")),
+  )
+
+  var plan = Plan.new("Alder", site())
+  waits = [work_days(1, after), work_days(second, after)]
+  expect plan.add([stage("roof", ["erosion"], waits: waits)]) fails Refusal(reason)
 }
