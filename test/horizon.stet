@@ -4,9 +4,9 @@ import permits { Horizon, Opening, Plan, Refusal, Report, Stage }
 import tasks
 import time { Date, TimeOfDay }
 
-const start: Date = Date { year: 2027, month: 3, day: 1 }
-const end: Date = Date { year: 9999, month: 12, day: 31 }
-const open_ended: Horizon = Horizon { first: start, last: end }
+import ./support/development { confirm, last_date, start }
+
+const open_ended: Horizon = Horizon { first: start, last: last_date }
 
 const ana: Opening = Opening {
   inspector: "Ana",
@@ -35,7 +35,7 @@ fn project(shape: Shape, size: Size, ready: Date) -> List<Stage> {
 fn openings(delay: Delay, day: Date) -> List<Opening> {
   is_free = match delay {
     :calendar_runs_out => day.year_month() == start.year_month()
-    :calendar_opens_late => day.year_month() == end.year_month()
+    :calendar_opens_late => day.year_month() == last_date.year_month()
     :work_is_ready_late => true
   }
 
@@ -43,7 +43,7 @@ fn openings(delay: Delay, day: Date) -> List<Opening> {
 }
 
 fn plan_with(call: Call, shape: Shape, delay: Delay) -> Report fails Refusal {
-  ready = if delay is :work_is_ready_late { end.with_day(1) } else { start }
+  ready = if delay is :work_is_ready_late { last_date.with_day(1) } else { start }
   eve = Date { year: 2027, month: 2, day: 28 }
   var plan = Plan.new("Alder County", [Stage { name: "site", ready: eve }])
   _ = plan.propose(Horizon { first: eve, last: eve }, (_, _) => [ana])
@@ -62,7 +62,7 @@ fn plan_with(call: Call, shape: Shape, delay: Delay) -> Report fails Refusal {
 fn confirm_quickly(what: Str, is_so: concurrent fn() -> Bool fails Refusal) {
   Console.print(what)
   limits = tasks.Limits { cpu: :total(10s) }
-  if not tasks.isolated(limits: limits, is_so) { panic("that's not what happened") }
+  confirm(what, tasks.isolated(limits: limits, is_so))
 }
 
 fn main() {

@@ -1,12 +1,11 @@
-// Plans a development of 500 houses, with 20 stages each, over two years. That's far more than one
-// permit has. Then the inspection that they all depend on fails, and its reinspection passes a week
-// late. In a second plan, that inspection is dropped.
+// Tries the largest plans that have no waits. The trials in `main` are independent of each other.
 import json
 import permits { Horizon, Opening, Plan, Stage }
 import time { Date, TimeOfDay }
 
-const houses = 500
-const stages_each = 20
+import ./support/development { confirm, house_stages, houses, last_date, stages_each, start }
+
+const horizon: Horizon = Horizon { first: start, last: Date { year: 2029, month: 2, day: 28 } }
 
 fn weekdays(_jurisdiction: Str, day: Date) -> List<Opening> {
   if day.weekday() > 5 { return [] }
@@ -16,21 +15,13 @@ fn weekdays(_jurisdiction: Str, day: Date) -> List<Opening> {
   })
 }
 
-fn confirm(what: Str, is_so: Bool) {
-  if not is_so { panic("expected {what}") }
+fn graded_houses() -> List<Stage> {
+  [Stage { name: "grading", ready: start }] + house_stages(_ => [])
 }
 
-fn main() {
-  start = Date { year: 2027, month: 3, day: 1 }
-  horizon = Horizon { first: start, last: Date { year: 2029, month: 2, day: 28 } }
-  var stages: List<Stage> = [Stage { name: "grading", ready: start }]
-  for house in 0..houses {
-    for n in 0..stages_each {
-      needed = if n == 0 { "grading" } else { "house {house}, stage {n - 1}" }
-      stages.push(Stage { name: "house {house}, stage {n}", ready: start, depends_on: [needed] })
-    }
-  }
-
+// The inspection that every house depends on fails, and its reinspection passes a week late.
+fn fail_and_pass_late() {
+  stages = graded_houses()
   var plan = Plan.new("Alder County", stages)
   confirm("every stage to be booked", plan.propose(horizon, weekdays).booked.size == stages.size)
 
@@ -54,45 +45,54 @@ fn main() {
     "the real day to load",
     json.decode_strict<Plan>(json.encode(plan)).stand_in() == plan.stand_in(),
   )
+}
 
-  // Every house is held up by grading, until that's dropped.
-  var waived = Plan.new("Alder County", stages)
-  freed = waived.drop("grading", horizon, weekdays).booked
+// Every house is held up by grading, until that's dropped. Then one house loses a stage.
+fn drop_two_stages() {
+  var plan = Plan.new("Alder County", graded_houses())
+  freed = plan.drop("grading", horizon, weekdays).booked
   confirm("every house to be booked", freed.size == houses * stages_each)
-  cut = waived.drop("house 0, stage 1", horizon, weekdays)
+  cut = plan.drop("house 0, stage 1", horizon, weekdays)
   confirm("one booking to be lost", cut.withdrawn.size == 1 and cut.booked.is_empty())
-  confirm("the rest to stay", waived.bookings() == freed.filter(b => not cut.withdrawn.has(b)))
+  confirm("the rest to stay", plan.bookings() == freed.filter(b => not cut.withdrawn.has(b)))
+}
 
-  // A stage with 200 before it and 200 after, so that its drop hands down 40,000 dependencies.
+// The stage has 200 before it and 200 after, so its drop hands down 40,000 dependencies.
+fn drop_a_bottleneck() {
   earlier = List.filled_by(200, n => Stage { name: "before {n}", ready: start })
   middle = Stage { name: "middle", ready: start, depends_on: earlier.map(it => it.name) }
   later =
     List.filled_by(200, n => Stage { name: "after {n}", ready: start, depends_on: ["middle"] })
-  var wide = Plan.new("Alder County", earlier + [middle] + later)
-  confirm("the rest to be booked", wide.drop("middle", horizon, weekdays).booked.size == 400)
+  var plan = Plan.new("Alder County", earlier + [middle] + later)
+  confirm("the rest to be booked", plan.drop("middle", horizon, weekdays).booked.size == 400)
   confirm(
     "every dependency to be handed down",
-    wide.stages() == earlier + later.map(it => Stage { ..it, depends_on: middle.depends_on }),
+    plan.stages() == earlier + later.map(it => Stage { ..it, depends_on: middle.depends_on }),
   )
+}
 
-  // One chain that's listed last stage first, so that sorting it goes as deep as it can.
-  chain = List.filled_by(stages.size, n => Stage {
+// The chain is listed last stage first, so sorting it goes as deep as it can.
+fn sort_a_long_chain() {
+  chain = List.filled_by(houses * stages_each + 1, n => Stage {
     name: "{n}",
     ready: start,
     depends_on: if n == 0 { [] } else { ["{n - 1}"] },
   })
 
   confirm("a long chain to be sorted", Plan.new("Alder County", chain.reversed()).stages() == chain)
+}
 
-  // The longest horizon that there is, with nobody free in it.
-  forever = Horizon {
-    first: Date { year: 0, month: 1, day: 1 },
-    last: Date { year: 9999, month: 12, day: 31 },
-  }
+// Nobody is free on any day that there is.
+fn search_the_longest_horizon() {
+  forever = Horizon { first: Date { year: 0, month: 1, day: 1 }, last: last_date }
+  var plan = Plan.new("Alder County", graded_houses()[..=stages_each])
+  confirm("the search to end", plan.propose(forever, (_, _) => []).unbooked.size == stages_each + 1)
+}
 
-  var house = Plan.new("Alder County", stages[..=stages_each])
-  confirm(
-    "the search to end",
-    house.propose(forever, (_, _) => []).unbooked.size == stages_each + 1,
-  )
+fn main() {
+  fail_and_pass_late()
+  drop_two_stages()
+  drop_a_bottleneck()
+  sort_a_long_chain()
+  search_the_longest_horizon()
 }

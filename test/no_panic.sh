@@ -2,8 +2,7 @@
 # A user's program that begins with `must not panic` can call the package. That's only tried when
 # the package is in deps/. $1 may name a project that has it installed.
 set -eu
-work=$(mktemp -d)
-trap 'rm -rf "$work"' EXIT
+. test/support/quick_install.sh
 
 # The program below makes only two calls, and this rules out the known cause for the rest.
 # slow/install.sh tries them all.
@@ -12,18 +11,7 @@ if grep -n '^ *proved require' ./*.stet proofs/*.stet; then
   exit 1
 fi
 
-if [ $# = 0 ]; then
-  # The package's `must` lines make an install take minutes, and don't help the user's proof.
-  mkdir -p "$work/package/proofs"
-  cp ./*.stet "$work/package"
-  cp proofs/*.stet "$work/package/proofs"
-  grep -v '^must ' permits.stet > "$work/package/permits.stet"
-  stet new "$work/project" tool empty > /dev/null
-  cd "$work/project"
-  stet add ../package local/permits
-else
-  cd "$1"
-fi
+if [ $# = 0 ]; then quick_install tool empty; else cd "$1"; fi
 
 cat > src/main.stet <<'END'
 must not panic

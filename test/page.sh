@@ -1,19 +1,10 @@
 #!/bin/sh
 # README.md tells the truth about what a lookup can do in a web page.
 set -eu
-package=$PWD
-work=$(mktemp -d)
-trap 'rm -rf "$work"' EXIT
+. test/support/quick_install.sh
 
-# The package's `must` lines make an install take minutes, and have no bearing on a lookup's limits.
-mkdir -p "$work/package/proofs"
-cp ./*.stet "$work/package"
-cp proofs/*.stet "$work/package/proofs"
-grep -v '^must ' permits.stet > "$work/package/permits.stet"
-stet new "$work/page" web > /dev/null
-cd "$work/page"
+quick_install web
 rm site/src/app.tests
-stet add ../package local/permits > /dev/null
 
 # Checks a page that has the functions $1, and whose button runs the statements $2.
 check() {

@@ -5,8 +5,7 @@ import json
 import permits { CrewCalendar, Horizon, Opening, Plan, Stage, Wait }
 import time { Date, TimeOfDay }
 
-const houses = 500
-const stages_each = 20
+import ./support/development { confirm, house_stages, houses, last_date, stages_each, start }
 
 fn openings(_jurisdiction: Str, _day: Date) -> List<Opening> {
   List.filled_by(24, n => Opening {
@@ -15,29 +14,14 @@ fn openings(_jurisdiction: Str, _day: Date) -> List<Opening> {
   })
 }
 
-fn confirm(what: Str, is_so: Bool) {
-  if not is_so { panic("expected {what}") }
-}
-
-fn waiting(name: Str, after: Str, ready: Date) -> Stage {
-  Stage { name, ready, depends_on: [after], waits: [Wait { after, days: 999, kind: :work }] }
-}
-
 fn main() {
-  start = Date { year: 2027, month: 3, day: 1 }
-  horizon = Horizon { first: start, last: Date { year: 9999, month: 12, day: 31 } }
-  var stages: List<Stage> = [
+  horizon = Horizon { first: start, last: last_date }
+  groundwork: List<Stage> = [
     Stage { name: "survey", ready: start },
     Stage { name: "grading", ready: start, depends_on: ["survey"] },
   ]
 
-  for house in 0..houses {
-    for n in 0..stages_each {
-      needed = if n == 0 { "grading" } else { "house {house}, stage {n - 1}" }
-      stages.push(waiting("house {house}, stage {n}", needed, start))
-    }
-  }
-
+  stages = groundwork + house_stages(after => [Wait { after, days: 999, kind: :work }])
   var plan = Plan.new("Alder County", stages)
   confirm("every stage to be booked", plan.propose(horizon, openings).booked.size == stages.size)
 
