@@ -17,8 +17,8 @@ pub data CrewCalendar {
 pub type DayKind = work | calendar
 pub type WaitDays = Int where 0 <= it <= 999
 
-// How many days have to lie between two inspections, counting neither.
-pub data Gap { days: WaitDays = 0, kind: DayKind = :calendar }
+// How long a wait is: this many days have to lie between two inspections, counting neither.
+pub data WaitLength { days: WaitDays = 0, kind: DayKind = :calendar }
 
 // The numbers of the first day that a Date can be, and of the day after the last.
 const first_of_dates = -719_528
@@ -66,29 +66,29 @@ pub fn Crew.of(calendar: CrewCalendar) -> Crew fails Refusal {
   Crew { calendar, week_so_far, lost_days }
 }
 
-// Whether `day` is after an inspection, with at least this gap between the two.
-pub fn Crew.leaves(self, gap: Gap, inspected: Date, day: Date) -> Bool {
-  claim result == @calendar.leaves(gap, inspected, day)
+// Whether `day` is after an inspection, with at least this wait between the two.
+pub fn Crew.leaves(self, wait: WaitLength, inspected: Date, day: Date) -> Bool {
+  claim result == @calendar.leaves(wait, inspected, day)
 
-  @first_day_after(gap, inspected) <= day.day_number()
+  @first_day_after(wait, inspected) <= day.day_number()
 }
 
-// Returns the number of the first day that leaves this gap after an inspection. It may be past the
+// Returns the number of the first day that leaves this wait after an inspection. It may be past the
 // last date.
-pub fn Crew.first_day_after(self, gap: Gap, inspected: Date) -> Int {
+pub fn Crew.first_day_after(self, wait: WaitLength, inspected: Date) -> Int {
   claim every day: Date {
-    (result <= day.day_number()) == @calendar.leaves(gap, inspected, day)
+    (result <= day.day_number()) == @calendar.leaves(wait, inspected, day)
   }
 
   next = inspected.day_number() + 1
-  if gap.kind is :calendar or gap.days == 0 { return next + gap.days }
+  if wait.kind is :calendar or wait.days == 0 { return next + wait.days }
 
-  needed = @work_days_before(next) + gap.days
+  needed = @work_days_before(next) + wait.days
   var low: Int = next, high: Int = end_of_dates
   while low < high {
     invariant next <= low <= high <= end_of_dates
-    invariant low == next or @calendar.work_days(next, low - 1) < gap.days
-    invariant high == end_of_dates or @calendar.work_days(next, high) >= gap.days
+    invariant low == next or @calendar.work_days(next, low - 1) < wait.days
+    invariant high == end_of_dates or @calendar.work_days(next, high) >= wait.days
 
     middle = low + (high - low) / 2
     proof counts_work_days(self, next, middle)
@@ -96,7 +96,7 @@ pub fn Crew.first_day_after(self, gap: Gap, inspected: Date) -> Int {
   }
 
   prove every day: Date {
-    (low <= day.day_number()) == @calendar.leaves(gap, inspected, day)
+    (low <= day.day_number()) == @calendar.leaves(wait, inspected, day)
   } by {
     more_days_have_more_work(@calendar, next, day.day_number(), low - 1)
     more_days_have_more_work(@calendar, next, low, day.day_number())
@@ -123,16 +123,16 @@ fn CrewCalendar.has_weekday(self, weekday: Int) -> Bool {
   @working_week.any(worked => Int(worked) + 1 == weekday)
 }
 
-// Whether `day` is after an inspection, and the gap's days lie between the two, counting neither.
-internal spec fn CrewCalendar.leaves(self, gap: Gap, inspected: Date, day: Date) -> Bool {
+// Whether `day` is after an inspection, and the wait's days lie between the two, counting neither.
+internal spec fn CrewCalendar.leaves(self, wait: WaitLength, inspected: Date, day: Date) -> Bool {
   opaque
 
   claim if result { inspected < day }
-  claim if gap.days == 0 { result == (inspected < day) }
+  claim if wait.days == 0 { result == (inspected < day) }
 
   first = inspected.day_number() + 1
   inspected < day
-    and gap.days <= match gap.kind {
+    and wait.days <= match wait.kind {
       :calendar => day.day_number() - first
       :work => @work_days(first, day.day_number())
     }

@@ -1,29 +1,29 @@
 fn date(text: Str) -> Date { Date.parse(text) else panic("{text} isn't a date") }
 
-fn first_date(calendar: CrewCalendar, gap: Gap, inspected: Date) -> Date? {
-  inspected.plus_days(Crew.of(calendar).first_day_after(gap, inspected) - inspected.day_number())
+fn first_date(calendar: CrewCalendar, wait: WaitLength, inspected: Date) -> Date? {
+  inspected.plus_days(Crew.of(calendar).first_day_after(wait, inspected) - inspected.day_number())
 }
 
 // Goes through the days one at a time, as a contractor would on a wall calendar.
-fn counted_by_hand(calendar: CrewCalendar, gap: Gap, inspected: Date) -> Date? {
-  var day = try inspected.plus_days(1), left: Int = gap.days
+fn counted_by_hand(calendar: CrewCalendar, wait: WaitLength, inspected: Date) -> Date? {
+  var day = try inspected.plus_days(1), left: Int = wait.days
   while left > 0 {
     is_work_day =
       calendar.working_week.has(Weekday.all[day.weekday() - 1]) and not calendar.days_off.has(day)
-    if gap.kind is :calendar or is_work_day { left -= 1 }
+    if wait.kind is :calendar or is_work_day { left -= 1 }
     day = try day.plus_days(1)
   }
 
   day
 }
 
-test "a gap counts neither inspection's day, and may end on any day" {
+test "a wait counts neither inspection's day, and may end on any day" {
   tuesday = date("2027-03-09")
   usual = CrewCalendar {}
-  expect first_date(usual, Gap { days: 0, kind: :work }, tuesday) == date("2027-03-10")
-  expect first_date(usual, Gap { days: 3, kind: :work }, tuesday) == date("2027-03-13")
-  expect first_date(usual, Gap { days: 4, kind: :work }, tuesday) == date("2027-03-16")
-  expect first_date(usual, Gap { days: 4, kind: :calendar }, tuesday) == date("2027-03-14")
+  expect first_date(usual, WaitLength { days: 0, kind: :work }, tuesday) == date("2027-03-10")
+  expect first_date(usual, WaitLength { days: 3, kind: :work }, tuesday) == date("2027-03-13")
+  expect first_date(usual, WaitLength { days: 4, kind: :work }, tuesday) == date("2027-03-16")
+  expect first_date(usual, WaitLength { days: 4, kind: :calendar }, tuesday) == date("2027-03-14")
 }
 
 test "a working week needs a day" {
@@ -41,15 +41,15 @@ test "every working week is counted as it would be by hand, near the first and l
     calendar = CrewCalendar { working_week, days_off }
     for inspected in near {
       for days in 0..=8 {
-        gap = Gap { days, kind: :work }
-        expect first_date(calendar, gap, inspected) == counted_by_hand(calendar, gap, inspected)
+        wait = WaitLength { days, kind: :work }
+        expect first_date(calendar, wait, inspected) == counted_by_hand(calendar, wait, inspected)
       }
     }
   }
 }
 
-test "any gap is counted as it would be by hand" (
-  gap: Gap,
+test "any wait is counted as it would be by hand" (
+  wait: WaitLength,
   inspected: Date,
   weekday: Weekday,
   others: List<Weekday>,
@@ -60,5 +60,5 @@ test "any gap is counted as it would be by hand" (
     days_off: offsets.filter_map(offset => inspected.plus_days(offset)),
   }
 
-  expect first_date(calendar, gap, inspected) == counted_by_hand(calendar, gap, inspected)
+  expect first_date(calendar, wait, inspected) == counted_by_hand(calendar, wait, inspected)
 }

@@ -10,7 +10,7 @@ must terminate
 import json { Json }
 import time { Date }
 
-import ./calendar
+import ./visits
 import ./crew { Crew }
 import ./refusal
 import ./report
@@ -21,10 +21,10 @@ import ./stages { adds_only, describes, has_stage, stage_at, with_stages }
 
 part proofs/permits
 
-pub type Horizon = calendar.Horizon
-pub type Opening = calendar.Opening
-pub type Visit = calendar.Visit
-pub type Inspection = calendar.Inspection
+pub type Horizon = visits.Horizon
+pub type Opening = visits.Opening
+pub type Visit = visits.Visit
+pub type Inspection = visits.Inspection
 pub type Status = schedule.Status
 pub type Booking = report.Booking
 pub type Obstacle = report.Obstacle
@@ -522,7 +522,7 @@ fn Plan.find(self, stage: Str) -> StageId fails Refusal {
 // This comes after the schedule's own refusals. It isn't one of them, since loading replays a
 // plan's results through the schedule, and a saved plan may have a later day.
 fn refuse_if_too_late(stage: Str, day: Date, real_day: Date) fails Refusal {
-  if real_day.day_number() - day.day_number() > calendar.max_days_late {
+  if real_day.day_number() - day.day_number() > refusal.max_days_late {
     fail :too_long_after_booked_day(stage, day)
   }
 }

@@ -1,6 +1,7 @@
 import time { Date }
 
-import ./calendar { max_days_late }
+// A result is final, so a real day that's later than this is taken for a typing mistake.
+pub const max_days_late = 180
 
 // Why a plan refused a call. A case that's about a stage begins with it.
 pub type Refusal =

@@ -1,7 +1,7 @@
 // Tells the caller what a call withdrew and booked, and what it couldn't book.
 import time { Date }
 
-import ./calendar { Horizon, Visit }
+import ./visits { Horizon, Visit }
 import ./schedule { Schedule, StageId, State }
 
 pub data Booking { stage: Text, visit: Visit, is_reinspection: Bool = false }

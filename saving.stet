@@ -1,7 +1,7 @@
 // Turns a schedule into plain data and back, since a project outlasts the program that plans it.
 import time { Date }
 
-import ./calendar { Inspection, Visit }
+import ./visits { Inspection, Visit }
 import ./crew { Crew, CrewCalendar }
 import ./schedule {
   Entry, Schedule, StageId, Status, pulling_back_reaches_every_dependent,

@@ -3,8 +3,8 @@
 import idmap { Id, ManyToMany, NamedIdMap }
 import time { Date }
 
-import ./calendar { Inspection, Visit }
-import ./crew { Crew, CrewCalendar, Gap }
+import ./visits { Inspection, Visit }
+import ./crew { Crew, CrewCalendar, WaitLength }
 import ./refusal { Refusal }
 
 part proofs/schedule
@@ -23,7 +23,7 @@ pub data Entry {
 }
 
 pub type StageId = Id<Entry>
-pub type Links = ManyToMany<Entry, Entry, Gap>
+pub type Links = ManyToMany<Entry, Entry, WaitLength>
 
 pub type Schedule {
   pub readonly stages: NamedIdMap<Text, Entry> = NamedIdMap.new(),
@@ -33,7 +33,7 @@ pub type Schedule {
 }
   claim @links.joins(@stages.by_id, @stages.by_id)
 
-  // A stage is stored after all that it depends on, so no stage can wait on itself.
+  // A stage is stored after all that it depends on, so no stage can depend on itself.
   claim every stage: StageId {
     every needed: StageId {
       if @links.has(stage, needed) {
@@ -166,13 +166,13 @@ pub spec fn Entry.comes_before(self, day: Date) -> Bool {
   }
 }
 
-// Whether this gap lies between the day that the stage is booked for, or really passed on, and
+// Whether this wait lies between the day that the stage is booked for, or really passed on, and
 // `day`.
-pub spec fn Entry.leaves(self, gap: Gap, crew_calendar: CrewCalendar, day: Date) -> Bool {
+pub spec fn Entry.leaves(self, wait: WaitLength, crew_calendar: CrewCalendar, day: Date) -> Bool {
   match @status {
     :unbooked => false
-    :booked(visit) => crew_calendar.leaves(gap, visit.day, day)
-    :passed(pass) => crew_calendar.leaves(gap, pass.real_day, day)
+    :booked(visit) => crew_calendar.leaves(wait, visit.day, day)
+    :passed(pass) => crew_calendar.leaves(wait, pass.real_day, day)
   }
 }
 
@@ -245,7 +245,7 @@ pub fn Schedule.add(edit self, name: Str, ready: Date, needs: [StageId]) -> Stag
   claim @keeps_all_of(old self)
 
   id = try @stages.add(name, Entry { ready })
-  for needed in needs { _ = @links.add(id, needed, Gap {}) }
+  for needed in needs { _ = @links.add(id, needed, WaitLength {}) }
   id
 }
 
@@ -309,7 +309,7 @@ fn Schedule.links_among(self, kept: NamedIdMap<Text, Entry>, dropped: StageId) -
       every right: StageId {
         is_done = @origin(kept, left) is some(it) and @stages.by_id.position_of(it) < position
         links.get(left, right)
-          == if is_done { @gap_among(kept, dropped, left, right) } else { none }
+          == if is_done { @wait_among(kept, dropped, left, right) } else { none }
       }
     }
 
@@ -323,7 +323,11 @@ fn Schedule.links_among(self, kept: NamedIdMap<Text, Entry>, dropped: StageId) -
         every right: StageId {
           is_done = left == id and @origin(kept, right) is some(it) and needs[..done].has(it)
           links.get(left, right)
-            == if is_done { @gap_among(kept, dropped, left, right) } else { start.get(left, right) }
+            == if is_done {
+              @wait_among(kept, dropped, left, right)
+            } else {
+              start.get(left, right)
+            }
         }
       }
 
@@ -331,10 +335,10 @@ fn Schedule.links_among(self, kept: NamedIdMap<Text, Entry>, dropped: StageId) -
       needed = kept.find(@stages.name_of(old_needed)) else continue
 
       // A dependency that's taken over brings no wait.
-      gap = @links.get(old_id, old_needed) else Gap {}
-      prove @gap_among(kept, dropped, id, needed) == gap
+      wait = @links.get(old_id, old_needed) else WaitLength {}
+      prove @wait_among(kept, dropped, id, needed) == wait
       prove not links.has(id, needed) or needs[..done].has(old_needed)
-      _ = links.add(id, needed, gap)
+      _ = links.add(id, needed, wait)
     }
   }
 
@@ -345,7 +349,7 @@ fn Schedule.links_among(self, kept: NamedIdMap<Text, Entry>, dropped: StageId) -
 // may be listed twice.
 fn Schedule.needs_through(self, id: StageId, dropped: StageId) -> List<StageId> {
   claim every needed: StageId {
-    result.has(needed) == (@gap_through(id, needed, dropped) is not none)
+    result.has(needed) == (@wait_through(id, needed, dropped) is not none)
   }
 
   if @links.has(id, dropped) { @needs(id) + @needs(dropped) } else { @needs(id) }
@@ -353,15 +357,15 @@ fn Schedule.needs_through(self, id: StageId, dropped: StageId) -> List<StageId> 
 
 // Replaces a stage's wait after one that it depends on. If its booking then comes too soon, that's
 // withdrawn, with all that depends on it.
-pub fn Schedule.set_gap(edit self, id: StageId, needed: StageId, gap: Gap) {
+pub fn Schedule.set_wait(edit self, id: StageId, needed: StageId, wait: WaitLength) {
   require @links.has(id, needed)
 
   claim @has_dependencies_of(old self) and @is_pulled_back(old self, cause: none)
-  claim @changes_one_gap(old self, id, needed) and @links.at(id, needed) == gap
+  claim @changes_one_wait(old self, id, needed) and @links.at(id, needed) == wait
   claim identical(@stages, old @stages) or (@is_unbooked(id) and not (old self).is_unbooked(id))
 
-  if @would_lack(id, needed, gap, @crew) { @withdraw([id]) }
-  @links.at(id, needed) = gap
+  if @would_lack(id, needed, wait, @crew) { @withdraw([id]) }
+  @links.at(id, needed) = wait
 }
 
 // Replaces the crew's calendar, and withdraws the bookings that then come too soon, with all that
@@ -387,19 +391,19 @@ fn Schedule.would_lack_any(self, id: StageId, crew: Crew) -> Bool {
   @needs(id).any(needed => @would_lack(id, needed, @links.at(id, needed), crew))
 }
 
-// Whether a stage that has had no result is booked too soon to leave this gap after another.
-fn Schedule.would_lack(self, id: StageId, needed: StageId, gap: Gap, crew: Crew) -> Bool {
+// Whether a stage that has had no result is booked too soon to leave this wait after another.
+fn Schedule.would_lack(self, id: StageId, needed: StageId, wait: WaitLength, crew: Crew) -> Bool {
   require @links.has(id, needed)
 
   claim result
     == (@stages.at(id).first_booking() is some(visit)
-      and not @stages.at(needed).leaves(gap, crew.calendar, visit.day))
+      and not @stages.at(needed).leaves(wait, crew.calendar, visit.day))
 
   entry = @stages.at(id)
   entry.status is :booked(visit)
     and not entry.has_failed()
     and @stages.at(needed).inspection_day() is some(inspected)
-    and not crew.leaves(gap, inspected, visit.day)
+    and not crew.leaves(wait, inspected, visit.day)
 }
 
 // Returns true if the stage needs a booking, and nothing holds it back from this day.
@@ -438,8 +442,8 @@ pub fn Schedule.due_from(self, id: StageId) -> Int? {
     }
 
     inspected = try @stages.at(needed).inspection_day()
-    gap = if entry.has_failed() { Gap {} } else { @links.at(id, needed) }
-    first = max(first, @crew.first_day_after(gap, inspected))
+    wait = if entry.has_failed() { WaitLength {} } else { @links.at(id, needed) }
+    first = max(first, @crew.first_day_after(wait, inspected))
   }
 
   first
@@ -666,7 +670,12 @@ pub spec fn Schedule.has_no_waits(self, id: StageId) -> Bool {
 }
 
 // Whether the crew's calendar is as it was, and so is each wait but this one.
-pub spec fn Schedule.changes_one_gap(self, before: Schedule, id: StageId, needed: StageId) -> Bool {
+pub spec fn Schedule.changes_one_wait(
+  self,
+  before: Schedule,
+  id: StageId,
+  needed: StageId,
+) -> Bool {
   identical(@crew, before.crew) and every left: StageId {
     every right: StageId {
       (left == id and right == needed) or @links.get(left, right) == before.links.get(left, right)
@@ -778,7 +787,7 @@ pub spec fn Schedule.could_book(self, id: StageId, day: Date) -> Bool {
 }
 
 // Whether the rules would let a stage be inspected on this day, but it has a later day or none.
-pub spec fn Schedule.waits_past(self, id: StageId, day: Date) -> Bool {
+pub spec fn Schedule.skips_day(self, id: StageId, day: Date) -> Bool {
   @allows(id, day) and match @stages.at(id).status {
     :unbooked => true
     :booked(visit) => day < visit.day
@@ -922,7 +931,7 @@ pub spec fn Schedule.changes_only(self, before: Schedule, id: StageId) -> Bool {
 }
 
 // Returns a stage's wait after another, or none if it doesn't depend directly on that one.
-pub spec fn Schedule.gap(self, stage: Str, needed: Str) -> Gap? {
+pub spec fn Schedule.wait_after(self, stage: Str, needed: Str) -> WaitLength? {
   @links.get(try @stages.find(stage), try @stages.find(needed))
 }
 
@@ -983,11 +992,17 @@ spec fn Schedule.hands_down_links(self, before: Schedule, dropped: Str) -> Bool 
   identical(@crew, before.crew) and every stage: Text {
     every needed: Text {
       is_gone = stage == dropped or needed == dropped
-      is_gained = before.gap(stage, needed) is none
-        and before.gap(stage, dropped) is not none
-        and before.gap(dropped, needed) is not none
-      @gap(stage, needed)
-        == if is_gone { none } else if is_gained { Gap {} } else { before.gap(stage, needed) }
+      is_gained = before.wait_after(stage, needed) is none
+        and before.wait_after(stage, dropped) is not none
+        and before.wait_after(dropped, needed) is not none
+      @wait_after(stage, needed)
+        == if is_gone {
+          none
+        } else if is_gained {
+          WaitLength {}
+        } else {
+          before.wait_after(stage, needed)
+        }
     }
   }
 }

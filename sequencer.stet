@@ -2,7 +2,7 @@
 // stages that are due.
 import time { Date }
 
-import ./calendar { Horizon, Opening, Visit }
+import ./visits { Horizon, Opening, Visit }
 import ./schedule { Schedule, StageId }
 
 part proofs/sequencer
@@ -145,7 +145,7 @@ pub spec fn wastes_no_opening(
   }
 }
 
-// Whether there was no room on any day of the horizon that this stage waits past.
+// Whether there was no room on any day of the horizon that this stage skips.
 pub spec fn had_no_room(
   schedule: Schedule,
   id: StageId,
@@ -153,7 +153,7 @@ pub spec fn had_no_room(
   horizon: Horizon,
 ) -> Bool {
   every day: Date {
-    if horizon.has(day) and schedule.waits_past(id, day) { is_full(schedule, jurisdiction, day) }
+    if horizon.has(day) and schedule.skips_day(id, day) { is_full(schedule, jurisdiction, day) }
   }
 }
 
@@ -217,7 +217,7 @@ fn by_urgency(schedule: Schedule) -> List<StageId> {
   ranked.map(((_, id)) => id)
 }
 
-// Returns, by each stage's position, the length of the longest chain that waits on it. Each link
+// Returns, by each stage's position, the length of the longest chain behind it. Each link
 // counts as 1 plus the number in its wait, of either kind.
 fn chain_lengths(schedule: Schedule) -> List<Int> {
   claim result.size == schedule.stages.by_id.size() and every length in result { length >= 0 }

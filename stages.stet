@@ -1,7 +1,7 @@
 // Checks the caller's list of stages, and adds it to a schedule.
 import time { Date }
 
-import ./crew { DayKind, Gap, WaitDays }
+import ./crew { DayKind, WaitLength, WaitDays }
 import ./order
 import ./refusal { Refusal }
 import ./schedule { Entry, Schedule, StageId }
@@ -78,9 +78,13 @@ fn waits_at(schedule: Schedule, id: StageId) -> List<Wait> {
         or any wait in waits { schedule.stages.find(wait.after) == it }
     }
 
-    gap = schedule.links.at(id, needed)
-    if gap.days > 0 {
-      waits.push(Wait { after: schedule.stages.name_of(needed), days: gap.days, kind: gap.kind })
+    length = schedule.links.at(id, needed)
+    if length.days > 0 {
+      waits.push(Wait {
+        after: schedule.stages.name_of(needed),
+        days: length.days,
+        kind: length.kind,
+      })
     }
   }
 
@@ -104,7 +108,7 @@ pub fn set_wait(edit schedule: Schedule, id: StageId, wait: Wait) fails Refusal 
   days = WaitDays.of(wait.days) else fail :wait_out_of_range(name, wait.days)
   needed = schedule.stages.find(wait.after) else fail :not_a_dependency(name, wait.after)
   if not schedule.links.has(id, needed) { fail :not_a_dependency(name, wait.after) }
-  schedule.set_gap(id, needed, Gap { days, kind: wait.kind })
+  schedule.set_wait(id, needed, WaitLength { days, kind: wait.kind })
 }
 
 // Gives a stage its list of waits.
@@ -224,9 +228,9 @@ pub spec fn waits_just(schedule: Schedule, id: StageId, waits: [Wait]) -> Bool {
 
 spec fn has_wait(schedule: Schedule, id: StageId, wait: Wait) -> Bool {
   schedule.stages.find(wait.after) is some(needed)
-    and schedule.links.get(id, needed) is some(gap)
-    and gap.days == wait.days
-    and gap.kind == wait.kind
+    and schedule.links.get(id, needed) is some(length)
+    and length.days == wait.days
+    and length.kind == wait.kind
 }
 
 spec fn has_no_other_waits(schedule: Schedule, id: StageId, waits: [Wait]) -> Bool {
@@ -248,7 +252,7 @@ pub spec fn can_wait(schedule: Schedule, id: StageId, wait: Wait) -> Bool {
 pub spec fn sets_wait(schedule: Schedule, before: Schedule, id: StageId, wait: Wait) -> Bool {
   has_wait(schedule, id, wait)
     and before.stages.find(wait.after) is some(needed)
-    and schedule.changes_one_gap(before, id, needed)
+    and schedule.changes_one_wait(before, id, needed)
 }
 
 // Whether the dependencies, the crew's calendar and every other stage's waits are as they were.

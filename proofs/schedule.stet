@@ -242,19 +242,19 @@ spec fn Schedule.origin(self, kept: NamedIdMap<Text, Entry>, id: StageId) -> Sta
 }
 
 // Returns a stage's wait after one that it depends on, directly or through just `dropped`.
-spec fn Schedule.gap_through(self, id: StageId, needed: StageId, dropped: StageId) -> Gap? {
+spec fn Schedule.wait_through(self, id: StageId, needed: StageId, dropped: StageId) -> WaitLength? {
   if @links.has(id, needed) { return @links.at(id, needed) }
-  if @links.has(id, dropped) and @links.has(dropped, needed) { Gap {} } else { none }
+  if @links.has(id, dropped) and @links.has(dropped, needed) { WaitLength {} } else { none }
 }
 
-spec fn Schedule.gap_among(
+spec fn Schedule.wait_among(
   self,
   kept: NamedIdMap<Text, Entry>,
   dropped: StageId,
   id: StageId,
   needed: StageId,
-) -> Gap? {
-  @gap_through(try @origin(kept, id), try @origin(kept, needed), dropped)
+) -> WaitLength? {
+  @wait_through(try @origin(kept, id), try @origin(kept, needed), dropped)
 }
 
 spec fn Schedule.position_without(self, position: Int, dropped: StageId) -> Int {
@@ -342,7 +342,7 @@ spec fn Schedule.has_copied_links(
 ) -> Bool {
   every id: StageId {
     every needed: StageId {
-      links.get(id, needed) == @gap_among(kept, dropped, id, needed)
+      links.get(id, needed) == @wait_among(kept, dropped, id, needed)
     }
   }
 }
@@ -392,7 +392,7 @@ proof fn copied_link_keeps_rules(
   if not links.has(id, needed) { return }
   copy_has_origin(before, kept, dropped, id)
   copy_has_origin(before, kept, dropped, needed)  // Both ends of the link are copies.
-  prove links.get(id, needed) == before.gap_among(kept, dropped, id, needed)
+  prove links.get(id, needed) == before.wait_among(kept, dropped, id, needed)
   was = before.origin(kept, id) else return
   was_needed = before.origin(kept, needed) else return
 
@@ -473,7 +473,7 @@ proof fn hold_point_is_kept(
   claim after.is_behind(stage, earlier) == before.is_behind(stage, earlier)
 
   prove every needed: Text {
-    if after.gap(stage, needed) is not none {
+    if after.wait_after(stage, needed) is not none {
       after.is_behind(needed, earlier) == before.is_behind(needed, earlier)
     }
   } by {
@@ -487,7 +487,7 @@ proof fn hold_point_is_kept(
 
 proof fn chain_starts_with_a_link(schedule: Schedule, stage: Str, earlier: Str) {
   claim schedule.is_behind(stage, earlier) == any needed: Text {
-    schedule.gap(stage, needed) is not none
+    schedule.wait_after(stage, needed) is not none
       and (needed == earlier or schedule.is_behind(needed, earlier))
   }
 
@@ -495,7 +495,7 @@ proof fn chain_starts_with_a_link(schedule: Schedule, stage: Str, earlier: Str) 
   prove every needed: StageId {
     if schedule.links.has(id, needed) {
       schedule.stages.find(schedule.stages.name_of(needed)) == needed
-        and schedule.gap(stage, schedule.stages.name_of(needed)) is not none
+        and schedule.wait_after(stage, schedule.stages.name_of(needed)) is not none
     }
   }
 }

@@ -13,7 +13,7 @@ spec fn is_done_before(
     if before.stages.get(id)?.status == :unbooked {
       (if draft.stages.get(id)?.status is some(:booked(visit)) { visit.day.day_number() < number })
         and every day: Date {
-          if horizon.has(day) and day.day_number() < number and draft.waits_past(id, day) {
+          if horizon.has(day) and day.day_number() < number and draft.skips_day(id, day) {
             is_full(draft, jurisdiction, day)
           }
         }
@@ -35,7 +35,7 @@ proof fn filling_leaves_earlier_days(
 
   claim every id: StageId {
     every earlier: Date {
-      if earlier <= day and after.waits_past(id, earlier) { before.waits_past(id, earlier) }
+      if earlier <= day and after.skips_day(id, earlier) { before.skips_day(id, earlier) }
     }
   }
 }

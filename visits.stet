@@ -11,9 +11,6 @@ pub data Visit { day: Date, inspector: Text, slot: TimeOfDay }
 // came, which is that day or a later one.
 pub data Inspection { visit: Visit, real_day: Date }
 
-// A result is final, so a real day that's later than this is taken for a typing mistake.
-pub const max_days_late = 180
-
 // The days that new bookings may fall on, including both ends. There are none if `last` is earlier.
 pub data Horizon { first: Date, last: Date }
 
