@@ -98,7 +98,7 @@ pub fn Plan.add(edit self, more: [Stage]) fails Refusal {
     every stage in more { has_stage(@schedule, stage) }
   }
 
-  claim @schedule.keeps_all_of(old @schedule) and adds_only(@schedule, old @schedule, more)
+  claim @schedule.only_adds_stages_to(old @schedule) and adds_only(@schedule, old @schedule, more)
 
   @schedule = with_stages(@schedule, more)
 }
@@ -480,11 +480,11 @@ fn Plan.rebook<E>(
   }
 
   claim if succeeds { report.is_true_of(result, @schedule) }
-  claim if succeeds and pulled.has_names_of(old @schedule) {
+  claim if succeeds and pulled.has_same_names_as(old @schedule) {
     report.lists_changes(result, old @schedule, pulled, @schedule)
   }
 
-  claim if succeeds and pulled.has_names_of(old @schedule) {
+  claim if succeeds and pulled.has_same_names_as(old @schedule) {
     @has_booked_all_it_could(horizon, result)
   }
 
@@ -496,7 +496,7 @@ fn Plan.rebook<E>(
   outcome = report.of_call(@schedule, pulled, booked, horizon)
 
   // This is about the lookup's answers, so it can't all be left to a lemma.
-  prove if pulled.has_names_of(@schedule) {
+  prove if pulled.has_same_names_as(@schedule) {
     every booking in outcome.booked { sequencer.was_offered(booking.visit, @jurisdiction, horizon) }
   } by {
     listed_bookings_are_new(@schedule, pulled, booked, outcome)

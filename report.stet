@@ -67,7 +67,7 @@ pub fn bookings_of(schedule: Schedule, ids: [StageId]) -> List<Booking> {
 // pulled back, and after the new ones were made.
 pub fn of_call(before: Schedule, pulled: Schedule, after: Schedule, horizon: Horizon) -> Report {
   claim is_true_of(result, after)
-  claim if pulled.has_names_of(before) and after.has_stages_of(pulled) {
+  claim if pulled.has_same_names_as(before) and after.only_changes_entries_of(pulled) {
     lists_changes(result, before, pulled, after)
   }
 

@@ -97,7 +97,7 @@ fn restore_histories(saved: [SavedStage], crew: Crew) -> Schedule? {
   spec fresh = schedule
   ids = schedule.ids()
   for done, id in ids {
-    invariant schedule.has_stages_of(fresh)
+    invariant schedule.only_changes_entries_of(fresh)
     invariant every at, other in ids {
       if at < done {
         schedule.stages.get(other) == by_name[fresh.stages.name_of(other)].entry()
@@ -153,13 +153,13 @@ fn replay(edit schedule: Schedule, id: StageId, saved: SavedStage) -> Bool {
 
   spec is_fresh = (old schedule).stages.get(id) == Entry { ready: saved.ready_for(0) }
 
-  claim schedule.has_stages_of(old schedule)
+  claim schedule.only_changes_entries_of(old schedule)
   claim if result and is_fresh { schedule.stages.get(id) == saved.entry() }
-  claim if result and is_fresh { schedule.changes_only(old schedule, id) }
+  claim if result and is_fresh { schedule.changes_one_entry(old schedule, id) }
 
   for attempt, failure in saved.failures {
     invariant if is_fresh {
-      schedule.changes_only(old schedule, id)
+      schedule.changes_one_entry(old schedule, id)
         and schedule.stages.get(id)
           == Entry { ready: saved.ready_for(attempt), failures: saved.entry().failures[..attempt] }
     }
@@ -235,7 +235,7 @@ spec fn lacks_waits(schedule: Schedule, saved: [SavedStage]) -> Bool {
 spec fn only_changes_waits(schedule: Schedule, before: Schedule) -> Bool {
   identical(schedule.stages, before.stages)
     and identical(schedule.crew, before.crew)
-    and schedule.has_dependencies_of(before)
+    and schedule.has_same_dependencies_as(before)
 }
 
 spec fn SavedStage.wait_list(self) -> List<Wait> { @waits else [] }

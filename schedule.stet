@@ -242,7 +242,7 @@ pub fn Schedule.add(edit self, name: Str, ready: Date, needs: [StageId]) -> Stag
     @stages.get(id) == Entry { ready } and not (old @stages).has(id)
   }
 
-  claim @keeps_all_of(old self)
+  claim @only_adds_stages_to(old self)
 
   id = try @stages.add(name, Entry { ready })
   for needed in needs { _ = @links.add(id, needed, WaitLength {}) }
@@ -360,7 +360,7 @@ fn Schedule.needs_through(self, id: StageId, dropped: StageId) -> List<StageId> 
 pub fn Schedule.set_wait(edit self, id: StageId, needed: StageId, wait: WaitLength) {
   require @links.has(id, needed)
 
-  claim @has_dependencies_of(old self) and @is_pulled_back(old self, cause: none)
+  claim @has_same_dependencies_as(old self) and @is_pulled_back(old self, cause: none)
   claim @changes_one_wait(old self, id, needed) and @links.at(id, needed) == wait
   claim identical(@stages, old @stages) or (@is_unbooked(id) and not (old self).is_unbooked(id))
 
@@ -371,7 +371,7 @@ pub fn Schedule.set_wait(edit self, id: StageId, needed: StageId, wait: WaitLeng
 // Replaces the crew's calendar, and withdraws the bookings that then come too soon, with all that
 // depends on them.
 pub fn Schedule.set_crew(edit self, crew: Crew) {
-  claim @has_dependencies_of(old self) and @is_pulled_back(old self, cause: none)
+  claim @has_same_dependencies_as(old self) and @is_pulled_back(old self, cause: none)
   claim identical(@links, old @links) and identical(@crew, crew)
 
   @withdraw(@cut_short_by(crew))
@@ -463,7 +463,7 @@ pub fn Schedule.book(edit self, id: StageId, visit: Visit) {
   require @is_due(id, visit.day) and not @is_taken(visit)
 
   claim @only_adds_bookings_to(old self) and @stages.at(id).status == :booked(visit)
-  claim @changes_only(old self, id)
+  claim @changes_one_entry(old self, id)
 
   @stages.at(id).status = :booked(visit)
 }
@@ -474,7 +474,7 @@ pub fn Schedule.pass(edit self, id: StageId, day: Date, real_day: Date) fails Re
   require @stages.has(id)
 
   claim succeeds == (old self).can_have_result(id, day, real_day)
-  claim @has_stages_of(old self)
+  claim @only_changes_entries_of(old self)
   claim if succeeds {
     was = (old @stages).at(id)
     was.status is :booked(visit)
@@ -484,7 +484,7 @@ pub fn Schedule.pass(edit self, id: StageId, day: Date, real_day: Date) fails Re
 
   claim if succeeds { @is_pulled_back(old self, id) }
   claim if fails { identical(self, old self) }
-  claim if real_day == day { @changes_only(old self, id) }
+  claim if real_day == day { @changes_one_entry(old self, id) }
 
   pass = @inspection(id, day, real_day)
   too_soon = @booked_too_soon_after(id, real_day)
@@ -517,7 +517,10 @@ pub fn Schedule.fail_on(edit self, id: StageId, day: Date, real_day: Date, ready
   require @stages.has(id)
 
   claim succeeds == (old self).can_have_result(id, day, real_day)
-  claim if succeeds { @has_stages_of(old self) and @is_pulled_back(old self, id) }
+  claim if succeeds {
+    @only_changes_entries_of(old self) and @is_pulled_back(old self, id)
+  }
+
   claim if succeeds {
     was = (old @stages).at(id)
     entry = @stages.at(id)
@@ -538,7 +541,7 @@ pub fn Schedule.fail_on(edit self, id: StageId, day: Date, real_day: Date, ready
 pub fn Schedule.pull_back(edit self, id: StageId, ready: Date) {
   require @stages.has(id) and @stages.at(id).status is not :passed(_)
 
-  claim @has_stages_of(old self)
+  claim @only_changes_entries_of(old self)
   claim @stages.at(id) == Entry { ..(old @stages).at(id), status: :unbooked, ready }
   claim @is_pulled_back(old self, id)
 
@@ -551,7 +554,7 @@ pub fn Schedule.pull_back(edit self, id: StageId, ready: Date) {
 fn Schedule.withdraw(edit self, causes: [StageId]) {
   require every id in causes { @stages.has(id) and @stages.at(id).status is not :passed(_) }
 
-  claim @has_stages_of(old self)
+  claim @only_changes_entries_of(old self)
   claim every id: StageId {
     if (old @stages).get(id) is some(was) {
       loses = was.status is :booked(_) and (causes.has(id) or is_blocked(@stages, @links, id))
@@ -632,7 +635,7 @@ spec fn is_blocked(stages: NamedIdMap<Text, Entry>, links: Links, id: StageId) -
 
 // Whether each stage that was there before is unchanged, and has the same name, links and waits,
 // and the crew's calendar is the same.
-pub spec fn Schedule.keeps_all_of(self, before: Schedule) -> Bool {
+pub spec fn Schedule.only_adds_stages_to(self, before: Schedule) -> Bool {
   identical(@crew, before.crew)
     and (every name: Text {
       if before.stages.find(name) is some(id) { @stages.find(name) == id }
@@ -647,18 +650,18 @@ pub spec fn Schedule.keeps_all_of(self, before: Schedule) -> Bool {
 
 // Whether the two have the same stages, with the same names, links and waits, and the same crew's
 // calendar.
-pub spec fn Schedule.has_stages_of(self, before: Schedule) -> Bool {
-  identical(@links, before.links) and identical(@crew, before.crew) and @has_names_of(before)
+pub spec fn Schedule.only_changes_entries_of(self, before: Schedule) -> Bool {
+  identical(@links, before.links) and identical(@crew, before.crew) and @has_same_names_as(before)
 }
 
 // The same, except that the waits and the crew's calendar may differ.
-pub spec fn Schedule.has_dependencies_of(self, before: Schedule) -> Bool {
-  @has_names_of(before) and every id: StageId {
+pub spec fn Schedule.has_same_dependencies_as(self, before: Schedule) -> Bool {
+  @has_same_names_as(before) and every id: StageId {
     every needed: StageId { @links.has(id, needed) == before.links.has(id, needed) }
   }
 }
 
-pub spec fn Schedule.has_names_of(self, before: Schedule) -> Bool {
+pub spec fn Schedule.has_same_names_as(self, before: Schedule) -> Bool {
   (every id: StageId { @stages.has(id) == before.stages.has(id) })
     and every name: Text { @stages.find(name) == before.stages.find(name) }
 }
@@ -699,7 +702,7 @@ pub spec fn Schedule.is_pulled_back(self, before: Schedule, cause: StageId?) -> 
 
 // Whether the two are the same, except that stages that had no booking may now have one.
 pub spec fn Schedule.only_adds_bookings_to(self, before: Schedule) -> Bool {
-  @has_stages_of(before) and every id: StageId {
+  @only_changes_entries_of(before) and every id: StageId {
     if before.stages.get(id) is some(was) and @stages.get(id) is some(entry) {
       entry == was
         or (was.status is :unbooked
@@ -905,7 +908,7 @@ pub spec fn Schedule.records_ready_day(self, before: Schedule, stage: Str, ready
 // Whether the two have the same stages and dependencies, and each stage but `cause` has the same
 // ready day and results.
 spec fn Schedule.only_moves_bookings(self, before: Schedule, cause: Str) -> Bool {
-  @has_stages_of(before) and every stage: Text {
+  @only_changes_entries_of(before) and every stage: Text {
     if stage != cause and before.entry(stage) is some(was) and @entry(stage) is some(entry) {
       (if was.status is :passed(_) or entry.status is :passed(_) { entry == was })
         and entry == Entry { ..was, status: entry.status }
@@ -915,7 +918,7 @@ spec fn Schedule.only_moves_bookings(self, before: Schedule, cause: Str) -> Bool
 
 // Whether the two have the same stages and dependencies, with the same ready days and results.
 pub spec fn Schedule.keeps_results_of(self, before: Schedule) -> Bool {
-  @has_dependencies_of(before) and every id: StageId {
+  @has_same_dependencies_as(before) and every id: StageId {
     if before.stages.get(id) is some(was) and @stages.get(id) is some(entry) {
       (if was.status is :passed(_) or entry.status is :passed(_) { entry == was })
         and entry == Entry { ..was, status: entry.status }
@@ -924,7 +927,7 @@ pub spec fn Schedule.keeps_results_of(self, before: Schedule) -> Bool {
 }
 
 // Whether each stage other than this one is as it was.
-pub spec fn Schedule.changes_only(self, before: Schedule, id: StageId) -> Bool {
+pub spec fn Schedule.changes_one_entry(self, before: Schedule, id: StageId) -> Bool {
   every other: StageId {
     other == id or @stages.get(other) == before.stages.get(other)
   }

@@ -27,7 +27,7 @@ pub fn with_stages(schedule: Schedule, stages: [Stage]) -> Schedule fails Refusa
   }
 
   claim if succeeds {
-    result.keeps_all_of(schedule) and adds_only(result, schedule, stages)
+    result.only_adds_stages_to(schedule) and adds_only(result, schedule, stages)
   }
 
   claim if succeeds { stages.all_distinct(stage => stage.name) }
@@ -96,7 +96,7 @@ pub fn set_wait(edit schedule: Schedule, id: StageId, wait: Wait) fails Refusal 
   require schedule.stages.has(id)
 
   claim succeeds == can_wait(old schedule, id, wait)
-  claim schedule.has_dependencies_of(old schedule)
+  claim schedule.has_same_dependencies_as(old schedule)
   claim if succeeds {
     sets_wait(schedule, old schedule, id, wait)
       and schedule.is_pulled_back(old schedule, cause: none)
@@ -145,7 +145,7 @@ pub fn add_waits(edit schedule: Schedule, id: StageId, waits: [Wait]) fails Refu
 
 fn add_stage(edit schedule: Schedule, stage: Stage) fails Refusal {
   claim if succeeds {
-    has_stage(schedule, stage) and schedule.keeps_all_of(old schedule)
+    has_stage(schedule, stage) and schedule.only_adds_stages_to(old schedule)
   }
 
   claim if succeeds { adds_only(schedule, old schedule, [stage]) }
@@ -257,7 +257,7 @@ pub spec fn sets_wait(schedule: Schedule, before: Schedule, id: StageId, wait: W
 
 // Whether the dependencies, the crew's calendar and every other stage's waits are as they were.
 spec fn changes_waits_of(schedule: Schedule, before: Schedule, id: StageId) -> Bool {
-  schedule.has_dependencies_of(before)
+  schedule.has_same_dependencies_as(before)
     and identical(schedule.crew, before.crew)
     and every other: StageId {
       every needed: StageId {

@@ -10,7 +10,7 @@ spec fn is_rebooked(before: Schedule, pulled: Schedule, after: Schedule, outcome
 
 // Whether the two have the same stages, and `pulled` has no booking that `before` lacks.
 spec fn adds_no_booking(before: Schedule, pulled: Schedule) -> Bool {
-  pulled.has_names_of(before) and every id: StageId { pulled.new_booking(before, id) is none }
+  pulled.has_same_names_as(before) and every id: StageId { pulled.new_booking(before, id) is none }
 }
 
 proof fn listed_bookings_are_new(
@@ -57,7 +57,7 @@ proof fn late_pass_is_reported(
   real_day: Date,
 ) {
   require before.stages.find(stage) == id, is_rebooked(before, pulled, after, outcome)
-  require pulled.has_stages_of(before), pulled.is_pulled_back(before, id)
+  require pulled.only_changes_entries_of(before), pulled.is_pulled_back(before, id)
   require before.stages.get(id) is some(was)
     and was.status is :booked(visit)
     and pulled.stages.get(id) == Entry { ..was, status: :passed(Inspection { visit, real_day }) }
@@ -80,7 +80,7 @@ proof fn failure_is_reported(
   ready: Date,
 ) {
   require before.stages.find(stage) == id, is_rebooked(before, pulled, after, outcome)
-  require pulled.has_stages_of(before), pulled.is_pulled_back(before, id)
+  require pulled.only_changes_entries_of(before), pulled.is_pulled_back(before, id)
   require before.stages.get(id) is some(was)
     and was.status is :booked(visit)
     and pulled.stages.get(id) is some(entry)
@@ -105,7 +105,7 @@ proof fn rescheduling_is_reported(
   ready: Date,
 ) {
   require before.stages.find(stage) == id, is_rebooked(before, pulled, after, outcome)
-  require pulled.has_stages_of(before), pulled.is_pulled_back(before, id)
+  require pulled.only_changes_entries_of(before), pulled.is_pulled_back(before, id)
   require before.stages.get(id) is some(was)
     and was.status is not :passed(_)
     and pulled.stages.get(id) == Entry { ..was, status: :unbooked, ready }
@@ -127,7 +127,7 @@ proof fn only_dependents_are_withdrawn(
   id: StageId,
 ) {
   require before.stages.find(stage) == id, is_rebooked(before, pulled, after, outcome)
-  require pulled.has_stages_of(before), pulled.is_pulled_back(before, id)
+  require pulled.only_changes_entries_of(before), pulled.is_pulled_back(before, id)
   require before.is_open(stage), pulled.is_unbooked(id)
 
   claim report.withdraws_dependents(outcome, before, stage) and after.spares_the_rest(before, id)
@@ -138,7 +138,7 @@ proof fn only_dependents_are_withdrawn(
 
 proof fn change_is_reported(before: Schedule, pulled: Schedule, after: Schedule, outcome: Report) {
   require is_rebooked(before, pulled, after, outcome)
-  require pulled.has_dependencies_of(before), pulled.is_pulled_back(before, cause: none)
+  require pulled.has_same_dependencies_as(before), pulled.is_pulled_back(before, cause: none)
 
   claim adds_no_booking(before, pulled) and after.keeps_results_of(before)
   claim report.keeps_in_step(outcome, before, after, inspected: none)

@@ -10,7 +10,7 @@ spec fn is_lost(before: Schedule, after: Schedule, id: StageId) -> Bool {
 }
 
 proof fn lost_booking_depended(before: Schedule, after: Schedule, cause: StageId, id: StageId) {
-  require after.has_stages_of(before), after.is_pulled_back(before, cause)
+  require after.only_changes_entries_of(before), after.is_pulled_back(before, cause)
   require before.stages.has(id), id != cause
   decreases before.position(id)
 
@@ -26,7 +26,7 @@ proof fn lost_booking_depended(before: Schedule, after: Schedule, cause: StageId
 }
 
 pub proof fn pulling_back_spares_the_rest(before: Schedule, after: Schedule, cause: StageId) {
-  require after.has_stages_of(before), after.is_pulled_back(before, cause)
+  require after.only_changes_entries_of(before), after.is_pulled_back(before, cause)
   require before.stages.has(cause), before.stages.at(cause).status is not :passed(_)
 
   claim after.spares_the_rest(before, cause)
@@ -39,7 +39,7 @@ pub proof fn pulling_back_spares_the_rest(before: Schedule, after: Schedule, cau
 }
 
 proof fn dependent_is_unbooked(before: Schedule, after: Schedule, cause: StageId, id: StageId) {
-  require after.has_dependencies_of(before), after.stages.get(cause)?.status == :unbooked
+  require after.has_same_dependencies_as(before), after.stages.get(cause)?.status == :unbooked
   require before.stages.has(id)
   decreases before.position(id)
 
@@ -59,7 +59,7 @@ pub proof fn pulling_back_reaches_every_dependent(
   after: Schedule,
   cause: StageId,
 ) {
-  require after.has_dependencies_of(before), after.stages.get(cause)?.status == :unbooked
+  require after.has_same_dependencies_as(before), after.stages.get(cause)?.status == :unbooked
 
   claim every id: StageId {
     if before.stages.has(id) and before.depends(id, cause) {
@@ -77,7 +77,7 @@ proof fn dependent_follows_pass(
   real_day: Date,
   id: StageId,
 ) {
-  require after.has_stages_of(before), after.passed_on(late, real_day)
+  require after.only_changes_entries_of(before), after.passed_on(late, real_day)
   require before.stages.has(id)
   decreases before.position(id)
 
@@ -103,7 +103,7 @@ proof fn lost_booking_had_to_move(
   real_day: Date,
   id: StageId,
 ) {
-  require after.has_stages_of(before),
+  require after.only_changes_entries_of(before),
     after.is_pulled_back(before, late),
     after.passed_on(late, real_day)
   require before.stages.has(id)
@@ -132,7 +132,7 @@ pub proof fn passing_withdraws_what_has_to_move(
   late: StageId,
   real_day: Date,
 ) {
-  require after.has_stages_of(before),
+  require after.only_changes_entries_of(before),
     after.is_pulled_back(before, late),
     after.passed_on(late, real_day)
   require before.stages.get(late)?.status is some(:booked(_))
@@ -177,7 +177,7 @@ spec fn Schedule.passed_on(self, id: StageId, real_day: Date) -> Bool {
 }
 
 proof fn lost_booking_was_cut_short(before: Schedule, after: Schedule, id: StageId) {
-  require after.has_dependencies_of(before), after.is_pulled_back(before, cause: none)
+  require after.has_same_dependencies_as(before), after.is_pulled_back(before, cause: none)
   require before.stages.has(id)
   decreases before.position(id)
 
@@ -201,7 +201,7 @@ proof fn lost_booking_was_cut_short(before: Schedule, after: Schedule, id: Stage
 }
 
 pub proof fn changing_withdraws_what_has_to_move(before: Schedule, after: Schedule) {
-  require after.has_dependencies_of(before), after.is_pulled_back(before, cause: none)
+  require after.has_same_dependencies_as(before), after.is_pulled_back(before, cause: none)
 
   claim every id: StageId {
     if before.stages.get(id)?.status is some(:booked(_)) {
