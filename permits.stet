@@ -10,14 +10,15 @@ must terminate
 import json { Json }
 import time { Date }
 
-import ./visits
 import ./crew { Crew }
+import ./entry { Entry }
 import ./refusal
 import ./report
 import ./saving
-import ./schedule { Entry, Schedule, StageId }
+import ./schedule { Schedule, StageId }
 import ./sequencer
 import ./stages { adds_only, describes, has_stage, stage_at, with_stages }
+import ./visits
 
 part proofs/permits
 
@@ -25,7 +26,7 @@ pub type Horizon = visits.Horizon
 pub type Opening = visits.Opening
 pub type Visit = visits.Visit
 pub type Inspection = visits.Inspection
-pub type Status = schedule.Status
+pub type Status = entry.Status
 pub type Booking = report.Booking
 pub type Obstacle = report.Obstacle
 pub type Unbooked = report.Unbooked

@@ -1,8 +1,9 @@
 // Tells the caller what a call withdrew and booked, and what it couldn't book.
 import time { Date }
 
+import ./entry { State }
+import ./schedule { Schedule, StageId }
 import ./visits { Horizon, Visit }
-import ./schedule { Schedule, StageId, State }
 
 pub data Booking { stage: Text, visit: Visit, is_reinspection: Bool = false }
 

@@ -1,13 +1,13 @@
 // Turns a schedule into plain data and back, since a project outlasts the program that plans it.
 import time { Date }
 
-import ./visits { Inspection, Visit }
 import ./crew { Crew, CrewCalendar }
+import ./entry { Entry, Status }
 import ./schedule {
-  Entry, Schedule, StageId, Status, pulling_back_reaches_every_dependent,
-  pulling_back_spares_the_rest,
+  Schedule, StageId, pulling_back_reaches_every_dependent, pulling_back_spares_the_rest,
 }
 import ./stages { Stage, Wait, add_waits, depends_on_just, stage_at, waits_just, with_stages }
+import ./visits { Inspection, Visit }
 
 pub data SavedStage {
   name: Text,

@@ -2,8 +2,8 @@
 // stages that are due.
 import time { Date }
 
-import ./visits { Horizon, Opening, Visit }
 import ./schedule { Schedule, StageId }
+import ./visits { Horizon, Opening, Visit }
 
 part proofs/sequencer
 

@@ -2,9 +2,10 @@
 import time { Date }
 
 import ./crew { DayKind, WaitLength, WaitDays }
+import ./entry { Entry }
 import ./order
 import ./refusal { Refusal }
-import ./schedule { Entry, Schedule, StageId }
+import ./schedule { Schedule, StageId }
 
 pub data Stage {
   name: Text,

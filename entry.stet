@@ -1,0 +1,86 @@
+// What a schedule knows of one stage: its ready day, its booking and its results.
+import time { Date }
+
+import ./crew { CrewCalendar, WaitLength }
+import ./visits { Inspection, Visit }
+
+pub type Status = unbooked | booked(Visit) | passed(Visit)
+
+// A Status in which a pass has its real day too.
+pub type State = unbooked | booked(Visit) | passed(Inspection)
+
+pub data Entry {
+  ready: Date,
+  // This is about the latest inspection. A reinspection takes the failed one's place here, so the
+  // links to the stage now lead to the reinspection.
+  status: State = :unbooked,
+  failures: List<Inspection> = [],
+}
+
+// Leaves out a pass's real day.
+pub fn State.as_booked(self) -> Status {
+  claim (result is :unbooked) == (self is :unbooked)
+  claim if self is :booked(visit) { result == :booked(visit) }
+  claim if self is :passed(pass) { result == :passed(pass.visit) }
+
+  match self {
+    :unbooked => :unbooked
+    :booked(visit) => :booked(visit)
+    :passed(pass) => :passed(pass.visit)
+  }
+}
+
+pub fn Entry.visit(self) -> Visit? {
+  claim if result is some(visit) {
+    @status == :booked(visit) or (@status is :passed(pass) and pass.visit == visit)
+  } else {
+    @status is :unbooked
+  }
+
+  match @status {
+    :unbooked => none
+    :booked(visit) => visit
+    :passed(pass) => pass.visit
+  }
+}
+
+// Returns the day that the stage is booked for, or really passed on.
+pub fn Entry.inspection_day(self) -> Date? {
+  match @status {
+    :unbooked => none
+    :booked(visit) => visit.day
+    :passed(pass) => pass.real_day
+  }
+}
+
+pub fn Entry.holds(self, visit: Visit) -> Bool {
+  @visit() == visit or @failures.any(failure => failure.visit == visit)
+}
+
+pub fn Entry.has_failed(self) -> Bool { not @failures.is_empty() }
+
+// Whether the stage is booked for an earlier day than this, or really passed on one.
+pub spec fn Entry.comes_before(self, day: Date) -> Bool {
+  match @status {
+    :unbooked => false
+    :booked(visit) => visit.day < day
+    :passed(pass) => pass.real_day < day
+  }
+}
+
+// Whether this wait lies between the day that the stage is booked for, or really passed on, and
+// `day`.
+pub spec fn Entry.leaves(self, wait: WaitLength, crew_calendar: CrewCalendar, day: Date) -> Bool {
+  match @status {
+    :unbooked => false
+    :booked(visit) => crew_calendar.leaves(wait, visit.day, day)
+    :passed(pass) => crew_calendar.leaves(wait, pass.real_day, day)
+  }
+}
+
+pub spec fn Entry.has_result(self) -> Bool { @status is :passed(_) or @failures.size > 0 }
+
+// The stage's booking, if it has had no result. That's the only kind that waits apply to.
+pub spec fn Entry.first_booking(self) -> Visit? {
+  if @status is :booked(visit) and @failures.size == 0 { visit } else { none }
+}
