@@ -6,42 +6,33 @@ import ./visits { Inspection, Visit }
 
 pub type Status = unbooked | booked(Visit) | passed(Visit)
 
-// A Status in which a pass has its real day too.
-pub type State = unbooked | booked(Visit) | passed(Inspection)
-
 pub data Entry {
   ready: Date,
   // This is about the latest inspection. A reinspection takes the failed one's place here, so the
   // links to the stage now lead to the reinspection.
-  status: State = :unbooked,
+  status: Status = :unbooked,
+  // The real day of the pass. Schedule claims that there's one just if the stage has passed.
+  passed_on: Date? = none,
   failures: List<Inspection> = [],
-}
-
-// Leaves out a pass's real day.
-pub fn State.as_booked(self) -> Status {
-  claim (result is :unbooked) == (self is :unbooked)
-  claim if self is :booked(visit) { result == :booked(visit) }
-  claim if self is :passed(pass) { result == :passed(pass.visit) }
-
-  match self {
-    :unbooked => :unbooked
-    :booked(visit) => :booked(visit)
-    :passed(pass) => :passed(pass.visit)
-  }
 }
 
 pub fn Entry.visit(self) -> Visit? {
   claim if result is some(visit) {
-    @status == :booked(visit) or (@status is :passed(pass) and pass.visit == visit)
+    @status == :booked(visit) or @status == :passed(visit)
   } else {
     @status is :unbooked
   }
 
   match @status {
     :unbooked => none
-    :booked(visit) => visit
-    :passed(pass) => pass.visit
+    :booked(visit) | :passed(visit) => visit
   }
+}
+
+// Returns the inspection that the stage passed, if it has.
+pub fn Entry.pass(self) -> Inspection? {
+  :passed(visit) = @status else return none
+  Inspection { visit, real_day: try @passed_on }
 }
 
 // Returns the day that the stage is booked for, or really passed on.
@@ -49,7 +40,7 @@ pub fn Entry.inspection_day(self) -> Date? {
   match @status {
     :unbooked => none
     :booked(visit) => visit.day
-    :passed(pass) => pass.real_day
+    :passed(_) => @passed_on
   }
 }
 
@@ -64,7 +55,7 @@ pub spec fn Entry.comes_before(self, day: Date) -> Bool {
   match @status {
     :unbooked => false
     :booked(visit) => visit.day < day
-    :passed(pass) => pass.real_day < day
+    :passed(_) => @passed_on is some(real_day) and real_day < day
   }
 }
 
@@ -74,7 +65,7 @@ pub spec fn Entry.leaves(self, wait: WaitLength, crew_calendar: CrewCalendar, da
   match @status {
     :unbooked => false
     :booked(visit) => crew_calendar.leaves(wait, visit.day, day)
-    :passed(pass) => crew_calendar.leaves(wait, pass.real_day, day)
+    :passed(_) => @passed_on is some(real_day) and crew_calendar.leaves(wait, real_day, day)
   }
 }
 

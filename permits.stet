@@ -124,24 +124,28 @@ pub fn Plan.crew_calendar(self) -> CrewCalendar {
 
 pub fn Plan.status(self, stage: Str) -> Status fails Refusal {
   claim if @schedule.entry(stage) is some(entry) {
-    succeeds and result == entry.status.as_booked()
+    succeeds and result == entry.status
   } else {
     fails
   }
 
-  @schedule.stages.at(@find(stage)).status.as_booked()
+  @schedule.stages.at(@find(stage)).status
 }
 
 // Returns the inspection that a stage passed, with its real day, or none if it hasn't passed.
 pub fn Plan.passed_inspection(self, stage: Str) -> Inspection? fails Refusal {
   claim if @schedule.entry(stage) is some(entry) {
-    succeeds and if entry.status is :passed(pass) { result == pass } else { result is none }
+    succeeds
+      and if entry.status is :passed(visit) {
+        result is some(pass) and pass.visit == visit and pass.real_day == entry.passed_on
+      } else {
+        result is none
+      }
   } else {
     fails
   }
 
-  :passed(pass) = @schedule.stages.at(@find(stage)).status else return none
-  pass
+  @schedule.stages.at(@find(stage)).pass()
 }
 
 // Lists the inspections that a stage has failed, as they were booked, earliest first.

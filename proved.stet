@@ -51,7 +51,7 @@ pub proof fn no_crew_is_rushed(schedule: Schedule, id: StageId, needed: StageId)
       and match earlier.status {
         :unbooked => false
         :booked(ahead) => ahead.day.day_number() <= last_day
-        :passed(pass) => pass.real_day.day_number() <= last_day
+        :passed(_) => earlier.passed_on is some(real_day) and real_day.day_number() <= last_day
       }
   }
 }

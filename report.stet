@@ -1,7 +1,7 @@
 // Tells the caller what a call withdrew and booked, and what it couldn't book.
 import time { Date }
 
-import ./entry { State }
+import ./entry { Status }
 import ./schedule { Schedule, StageId }
 import ./visits { Horizon, Visit }
 
@@ -215,7 +215,7 @@ pub spec fn has_booking(schedule: Schedule, booking: Booking) -> Bool {
     and booking.is_reinspection == (entry.failures.size > 0)
 }
 
-spec fn has_status(schedule: Schedule, name: Str, status: State) -> Bool {
+spec fn has_status(schedule: Schedule, name: Str, status: Status) -> Bool {
   any id: StageId {
     schedule.stages.get(id)?.status == status and schedule.stages.name_of(id) == name
   }

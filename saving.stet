@@ -51,13 +51,17 @@ fn save_stage(schedule: Schedule, id: StageId) -> SavedStage {
     ready: stage.ready,
     depends_on: stage.depends_on,
     failures: entry.failures.map(failure => failure.visit),
-    status: entry.status.as_booked(),
+    status: entry.status,
     failed_on: if entry.failures.any(failure => failure.is_late()) {
       entry.failures.map(failure => failure.real_day)
     } else {
       none
     },
-    passed_on: if entry.status is :passed(pass) and pass.is_late() { pass.real_day } else { none },
+    passed_on: if entry.status is :passed(visit) and entry.passed_on != visit.day {
+      entry.passed_on
+    } else {
+      none
+    },
     waits: if stage.waits.is_empty() { none } else { stage.waits },
   }
 }
@@ -243,17 +247,14 @@ spec fn SavedStage.wait_list(self) -> List<Wait> { @waits else [] }
 // Whether `entry` uses each of the saved real days, and has to fill no gap among them.
 spec fn SavedStage.has_no_stray_day(self) -> Bool {
   (if @failed_on is some(days) { days == @entry().failures.map(failure => failure.real_day) })
-    and if @passed_on is some(day) { @entry().status is :passed(pass) and pass.real_day == day }
+    and if @passed_on is some(day) { @entry().passed_on == day }
 }
 
 spec fn SavedStage.entry(self) -> Entry {
   Entry {
     ready: @ready,
-    status: match @status {
-      :unbooked => :unbooked
-      :booked(visit) => :booked(visit)
-      :passed(visit) => :passed(Inspection { visit, real_day: @passed_on else visit.day })
-    },
+    status: @status,
+    passed_on: if @status is :passed(visit) { @passed_on else visit.day } else { none },
     failures: List.filled_by(@failures.size, at => Inspection {
       visit: @failures[at],
       real_day: @failed_on?.get(at) else @failures[at].day,

@@ -95,10 +95,16 @@ pub type Schedule {
     }
   }
 
+  claim every id: StageId {
+    if @stages.get(id) is some(entry) {
+      (entry.passed_on is not none) == (entry.status is :passed(_))
+    }
+  }
+
   // No inspection took place before the day that it was booked for.
   claim every id: StageId {
     if @stages.get(id) is some(entry) {
-      (if entry.status is :passed(pass) { pass.visit.day <= pass.real_day })
+      (if entry.status is :passed(visit) and entry.passed_on is some(day) { visit.day <= day })
         and every failure in entry.failures { failure.visit.day <= failure.real_day }
     }
   }
@@ -108,7 +114,7 @@ pub type Schedule {
 spec fn holds(stages: NamedIdMap<Text, Entry>, id: StageId, visit: Visit) -> Bool {
   stages.get(id) is some(entry)
     and (entry.status == :booked(visit)
-      or (entry.status is :passed(pass) and pass.visit == visit)
+      or entry.status == :passed(visit)
       or any failure in entry.failures { failure.visit == visit })
 }
 
@@ -399,7 +405,7 @@ pub fn Schedule.pass(edit self, id: StageId, day: Date, real_day: Date) fails Re
     was = (old @stages).at(id)
     was.status is :booked(visit)
       and visit.day == day
-      and @stages.at(id) == Entry { ..was, status: :passed(Inspection { visit, real_day }) }
+      and @stages.at(id) == Entry { ..was, status: :passed(visit), passed_on: real_day }
   }
 
   claim if succeeds { @is_pulled_back(old self, id) }
@@ -412,7 +418,9 @@ pub fn Schedule.pass(edit self, id: StageId, day: Date, real_day: Date) fails Re
 
   // Most passes withdraw nothing, and needn't look at every stage.
   if not too_soon.is_empty() { @withdraw(too_soon) }
-  @stages.at(id).status = :passed(pass)
+  edit passed = @stages.at(id)
+  passed.status = :passed(pass.visit)
+  passed.passed_on = real_day
 }
 
 // Lists the stages that depend directly on this one, and would come too soon if it were inspected
@@ -778,7 +786,7 @@ pub spec fn Schedule.records_pass(self, before: Schedule, stage: Str, real_day: 
   @only_moves_bookings(before, stage)
     and before.entry(stage) is some(was)
     and was.status is :booked(visit)
-    and @entry(stage) == Entry { ..was, status: :passed(Inspection { visit, real_day }) }
+    and @entry(stage) == Entry { ..was, status: :passed(visit), passed_on: real_day }
 }
 
 // Whether the stage's booking has become its latest failure, on this real day, and it has this
@@ -812,7 +820,8 @@ pub spec fn Schedule.gains_no_result_too_late(self, before: Schedule) -> Bool {
 // Whether a stage passed or failed this inspection.
 spec fn Schedule.has_had(self, stage: Str, inspection: Inspection) -> Bool {
   @entry(stage) is some(entry)
-    and (entry.status == :passed(inspection) or entry.failures.has(inspection))
+    and ((entry.status == :passed(inspection.visit) and entry.passed_on == inspection.real_day)
+      or entry.failures.has(inspection))
 }
 
 // Whether the stage has this ready day, and the failures that it had before.

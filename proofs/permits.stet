@@ -60,7 +60,7 @@ proof fn late_pass_is_reported(
   require pulled.only_changes_entries_of(before), pulled.is_pulled_back(before, id)
   require before.stages.get(id) is some(was)
     and was.status is :booked(visit)
-    and pulled.stages.get(id) == Entry { ..was, status: :passed(Inspection { visit, real_day }) }
+    and pulled.stages.get(id) == Entry { ..was, status: :passed(visit), passed_on: real_day }
 
   claim adds_no_booking(before, pulled) and after.records_pass(before, stage, real_day)
   claim report.keeps_in_step(outcome, before, after, inspected: stage)

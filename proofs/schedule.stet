@@ -173,7 +173,7 @@ pub proof fn passing_withdraws_what_has_to_move(
 }
 
 spec fn Schedule.passed_on(self, id: StageId, real_day: Date) -> Bool {
-  @stages.get(id)?.status is some(:passed(pass)) and pass.real_day == real_day
+  @stages.get(id)?.passed_on == real_day
 }
 
 proof fn lost_booking_was_cut_short(before: Schedule, after: Schedule, id: StageId) {
