@@ -20,7 +20,7 @@ import ./sequencer
 import ./stages { adds_only, describes, has_stage, stage_at, with_stages }
 import ./visits
 
-part proofs/permits
+part promises, proofs/hold_points, proofs/permits
 
 pub type Horizon = visits.Horizon
 pub type Opening = visits.Opening
@@ -45,7 +45,7 @@ pub type Plan { pub readonly jurisdiction: Text, schedule: Schedule }
   claim every pub method { @jurisdiction == old @jurisdiction }
 
   // This is about calls, since a plan that was saved before there was a limit may break it.
-  claim every pub method { @schedule.gains_no_result_too_late(old @schedule) }
+  claim every pub method { gains_no_result_too_late(old @schedule, @schedule) }
 
 // A plan can be saved with `json.encode`, and loaded with `json.decode_strict<Plan>`. Plain
 // `json.decode` would skip a misspelled field, and so could lose a wait.
@@ -212,8 +212,8 @@ pub fn Plan.propose<E>(
 // have passed.
 pub fn Plan.record_pass(edit self, stage: Str, day: Date) fails Refusal {
   claim if fails { identical(self, old self) }
-  claim succeeds == (old @schedule).awaits_result(stage, day, day)
-  claim if succeeds { @schedule.records_pass(old @schedule, stage, day) }
+  claim succeeds == awaits_result(old @schedule, stage, day, day)
+  claim if succeeds { records_pass(old @schedule, @schedule, stage, day) }
   claim every other: Text {
     other == stage or @schedule.entry(other) == (old @schedule).entry(other)
   }
@@ -237,8 +237,8 @@ pub fn Plan.record_late_pass<E>(
 ) -> Report fails Refusal | E {
   claim if fails { identical(self, old self) }
   claim succeeds
-    == ((old @schedule).awaits_result(stage, day, real_day) and sequencer.lookup_never_failed())
-  claim if succeeds { @schedule.records_pass(old @schedule, stage, real_day) }
+    == (awaits_result(old @schedule, stage, day, real_day) and sequencer.lookup_never_failed())
+  claim if succeeds { records_pass(old @schedule, @schedule, stage, real_day) }
   claim if succeeds { @has_booked(old self, horizon, result) }
   claim if succeeds { @has_booked_all_it_could(horizon, result) }
   claim if succeeds {
@@ -279,9 +279,9 @@ pub fn Plan.record_failure<E>(
 
   claim if fails { identical(self, old self) }
   claim succeeds
-    == ((old @schedule).awaits_result(stage, day, came_on) and sequencer.lookup_never_failed())
+    == (awaits_result(old @schedule, stage, day, came_on) and sequencer.lookup_never_failed())
   claim if succeeds {
-    @schedule.records_failure(old @schedule, stage, came_on, ready_again)
+    records_failure(old @schedule, @schedule, stage, came_on, ready_again)
   }
 
   claim if succeeds { @has_booked(old self, horizon, result) }
@@ -325,8 +325,8 @@ pub fn Plan.reschedule<E>(
   lookup: readonly fn(Str, Date) -> List<Opening> fails E,
 ) -> Report fails Refusal | E {
   claim if fails { identical(self, old self) }
-  claim succeeds == ((old @schedule).is_open(stage) and sequencer.lookup_never_failed())
-  claim if succeeds { @schedule.records_ready_day(old @schedule, stage, ready) }
+  claim succeeds == (is_open(old @schedule, stage) and sequencer.lookup_never_failed())
+  claim if succeeds { records_ready_day(old @schedule, @schedule, stage, ready) }
   claim if succeeds { @has_booked(old self, horizon, result) }
   claim if succeeds { @has_booked_all_it_could(horizon, result) }
   claim if succeeds {
@@ -363,7 +363,7 @@ pub fn Plan.set_wait<E>(
 
   claim if fails { identical(self, old self) }
   claim succeeds
-    == ((old @schedule).is_open(stage)
+    == (is_open(old @schedule, stage)
       and found is some(id)
       and stages.can_wait(old @schedule, id, wait)
       and sequencer.lookup_never_failed())
@@ -371,7 +371,7 @@ pub fn Plan.set_wait<E>(
     found is some(id) and stages.sets_wait(@schedule, old @schedule, id, wait)
   }
 
-  claim if succeeds { @schedule.keeps_results_of(old @schedule) }
+  claim if succeeds { keeps_results(old @schedule, @schedule, cause: none) }
   claim if succeeds { @has_booked(old self, horizon, result) }
   claim if succeeds { @has_booked_all_it_could(horizon, result) }
   claim if succeeds {
@@ -407,7 +407,7 @@ pub fn Plan.set_crew_calendar<E>(
     @schedule.crew.calendar == crew_calendar and identical(@schedule.links, old @schedule.links)
   }
 
-  claim if succeeds { @schedule.keeps_results_of(old @schedule) }
+  claim if succeeds { keeps_results(old @schedule, @schedule, cause: none) }
   claim if succeeds { @has_booked(old self, horizon, result) }
   claim if succeeds { @has_booked_all_it_could(horizon, result) }
   claim if succeeds {
@@ -441,9 +441,9 @@ pub fn Plan.drop<E>(
     == ((old @schedule).entry(stage) is some(was)
       and not was.has_result()
       and sequencer.lookup_never_failed())
-  claim if succeeds { @schedule.records_drop(old @schedule, stage) }
-  claim if succeeds { @schedule.loses_only_booking_of(old @schedule, stage) }
-  claim if succeeds { @schedule.keeps_hold_points(old @schedule, stage) }
+  claim if succeeds { records_drop(old @schedule, @schedule, stage) }
+  claim if succeeds { loses_only_booking_of(old @schedule, @schedule, stage) }
+  claim if succeeds { keeps_hold_points(old @schedule, @schedule, stage) }
   claim if succeeds { @has_listed_openings(@jurisdiction, horizon, result) }
   claim if succeeds { @has_booked_all_it_could(horizon, result) }
   claim if succeeds {

@@ -765,95 +765,8 @@ pub spec fn Schedule.can_have_result(self, id: StageId, day: Date, real_day: Dat
     }
 }
 
-// What a new result needs: all of that, and a real day that's at most 180 days late.
-pub spec fn Schedule.awaits_result(self, stage: Str, day: Date, real_day: Date) -> Bool {
-  @stages.find(stage) is some(id)
-    and @can_have_result(id, day, real_day)
-    and real_day.day_number() <= day.day_number() + 180
-}
-
 // Returns what's known of the stage that has this name.
 pub spec fn Schedule.entry(self, stage: Str) -> Entry? { @stages.get(try @stages.find(stage)) }
-
-// Whether there's such a stage, and it hasn't passed.
-pub spec fn Schedule.is_open(self, stage: Str) -> Bool {
-  @entry(stage) is some(entry) and entry.status is not :passed(_)
-}
-
-// Whether the stage's booking has become a pass on this day, and only bookings have changed
-// besides.
-pub spec fn Schedule.records_pass(self, before: Schedule, stage: Str, real_day: Date) -> Bool {
-  @only_moves_bookings(before, stage)
-    and before.entry(stage) is some(was)
-    and was.status is :booked(visit)
-    and @entry(stage) == Entry { ..was, status: :passed(visit), passed_on: real_day }
-}
-
-// Whether the stage's booking has become its latest failure, on this real day, and it has this
-// ready day.
-pub spec fn Schedule.records_failure(
-  self,
-  before: Schedule,
-  stage: Str,
-  real_day: Date,
-  ready: Date,
-) -> Bool {
-  @only_moves_bookings(before, stage)
-    and before.entry(stage) is some(was)
-    and was.status is :booked(visit)
-    and @entry(stage) is some(entry)
-    and entry.status is not :passed(_)
-    and entry.failures == was.failures + [Inspection { visit, real_day }]
-    and entry.ready == ready
-}
-
-// Whether each result whose real day is more than 180 days after its booked day was there before.
-pub spec fn Schedule.gains_no_result_too_late(self, before: Schedule) -> Bool {
-  every stage: Text {
-    every inspection: Inspection {
-      days_late = inspection.real_day.day_number() - inspection.visit.day.day_number()
-      if days_late > 180 and @has_had(stage, inspection) { before.has_had(stage, inspection) }
-    }
-  }
-}
-
-// Whether a stage passed or failed this inspection.
-spec fn Schedule.has_had(self, stage: Str, inspection: Inspection) -> Bool {
-  @entry(stage) is some(entry)
-    and ((entry.status == :passed(inspection.visit) and entry.passed_on == inspection.real_day)
-      or entry.failures.has(inspection))
-}
-
-// Whether the stage has this ready day, and the failures that it had before.
-pub spec fn Schedule.records_ready_day(self, before: Schedule, stage: Str, ready: Date) -> Bool {
-  @only_moves_bookings(before, stage)
-    and before.entry(stage) is some(was)
-    and @entry(stage) is some(entry)
-    and entry.status is not :passed(_)
-    and entry.failures == was.failures
-    and entry.ready == ready
-}
-
-// Whether the two have the same stages and dependencies, and each stage but `cause` has the same
-// ready day and results.
-spec fn Schedule.only_moves_bookings(self, before: Schedule, cause: Str) -> Bool {
-  @only_changes_entries_of(before) and every stage: Text {
-    if stage != cause and before.entry(stage) is some(was) and @entry(stage) is some(entry) {
-      (if was.status is :passed(_) or entry.status is :passed(_) { entry == was })
-        and entry == Entry { ..was, status: entry.status }
-    }
-  }
-}
-
-// Whether the two have the same stages and dependencies, with the same ready days and results.
-pub spec fn Schedule.keeps_results_of(self, before: Schedule) -> Bool {
-  @has_same_dependencies_as(before) and every id: StageId {
-    if before.stages.get(id) is some(was) and @stages.get(id) is some(entry) {
-      (if was.status is :passed(_) or entry.status is :passed(_) { entry == was })
-        and entry == Entry { ..was, status: entry.status }
-    }
-  }
-}
 
 // Whether each stage other than this one is as it was.
 pub spec fn Schedule.changes_one_entry(self, before: Schedule, id: StageId) -> Bool {
@@ -867,60 +780,18 @@ pub spec fn Schedule.wait_after(self, stage: Str, needed: Str) -> WaitLength? {
   @links.get(try @stages.find(stage), try @stages.find(needed))
 }
 
-// Whether this stage is gone, its dependencies are handed down, and all else is as it was. This and
-// the next go by names, since a drop changes the ids.
+// Whether this stage is gone, its dependencies are handed down, and all else is as it was. It goes
+// by names, since a drop changes the ids.
 pub spec fn Schedule.is_without(self, before: Schedule, dropped: Str) -> Bool {
   @hands_down_links(before, dropped) and every stage: Text {
     @entry(stage) == if stage == dropped { none } else { before.entry(stage) }
   }
 }
 
-// The same, except that stages that had no booking may now have one.
-pub spec fn Schedule.records_drop(self, before: Schedule, dropped: Str) -> Bool {
-  @hands_down_links(before, dropped) and every stage: Text {
-    if stage != dropped and before.entry(stage) is some(was) {
-      @entry(stage) is some(entry)
-        and (entry == was or (was.status is :unbooked and entry.status is :booked(_)))
-        and entry == Entry { ..was, status: entry.status }
-    } else {
-      @stages.find(stage) is none
-    }
-  }
-}
-
-// Whether every result is still on the record, this stage's too, and every booking but this
-// stage's.
-pub spec fn Schedule.loses_only_booking_of(self, before: Schedule, dropped: Str) -> Bool {
-  every stage: Text {
-    if before.entry(stage) is some(was) {
-      has_to_stay = was.status is :passed(_) or (was.status is :booked(_) and stage != dropped)
-      (if has_to_stay { @entry(stage)?.status == was.status })
-        and if was.failures.size > 0 { @entry(stage)?.failures == was.failures }
-    }
-  }
-}
-
-// Whether each of the other stages depends on just those that it did, apart from this one, however
-// long the chain between them.
-pub spec fn Schedule.keeps_hold_points(self, before: Schedule, dropped: Str) -> Bool {
-  every stage: Text {
-    every earlier: Text {
-      if stage != dropped and earlier != dropped {
-        @is_behind(stage, earlier) == before.is_behind(stage, earlier)
-      }
-    }
-  }
-}
-
-// This is `depends`, by names.
-spec fn Schedule.is_behind(self, stage: Str, earlier: Str) -> Bool {
-  @stages.find(stage) is some(id) and @stages.find(earlier) is some(on) and @depends(id, on)
-}
-
 // Whether nothing is linked with this stage, and each stage that depended on it directly has gained
 // those of its dependencies that it lacked, with no waits. The other dependencies and waits and the
 // crew's calendar are as they were.
-spec fn Schedule.hands_down_links(self, before: Schedule, dropped: Str) -> Bool {
+pub spec fn Schedule.hands_down_links(self, before: Schedule, dropped: Str) -> Bool {
   identical(@crew, before.crew) and every stage: Text {
     every needed: Text {
       is_gone = stage == dropped or needed == dropped

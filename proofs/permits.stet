@@ -62,7 +62,7 @@ proof fn late_pass_is_reported(
     and was.status is :booked(visit)
     and pulled.stages.get(id) == Entry { ..was, status: :passed(visit), passed_on: real_day }
 
-  claim adds_no_booking(before, pulled) and after.records_pass(before, stage, real_day)
+  claim adds_no_booking(before, pulled) and records_pass(before, after, stage, real_day)
   claim report.keeps_in_step(outcome, before, after, inspected: stage)
   claim report.withdraws_what_has_to_move(outcome, before, stage, real_day) by {
     schedule.passing_withdraws_what_has_to_move(before, pulled, id, real_day)
@@ -88,7 +88,7 @@ proof fn failure_is_reported(
     and entry.status is :unbooked
     and entry.ready == ready
 
-  claim adds_no_booking(before, pulled) and after.records_failure(before, stage, real_day, ready)
+  claim adds_no_booking(before, pulled) and records_failure(before, after, stage, real_day, ready)
   claim report.keeps_in_step(outcome, before, after, inspected: stage)
   claim report.withdraws_dependents(outcome, before, stage) and after.spares_the_rest(before, id)
 
@@ -110,7 +110,7 @@ proof fn rescheduling_is_reported(
     and was.status is not :passed(_)
     and pulled.stages.get(id) == Entry { ..was, status: :unbooked, ready }
 
-  claim adds_no_booking(before, pulled) and after.records_ready_day(before, stage, ready)
+  claim adds_no_booking(before, pulled) and records_ready_day(before, after, stage, ready)
   claim report.keeps_in_step(outcome, before, after, inspected: none)
   claim report.withdraws_dependents(outcome, before, stage) and after.spares_the_rest(before, id)
   claim report.withdraws_stage(outcome, before, stage)
@@ -128,7 +128,7 @@ proof fn only_dependents_are_withdrawn(
 ) {
   require before.stages.find(stage) == id, is_rebooked(before, pulled, after, outcome)
   require pulled.only_changes_entries_of(before), pulled.is_pulled_back(before, id)
-  require before.is_open(stage), pulled.is_unbooked(id)
+  require is_open(before, stage), pulled.is_unbooked(id)
 
   claim report.withdraws_dependents(outcome, before, stage) and after.spares_the_rest(before, id)
 
@@ -140,7 +140,7 @@ proof fn change_is_reported(before: Schedule, pulled: Schedule, after: Schedule,
   require is_rebooked(before, pulled, after, outcome)
   require pulled.has_same_dependencies_as(before), pulled.is_pulled_back(before, cause: none)
 
-  claim adds_no_booking(before, pulled) and after.keeps_results_of(before)
+  claim adds_no_booking(before, pulled) and keeps_results(before, after, cause: none)
   claim report.keeps_in_step(outcome, before, after, inspected: none)
   claim report.withdraws_what_is_cut_short(outcome, before, after) by {
     schedule.changing_withdraws_what_has_to_move(before, pulled)
@@ -162,9 +162,9 @@ proof fn drop_is_reported(
   require outcome.booked == proposal.booked, report.withdraws_only(outcome, before, stage)
   require outcome.withdrawn.all_distinct(booking => booking.stage)
 
-  claim after.records_drop(before, stage) and after.loses_only_booking_of(before, stage)
-  claim after.keeps_hold_points(before, stage) by {
-    schedule.dropping_keeps_hold_points(before, after, stage)
+  claim records_drop(before, after, stage) and loses_only_booking_of(before, after, stage)
+  claim keeps_hold_points(before, after, stage) by {
+    dropping_keeps_hold_points(before, after, stage)
   }
 
   claim report.keeps_in_step(outcome, before, after, inspected: none)

@@ -459,59 +459,3 @@ proof fn copy_is_without(before: Schedule, after: Schedule, dropped: StageId) {
     }
   }
 }
-
-proof fn hold_point_is_kept(
-  before: Schedule,
-  after: Schedule,
-  dropped: Str,
-  stage: Str,
-  earlier: Str,
-) {
-  require after.records_drop(before, dropped), stage != dropped, earlier != dropped
-  decreases if before.stages.find(stage) is some(id) { before.position(id) } else { 0 }
-
-  claim after.is_behind(stage, earlier) == before.is_behind(stage, earlier)
-
-  prove every needed: Text {
-    if after.wait_after(stage, needed) is not none {
-      after.is_behind(needed, earlier) == before.is_behind(needed, earlier)
-    }
-  } by {
-    hold_point_is_kept(before, after, dropped, needed, earlier)
-  }
-
-  chain_starts_with_a_link(after, stage, earlier)
-  chain_starts_with_a_link(before, stage, earlier)
-  chain_starts_with_a_link(before, dropped, earlier)
-}
-
-proof fn chain_starts_with_a_link(schedule: Schedule, stage: Str, earlier: Str) {
-  claim schedule.is_behind(stage, earlier) == any needed: Text {
-    schedule.wait_after(stage, needed) is not none
-      and (needed == earlier or schedule.is_behind(needed, earlier))
-  }
-
-  id = schedule.stages.find(stage) else return
-  prove every needed: StageId {
-    if schedule.links.has(id, needed) {
-      schedule.stages.find(schedule.stages.name_of(needed)) == needed
-        and schedule.wait_after(stage, schedule.stages.name_of(needed)) is not none
-    }
-  }
-}
-
-pub proof fn dropping_keeps_hold_points(before: Schedule, after: Schedule, dropped: Str) {
-  require after.records_drop(before, dropped)
-
-  claim after.keeps_hold_points(before, dropped)
-
-  prove every stage: Text {
-    every earlier: Text {
-      if stage != dropped and earlier != dropped {
-        after.is_behind(stage, earlier) == before.is_behind(stage, earlier)
-      }
-    }
-  } by {
-    hold_point_is_kept(before, after, dropped, stage, earlier)
-  }
-}
