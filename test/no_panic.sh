@@ -6,7 +6,7 @@ set -eu
 
 # The program below makes only two calls, and this rules out the known cause for the rest.
 # slow/install.sh tries them all.
-if grep -n '^ *proved require' ./*.stet proofs/*.stet; then
+if grep -n '^ *proved require' ./*.stet schedule/*.stet proofs/*.stet; then
   echo "a user's \`must not panic\` can't rely on a \`proved require\`, so write a plain one"
   exit 1
 fi

@@ -9,7 +9,7 @@ trap 'rm -rf "$work"' EXIT
 # what's checked or proved of a user's program. slow/install.sh does the real install.
 quick_install() {
   mkdir -p "$work/package/proofs"
-  cp "$package"/*.stet "$work/package"
+  cp -R "$package"/*.stet "$package/schedule" "$work/package"
   cp "$package"/proofs/*.stet "$work/package/proofs"
   grep -v '^must ' "$package/permits.stet" > "$work/package/permits.stet"
   stet new "$work/project" "$@" > /dev/null
