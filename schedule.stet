@@ -8,7 +8,7 @@ import ./entry { Entry }
 import ./refusal { Refusal }
 import ./visits { Inspection, Visit }
 
-part schedule/dropping
+part schedule/dropping, schedule/pulling_back, schedule/results
 part proofs/dropping, proofs/pulling_back
 
 pub type StageId = Id<Entry>
@@ -176,57 +176,6 @@ pub fn Schedule.add(edit self, name: Str, ready: Date, needs: [StageId]) -> Stag
   id
 }
 
-// Replaces a stage's wait after one that it depends on. If its booking then comes too soon, that's
-// withdrawn, with all that depends on it.
-pub fn Schedule.set_wait(edit self, id: StageId, needed: StageId, wait: WaitLength) {
-  require @links.has(id, needed)
-
-  claim @has_same_dependencies_as(old self) and @is_pulled_back(old self, cause: none)
-  claim @changes_one_wait(old self, id, needed) and @links.at(id, needed) == wait
-  claim identical(@stages, old @stages) or (@is_unbooked(id) and not (old self).is_unbooked(id))
-
-  if @would_lack(id, needed, wait, @crew) { @withdraw([id]) }
-  @links.at(id, needed) = wait
-}
-
-// Replaces the crew's calendar, and withdraws the bookings that then come too soon, with all that
-// depends on them.
-pub fn Schedule.set_crew(edit self, crew: Crew) {
-  claim @has_same_dependencies_as(old self) and @is_pulled_back(old self, cause: none)
-  claim identical(@links, old @links) and identical(@crew, crew)
-
-  @withdraw(@cut_short_by(crew))
-  @crew = crew
-}
-
-// Lists the stages whose bookings would lack part of a wait, with this crew.
-fn Schedule.cut_short_by(self, crew: Crew) -> List<StageId> {
-  claim every id: StageId { result.has(id) == @is_cut_short(id, @links, crew.calendar) }
-
-  @ids().filter(id => @would_lack_any(id, crew))
-}
-
-fn Schedule.would_lack_any(self, id: StageId, crew: Crew) -> Bool {
-  claim result == @is_cut_short(id, @links, crew.calendar)
-
-  @needs(id).any(needed => @would_lack(id, needed, @links.at(id, needed), crew))
-}
-
-// Whether a stage that has had no result is booked too soon to leave this wait after another.
-fn Schedule.would_lack(self, id: StageId, needed: StageId, wait: WaitLength, crew: Crew) -> Bool {
-  require @links.has(id, needed)
-
-  claim result
-    == (@stages.at(id).first_booking() is some(visit)
-      and not @stages.at(needed).leaves(wait, crew.calendar, visit.day))
-
-  entry = @stages.at(id)
-  entry.status is :booked(visit)
-    and not entry.has_failed()
-    and @stages.at(needed).inspection_day() is some(inspected)
-    and not crew.leaves(wait, inspected, visit.day)
-}
-
 // Returns true if the stage needs a booking, and nothing holds it back from this day.
 pub fn Schedule.is_due(self, id: StageId, day: Date) -> Bool {
   claim result == @could_book(id, day)
@@ -289,173 +238,6 @@ pub fn Schedule.book(edit self, id: StageId, visit: Visit) {
   @stages.at(id).status = :booked(visit)
 }
 
-// Records a pass, and withdraws the bookings that come too soon after its real day, with all that
-// depends on them.
-pub fn Schedule.pass(edit self, id: StageId, day: Date, real_day: Date) fails Refusal {
-  require @stages.has(id)
-
-  claim succeeds == (old self).can_have_result(id, day, real_day)
-  claim @only_changes_entries_of(old self)
-  claim if succeeds {
-    was = (old @stages).at(id)
-    was.status is :booked(visit)
-      and visit.day == day
-      and @stages.at(id) == Entry { ..was, status: :passed(visit), passed_on: real_day }
-  }
-
-  claim if succeeds { @is_pulled_back(old self, id) }
-  claim if fails { identical(self, old self) }
-  claim if real_day == day { @changes_one_entry(old self, id) }
-
-  pass = @inspection(id, day, real_day)
-  too_soon = @booked_too_soon_after(id, real_day)
-  prove if too_soon.size > 0 { too_soon.has(too_soon[0]) and day < real_day }
-
-  // Most passes withdraw nothing, and needn't look at every stage.
-  if not too_soon.is_empty() { @withdraw(too_soon) }
-  edit passed = @stages.at(id)
-  passed.status = :passed(pass.visit)
-  passed.passed_on = real_day
-}
-
-// Lists the stages that depend directly on this one, and would come too soon if it were inspected
-// on this day.
-fn Schedule.booked_too_soon_after(self, id: StageId, day: Date) -> List<StageId> {
-  claim every next: StageId {
-    result.has(next)
-      == (@links.has(next, id)
-        and @stages.at(next).status is :booked(visit)
-        and not @crew.calendar.leaves(@links.at(next, id), day, visit.day))
-  }
-
-  @links.lefts_of(id).filter(next => {
-    @stages.at(next).status is :booked(visit)
-      and not @crew.leaves(@links.at(next, id), day, visit.day)
-  })
-}
-
-// Records a failure, which leaves the stage and all that depends on it unbooked.
-pub fn Schedule.fail_on(edit self, id: StageId, day: Date, real_day: Date, ready_again: Date)
-    fails Refusal {
-  require @stages.has(id)
-
-  claim succeeds == (old self).can_have_result(id, day, real_day)
-  claim if succeeds {
-    @only_changes_entries_of(old self) and @is_pulled_back(old self, id)
-  }
-
-  claim if succeeds {
-    was = (old @stages).at(id)
-    entry = @stages.at(id)
-    was.status is :booked(visit)
-      and visit.day == day
-      and entry.failures == was.failures + [Inspection { visit, real_day }]
-      and entry.status is :unbooked
-      and entry.ready == ready_again
-  }
-
-  failure = @inspection(id, day, real_day)
-  @pull_back(id, ready_again)
-  @stages.at(id).failures.push(failure)
-}
-
-// Withdraws the bookings of a stage and of all that depends on it, and sets when the stage is
-// ready.
-pub fn Schedule.pull_back(edit self, id: StageId, ready: Date) {
-  require @stages.has(id) and @stages.at(id).status is not :passed(_)
-
-  claim @only_changes_entries_of(old self)
-  claim @stages.at(id) == Entry { ..(old @stages).at(id), status: :unbooked, ready }
-  claim @is_pulled_back(old self, id)
-
-  @withdraw([id])
-  @stages.at(id).ready = ready
-}
-
-// Withdraws the bookings of these stages, and of all that depends on them.
-// allow(slow-guard): it goes through the causes anyway
-fn Schedule.withdraw(edit self, causes: [StageId]) {
-  require every id in causes { @stages.has(id) and @stages.at(id).status is not :passed(_) }
-
-  claim @only_changes_entries_of(old self)
-  claim every id: StageId {
-    if (old @stages).get(id) is some(was) {
-      loses = was.status is :booked(_) and (causes.has(id) or is_blocked(@stages, @links, id))
-      @stages.get(id) == if loses { Entry { ..was, status: :unbooked } } else { was }
-    }
-  }
-
-  for done, id in causes {
-    invariant every other: StageId {
-      if @stages.has(other) {
-        was = (old @stages).at(other)
-        @stages.at(other)
-          == if causes[..done].has(other) { Entry { ..was, status: :unbooked } } else { was }
-      }
-    }
-
-    @stages.at(id).status = :unbooked
-  }
-
-  // One pass is enough, since a stage is stored after all that it depends on.
-  for position in 0..@stages.by_id.size() {
-    invariant every other: StageId {
-      if @stages.has(other) {
-        was = (old @stages).at(other)
-        loses = causes.has(other)
-          or (@stages.by_id.position_of(other) < position and is_blocked(@stages, @links, other))
-        @stages.at(other) == if loses { Entry { ..was, status: :unbooked } } else { was }
-      }
-    }
-
-    invariant every other: StageId {
-      if @stages.has(other) and (old @stages).at(other).status is :passed(_) {
-        @stages.at(other) == (old @stages).at(other)
-      }
-    }
-
-    stage = @stages.by_id.id_at(position)
-    if @links.rights_of(stage).any(needed => @stages.at(needed).status is :unbooked) {
-      @stages.at(stage).status = :unbooked
-    }
-  }
-}
-
-// Returns the inspection that a result is for, or says why the stage can't have a result for these
-// days.
-fn Schedule.inspection(self, id: StageId, day: Date, real_day: Date) -> Inspection fails Refusal {
-  require @stages.has(id)
-
-  claim succeeds == @can_have_result(id, day, real_day)
-  claim if succeeds {
-    @stages.at(id).status == :booked(result.visit) and result.real_day == real_day
-  }
-
-  name = @stages.name_of(id)
-  visit = match @stages.at(id).status {
-    :unbooked => fail :not_booked(name)
-    :passed(_) => fail :already_passed(name)
-    :booked(booked) => booked
-  }
-
-  // Otherwise a result that's sent twice could be taken for the reinspection's.
-  if visit.day != day { fail :wrong_day(name, visit.day) }
-
-  for needed in @needs(id) {
-    if @stages.at(needed).status is not :passed(_) { fail :on_hold(name, @stages.name_of(needed)) }
-  }
-
-  if real_day < day { fail :before_booked_day(name, day) }
-  Inspection { visit, real_day }
-}
-
-// Whether a stage depends on one that has no booking.
-spec fn is_blocked(stages: NamedIdMap<Text, Entry>, links: Links, id: StageId) -> Bool {
-  any needed: StageId {
-    links.has(id, needed) and stages.get(needed) is some(entry) and entry.status is :unbooked
-  }
-}
-
 // Whether each stage that was there before is unchanged, and has the same name, links and waits,
 // and the crew's calendar is the same.
 pub spec fn Schedule.only_adds_stages_to(self, before: Schedule) -> Bool {
@@ -509,20 +291,6 @@ pub spec fn Schedule.changes_one_wait(
   }
 }
 
-// Whether the stages other than `cause` are as they were, except that a booking is gone if it
-// depends on a stage that no longer comes long enough before it.
-pub spec fn Schedule.is_pulled_back(self, before: Schedule, cause: StageId?) -> Bool {
-  every id: StageId {
-    if before.stages.get(id) is some(was) and id != cause {
-      loses = was.status is :booked(visit) and any needed: StageId {
-        @links.has(id, needed) and not @clears(id, needed, visit.day)
-      }
-
-      @stages.get(id) == if loses { Entry { ..was, status: :unbooked } } else { was }
-    }
-  }
-}
-
 // Whether the two are the same, except that stages that had no booking may now have one.
 pub spec fn Schedule.only_adds_bookings_to(self, before: Schedule) -> Bool {
   @only_changes_entries_of(before) and every id: StageId {
@@ -547,63 +315,6 @@ pub spec fn Schedule.depends(self, id: StageId, on: StageId) -> Bool {
 
   any needed: StageId {
     @links.has(id, needed) and (needed == on or @depends(needed, on))
-  }
-}
-
-// Whether a stage depends on `late`, and is booked on or before the day that it was really
-// inspected, or with less than its wait after that day.
-pub spec fn Schedule.comes_too_soon(self, id: StageId, late: StageId, real_day: Date) -> Bool {
-  @depends(id, late)
-    and @stages.get(id)?.status is some(:booked(visit))
-    and (visit.day <= real_day
-      or (@links.has(id, late)
-        and not @crew.calendar.leaves(@links.at(id, late), real_day, visit.day)))
-}
-
-// Whether a stage comes too soon after `late`, or depends on one that does.
-pub spec fn Schedule.has_to_move(self, id: StageId, late: StageId, real_day: Date) -> Bool {
-  any soon: StageId {
-    @comes_too_soon(soon, late, real_day) and (id == soon or @depends(id, soon))
-  }
-}
-
-// Whether a stage that has had no result is booked with less than one of its waits, going by these
-// links and this calendar.
-spec fn Schedule.is_cut_short(
-  self,
-  id: StageId,
-  links: Links,
-  crew_calendar: CrewCalendar,
-) -> Bool {
-  @stages.get(id) is some(entry) and entry.first_booking() is some(visit) and any needed: StageId {
-    links.has(id, needed)
-      and @stages.get(needed) is some(earlier)
-      and not earlier.leaves(links.at(id, needed), crew_calendar, visit.day)
-  }
-}
-
-// Whether a stage is cut short, or depends on one that is.
-pub spec fn Schedule.has_to_move_for(
-  self,
-  id: StageId,
-  links: Links,
-  crew_calendar: CrewCalendar,
-) -> Bool {
-  any soon: StageId {
-    @is_cut_short(soon, links, crew_calendar) and (id == soon or @depends(id, soon))
-  }
-}
-
-// Whether each booking and pass is as it was, apart from the bookings of `cause` and its
-// dependents.
-pub spec fn Schedule.spares_the_rest(self, before: Schedule, cause: StageId) -> Bool {
-  every id: StageId {
-    if before.stages.get(id) is some(was) {
-      is_affected = id == cause or before.depends(id, cause)
-      if was.status is :passed(_) or (was.status is :booked(_) and not is_affected) {
-        @stages.get(id) == was
-      }
-    }
   }
 }
 
@@ -647,17 +358,6 @@ spec fn Schedule.clears(self, id: StageId, needed: StageId, day: Date) -> Bool {
 
 spec fn Schedule.comes_before(self, id: StageId, day: Date) -> Bool {
   @stages.get(id) is some(entry) and entry.comes_before(day)
-}
-
-// Whether a stage is booked for `day`, the real day is no earlier, and all that the stage depends
-// on has passed.
-pub spec fn Schedule.can_have_result(self, id: StageId, day: Date, real_day: Date) -> Bool {
-  @stages.get(id)?.status is some(:booked(visit))
-    and visit.day == day
-    and day <= real_day
-    and every needed: StageId {
-      if @links.has(id, needed) { @stages.get(needed)?.status is some(:passed(_)) }
-    }
 }
 
 // Returns what's known of the stage that has this name.
