@@ -104,7 +104,7 @@ spec fn loses_only_booking_of(before: Schedule, after: Schedule, dropped: Str) -
   every stage: Text {
     if before.entry(stage) is some(was) {
       has_to_stay = was.status is :passed(_) or (was.status is :booked(_) and stage != dropped)
-      (if has_to_stay { after.entry(stage)?.status == was.status })
+      (if has_to_stay { after.entry(stage) == was })
         and if was.failures.size > 0 { after.entry(stage)?.failures == was.failures }
     }
   }
