@@ -1,7 +1,7 @@
 // What a schedule knows of one stage: its ready day, its booking and its results.
 import time { Date }
 
-import ./crew { CrewCalendar, WaitLength }
+import ./crew { Crew, CrewCalendar, WaitLength }
 import ./visits { Inspection, Visit }
 
 pub type Status = unbooked | booked(Visit) | passed(Visit)
@@ -49,6 +49,20 @@ pub fn Entry.holds(self, visit: Visit) -> Bool {
 }
 
 pub fn Entry.has_failed(self) -> Bool { not @failures.is_empty() }
+
+// Whether the stage has had no result, and is booked too soon to leave this wait after an
+// inspection on the day `inspected`. Ask it before the wait, that day or the crew changes.
+pub fn Entry.would_come_too_soon(self, wait: WaitLength, inspected: Date?, crew: Crew) -> Bool {
+  claim result
+    == (@first_booking() is some(visit)
+      and inspected is some(day)
+      and not crew.calendar.leaves(wait, day, visit.day))
+
+  @status is :booked(visit)
+    and not @has_failed()
+    and inspected is some(day)
+    and not crew.leaves(wait, day, visit.day)
+}
 
 // Whether the stage is booked for an earlier day than this, or really passed on one.
 pub spec fn Entry.comes_before(self, day: Date) -> Bool {

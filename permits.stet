@@ -246,7 +246,7 @@ pub fn Plan.record_late_pass<E>(
   }
 
   claim if succeeds {
-    report.withdraws_what_has_to_move(result, old @schedule, stage, real_day)
+    report.withdraws_what_has_to_move(result, old @schedule, @schedule)
   }
 
   id = @find(stage)
@@ -379,7 +379,7 @@ pub fn Plan.set_wait<E>(
   }
 
   claim if succeeds {
-    report.withdraws_what_is_cut_short(result, old @schedule, @schedule)
+    report.withdraws_what_has_to_move(result, old @schedule, @schedule)
   }
 
   id = @find(stage)
@@ -415,7 +415,7 @@ pub fn Plan.set_crew_calendar<E>(
   }
 
   claim if succeeds {
-    report.withdraws_what_is_cut_short(result, old @schedule, @schedule)
+    report.withdraws_what_has_to_move(result, old @schedule, @schedule)
   }
 
   var pulled = copy @schedule

@@ -1,5 +1,4 @@
 // Tells the caller what a call withdrew and booked, and what it couldn't book.
-import time { Date }
 
 import ./entry { Status }
 import ./schedule { Schedule, StageId }
@@ -162,29 +161,12 @@ pub spec fn withdraws_dependents(report: Report, before: Schedule, cause: Str) -
   }
 }
 
-// Whether the report withdraws the bookings that come too soon after a late pass, and all that
-// depend on those, and no others.
-pub spec fn withdraws_what_has_to_move(
-  report: Report,
-  before: Schedule,
-  late: Str,
-  real_day: Date,
-) -> Bool {
-  before.stages.find(late) is some(late_id) and every booking: Booking {
-    if has_booking(before, booking)
-        and before.stages.find(booking.stage) is some(id)
-        and id != late_id {
-      report.withdrawn.has(booking) == before.has_to_move(id, late_id, real_day)
-    }
-  }
-}
-
-// Whether the report withdraws the bookings that come too soon by the waits and the crew's calendar
-// of `after`, and all that depend on those, and no others.
-pub spec fn withdraws_what_is_cut_short(report: Report, before: Schedule, after: Schedule) -> Bool {
+// Whether the report withdraws the bookings that come too soon by the real days, the waits and the
+// crew's calendar of `after`, and all that depend on those, and no others.
+pub spec fn withdraws_what_has_to_move(report: Report, before: Schedule, after: Schedule) -> Bool {
   every booking: Booking {
     if has_booking(before, booking) and before.stages.find(booking.stage) is some(id) {
-      report.withdrawn.has(booking) == before.has_to_move_for(id, after.links, after.crew.calendar)
+      report.withdrawn.has(booking) == before.has_to_move(id, after)
     }
   }
 }

@@ -64,8 +64,8 @@ proof fn late_pass_is_reported(
 
   claim adds_no_booking(before, pulled) and records_pass(before, after, stage, real_day)
   claim report.keeps_in_step(outcome, before, after, inspected: stage)
-  claim report.withdraws_what_has_to_move(outcome, before, stage, real_day) by {
-    schedule.passing_withdraws_what_has_to_move(before, pulled, id, real_day)
+  claim report.withdraws_what_has_to_move(outcome, before, after) by {
+    what_has_to_move_is_withdrawn(before, pulled, after, outcome, late: id)
   }
 }
 
@@ -142,9 +142,29 @@ proof fn change_is_reported(before: Schedule, pulled: Schedule, after: Schedule,
 
   claim adds_no_booking(before, pulled) and keeps_results(before, after, cause: none)
   claim report.keeps_in_step(outcome, before, after, inspected: none)
-  claim report.withdraws_what_is_cut_short(outcome, before, after) by {
-    schedule.changing_withdraws_what_has_to_move(before, pulled)
+  claim report.withdraws_what_has_to_move(outcome, before, after) by {
+    what_has_to_move_is_withdrawn(before, pulled, after, outcome, late: none)
   }
+}
+
+proof fn what_has_to_move_is_withdrawn(
+  before: Schedule,
+  pulled: Schedule,
+  after: Schedule,
+  outcome: Report,
+  late: StageId?,
+) {
+  require is_rebooked(before, pulled, after, outcome), schedule.is_retimed(before, pulled, late)
+
+  claim report.withdraws_what_has_to_move(outcome, before, after)
+
+  // Booking again changes no pass, wait or calendar.
+  prove every id: StageId {
+    before.comes_too_soon(id, after, after.crew.calendar)
+      == before.comes_too_soon(id, pulled, pulled.crew.calendar)
+  }
+
+  schedule.retiming_withdraws_what_has_to_move(before, pulled, late)
 }
 
 proof fn drop_is_reported(

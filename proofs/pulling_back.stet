@@ -69,147 +69,54 @@ pub proof fn pulling_back_reaches_every_dependent(
   }
 }
 
-proof fn dependent_follows_pass(
-  before: Schedule,
-  after: Schedule,
-  late: StageId,
-  real_day: Date,
-  id: StageId,
-) {
-  require after.only_changes_entries_of(before), after.passed_on(late, real_day)
-  require before.stages.has(id)
-  decreases before.position(id)
-
-  claim if before.depends(id, late) and after.stages.at(id).visit() is some(visit) {
-    real_day < visit.day
-  }
-
-  prove every needed: StageId {
-    if before.links.has(id, needed)
-        and before.depends(needed, late)
-        and after.stages.at(needed).visit() is some(visit) {
-      real_day < visit.day
+// Whether `after` is what pulling back left of `before`, once `late` had passed. With no such
+// stage, it's the waits or the crew's calendar that changed.
+pub spec fn is_retimed(before: Schedule, after: Schedule, late: StageId?) -> Bool {
+  after.has_same_dependencies_as(before)
+    and after.is_pulled_back(before, late)
+    and if late is some(id) {
+      after.only_changes_entries_of(before)
+        and before.stages.get(id)?.status is some(:booked(_))
+        and after.stages.get(id)?.status is some(:passed(_))
     }
-  } by {
-    dependent_follows_pass(before, after, late, real_day, needed)
-  }
 }
 
-proof fn lost_booking_had_to_move(
-  before: Schedule,
-  after: Schedule,
-  late: StageId,
-  real_day: Date,
-  id: StageId,
-) {
-  require after.only_changes_entries_of(before),
-    after.is_pulled_back(before, late),
-    after.passed_on(late, real_day)
-  require before.stages.has(id)
+proof fn lost_booking_had_to_move(before: Schedule, after: Schedule, late: StageId?, id: StageId) {
+  require is_retimed(before, after, late), before.stages.has(id)
   decreases before.position(id)
 
-  claim if is_lost(before, after, id) { before.has_to_move(id, late, real_day) }
+  claim if is_lost(before, after, id) { before.has_to_move(id, after) }
 
   prove every needed: StageId {
     if before.links.has(id, needed) and is_lost(before, after, needed) {
-      before.has_to_move(id, late, real_day)
+      before.has_to_move(id, after)
     }
   } by {
-    lost_booking_had_to_move(before, after, late, real_day, needed)
-  }
-
-  prove if is_lost(before, after, id)
-      and before.links.has(id, late)
-      and not after.clears(id, late, (before.stages.at(id).visit()?.day else real_day)) {
-    before.comes_too_soon(id, late, real_day)
-  }
-}
-
-pub proof fn passing_withdraws_what_has_to_move(
-  before: Schedule,
-  after: Schedule,
-  late: StageId,
-  real_day: Date,
-) {
-  require after.only_changes_entries_of(before),
-    after.is_pulled_back(before, late),
-    after.passed_on(late, real_day)
-  require before.stages.get(late)?.status is some(:booked(_))
-
-  claim every id: StageId {
-    if before.stages.get(id)?.status is some(:booked(_)) {
-      after.is_unbooked(id) == before.has_to_move(id, late, real_day)
-    }
-  }
-
-  prove every soon: StageId {
-    if before.stages.has(soon) and before.comes_too_soon(soon, late, real_day) {
-      after.stages.get(soon)?.status == :unbooked
-    }
-  } by {
-    dependent_follows_pass(before, after, late, real_day, soon)
-  }
-
-  prove every soon: StageId {
-    every id: StageId {
-      if before.stages.has(id)
-          and before.comes_too_soon(soon, late, real_day)
-          and before.depends(id, soon) {
-        after.stages.get(id)?.status == :unbooked
-      }
-    }
-  } by {
-    if before.comes_too_soon(soon, late, real_day) {
-      pulling_back_reaches_every_dependent(before, after, soon)
-    }
-  }
-
-  prove every id: StageId {
-    if is_lost(before, after, id) { before.has_to_move(id, late, real_day) }
-  } by {
-    lost_booking_had_to_move(before, after, late, real_day, id)
-  }
-}
-
-spec fn Schedule.passed_on(self, id: StageId, real_day: Date) -> Bool {
-  @stages.get(id)?.passed_on == real_day
-}
-
-proof fn lost_booking_was_cut_short(before: Schedule, after: Schedule, id: StageId) {
-  require after.has_same_dependencies_as(before), after.is_pulled_back(before, cause: none)
-  require before.stages.has(id)
-  decreases before.position(id)
-
-  claim if is_lost(before, after, id) {
-    before.has_to_move_for(id, after.links, after.crew.calendar)
-  }
-
-  prove every needed: StageId {
-    if before.links.has(id, needed) and is_lost(before, after, needed) {
-      before.has_to_move_for(id, after.links, after.crew.calendar)
-    }
-  } by {
-    lost_booking_was_cut_short(before, after, needed)
+    lost_booking_had_to_move(before, after, late, needed)
   }
 
   prove if is_lost(before, after, id) {
-    before.is_cut_short(id, after.links, after.crew.calendar) or any needed: StageId {
+    before.comes_too_soon(id, after, after.crew.calendar) or any needed: StageId {
       before.links.has(id, needed) and is_lost(before, after, needed)
     }
   }
 }
 
-pub proof fn changing_withdraws_what_has_to_move(before: Schedule, after: Schedule) {
-  require after.has_same_dependencies_as(before), after.is_pulled_back(before, cause: none)
+pub proof fn retiming_withdraws_what_has_to_move(
+  before: Schedule,
+  after: Schedule,
+  late: StageId?,
+) {
+  require is_retimed(before, after, late)
 
   claim every id: StageId {
     if before.stages.get(id)?.status is some(:booked(_)) {
-      after.is_unbooked(id) == before.has_to_move_for(id, after.links, after.crew.calendar)
+      after.is_unbooked(id) == before.has_to_move(id, after)
     }
   }
 
   prove every soon: StageId {
-    if before.is_cut_short(soon, after.links, after.crew.calendar) {
+    if before.comes_too_soon(soon, after, after.crew.calendar) {
       after.stages.get(soon)?.status == :unbooked
     }
   }
@@ -217,20 +124,20 @@ pub proof fn changing_withdraws_what_has_to_move(before: Schedule, after: Schedu
   prove every soon: StageId {
     every id: StageId {
       if before.stages.has(id)
-          and before.is_cut_short(soon, after.links, after.crew.calendar)
+          and before.comes_too_soon(soon, after, after.crew.calendar)
           and before.depends(id, soon) {
         after.stages.get(id)?.status == :unbooked
       }
     }
   } by {
-    if before.is_cut_short(soon, after.links, after.crew.calendar) {
+    if before.comes_too_soon(soon, after, after.crew.calendar) {
       pulling_back_reaches_every_dependent(before, after, soon)
     }
   }
 
   prove every id: StageId {
-    if is_lost(before, after, id) { before.has_to_move_for(id, after.links, after.crew.calendar) }
+    if is_lost(before, after, id) { before.has_to_move(id, after) }
   } by {
-    lost_booking_was_cut_short(before, after, id)
+    lost_booking_had_to_move(before, after, late, id)
   }
 }

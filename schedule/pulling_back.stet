@@ -23,7 +23,8 @@ pub fn Schedule.set_wait(edit self, id: StageId, needed: StageId, wait: WaitLeng
   claim @changes_one_wait(old self, id, needed) and @links.at(id, needed) == wait
   claim identical(@stages, old @stages) or (@is_unbooked(id) and not (old self).is_unbooked(id))
 
-  if @would_lack(id, needed, wait, @crew) { @withdraw([id]) }
+  inspected = @stages.at(needed).inspection_day()
+  if @stages.at(id).would_come_too_soon(wait, inspected, @crew) { @withdraw([id]) }
   @links.at(id, needed) = wait
 }
 
@@ -33,52 +34,38 @@ pub fn Schedule.set_crew(edit self, crew: Crew) {
   claim @has_same_dependencies_as(old self) and @is_pulled_back(old self, cause: none)
   claim identical(@links, old @links) and identical(@crew, crew)
 
-  @withdraw(@cut_short_by(crew))
+  @withdraw(@too_soon_for(crew))
   @crew = crew
 }
 
-// Lists the stages that depend directly on this one, and would come too soon if it were inspected
-// on this day.
-fn Schedule.booked_too_soon_after(self, id: StageId, day: Date) -> List<StageId> {
+// Lists the stages that would come too soon if this one were inspected on this day.
+fn Schedule.too_soon_after(self, id: StageId, day: Date) -> List<StageId> {
   claim every next: StageId {
     result.has(next)
       == (@links.has(next, id)
-        and @stages.at(next).status is :booked(visit)
+        and @stages.at(next).first_booking() is some(visit)
         and not @crew.calendar.leaves(@links.at(next, id), day, visit.day))
   }
 
   @links.lefts_of(id).filter(next => {
-    @stages.at(next).status is :booked(visit)
-      and not @crew.leaves(@links.at(next, id), day, visit.day)
+    @stages.at(next).would_come_too_soon(@links.at(next, id), day, @crew)
   })
 }
 
-// Lists the stages whose bookings would lack part of a wait, with this crew.
-fn Schedule.cut_short_by(self, crew: Crew) -> List<StageId> {
-  claim every id: StageId { result.has(id) == @is_cut_short(id, @links, crew.calendar) }
+// Lists the stages that would come too soon with this crew.
+fn Schedule.too_soon_for(self, crew: Crew) -> List<StageId> {
+  claim every id: StageId { result.has(id) == @comes_too_soon(id, self, crew.calendar) }
 
-  @ids().filter(id => @would_lack_any(id, crew))
+  @ids().filter(id => @is_too_soon_for(id, crew))
 }
 
-fn Schedule.would_lack_any(self, id: StageId, crew: Crew) -> Bool {
-  claim result == @is_cut_short(id, @links, crew.calendar)
+fn Schedule.is_too_soon_for(self, id: StageId, crew: Crew) -> Bool {
+  claim result == @comes_too_soon(id, self, crew.calendar)
 
-  @needs(id).any(needed => @would_lack(id, needed, @links.at(id, needed), crew))
-}
-
-// Whether a stage that has had no result is booked too soon to leave this wait after another.
-fn Schedule.would_lack(self, id: StageId, needed: StageId, wait: WaitLength, crew: Crew) -> Bool {
-  require @links.has(id, needed)
-
-  claim result
-    == (@stages.at(id).first_booking() is some(visit)
-      and not @stages.at(needed).leaves(wait, crew.calendar, visit.day))
-
-  entry = @stages.at(id)
-  entry.status is :booked(visit)
-    and not entry.has_failed()
-    and @stages.at(needed).inspection_day() is some(inspected)
-    and not crew.leaves(wait, inspected, visit.day)
+  @needs(id).any(needed => {
+    inspected = @stages.at(needed).inspection_day()
+    @stages.at(id).would_come_too_soon(@links.at(id, needed), inspected, crew)
+  })
 }
 
 // Withdraws the bookings of these stages, and of all that depends on them.
@@ -164,46 +151,34 @@ pub spec fn Schedule.spares_the_rest(self, before: Schedule, cause: StageId) -> 
   }
 }
 
-// Whether a stage depends on `late`, and is booked on or before the day that it was really
-// inspected, or with less than its wait after that day.
-pub spec fn Schedule.comes_too_soon(self, id: StageId, late: StageId, real_day: Date) -> Bool {
-  @depends(id, late)
-    and @stages.get(id)?.status is some(:booked(visit))
-    and (visit.day <= real_day
-      or (@links.has(id, late)
-        and not @crew.calendar.leaves(@links.at(id, late), real_day, visit.day)))
-}
-
-// Whether a stage comes too soon after `late`, or depends on one that does.
-pub spec fn Schedule.has_to_move(self, id: StageId, late: StageId, real_day: Date) -> Bool {
-  any soon: StageId {
-    @comes_too_soon(soon, late, real_day) and (id == soon or @depends(id, soon))
-  }
-}
-
-// Whether a stage that has had no result is booked with less than one of its waits, going by these
-// links and this calendar.
-spec fn Schedule.is_cut_short(
+// Whether a stage that has had no result is booked on or before the day of a direct dependency, or
+// with less than its wait after it. That goes by this calendar, and by the waits and passes of
+// `after`.
+pub spec fn Schedule.comes_too_soon(
   self,
   id: StageId,
-  links: Links,
+  after: Schedule,
   crew_calendar: CrewCalendar,
 ) -> Bool {
   @stages.get(id) is some(entry) and entry.first_booking() is some(visit) and any needed: StageId {
-    links.has(id, needed)
-      and @stages.get(needed) is some(earlier)
-      and not earlier.leaves(links.at(id, needed), crew_calendar, visit.day)
+    after.links.has(id, needed)
+      and @entry_once_passed(needed, after) is some(earlier)
+      and not earlier.leaves(after.links.at(id, needed), crew_calendar, visit.day)
   }
 }
 
-// Whether a stage is cut short, or depends on one that is.
-pub spec fn Schedule.has_to_move_for(
-  self,
-  id: StageId,
-  links: Links,
-  crew_calendar: CrewCalendar,
-) -> Bool {
+// Returns a stage's entry in `after` if it has passed there, and otherwise its entry here.
+spec fn Schedule.entry_once_passed(self, id: StageId, after: Schedule) -> Entry? {
+  if after.stages.get(id)?.status is some(:passed(_)) {
+    after.stages.get(id)
+  } else {
+    @stages.get(id)
+  }
+}
+
+// Whether the change that led to `after` makes a stage come too soon, or one that it depends on.
+pub spec fn Schedule.has_to_move(self, id: StageId, after: Schedule) -> Bool {
   any soon: StageId {
-    @is_cut_short(soon, links, crew_calendar) and (id == soon or @depends(id, soon))
+    @comes_too_soon(soon, after, after.crew.calendar) and (id == soon or @depends(id, soon))
   }
 }

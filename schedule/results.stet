@@ -20,7 +20,7 @@ pub fn Schedule.pass(edit self, id: StageId, day: Date, real_day: Date) fails Re
   claim if real_day == day { @changes_one_entry(old self, id) }
 
   pass = @inspection(id, day, real_day)
-  too_soon = @booked_too_soon_after(id, real_day)
+  too_soon = @too_soon_after(id, real_day)
   prove if too_soon.size > 0 { too_soon.has(too_soon[0]) and day < real_day }
 
   // Most passes withdraw nothing, and needn't look at every stage.
