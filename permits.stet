@@ -218,7 +218,7 @@ pub fn Plan.record_pass(edit self, stage: Str, day: Date) fails Refusal {
     other == stage or @schedule.entry(other) == (old @schedule).entry(other)
   }
 
-  @schedule.pass(@find(stage), day, day)
+  @schedule.pass(@find(stage), day, day, :new)
 }
 
 // Records that a stage passed the inspection that was booked for `day`, and took place on
@@ -251,8 +251,7 @@ pub fn Plan.record_late_pass<E>(
 
   id = @find(stage)
   var pulled = copy @schedule
-  pulled.pass(id, day, real_day)
-  refuse_if_too_late(stage, day, real_day)
+  pulled.pass(id, day, real_day, :new)
   outcome = @rebook(pulled, horizon, lookup)
   proof late_pass_is_reported(old @schedule, pulled, @schedule, outcome, stage, id, real_day)
   outcome
@@ -298,8 +297,7 @@ pub fn Plan.record_failure<E>(
 
   id = @find(stage)
   var pulled = copy @schedule
-  pulled.fail_on(id, day, real_day else day, ready_again)
-  refuse_if_too_late(stage, day, real_day else day)
+  pulled.fail_on(id, day, real_day else day, :new, ready_again)
   outcome = @rebook(pulled, horizon, lookup)
   proof failure_is_reported(
     old @schedule,
@@ -339,9 +337,7 @@ pub fn Plan.reschedule<E>(
     (old @schedule).stages.find(stage) is some(id) and @schedule.spares_the_rest(old @schedule, id)
   }
 
-  id = @find(stage)
-  if @status(stage) is :passed(_) { fail Refusal.already_passed(stage) }
-
+  id = @find_open(stage)
   var pulled = copy @schedule
   pulled.pull_back(id, ready)
   outcome = @rebook(pulled, horizon, lookup)
@@ -382,9 +378,7 @@ pub fn Plan.set_wait<E>(
     report.withdraws_what_has_to_move(result, old @schedule, @schedule)
   }
 
-  id = @find(stage)
-  if @status(stage) is :passed(_) { fail Refusal.already_passed(stage) }
-
+  id = @find_open(stage)
   var pulled = copy @schedule
   stages.set_wait(edit pulled, id, wait)
   outcome = @rebook(pulled, horizon, lookup)
@@ -524,12 +518,11 @@ fn Plan.find(self, stage: Str) -> StageId fails Refusal {
   id
 }
 
-// This comes after the schedule's own refusals. It isn't one of them, since loading replays a
-// plan's results through the schedule, and a saved plan may have a later day.
-fn refuse_if_too_late(stage: Str, day: Date, real_day: Date) fails Refusal {
-  if real_day.day_number() - day.day_number() > refusal.max_days_late {
-    fail :too_long_after_booked_day(stage, day)
-  }
+// Finds a stage that hasn't passed.
+fn Plan.find_open(self, stage: Str) -> StageId fails Refusal {
+  id = @find(stage)
+  if @schedule.stages.at(id).status is :passed(_) { fail :already_passed(stage) }
+  id
 }
 
 // What every call that books promises: its new bookings are the lookup's openings within the

@@ -7,11 +7,9 @@ spec fn is_open(schedule: Schedule, stage: Str) -> Bool {
   schedule.entry(stage) is some(entry) and entry.status is not :passed(_)
 }
 
-// Whether the stage can have a result for these days, with a real day at most 180 days late.
+// Whether the stage that has this name can be given a new result for these days.
 spec fn awaits_result(schedule: Schedule, stage: Str, day: Date, real_day: Date) -> Bool {
-  schedule.stages.find(stage) is some(id)
-    and schedule.can_have_result(id, day, real_day)
-    and real_day.day_number() <= day.day_number() + 180
+  schedule.stages.find(stage) is some(id) and schedule.can_have_result(id, day, real_day, :new)
 }
 
 // Whether the two have the same stages and dependencies, and each stage but `cause` has the same

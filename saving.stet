@@ -172,7 +172,7 @@ fn replay(edit schedule: Schedule, id: StageId, saved: SavedStage) -> Bool {
     if not try_book(edit schedule, id, failure) { return false }
     spec booked = schedule
     real_day = saved.failed_on?.get(attempt) else failure.day
-    schedule.fail_on(id, failure.day, real_day, saved.ready_for(attempt + 1)) catch _ {
+    schedule.fail_on(id, failure.day, real_day, :saved, saved.ready_for(attempt + 1)) catch _ {
       return false
     }
 
@@ -188,7 +188,7 @@ fn replay(edit schedule: Schedule, id: StageId, saved: SavedStage) -> Bool {
       spec start = schedule
       if not try_book(edit schedule, id, visit) { return false }
       spec booked = schedule
-      schedule.pass(id, visit.day, saved.passed_on else visit.day) catch _ { return false }
+      schedule.pass(id, visit.day, saved.passed_on else visit.day, :saved) catch _ { return false }
 
       // Nor does a late pass, for the same reason.
       proof pulling_back_spares_the_rest(booked, schedule, id)

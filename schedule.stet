@@ -5,7 +5,7 @@ import time { Date }
 
 import ./crew { Crew, CrewCalendar, WaitLength }
 import ./entry { Entry }
-import ./refusal { Refusal }
+import ./refusal { Refusal, max_days_late }
 import ./visits { Inspection, Visit }
 
 part schedule/booking

@@ -1,12 +1,17 @@
 // Records a pass or a failure, or says why it can't.
 part of schedule
 
+// Only a new result has a limit on how late it is, since a plan may have been saved before there
+// was one.
+pub type ResultSource = new | saved
+
 // Records a pass, and withdraws the bookings that come too soon after its real day, with all that
 // depends on them.
-pub fn Schedule.pass(edit self, id: StageId, day: Date, real_day: Date) fails Refusal {
+pub fn Schedule.pass(edit self, id: StageId, day: Date, real_day: Date, source: ResultSource)
+    fails Refusal {
   require @stages.has(id)
 
-  claim succeeds == (old self).can_have_result(id, day, real_day)
+  claim succeeds == (old self).can_have_result(id, day, real_day, source)
   claim @only_changes_entries_of(old self)
   claim if succeeds {
     was = (old @stages).at(id)
@@ -19,7 +24,7 @@ pub fn Schedule.pass(edit self, id: StageId, day: Date, real_day: Date) fails Re
   claim if fails { identical(self, old self) }
   claim if real_day == day { @changes_one_entry(old self, id) }
 
-  pass = @inspection(id, day, real_day)
+  pass = @inspection(id, day, real_day, source)
   too_soon = @too_soon_after(id, real_day)
   prove if too_soon.size > 0 { too_soon.has(too_soon[0]) and day < real_day }
 
@@ -31,11 +36,17 @@ pub fn Schedule.pass(edit self, id: StageId, day: Date, real_day: Date) fails Re
 }
 
 // Records a failure, which leaves the stage and all that depends on it unbooked.
-pub fn Schedule.fail_on(edit self, id: StageId, day: Date, real_day: Date, ready_again: Date)
-    fails Refusal {
+pub fn Schedule.fail_on(
+  edit self,
+  id: StageId,
+  day: Date,
+  real_day: Date,
+  source: ResultSource,
+  ready_again: Date,
+) fails Refusal {
   require @stages.has(id)
 
-  claim succeeds == (old self).can_have_result(id, day, real_day)
+  claim succeeds == (old self).can_have_result(id, day, real_day, source)
   claim if succeeds {
     @only_changes_entries_of(old self) and @is_pulled_back(old self, id)
   }
@@ -50,17 +61,23 @@ pub fn Schedule.fail_on(edit self, id: StageId, day: Date, real_day: Date, ready
       and entry.ready == ready_again
   }
 
-  failure = @inspection(id, day, real_day)
+  failure = @inspection(id, day, real_day, source)
   @pull_back(id, ready_again)
   @stages.at(id).failures.push(failure)
 }
 
 // Returns the inspection that a result is for, or says why the stage can't have a result for these
 // days.
-fn Schedule.inspection(self, id: StageId, day: Date, real_day: Date) -> Inspection fails Refusal {
+fn Schedule.inspection(
+  self,
+  id: StageId,
+  day: Date,
+  real_day: Date,
+  source: ResultSource,
+) -> Inspection fails Refusal {
   require @stages.has(id)
 
-  claim succeeds == @can_have_result(id, day, real_day)
+  claim succeeds == @can_have_result(id, day, real_day, source)
   claim if succeeds {
     @stages.at(id).status == :booked(result.visit) and result.real_day == real_day
   }
@@ -80,15 +97,26 @@ fn Schedule.inspection(self, id: StageId, day: Date, real_day: Date) -> Inspecti
   }
 
   if real_day < day { fail :before_booked_day(name, day) }
+  if source is :new and real_day.day_number() - day.day_number() > max_days_late {
+    fail :too_long_after_booked_day(name, day)
+  }
+
   Inspection { visit, real_day }
 }
 
-// Whether a stage is booked for `day`, the real day is no earlier, and all that the stage depends
-// on has passed.
-pub spec fn Schedule.can_have_result(self, id: StageId, day: Date, real_day: Date) -> Bool {
+// Whether a stage is booked for `day`, all that it depends on has passed, and the real day is no
+// earlier. A new result's is also at most 180 days later.
+pub spec fn Schedule.can_have_result(
+  self,
+  id: StageId,
+  day: Date,
+  real_day: Date,
+  source: ResultSource,
+) -> Bool {
   @stages.get(id)?.status is some(:booked(visit))
     and visit.day == day
     and day <= real_day
+    and (source is :saved or real_day.day_number() <= day.day_number() + 180)
     and every needed: StageId {
       if @links.has(id, needed) { @stages.get(needed)?.status is some(:passed(_)) }
     }
