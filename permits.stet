@@ -450,18 +450,14 @@ pub fn Plan.drop<E>(
   entry = @schedule.stages.at(id)
   if entry.status is :passed(_) or entry.has_failed() { fail Refusal.has_result(stage) }
 
-  var rest = Plan { jurisdiction: @jurisdiction, schedule: @schedule.without(id) }
-  spec pulled = rest.schedule
-  var outcome = rest.propose(horizon, lookup)
-  spec proposal = outcome
-  outcome.withdrawn = report.bookings_of(@schedule, [id])
-  proof drop_is_reported(@schedule, pulled, rest.schedule, proposal, outcome, stage)
-  @schedule = rest.schedule
+  rest = @schedule.without(id)
+  outcome = @rebook(rest, horizon, lookup)
+  proof drop_is_reported(old @schedule, rest, @schedule, outcome, stage)
   outcome
 }
 
-// Books what it can in `pulled`, which is the plan's schedule less any bookings that were pulled
-// back. The plan only changes once the lookup has given its last answer.
+// Books what it can in `pulled`, which is the plan's schedule with a call's change made to it, and
+// any bookings pulled back. The plan only changes once the lookup has given its last answer.
 fn Plan.rebook<E>(
   edit self,
   pulled: Schedule,
@@ -479,13 +475,11 @@ fn Plan.rebook<E>(
   }
 
   claim if succeeds { report.is_true_of(result, @schedule) }
-  claim if succeeds and pulled.has_same_names_as(old @schedule) {
+  claim if succeeds {
     report.lists_changes(result, old @schedule, pulled, @schedule)
   }
 
-  claim if succeeds and pulled.has_same_names_as(old @schedule) {
-    @has_booked_all_it_could(horizon, result)
-  }
+  claim if succeeds { @has_booked_all_it_could(horizon, result) }
 
   claim if succeeds and adds_no_booking(old @schedule, pulled) {
     @has_booked(old self, horizon, result)
@@ -495,8 +489,8 @@ fn Plan.rebook<E>(
   outcome = report.of_call(@schedule, pulled, booked, horizon)
 
   // This is about the lookup's answers, so it can't all be left to a lemma.
-  prove if pulled.has_same_names_as(@schedule) {
-    every booking in outcome.booked { sequencer.was_offered(booking.visit, @jurisdiction, horizon) }
+  prove every booking in outcome.booked {
+    sequencer.was_offered(booking.visit, @jurisdiction, horizon)
   } by {
     listed_bookings_are_new(@schedule, pulled, booked, outcome)
   }

@@ -67,19 +67,10 @@ pub fn bookings_of(schedule: Schedule, ids: [StageId]) -> List<Booking> {
 // pulled back, and after the new ones were made.
 pub fn of_call(before: Schedule, pulled: Schedule, after: Schedule, horizon: Horizon) -> Report {
   claim is_true_of(result, after)
-  claim if pulled.has_same_names_as(before) and after.only_changes_entries_of(pulled) {
-    lists_changes(result, before, pulled, after)
-  }
+  claim if after.only_changes_entries_of(pulled) { lists_changes(result, before, pulled, after) }
 
+  lost = before.ids().filter(id => is_withdrawn(before, pulled, id))
   made = after.ids().filter(id => pulled.is_unbooked(id))
-
-  // An inspection that failed has lost its booking too, but it took place and can't be withdrawn.
-  lost = before.ids().filter(id => {
-    pulled.stages.get(id) is some(entry)
-      and entry.status is :unbooked
-      and entry.failures == before.stages.at(id).failures
-  })
-
   Report {
     withdrawn: bookings_of(before, lost),
     booked: bookings_of(after, made),
@@ -88,6 +79,25 @@ pub fn of_call(before: Schedule, pulled: Schedule, after: Schedule, horizon: Hor
       obstacle: obstacle(after, id, horizon),
     }),
   }
+}
+
+// Whether a stage had a booking that now has to be canceled. It finds the stage in `pulled` by its
+// name, since a drop changes the ids.
+fn is_withdrawn(before: Schedule, pulled: Schedule, id: StageId) -> Bool {
+  require before.stages.has(id)
+
+  claim result
+    == (before.stages.at(id).status is :booked(_)
+      and gives_up(before, pulled, before.stages.name_of(id)))
+
+  was = before.stages.at(id)
+  if was.status is not :booked(_) { return false }
+  kept = pulled.stages.find(before.stages.name_of(id)) else return true
+
+  // An inspection that failed has lost its booking too, but it took place and can't be withdrawn.
+  pulled.stages.get(kept) is some(entry)
+    and entry.status is :unbooked
+    and entry.failures == was.failures
 }
 
 fn obstacle(schedule: Schedule, id: StageId, horizon: Horizon) -> Obstacle {
@@ -125,10 +135,16 @@ pub spec fn lists_changes(
 ) -> Bool {
   has_no_repeats(report) and every booking: Booking {
     is_open = pulled.entry(booking.stage)?.status == :unbooked
-    took_place = pulled.entry(booking.stage)?.failures != before.entry(booking.stage)?.failures
-    report.withdrawn.has(booking) == (has_booking(before, booking) and is_open and not took_place)
+    report.withdrawn.has(booking)
+        == (has_booking(before, booking) and gives_up(before, pulled, booking.stage))
       and report.booked.has(booking) == (has_booking(after, booking) and is_open)
   }
+}
+
+// Whether `pulled` lacks the stage, or has it unbooked though it hasn't just failed.
+spec fn gives_up(before: Schedule, pulled: Schedule, stage: Str) -> Bool {
+  entry = pulled.entry(stage) else return true
+  entry.status is :unbooked and entry.failures == before.entry(stage)?.failures
 }
 
 // Whether a contractor who held the bookings of `before`, and who follows the report, ends up with

@@ -171,16 +171,11 @@ proof fn drop_is_reported(
   before: Schedule,
   pulled: Schedule,
   after: Schedule,
-  proposal: Report,
   outcome: Report,
   stage: Str,
 ) {
   require before.entry(stage) is some(was) and not was.has_result()
-  require pulled.is_without(before, stage), after.only_adds_bookings_to(pulled)
-  require report.keeps_in_step(proposal, pulled, after, inspected: none),
-    proposal.withdrawn.size == 0
-  require outcome.booked == proposal.booked, report.withdraws_only(outcome, before, stage)
-  require outcome.withdrawn.all_distinct(booking => booking.stage)
+  require pulled.is_without(before, stage), is_rebooked(before, pulled, after, outcome)
 
   claim records_drop(before, after, stage) and loses_only_booking_of(before, after, stage)
   claim keeps_hold_points(before, after, stage) by {
@@ -188,4 +183,5 @@ proof fn drop_is_reported(
   }
 
   claim report.keeps_in_step(outcome, before, after, inspected: none)
+  claim report.withdraws_only(outcome, before, stage)
 }
