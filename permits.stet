@@ -43,6 +43,9 @@ pub type SavedPlan = saving.SavedPlan
 // One project's inspections. A call that fails leaves the plan as it was.
 pub type Plan { pub readonly jurisdiction: Text, schedule: Schedule }
   claim every pub method { @jurisdiction == old @jurisdiction }
+  claim every pub method {
+    if fails { identical(self, old self) }
+  }
 
   // This is about calls, since a plan that was saved before there was a limit may break it.
   claim every pub method { gains_no_result_too_late(old @schedule, @schedule) }
@@ -94,7 +97,6 @@ pub fn Plan.new(
 
 // Adds stages, which may depend on each other and on those that the plan already has.
 pub fn Plan.add(edit self, more: [Stage]) fails Refusal {
-  claim if fails { identical(self, old self) }
   claim if succeeds {
     every stage in more { has_stage(@schedule, stage) }
   }
@@ -191,17 +193,12 @@ pub fn Plan.propose<E>(
   horizon: Horizon,
   lookup: readonly fn(Str, Date) -> List<Opening> fails E,
 ) -> Report fails E {
-  claim if fails { identical(self, old self) }
   claim succeeds == sequencer.lookup_never_failed()
-  claim if succeeds { @has_booked(old self, horizon, result) }
-  claim if succeeds { @has_booked_all_it_could(horizon, result) }
   claim if succeeds {
     @schedule.only_adds_bookings_to(old @schedule) and result.withdrawn.size == 0
   }
 
-  claim if succeeds {
-    report.keeps_in_step(result, old @schedule, @schedule, inspected: none)
-  }
+  claim if succeeds { @has_booked(old self, horizon, result, inspected: none) }
 
   outcome = @rebook(@schedule, horizon, lookup)
   proof proposal_is_reported(old @schedule, @schedule, outcome)
@@ -211,7 +208,6 @@ pub fn Plan.propose<E>(
 // Records that a stage passed its inspection on `day`, as booked. All that it depends on has to
 // have passed.
 pub fn Plan.record_pass(edit self, stage: Str, day: Date) fails Refusal {
-  claim if fails { identical(self, old self) }
   claim succeeds == awaits_result(old @schedule, stage, day, day)
   claim if succeeds { records_pass(old @schedule, @schedule, stage, day) }
   claim every other: Text {
@@ -235,19 +231,14 @@ pub fn Plan.record_late_pass<E>(
   horizon: Horizon,
   lookup: readonly fn(Str, Date) -> List<Opening> fails E,
 ) -> Report fails Refusal | E {
-  claim if fails { identical(self, old self) }
   claim succeeds
     == (awaits_result(old @schedule, stage, day, real_day) and sequencer.lookup_never_failed())
   claim if succeeds { records_pass(old @schedule, @schedule, stage, real_day) }
-  claim if succeeds { @has_booked(old self, horizon, result) }
-  claim if succeeds { @has_booked_all_it_could(horizon, result) }
-  claim if succeeds {
-    report.keeps_in_step(result, old @schedule, @schedule, inspected: stage)
-  }
-
   claim if succeeds {
     report.withdraws_what_has_to_move(result, old @schedule, @schedule)
   }
+
+  claim if succeeds { @has_booked(old self, horizon, result, inspected: stage) }
 
   id = @find(stage)
   var pulled = copy @schedule
@@ -276,24 +267,18 @@ pub fn Plan.record_failure<E>(
 ) -> Report fails Refusal | E {
   spec came_on = real_day else day
 
-  claim if fails { identical(self, old self) }
   claim succeeds
     == (awaits_result(old @schedule, stage, day, came_on) and sequencer.lookup_never_failed())
   claim if succeeds {
     records_failure(old @schedule, @schedule, stage, came_on, ready_again)
   }
 
-  claim if succeeds { @has_booked(old self, horizon, result) }
-  claim if succeeds { @has_booked_all_it_could(horizon, result) }
-  claim if succeeds {
-    report.keeps_in_step(result, old @schedule, @schedule, inspected: stage)
-  }
-
   claim if succeeds { report.withdraws_dependents(result, old @schedule, stage) }
-
   claim if succeeds {
     (old @schedule).stages.find(stage) is some(id) and @schedule.spares_the_rest(old @schedule, id)
   }
+
+  claim if succeeds { @has_booked(old self, horizon, result, inspected: stage) }
 
   id = @find(stage)
   var pulled = copy @schedule
@@ -322,20 +307,15 @@ pub fn Plan.reschedule<E>(
   horizon: Horizon,
   lookup: readonly fn(Str, Date) -> List<Opening> fails E,
 ) -> Report fails Refusal | E {
-  claim if fails { identical(self, old self) }
   claim succeeds == (is_open(old @schedule, stage) and sequencer.lookup_never_failed())
   claim if succeeds { records_ready_day(old @schedule, @schedule, stage, ready) }
-  claim if succeeds { @has_booked(old self, horizon, result) }
-  claim if succeeds { @has_booked_all_it_could(horizon, result) }
-  claim if succeeds {
-    report.keeps_in_step(result, old @schedule, @schedule, inspected: none)
-  }
-
   claim if succeeds { report.withdraws_dependents(result, old @schedule, stage) }
   claim if succeeds { report.withdraws_stage(result, old @schedule, stage) }
   claim if succeeds {
     (old @schedule).stages.find(stage) is some(id) and @schedule.spares_the_rest(old @schedule, id)
   }
+
+  claim if succeeds { @has_booked(old self, horizon, result, inspected: none) }
 
   id = @find_open(stage)
   var pulled = copy @schedule
@@ -357,7 +337,6 @@ pub fn Plan.set_wait<E>(
 ) -> Report fails Refusal | E {
   spec found = (old @schedule).stages.find(stage)
 
-  claim if fails { identical(self, old self) }
   claim succeeds
     == (is_open(old @schedule, stage)
       and found is some(id)
@@ -368,15 +347,11 @@ pub fn Plan.set_wait<E>(
   }
 
   claim if succeeds { keeps_results(old @schedule, @schedule, cause: none) }
-  claim if succeeds { @has_booked(old self, horizon, result) }
-  claim if succeeds { @has_booked_all_it_could(horizon, result) }
-  claim if succeeds {
-    report.keeps_in_step(result, old @schedule, @schedule, inspected: none)
-  }
-
   claim if succeeds {
     report.withdraws_what_has_to_move(result, old @schedule, @schedule)
   }
+
+  claim if succeeds { @has_booked(old self, horizon, result, inspected: none) }
 
   id = @find_open(stage)
   var pulled = copy @schedule
@@ -395,22 +370,17 @@ pub fn Plan.set_crew_calendar<E>(
   horizon: Horizon,
   lookup: readonly fn(Str, Date) -> List<Opening> fails E,
 ) -> Report fails Refusal | E {
-  claim if fails { identical(self, old self) }
   claim succeeds == (crew_calendar.working_week.size > 0 and sequencer.lookup_never_failed())
   claim if succeeds {
     @schedule.crew.calendar == crew_calendar and identical(@schedule.links, old @schedule.links)
   }
 
   claim if succeeds { keeps_results(old @schedule, @schedule, cause: none) }
-  claim if succeeds { @has_booked(old self, horizon, result) }
-  claim if succeeds { @has_booked_all_it_could(horizon, result) }
-  claim if succeeds {
-    report.keeps_in_step(result, old @schedule, @schedule, inspected: none)
-  }
-
   claim if succeeds {
     report.withdraws_what_has_to_move(result, old @schedule, @schedule)
   }
+
+  claim if succeeds { @has_booked(old self, horizon, result, inspected: none) }
 
   var pulled = copy @schedule
   pulled.set_crew(Crew.of(crew_calendar))
@@ -430,7 +400,6 @@ pub fn Plan.drop<E>(
   horizon: Horizon,
   lookup: readonly fn(Str, Date) -> List<Opening> fails E,
 ) -> Report fails Refusal | E {
-  claim if fails { identical(self, old self) }
   claim succeeds
     == ((old @schedule).entry(stage) is some(was)
       and not was.has_result()
@@ -438,13 +407,8 @@ pub fn Plan.drop<E>(
   claim if succeeds { records_drop(old @schedule, @schedule, stage) }
   claim if succeeds { loses_only_booking_of(old @schedule, @schedule, stage) }
   claim if succeeds { keeps_hold_points(old @schedule, @schedule, stage) }
-  claim if succeeds { @has_listed_openings(@jurisdiction, horizon, result) }
-  claim if succeeds { @has_booked_all_it_could(horizon, result) }
-  claim if succeeds {
-    report.keeps_in_step(result, old @schedule, @schedule, inspected: none)
-  }
-
   claim if succeeds { report.withdraws_only(result, old @schedule, stage) }
+  claim if succeeds { @has_booked(old self, horizon, result, inspected: none) }
 
   id = @find(stage)
   entry = @schedule.stages.at(id)
@@ -466,24 +430,11 @@ fn Plan.rebook<E>(
 ) -> Report fails E {
   claim if fails { identical(self, old self) }
   claim succeeds == sequencer.lookup_never_failed()
-  claim if succeeds {
-    @jurisdiction == old @jurisdiction and @schedule.only_adds_bookings_to(pulled)
-  }
-
-  claim if succeeds {
-    sequencer.books_only_openings(pulled, @schedule, @jurisdiction, horizon)
-  }
-
+  claim @jurisdiction == old @jurisdiction
+  claim if succeeds { is_rebooked(old @schedule, pulled, @schedule, result) }
   claim if succeeds { report.is_true_of(result, @schedule) }
-  claim if succeeds {
-    report.lists_changes(result, old @schedule, pulled, @schedule)
-  }
-
+  claim if succeeds { @has_booked_only_openings(horizon, result) }
   claim if succeeds { @has_booked_all_it_could(horizon, result) }
-
-  claim if succeeds and adds_no_booking(old @schedule, pulled) {
-    @has_booked(old self, horizon, result)
-  }
 
   booked = sequencer.with_bookings(pulled, @jurisdiction, horizon, lookup)
   outcome = report.of_call(@schedule, pulled, booked, horizon)
@@ -493,11 +444,6 @@ fn Plan.rebook<E>(
     sequencer.was_offered(booking.visit, @jurisdiction, horizon)
   } by {
     listed_bookings_are_new(@schedule, pulled, booked, outcome)
-  }
-
-  // A booking that's new since the call began is new since `pulled` too.
-  prove if adds_no_booking(@schedule, pulled) {
-    sequencer.books_only_openings(@schedule, booked, @jurisdiction, horizon)
   }
 
   @schedule = booked
@@ -517,40 +463,4 @@ fn Plan.find_open(self, stage: Str) -> StageId fails Refusal {
   id = @find(stage)
   if @schedule.stages.at(id).status is :passed(_) { fail :already_passed(stage) }
   id
-}
-
-// What every call that books promises: its new bookings are the lookup's openings within the
-// horizon, even one that it withdrew and made again, and its report tells the truth.
-spec fn Plan.has_booked(self, before: Plan, horizon: Horizon, outcome: Report) -> Bool {
-  sequencer.books_only_openings(before.schedule, @schedule, before.jurisdiction, horizon)
-    and @has_listed_openings(before.jurisdiction, horizon, outcome)
-}
-
-// The part of that which compares no ids with earlier ones, and so applies to a drop too. There
-// it's `keeps_in_step` that says that the report lists every new booking.
-spec fn Plan.has_listed_openings(
-  self,
-  jurisdiction: Str,
-  horizon: Horizon,
-  outcome: Report,
-) -> Bool {
-  (every booking in outcome.booked { sequencer.was_offered(booking.visit, jurisdiction, horizon) })
-    and report.is_true_of(outcome, @schedule)
-}
-
-// No stage is left unbooked, or has just been given a later day, while a slot that would have done
-// stays empty.
-spec fn Plan.has_booked_all_it_could(self, horizon: Horizon, outcome: Report) -> Bool {
-  every id: StageId {
-    is_new = any booking in outcome.booked { @schedule.stages.find(booking.stage) == id }
-    if is_new or @schedule.stages.get(id)?.status == :unbooked {
-      sequencer.had_no_room(@schedule, id, @jurisdiction, horizon)
-    }
-  }
-}
-
-spec fn Plan.is_saved_as(self, saved: SavedPlan) -> Bool {
-  @jurisdiction == saved.jurisdiction
-    and saving.is_saved_as(@schedule, saved.stages)
-    and @schedule.crew.calendar == (saved.crew_calendar else CrewCalendar {})
 }

@@ -2,6 +2,37 @@
 // schedule. Those that are about a report are in report.stet.
 part of permits
 
+// What every call that books promises. `inspected` is the stage that it has a result for, if any.
+spec fn Plan.has_booked(
+  self,
+  before: Plan,
+  horizon: Horizon,
+  outcome: Report,
+  inspected: Str?,
+) -> Bool {
+  report.keeps_in_step(outcome, before.schedule, @schedule, inspected)
+    and report.is_true_of(outcome, @schedule)
+    and @has_booked_only_openings(horizon, outcome)
+    and @has_booked_all_it_could(horizon, outcome)
+}
+
+// Each booking that the report makes is one of the lookup's openings within the horizon, even one
+// that it withdrew and made again.
+spec fn Plan.has_booked_only_openings(self, horizon: Horizon, outcome: Report) -> Bool {
+  every booking in outcome.booked { sequencer.was_offered(booking.visit, @jurisdiction, horizon) }
+}
+
+// No stage is left unbooked, or has just been given a later day, while a slot that would have done
+// stays empty.
+spec fn Plan.has_booked_all_it_could(self, horizon: Horizon, outcome: Report) -> Bool {
+  every id: StageId {
+    is_new = any booking in outcome.booked { @schedule.stages.find(booking.stage) == id }
+    if is_new or @schedule.stages.get(id)?.status == :unbooked {
+      sequencer.had_no_room(@schedule, id, @jurisdiction, horizon)
+    }
+  }
+}
+
 // Whether there's such a stage, and it hasn't passed.
 spec fn is_open(schedule: Schedule, stage: Str) -> Bool {
   schedule.entry(stage) is some(entry) and entry.status is not :passed(_)
@@ -125,4 +156,10 @@ spec fn is_behind(schedule: Schedule, stage: Str, earlier: Str) -> Bool {
   schedule.stages.find(stage) is some(id)
     and schedule.stages.find(earlier) is some(on)
     and schedule.depends(id, on)
+}
+
+spec fn Plan.is_saved_as(self, saved: SavedPlan) -> Bool {
+  @jurisdiction == saved.jurisdiction
+    and saving.is_saved_as(@schedule, saved.stages)
+    and @schedule.crew.calendar == (saved.crew_calendar else CrewCalendar {})
 }

@@ -5,7 +5,8 @@ must terminate
 import json
 import time { Date }
 
-import ./permits { CrewCalendar, Horizon, Opening, Plan, Wait }
+import ./permits { Booking, CrewCalendar, Horizon, Opening, Plan, Report, Wait }
+import ./report
 import ./schedule { Schedule, StageId }
 import ./sequencer
 
@@ -53,6 +54,23 @@ pub proof fn no_crew_is_rushed(schedule: Schedule, id: StageId, needed: StageId)
         :booked(ahead) => ahead.day.day_number() <= last_day
         :passed(_) => earlier.passed_on is some(real_day) and real_day.day_number() <= last_day
       }
+  }
+}
+
+// No booking is made behind the contractor's back. So what `Plan.has_booked` says of the bookings
+// in a report is true of every new one.
+pub proof fn every_new_booking_is_reported(
+  before: Schedule,
+  after: Schedule,
+  outcome: Report,
+  inspected: Str?,
+) {
+  require report.keeps_in_step(outcome, before, after, inspected)
+
+  claim every booking: Booking {
+    if report.has_booking(after, booking) {
+      report.has_booking(before, booking) or outcome.booked.has(booking)
+    }
   }
 }
 

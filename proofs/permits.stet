@@ -8,11 +8,6 @@ spec fn is_rebooked(before: Schedule, pulled: Schedule, after: Schedule, outcome
   after.only_adds_bookings_to(pulled) and report.lists_changes(outcome, before, pulled, after)
 }
 
-// Whether the two have the same stages, and `pulled` has no booking that `before` lacks.
-spec fn adds_no_booking(before: Schedule, pulled: Schedule) -> Bool {
-  pulled.has_same_names_as(before) and every id: StageId { pulled.new_booking(before, id) is none }
-}
-
 proof fn listed_bookings_are_new(
   before: Schedule,
   pulled: Schedule,
@@ -25,12 +20,6 @@ proof fn listed_bookings_are_new(
     after.stages.find(booking.stage) is some(id)
       and pulled.stages.get(id)?.status == :unbooked
       and after.new_booking(pulled, id) == booking.visit
-  }
-
-  claim if adds_no_booking(before, pulled) {
-    every id: StageId {
-      if after.new_booking(before, id) is some(visit) { after.new_booking(pulled, id) == visit }
-    }
   }
 
   claim every id: StageId {
@@ -62,7 +51,7 @@ proof fn late_pass_is_reported(
     and was.status is :booked(visit)
     and pulled.stages.get(id) == Entry { ..was, status: :passed(visit), passed_on: real_day }
 
-  claim adds_no_booking(before, pulled) and records_pass(before, after, stage, real_day)
+  claim records_pass(before, after, stage, real_day)
   claim report.keeps_in_step(outcome, before, after, inspected: stage)
   claim report.withdraws_what_has_to_move(outcome, before, after) by {
     what_has_to_move_is_withdrawn(before, pulled, after, outcome, late: id)
@@ -88,7 +77,7 @@ proof fn failure_is_reported(
     and entry.status is :unbooked
     and entry.ready == ready
 
-  claim adds_no_booking(before, pulled) and records_failure(before, after, stage, real_day, ready)
+  claim records_failure(before, after, stage, real_day, ready)
   claim report.keeps_in_step(outcome, before, after, inspected: stage)
   claim report.withdraws_dependents(outcome, before, stage) and after.spares_the_rest(before, id)
 
@@ -110,7 +99,7 @@ proof fn rescheduling_is_reported(
     and was.status is not :passed(_)
     and pulled.stages.get(id) == Entry { ..was, status: :unbooked, ready }
 
-  claim adds_no_booking(before, pulled) and records_ready_day(before, after, stage, ready)
+  claim records_ready_day(before, after, stage, ready)
   claim report.keeps_in_step(outcome, before, after, inspected: none)
   claim report.withdraws_dependents(outcome, before, stage) and after.spares_the_rest(before, id)
   claim report.withdraws_stage(outcome, before, stage)
@@ -140,7 +129,7 @@ proof fn change_is_reported(before: Schedule, pulled: Schedule, after: Schedule,
   require is_rebooked(before, pulled, after, outcome)
   require pulled.has_same_dependencies_as(before), pulled.is_pulled_back(before, cause: none)
 
-  claim adds_no_booking(before, pulled) and keeps_results(before, after, cause: none)
+  claim keeps_results(before, after, cause: none)
   claim report.keeps_in_step(outcome, before, after, inspected: none)
   claim report.withdraws_what_has_to_move(outcome, before, after) by {
     what_has_to_move_is_withdrawn(before, pulled, after, outcome, late: none)
