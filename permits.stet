@@ -415,7 +415,7 @@ pub fn Plan.drop<E>(
   if entry.status is :passed(_) or entry.has_failed() { fail Refusal.has_result(stage) }
 
   rest = @schedule.without(id)
-  outcome = @rebook(rest, horizon, lookup)
+  outcome = @rebook(rest, horizon, lookup, dropped: id)
   proof drop_is_reported(old @schedule, rest, @schedule, outcome, stage)
   outcome
 }
@@ -427,21 +427,26 @@ fn Plan.rebook<E>(
   pulled: Schedule,
   horizon: Horizon,
   lookup: readonly fn(Str, Date) -> List<Opening> fails E,
+  dropped: StageId? = none,
 ) -> Report fails E {
+  require if dropped is some(id) { @schedule.stages.has(id) }
+
+  spec has_the_stages = report.lacks_only(old @schedule, pulled, dropped)
+
   claim if fails { identical(self, old self) }
   claim succeeds == sequencer.lookup_never_failed()
   claim @jurisdiction == old @jurisdiction
-  claim if succeeds { is_rebooked(old @schedule, pulled, @schedule, result) }
   claim if succeeds { report.is_true_of(result, @schedule) }
-  claim if succeeds { @has_booked_only_openings(horizon, result) }
-  claim if succeeds { @has_booked_all_it_could(horizon, result) }
+  claim if succeeds and has_the_stages { is_rebooked(old @schedule, pulled, @schedule, result) }
+  claim if succeeds and has_the_stages { @has_booked_only_openings(horizon, result) }
+  claim if succeeds and has_the_stages { @has_booked_all_it_could(horizon, result) }
 
   booked = sequencer.with_bookings(pulled, @jurisdiction, horizon, lookup)
-  outcome = report.of_call(@schedule, pulled, booked, horizon)
+  outcome = report.of_call(@schedule, pulled, booked, horizon, dropped)
 
   // This is about the lookup's answers, so it can't all be left to a lemma.
-  prove every booking in outcome.booked {
-    sequencer.was_offered(booking.visit, @jurisdiction, horizon)
+  prove if has_the_stages {
+    every booking in outcome.booked { sequencer.was_offered(booking.visit, @jurisdiction, horizon) }
   } by {
     listed_bookings_are_new(@schedule, pulled, booked, outcome)
   }

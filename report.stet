@@ -64,12 +64,23 @@ pub fn bookings_of(schedule: Schedule, ids: [StageId]) -> List<Booking> {
 }
 
 // Reports on a call, given the schedule as it was before the call, once any bookings had been
-// pulled back, and after the new ones were made.
-pub fn of_call(before: Schedule, pulled: Schedule, after: Schedule, horizon: Horizon) -> Report {
-  claim is_true_of(result, after)
-  claim if after.only_changes_entries_of(pulled) { lists_changes(result, before, pulled, after) }
+// pulled back or the stage `dropped` taken out, and after the new ones were made.
+pub fn of_call(
+  before: Schedule,
+  pulled: Schedule,
+  after: Schedule,
+  horizon: Horizon,
+  dropped: StageId?,
+) -> Report {
+  require if dropped is some(id) { before.stages.has(id) }
 
-  lost = before.ids().filter(id => is_withdrawn(before, pulled, id))
+  claim is_true_of(result, after)
+  claim if lacks_only(before, pulled, dropped) and after.only_changes_entries_of(pulled) {
+    lists_changes(result, before, pulled, after)
+  }
+
+  // A drop gives the other stages new ids, so they can't be compared. It costs them no booking.
+  lost: List<StageId> = if dropped is some(id) { [id] } else { pulled_back(before, pulled) }
   made = after.ids().filter(id => pulled.is_unbooked(id))
   Report {
     withdrawn: bookings_of(before, lost),
@@ -81,23 +92,14 @@ pub fn of_call(before: Schedule, pulled: Schedule, after: Schedule, horizon: Hor
   }
 }
 
-// Whether a stage had a booking that now has to be canceled. It finds the stage in `pulled` by its
-// name, since a drop changes the ids.
-fn is_withdrawn(before: Schedule, pulled: Schedule, id: StageId) -> Bool {
-  require before.stages.has(id)
-
-  claim result
-    == (before.stages.at(id).status is :booked(_)
-      and gives_up(before, pulled, before.stages.name_of(id)))
-
-  was = before.stages.at(id)
-  if was.status is not :booked(_) { return false }
-  kept = pulled.stages.find(before.stages.name_of(id)) else return true
-
-  // An inspection that failed has lost its booking too, but it took place and can't be withdrawn.
-  pulled.stages.get(kept) is some(entry)
-    and entry.status is :unbooked
-    and entry.failures == was.failures
+// Lists the stages that `pulled` leaves unbooked. One that has just failed is left out, since its
+// inspection took place and can't be withdrawn.
+fn pulled_back(before: Schedule, pulled: Schedule) -> List<StageId> {
+  before.ids().filter(id => {
+    pulled.stages.get(id) is some(entry)
+      and entry.status is :unbooked
+      and entry.failures == before.stages.at(id).failures
+  })
 }
 
 fn obstacle(schedule: Schedule, id: StageId, horizon: Horizon) -> Obstacle {
@@ -145,6 +147,12 @@ pub spec fn lists_changes(
 spec fn gives_up(before: Schedule, pulled: Schedule, stage: Str) -> Bool {
   entry = pulled.entry(stage) else return true
   entry.status is :unbooked and entry.failures == before.entry(stage)?.failures
+}
+
+// Whether `pulled` has the stages of `before`, apart from any that was dropped.
+pub spec fn lacks_only(before: Schedule, pulled: Schedule, dropped: StageId?) -> Bool {
+  id = dropped else return pulled.has_same_names_as(before)
+  before.stages.has(id) and pulled.is_without(before, before.stages.name_of(id))
 }
 
 // Whether a contractor who held the bookings of `before`, and who follows the report, ends up with
