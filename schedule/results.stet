@@ -25,10 +25,9 @@ pub fn Schedule.pass(edit self, id: StageId, day: Date, real_day: Date, source: 
   claim if real_day == day { @changes_one_entry(old self, id) }
 
   pass = @inspection(id, day, real_day, source)
-  too_soon = @too_soon_after(id, real_day)
-  prove if too_soon.size > 0 { too_soon.has(too_soon[0]) and day < real_day }
 
-  // Most passes withdraw nothing, and needn't look at every stage.
+  // Most passes are on time or withdraw nothing, and needn't look at every stage.
+  too_soon = if real_day == day { [] } else { @too_soon_after(id, real_day) }
   if not too_soon.is_empty() { @withdraw(too_soon) }
   edit passed = @stages.at(id)
   passed.status = :passed(pass.visit)
