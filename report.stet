@@ -79,8 +79,7 @@ pub fn of_call(
     lists_changes(result, before, pulled, after)
   }
 
-  // A drop gives the other stages new ids, so they can't be compared. It costs them no booking.
-  lost: List<StageId> = if dropped is some(id) { [id] } else { pulled_back(before, pulled) }
+  lost = given_up(before, pulled, dropped)
   made = after.ids().filter(id => pulled.is_unbooked(id))
   Report {
     withdrawn: bookings_of(before, lost),
@@ -92,9 +91,23 @@ pub fn of_call(
   }
 }
 
-// Lists the stages that `pulled` leaves unbooked. One that has just failed is left out, since its
-// inspection took place and can't be withdrawn.
-fn pulled_back(before: Schedule, pulled: Schedule) -> List<StageId> {
+// Lists the stages whose bookings, if they had any, now have to be canceled.
+fn given_up(before: Schedule, pulled: Schedule, dropped: StageId?) -> List<StageId> {
+  require if dropped is some(id) { before.stages.has(id) }
+
+  claim result.all_distinct(id => id) and every id in result { before.stages.has(id) }
+  claim if lacks_only(before, pulled, dropped) {
+    every stage: Text {
+      if before.stages.find(stage) is some(id) and not before.is_unbooked(id) {
+        result.has(id) == gives_up(before, pulled, stage)
+      }
+    }
+  }
+
+  // A drop gives the other stages new ids, so they can't be compared. It costs them no booking.
+  if dropped is some(id) { return [id] }
+
+  // An inspection that failed has lost its booking too, but it took place and can't be withdrawn.
   before.ids().filter(id => {
     pulled.stages.get(id) is some(entry)
       and entry.status is :unbooked
