@@ -3,9 +3,10 @@ import json
 import permits { CrewCalendar, Plan, Refusal, Report, Unbooked }
 
 import ./helpers {
-  CalendarDown, booked_site, calendar_days, day, days, down_from, nobody, okafor, reinspection,
-  site, stage, weekdays, work_days,
+  CalendarDown, calendar_days, day, days, down_from, nobody, okafor, reinspection, stage, weekdays,
+  work_days,
 }
+import ./plans { booked_site, site }
 
 test "a stage that was held up only by the dropped one is booked at once" {
   var plan = Plan.new("Alder", site())

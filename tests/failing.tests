@@ -7,7 +7,7 @@ import ./helpers {
 }
 
 // Ana comes on days 1 to 4, for these stages in this order.
-fn house() -> Plan {
+fn booked_chain_and_fence() -> Plan {
   var plan = Plan.new("Alder", [
     stage("foundation"),
     stage("framing", ["foundation"]),
@@ -20,7 +20,7 @@ fn house() -> Plan {
 }
 
 test "a failure books a reinspection, and moves all that depends on it and nothing else" {
-  var plan = house()
+  var plan = booked_chain_and_fence()
   report = plan.record_failure("foundation", day(1), day(3), days(1, 30), ana_daily)
   expect report.withdrawn == [booking("framing", 2), booking("insulation", 3)]
   expect report.booked
@@ -31,7 +31,7 @@ test "a failure books a reinspection, and moves all that depends on it and nothi
 }
 
 test "while a reinspection has no booking, neither has anything that depends on it" {
-  var plan = house()
+  var plan = booked_chain_and_fence()
   expect plan.record_failure("foundation", day(1), day(2), days(1, 30), nobody).unbooked == [
     Unbooked { stage: "foundation", obstacle: :no_inspector },
     Unbooked { stage: "framing", obstacle: :waits_for("foundation") },
@@ -46,13 +46,13 @@ test "while a reinspection has no booking, neither has anything that depends on 
 }
 
 test "a reinspection is on a later day, even if the work is said to be ready sooner" {
-  var plan = house()
+  var plan = booked_chain_and_fence()
   report = plan.record_failure("fence", day(4), day(-9), days(-9, 30), ana_daily)
   expect report.booked == [reinspection("fence", 5)]
 }
 
 test "a reinspection can fail too, and an earlier pass stands" {
-  var plan = house()
+  var plan = booked_chain_and_fence()
   plan.record_pass("foundation", day(1))
   _ = plan.record_failure("framing", day(2), day(6), days(1, 30), ana_daily)
   report = plan.record_failure("framing", day(6), day(9), days(1, 30), ana_daily)
@@ -63,7 +63,7 @@ test "a reinspection can fail too, and an earlier pass stands" {
 }
 
 test "a failure that's sent twice doesn't fail the reinspection" {
-  var plan = house()
+  var plan = booked_chain_and_fence()
   _ = plan.record_failure("foundation", day(1), day(2), days(1, 30), ana_daily)
   expect plan.record_failure("foundation", day(1), day(2), days(1, 30), ana_daily) fails :wrong_day(
     "foundation",
@@ -72,7 +72,7 @@ test "a failure that's sent twice doesn't fail the reinspection" {
 }
 
 test "a stage that has passed, or is on hold, can't fail" {
-  var plan = house()
+  var plan = booked_chain_and_fence()
   plan.record_pass("foundation", day(1))
   expect plan.record_failure(
     "foundation",
@@ -88,14 +88,14 @@ test "a stage that has passed, or is on hold, can't fail" {
 }
 
 test "the slot of a failed inspection isn't given out again" {
-  var plan = house()
+  var plan = booked_chain_and_fence()
   plan.add([stage("shed", ready: 4)])
   report = plan.record_failure("fence", day(4), day(9), days(4, 30), ana_daily)
   expect report.booked == [booking("shed", 5), reinspection("fence", 9)]
 }
 
 test "a reinspection gets the last slot, ahead of a longer chain" {
-  var plan = house()
+  var plan = booked_chain_and_fence()
   plan.add([stage("shed"), stage("shed wiring", ["shed"])])
   report = plan.record_failure("fence", day(4), day(5), days(5, 5), ana_daily)
   expect report.booked == [reinspection("fence", 5)]
@@ -107,7 +107,7 @@ fn live(calendar: [Booking], on: Date) -> List<Opening> {
 }
 
 test "a live calendar's withdrawn slots are used again if they're canceled before proposing" {
-  var plan = house(), calendar = plan.bookings()
+  var plan = booked_chain_and_fence(), calendar = plan.bookings()
   var at_once = copy plan
   expect at_once.record_failure(
     "foundation",
@@ -124,7 +124,7 @@ test "a live calendar's withdrawn slots are used again if they're canceled befor
 }
 
 test "if the lookup fails, the plan is unchanged and the failure can be recorded again" {
-  var plan = house()
+  var plan = booked_chain_and_fence()
   expect plan.record_failure(
     "foundation",
     day(1),
@@ -132,6 +132,6 @@ test "if the lookup fails, the plan is unchanged and the failure can be recorded
     days(1, 30),
     (_, on) => down_from(3, on),
   ) fails CalendarDown {}
-  expect plan.bookings() == house().bookings()
+  expect plan.bookings() == booked_chain_and_fence().bookings()
   expect plan.record_failure("foundation", day(1), day(2), days(1, 30), nobody).withdrawn.size == 2
 }

@@ -1,10 +1,14 @@
-import permits { Booking, Horizon, Opening, Plan, Stage, Visit, Wait }
+// Short ways to write days, stages, bookings and lookups.
+import permits { Booking, Horizon, Inspection, Opening, Stage, Visit, Wait }
 import time { Date, TimeOfDay }
 
 // Day 1 is 1 March 2027.
 pub fn day(n: Int) -> Date {
   Date { year: 2027, month: 3, day: 1 }.plus_days(n - 1) else panic("day {n} is off the calendar")
 }
+
+// This is day 3, with two digits of its year swapped.
+pub const mistyped: Date = Date { year: 2072, month: 3, day: 3 }
 
 pub fn stage(
   name: Str,
@@ -53,20 +57,8 @@ pub fn weekdays(_jurisdiction: Str, on: Date) -> List<Opening> {
 
 pub fn okafor(name: Str, n: Int) -> Booking { booking(name, n, "Okafor") }
 
-pub fn site() -> List<Stage> {
-  [
-    stage("erosion"),
-    stage("footing", ["erosion"], waits: [work_days(2, "erosion")]),
-    stage("framing", ["footing"]),
-    stage("driveway"),
-  ]
-}
-
-// Erosion is booked for the 1st, driveway for the 2nd, footing for the 4th and framing for the 5th.
-pub fn booked_site() -> Plan {
-  var plan = Plan.new("Alder", site())
-  _ = plan.propose(days(1, 31), weekdays)
-  plan
+pub fn inspection(booked_for: Int, came_on: Int) -> Inspection {
+  Inspection { visit: visit(booked_for, "Okafor"), real_day: day(came_on) }
 }
 
 pub data CalendarDown {}

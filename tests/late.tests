@@ -1,33 +1,16 @@
 // The inspector comes on a later day than the one that was booked.
 import json
-import permits { Horizon, Inspection, Plan, Refusal, Report, Stage, Unbooked }
+import permits { Horizon, Inspection, Plan, Refusal, Report, Unbooked }
 import time { Date }
 
 import ./helpers {
-  CalendarDown, booked_site, day, days, down_from, okafor, reinspection, site, stage, visit,
+  CalendarDown, day, days, down_from, inspection, mistyped, okafor, reinspection, stage, visit,
   weekdays,
 }
-
-fn inspection(booked_for: Int, came_on: Int) -> Inspection {
-  Inspection { visit: visit(booked_for, "Okafor"), real_day: day(came_on) }
-}
-
-// Each stage is booked on its ready day.
-fn house(more: List<Stage> = []) -> Plan {
-  var plan = Plan.new("Alder", [
-    stage("foundation"),
-    stage("framing", ["foundation"], ready: 2),
-    stage("insulation", ["framing"], ready: 8),
-    stage("plumbing", ["foundation"], ready: 10),
-  ])
-
-  plan.add(more)
-  _ = plan.propose(days(1, 31), weekdays)
-  plan
-}
+import ./plans { booked_on_ready_days, booked_site, site }
 
 test "both days of a pass and of each failure can be read back" {
-  var plan = house()
+  var plan = booked_on_ready_days()
   expect plan.passed_inspection("foundation") is none
   _ = plan.record_failure("foundation", day(1), day(2), days(1, 31), weekdays)
   _ = plan.record_failure("foundation", day(2), day(5), days(1, 31), weekdays, real_day: day(3))
@@ -43,7 +26,7 @@ test "both days of a pass and of each failure can be read back" {
 }
 
 test "a real day before the booked day is refused, but the other refusals come first" {
-  var plan = house([stage("fence", ready: 4), stage("roof", ready: 40)])
+  var plan = booked_on_ready_days([stage("fence", ready: 4), stage("roof", ready: 40)])
   plan.record_pass("fence", day(4))
   before = plan.stand_in()
   (name, booked_for, real_day, reason) = each(
@@ -81,7 +64,7 @@ test "a late inspection keeps its booked slot, and takes none on its real day" {
 }
 
 test "saving and loading keeps the real days" {
-  var plan = house()
+  var plan = booked_on_ready_days()
   _ = plan.record_failure("foundation", day(1), day(2), days(1, 31), weekdays)
   _ = plan.record_failure("foundation", day(2), day(5), days(1, 31), weekdays, real_day: day(3))
   _ = plan.record_late_pass("foundation", day(5), day(6), days(1, 31), weekdays)
@@ -93,7 +76,7 @@ test "saving and loading keeps the real days" {
 }
 
 test "a late pass moves the bookings that now come too soon, and those behind them" {
-  var plan = house()
+  var plan = booked_on_ready_days()
   expect plan.record_late_pass("foundation", day(1), day(3), days(4, 31), weekdays) == Report {
     withdrawn: [okafor("framing", 2), okafor("insulation", 8)],
     booked: [okafor("framing", 4), okafor("insulation", 8)],
@@ -106,7 +89,7 @@ test "a late pass moves the bookings that now come too soon, and those behind th
 }
 
 test "a late failure's reinspection comes after its real day" {
-  var plan = house()
+  var plan = booked_on_ready_days()
   horizon = days(3, 31)
   report = plan.record_failure("foundation", day(1), day(3), horizon, weekdays, real_day: day(3))
   expect report.withdrawn == [okafor("framing", 2), okafor("insulation", 8), okafor("plumbing", 10)]
@@ -130,7 +113,7 @@ test "a late failure's reinspection comes after its real day" {
 
 // Returns the saved plan once framing, which was booked for the 2nd, has passed on the 5th.
 fn saved_with_late_framing() -> Text {
-  var plan = house()
+  var plan = booked_on_ready_days()
   plan.record_pass("foundation", day(1))
   report = plan.record_late_pass("framing", day(2), day(5), days(8, 31), weekdays)
   expect report == Report { withdrawn: [], booked: [], unbooked: [] }
@@ -144,7 +127,7 @@ test "a stage that's added to a loaded plan comes after the real day" {
 }
 
 test "a booking on the real day itself is too soon" {
-  var plan = house()
+  var plan = booked_on_ready_days()
   plan.record_pass("foundation", day(1))
   report = plan.record_late_pass("framing", day(2), day(8), days(8, 31), weekdays)
   expect report.withdrawn == [okafor("insulation", 8)]
@@ -152,7 +135,7 @@ test "a booking on the real day itself is too soon" {
 }
 
 test "a late pass leaves an unrelated booking on its real day, and reports what no longer fits" {
-  var plan = house([stage("driveway", ready: 3)])
+  var plan = booked_on_ready_days([stage("driveway", ready: 3)])
   expect plan.record_late_pass("foundation", day(1), day(3), days(4, 4), weekdays) == Report {
     withdrawn: [okafor("framing", 2), okafor("insulation", 8)],
     booked: [okafor("framing", 4)],
@@ -163,7 +146,7 @@ test "a late pass leaves an unrelated booking on its real day, and reports what 
 }
 
 test "if the lookup fails, a late pass isn't recorded" {
-  var plan = house()
+  var plan = booked_on_ready_days()
   expect plan.record_late_pass(
     "foundation",
     day(1),
@@ -171,7 +154,7 @@ test "if the lookup fails, a late pass isn't recorded" {
     days(4, 31),
     (_, on) => down_from(1, on),
   ) fails CalendarDown {}
-  expect plan.stand_in() == house().stand_in()
+  expect plan.stand_in() == booked_on_ready_days().stand_in()
 }
 
 test "a file isn't loaded if its real day is before the booked day, or on a dependent's" {
@@ -180,7 +163,7 @@ test "a file isn't loaded if its real day is before the booked day, or on a depe
 }
 
 test "nothing can follow an inspection on the calendar's last day" {
-  var plan = house()
+  var plan = booked_on_ready_days()
   last = Date { year: 9999, month: 12, day: 31 }
   horizon = Horizon { first: day(1), last }
   booked_for = last.with_day(1)
@@ -208,8 +191,6 @@ test "a file from before there were real days still loads" {
 
   expect json.decode_strict<Plan>(saved).passed_inspection("foundation") == inspection(1, 1)
 }
-
-const mistyped: Date = Date { year: 2072, month: 3, day: 3 }
 
 test "a real day that's more than 180 days after the booked day is refused" {
   var plan = booked_site()

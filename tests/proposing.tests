@@ -2,8 +2,9 @@ import permits { Horizon, Opening, Plan, Stage, Unbooked }
 import time { Date }
 
 import ./helpers {
-  CalendarDown, ana_daily, booking, both_daily, day, days, down_from, opening, site, stage, visit,
+  CalendarDown, ana_daily, booking, both_daily, day, days, down_from, opening, stage, visit,
 }
+import ./plans { site }
 
 test "a stage waits for the day after its last dependency, though inspectors are free sooner" {
   var plan = Plan.new("Alder", [stage("a"), stage("b", ready: 3), stage("c", ["a", "b"])])

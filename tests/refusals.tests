@@ -1,7 +1,8 @@
 // The words that each refusal is shown in.
 import permits { Plan, Refusal }
 
-import ./helpers { day, days, site, stage, weekdays }
+import ./helpers { day, days, stage, weekdays }
+import ./plans { site }
 
 fn words(call: fn() fails Refusal) -> Text? {
   call() catch reason { return "{reason}" }

@@ -1,6 +1,6 @@
 import permits { Booking, Plan, Unbooked }
 
-import ./helpers { ana_daily, booking, day, days, opening, stage, visit }
+import ./helpers { ana_daily, booking, days, opening, stage, visit }
 
 test "a report lists only the new bookings" {
   var plan = Plan.new("Alder", [stage("a", ready: 2)])

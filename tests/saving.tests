@@ -4,7 +4,8 @@ import permits {
 }
 import time { Date }
 
-import ./helpers { ana_daily, booked_site, day, days, stage, visit, weekdays }
+import ./helpers { ana_daily, day, days, stage, visit, weekdays }
+import ./plans { booked_site }
 
 // "a" failed on 1 March and passed on the 3rd. "b" is booked for the 4th, and "c" for the 7th.
 fn plan_under_way() -> Plan {

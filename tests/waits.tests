@@ -1,31 +1,16 @@
 // Stages leave time for the work between their inspections.
 import json
-import permits { CrewCalendar, Horizon, Plan, Refusal, Report, SavedPlan, Stage, Unbooked }
+import permits { CrewCalendar, Horizon, Plan, Refusal, Report, SavedPlan, Unbooked }
 import time { Date }
 
 import ./helpers {
-  CalendarDown, ana_daily, booked_site, calendar_days, day, days, down_from, okafor, opening,
-  reinspection, site, stage, weekdays, work_days,
+  CalendarDown, ana_daily, calendar_days, day, days, down_from, okafor, opening, reinspection,
+  stage, weekdays, work_days,
 }
-
-fn house() -> List<Stage> {
-  [
-    stage("foundation"),
-    stage("framing", ["foundation"], waits: [calendar_days(7, "foundation")]),
-    stage("insulation", ["framing"], waits: [work_days(3, "framing")]),
-    stage("drywall", ["insulation"], waits: [work_days(4, "insulation")]),
-    stage("plumbing", ["foundation"], ready: 17, waits: [work_days(2, "foundation")]),
-  ]
-}
-
-fn booked_house() -> Plan {
-  var plan = Plan.new("Alder", house())
-  _ = plan.propose(days(1, 31), weekdays)
-  plan
-}
+import ./plans { booked_site, booked_with_waits, site, stages_with_waits }
 
 test "each stage is booked on the first day that meets its waits and its ready day" {
-  var plan = booked_house()
+  var plan = booked_with_waits()
   expect plan.bookings() == [
     okafor("foundation", 1),
     okafor("framing", 9),
@@ -40,7 +25,7 @@ test "each stage is booked on the first day that meets its waits and its ready d
 }
 
 test "an inspection can be on a day that the crew doesn't work" {
-  var plan = Plan.new("Alder", house())
+  var plan = Plan.new("Alder", stages_with_waits())
   booked = plan.propose(days(1, 31), (_, on) => {
     if on.weekday() <= 6 { [opening("Okafor")] } else { [] }
   }).booked
@@ -50,15 +35,15 @@ test "an inspection can be on a day that the crew doesn't work" {
 
 test "work days are counted in the plan's working week" {
   four_days = CrewCalendar { working_week: [:monday, :tuesday, :wednesday, :thursday] }
-  var plan = Plan.new("Alder", house(), four_days)
+  var plan = Plan.new("Alder", stages_with_waits(), four_days)
   booked = plan.propose(days(1, 31), weekdays).booked
   expect booked.has(okafor("insulation", 16)) and booked.has(okafor("drywall", 24))
   expect plan.crew_calendar() == four_days
 }
 
 test "waits read back in the order of the dependencies, and a wait of 0 is no wait" {
-  expect booked_house().stages() == house()
-  expect booked_house().crew_calendar() == CrewCalendar {
+  expect booked_with_waits().stages() == stages_with_waits()
+  expect booked_with_waits().crew_calendar() == CrewCalendar {
     working_week: [:monday, :tuesday, :wednesday, :thursday, :friday],
     days_off: [],
   }
@@ -74,7 +59,7 @@ test "waits read back in the order of the dependencies, and a wait of 0 is no wa
 }
 
 test "after a failure, the reinspection ignores its wait, and what follows it doesn't" {
-  var plan = booked_house()
+  var plan = booked_with_waits()
   plan.record_pass("foundation", day(1))
   expect plan.record_failure("framing", day(9), day(16), days(10, 31), weekdays) == Report {
     withdrawn: [okafor("insulation", 15), okafor("drywall", 22)],
@@ -88,7 +73,7 @@ test "after a failure, the reinspection ignores its wait, and what follows it do
 }
 
 test "if a wait leaves a stage no day of the horizon, the horizon ends too soon" {
-  var plan = booked_house()
+  var plan = booked_with_waits()
   plan.record_pass("foundation", day(1))
   report = plan.record_failure("framing", day(9), day(16), days(10, 26), weekdays)
   expect report.unbooked == [Unbooked { stage: "drywall", obstacle: :past_horizon }]
@@ -120,10 +105,10 @@ test "a new stage with a bad wait is refused, and nothing is added" {
   )
 
   more = [stage("fence"), stage("siding", ["foundation", "framing"], waits: waits)]
-  var plan = booked_house()
+  var plan = booked_with_waits()
   expect plan.add(more) fails Refusal(reason)
-  expect plan.stand_in() == booked_house().stand_in()
-  expect Plan.new("Alder", house() + more) fails Refusal(reason)
+  expect plan.stand_in() == booked_with_waits().stand_in()
+  expect Plan.new("Alder", stages_with_waits() + more) fails Refusal(reason)
 }
 
 expect Plan.new("Alder", [], CrewCalendar { working_week: [] }) fails :empty_working_week
@@ -139,7 +124,7 @@ expect "{Refusal.duplicate_wait("siding", "framing")}"
 expect "{Refusal.empty_working_week}" == "the working week has no days"
 
 test "a late pass moves the bookings that have lost part of their wait, and those behind them" {
-  var plan = booked_house()
+  var plan = booked_with_waits()
   expect plan.record_late_pass("foundation", day(1), day(2), days(3, 31), weekdays) == Report {
     withdrawn: [okafor("framing", 9), okafor("insulation", 15), okafor("drywall", 22)],
     booked: [okafor("framing", 10), okafor("insulation", 16), okafor("drywall", 23)],
@@ -158,7 +143,7 @@ test "a pass that's late only by days that the crew doesn't work moves nothing" 
 
 test "saving and loading keeps the waits and the crew's calendar" {
   calendar = CrewCalendar { working_week: [:sunday, :monday], days_off: [day(8), day(7), day(8)] }
-  var plan = Plan.new("Alder", house(), calendar)
+  var plan = Plan.new("Alder", stages_with_waits(), calendar)
   _ = plan.propose(days(1, 99), weekdays)
   saved = json.encode(plan)
   expect saved.contains(`"waits":[{"after":"foundation","days":7,"kind":"calendar"}]`)
@@ -168,7 +153,7 @@ test "saving and loading keeps the waits and the crew's calendar" {
   )
 
   loaded = json.decode_strict<Plan>(saved)
-  expect loaded.stages() == house() and loaded.crew_calendar() == calendar
+  expect loaded.stages() == stages_with_waits() and loaded.crew_calendar() == calendar
   expect loaded.bookings() == plan.bookings()
 }
 
@@ -187,7 +172,7 @@ test "a file isn't loaded if a booking lacks its wait, or if it holds a wait tha
   )
 
   edited =
-    json.encode(booked_house()).replace(`{"after":"insulation","days":4,"kind":"work"}`, waits)
+    json.encode(booked_with_waits()).replace(`{"after":"insulation","days":4,"kind":"work"}`, waits)
   expect (json.try_decode<Plan>(edited) is not none) == loads
 }
 
@@ -197,14 +182,15 @@ test "a file isn't loaded if its crew's calendar cuts a wait short, or has no wo
     (CrewCalendar { days_off: [day(15), day(20), day(22)] }, true),
   )
 
-  expect (Plan.from_stand_in(SavedPlan { ..booked_house().stand_in(), crew_calendar }) is not none)
+  expect (Plan.from_stand_in(SavedPlan { ..booked_with_waits().stand_in(), crew_calendar })
+      is not none)
     == loads
   idle = `{"jurisdiction":"Alder","stages":[],"crew_calendar":{"working_week":[],"days_off":[]}}`
   expect json.decode<Plan>(idle) fails json.Error { .. }
 }
 
 test "a stage that has had a result loads with any wait that isn't refused" {
-  var plan = booked_house()
+  var plan = booked_with_waits()
   plan.record_pass("foundation", day(1))
   if each(true, false) {
     plan.record_pass("framing", day(9))
@@ -221,7 +207,7 @@ test "a stage that has had a result loads with any wait that isn't refused" {
 const no_change: Report = Report { withdrawn: [], booked: [], unbooked: [] }
 
 test "a day off moves just the bookings that it cuts short, and taking it away moves none" {
-  var plan = booked_house()
+  var plan = booked_with_waits()
   rain = CrewCalendar { days_off: [day(17)] }
   expect plan.set_crew_calendar(rain, days(1, 31), weekdays)
     == Report { withdrawn: [okafor("drywall", 22)], booked: [okafor("drywall", 23)], unbooked: [] }
@@ -232,7 +218,7 @@ test "a day off moves just the bookings that it cuts short, and taking it away m
 }
 
 test "a longer wait moves a booking only if it now comes too soon, along with those behind it" {
-  var plan = booked_house()
+  var plan = booked_with_waits()
   expect plan.set_wait("plumbing", work_days(11, "foundation"), days(1, 31), weekdays) == no_change
   expect plan.set_wait("insulation", work_days(5, "framing"), days(1, 31), weekdays) == Report {
     withdrawn: [okafor("insulation", 15), okafor("drywall", 22)],
@@ -247,7 +233,7 @@ test "a longer wait moves a booking only if it now comes too soon, along with th
 }
 
 test "a shorter wait moves no booking, but may let an unbooked stage in" {
-  var plan = Plan.new("Alder", house())
+  var plan = Plan.new("Alder", stages_with_waits())
   _ = plan.propose(days(1, 19), weekdays)
   expect plan.set_wait("framing", work_days(0, "foundation"), days(1, 19), weekdays).booked == []
   expect plan.set_wait("drywall", calendar_days(2, "insulation"), days(1, 19), weekdays)
@@ -256,7 +242,7 @@ test "a shorter wait moves no booking, but may let an unbooked stage in" {
 }
 
 test "no change undoes a result or moves a reinspection" {
-  var plan = booked_house()
+  var plan = booked_with_waits()
   plan.record_pass("foundation", day(1))
   plan.record_pass("framing", day(9))
   horizon = days(16, 31)
@@ -267,7 +253,7 @@ test "no change undoes a result or moves a reinspection" {
   expect plan.set_crew_calendar(rain, horizon, weekdays) == no_change
   loaded = json.decode_strict<Plan>(json.encode(plan))
   expect loaded.bookings() == plan.bookings() and loaded.crew_calendar() == rain
-  for listed in house() {
+  for listed in stages_with_waits() {
     expect loaded.passed_inspection(listed.name) == plan.passed_inspection(listed.name)
     expect loaded.failed_inspections(listed.name) == plan.failed_inspections(listed.name)
   }
@@ -277,7 +263,7 @@ test "no change undoes a result or moves a reinspection" {
 }
 
 test "a bad wait is refused, but an unknown or passed stage is refused first" {
-  var plan = booked_house()
+  var plan = booked_with_waits()
   plan.record_pass("foundation", day(1))
   before = plan.stand_in()
   (name, wait, reason) = each(
@@ -293,14 +279,14 @@ test "a bad wait is refused, but an unknown or passed stage is refused first" {
 }
 
 test "a working week with no days is refused" {
-  var plan = booked_house()
+  var plan = booked_with_waits()
   idle = CrewCalendar { working_week: [] }
   expect plan.set_crew_calendar(idle, days(1, 31), weekdays) fails :empty_working_week
-  expect plan.stand_in() == booked_house().stand_in()
+  expect plan.stand_in() == booked_with_waits().stand_in()
 }
 
 test "if the lookup fails, neither a wait nor the crew's calendar changes" {
-  var plan = booked_house()
+  var plan = booked_with_waits()
   rain = CrewCalendar { days_off: [day(17)] }
   longer = work_days(5, "insulation")
   expect plan.set_crew_calendar(
@@ -314,7 +300,7 @@ test "if the lookup fails, neither a wait nor the crew's calendar changes" {
     days(1, 31),
     (_, on) => down_from(1, on),
   ) fails CalendarDown {}
-  expect plan.stand_in() == booked_house().stand_in()
+  expect plan.stand_in() == booked_with_waits().stand_in()
 }
 
 test "a change withdraws an inspection that has taken place, unless its result is recorded first" {
