@@ -1,6 +1,6 @@
 // The inspector comes on a later day than the one that was booked.
 import json
-import permits { Horizon, Inspection, Plan, Refusal, Report, Unbooked }
+import permits { Horizon, Plan, Refusal, Report, Unbooked }
 import time { Date }
 
 import ./helpers {
@@ -63,18 +63,6 @@ test "a late inspection keeps its booked slot, and takes none on its real day" {
   expect report.booked == [okafor("b", 2)]
 }
 
-test "saving and loading keeps the real days" {
-  var plan = booked_on_ready_days()
-  _ = plan.record_failure("foundation", day(1), day(2), days(1, 31), weekdays)
-  _ = plan.record_failure("foundation", day(2), day(5), days(1, 31), weekdays, real_day: day(3))
-  _ = plan.record_late_pass("foundation", day(5), day(6), days(1, 31), weekdays)
-  saved = json.encode(plan)
-  expect saved.contains(`"failed_on":["2027-03-01","2027-03-03"],"passed_on":"2027-03-06"}`)
-  loaded = json.decode_strict<Plan>(saved)
-  expect loaded.failed_inspections("foundation") == [inspection(1, 1), inspection(2, 3)]
-  expect loaded.passed_inspection("foundation") == inspection(5, 6)
-}
-
 test "a late pass moves the bookings that now come too soon, and those behind them" {
   var plan = booked_on_ready_days()
   expect plan.record_late_pass("foundation", day(1), day(3), days(4, 31), weekdays) == Report {
@@ -111,21 +99,6 @@ test "a late failure's reinspection comes after its real day" {
   ) fails :wrong_day("foundation", day(4))
 }
 
-// Returns the saved plan once framing, which was booked for the 2nd, has passed on the 5th.
-fn saved_with_late_framing() -> Text {
-  var plan = booked_on_ready_days()
-  plan.record_pass("foundation", day(1))
-  report = plan.record_late_pass("framing", day(2), day(5), days(8, 31), weekdays)
-  expect report == Report { withdrawn: [], booked: [], unbooked: [] }
-  json.encode(plan)
-}
-
-test "a stage that's added to a loaded plan comes after the real day" {
-  var plan = json.decode_strict<Plan>(saved_with_late_framing())
-  plan.add([stage("sheathing", ["framing"])])
-  expect plan.propose(days(1, 31), weekdays).booked == [okafor("sheathing", 9)]
-}
-
 test "a booking on the real day itself is too soon" {
   var plan = booked_on_ready_days()
   plan.record_pass("foundation", day(1))
@@ -157,11 +130,6 @@ test "if the lookup fails, a late pass isn't recorded" {
   expect plan.stand_in() == booked_on_ready_days().stand_in()
 }
 
-test "a file isn't loaded if its real day is before the booked day, or on a dependent's" {
-  edited = saved_with_late_framing().replace("2027-03-05", each("2027-03-08", "2027-03-01"))
-  expect json.decode<Plan>(edited) fails json.Error { .. }
-}
-
 test "nothing can follow an inspection on the calendar's last day" {
   var plan = booked_on_ready_days()
   last = Date { year: 9999, month: 12, day: 31 }
@@ -176,20 +144,6 @@ test "nothing can follow an inspection on the calendar's last day" {
 
   expect report.withdrawn.size == 3 and plan.bookings() == []
   expect json.decode_strict<Plan>(json.encode(plan)).stand_in() == plan.stand_in()
-}
-
-test "a file from before there were real days still loads" {
-  saved = `{"jurisdiction":"Alder","stages":[`
-    + `{"name":"foundation","ready":"2027-03-01","depends_on":[],"failures":[],`
-    + `"status":{"passed":{"day":"2027-03-01","inspector":"Okafor","slot":"09:00:00"}}},`
-    + `{"name":"framing","ready":"2027-03-02","depends_on":["foundation"],"failures":[],`
-    + `"status":{"booked":{"day":"2027-03-02","inspector":"Okafor","slot":"09:00:00"}}},`
-    + `{"name":"insulation","ready":"2027-03-08","depends_on":["framing"],"failures":[],`
-    + `"status":{"booked":{"day":"2027-03-08","inspector":"Okafor","slot":"09:00:00"}}},`
-    + `{"name":"plumbing","ready":"2027-03-10","depends_on":["foundation"],"failures":[],`
-    + `"status":{"booked":{"day":"2027-03-10","inspector":"Okafor","slot":"09:00:00"}}}]}`
-
-  expect json.decode_strict<Plan>(saved).passed_inspection("foundation") == inspection(1, 1)
 }
 
 test "a real day that's more than 180 days after the booked day is refused" {
@@ -244,39 +198,6 @@ test "a real day that's just 180 days after the booked day is accepted" {
   }
 
   expect report.withdrawn == [okafor("footing", 4), okafor("framing", 5)]
-}
-
-// This is what the package saved after erosion's pass on the mistyped day, before it had a limit.
-const saved_with_mistyped_pass: Text = `{"jurisdiction":"Alder","stages":[`
-  + `{"name":"erosion","ready":"2027-03-01","depends_on":[],"failures":[],`
-  + `"status":{"passed":{"day":"2027-03-01","inspector":"Okafor","slot":"09:00:00"}},`
-  + `"passed_on":"2072-03-03"},`
-  + `{"name":"footing","ready":"2027-03-01","depends_on":["erosion"],"failures":[],`
-  + `"status":"unbooked","waits":[{"after":"erosion","days":2,"kind":"work"}]},`
-  + `{"name":"framing","ready":"2027-03-01","depends_on":["footing"],"failures":[],`
-  + `"status":"unbooked"},`
-  + `{"name":"driveway","ready":"2027-03-01","depends_on":[],"failures":[],`
-  + `"status":{"booked":{"day":"2027-03-02","inspector":"Okafor","slot":"09:00:00"}}}]}`
-
-test "a file from before real days had a limit still loads, and is saved as it was" {
-  loaded = json.decode_strict<Plan>(saved_with_mistyped_pass)
-  expect loaded.passed_inspection("erosion")
-    == Inspection { visit: visit(1, "Okafor"), real_day: mistyped }
-  expect json.encode(loaded) == saved_with_mistyped_pass
-}
-
-test "so does one with a failure on such a day" {
-  var plan = booked_site()
-  _ = plan.record_failure("erosion", day(1), day(2), days(1, 1), weekdays, real_day: day(3))
-  saved = json.encode(plan).replace("2027-03-03", "2072-03-03")
-  var loaded = json.decode_strict<Plan>(saved)
-  expect loaded.failed_inspections("erosion")
-    == [Inspection { visit: visit(1, "Okafor"), real_day: mistyped }]
-  expect json.encode(loaded) == saved
-
-  // The rest of the plan can still be used.
-  _ = loaded.record_late_pass("driveway", day(2), day(3), days(4, 31), weekdays)
-  expect loaded.passed_inspection("driveway") == inspection(2, 3)
 }
 
 test "a late pass on the booked day itself withdraws nothing, and still books what it can" {

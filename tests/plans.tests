@@ -1,7 +1,8 @@
 // The sample plans that several files of tests start from.
-import permits { Plan, Stage }
+import json
+import permits { Plan, Report, Stage }
 
-import ./helpers { calendar_days, days, stage, weekdays, work_days }
+import ./helpers { ana_daily, calendar_days, day, days, stage, weekdays, work_days }
 
 pub fn site() -> List<Stage> {
   [
@@ -49,4 +50,34 @@ pub fn booked_with_waits() -> Plan {
   var plan = Plan.new("Alder", stages_with_waits())
   _ = plan.propose(days(1, 31), weekdays)
   plan
+}
+
+// "a" failed on 1 March and passed on the 3rd. "b" is booked for the 4th, and "c" for the 7th.
+pub fn plan_under_way() -> Plan {
+  var plan = Plan.new("Alder", [stage("a"), stage("b", ["a"]), stage("c", ready: 7)])
+  _ = plan.propose(days(1, 9), ana_daily)
+  _ = plan.record_failure("a", day(1), day(3), days(1, 9), ana_daily)
+  plan.record_pass("a", day(3))
+  plan.add([stage("d", ["b"])])
+  plan
+}
+
+// This is how every version of the package has saved that plan.
+pub const saved_under_way: Text = `{"jurisdiction":"Alder","stages":[`
+  + `{"name":"a","ready":"2027-03-03","depends_on":[],`
+  + `"failures":[{"day":"2027-03-01","inspector":"Ana","slot":"09:00:00"}],`
+  + `"status":{"passed":{"day":"2027-03-03","inspector":"Ana","slot":"09:00:00"}}},`
+  + `{"name":"b","ready":"2027-03-01","depends_on":["a"],"failures":[],`
+  + `"status":{"booked":{"day":"2027-03-04","inspector":"Ana","slot":"09:00:00"}}},`
+  + `{"name":"c","ready":"2027-03-07","depends_on":[],"failures":[],`
+  + `"status":{"booked":{"day":"2027-03-07","inspector":"Ana","slot":"09:00:00"}}},`
+  + `{"name":"d","ready":"2027-03-01","depends_on":["b"],"failures":[],"status":"unbooked"}]}`
+
+// Returns the saved plan once framing, which was booked for the 2nd, has passed on the 5th.
+pub fn saved_with_late_framing() -> Text {
+  var plan = booked_on_ready_days()
+  plan.record_pass("foundation", day(1))
+  report = plan.record_late_pass("framing", day(2), day(5), days(8, 31), weekdays)
+  expect report == Report { withdrawn: [], booked: [], unbooked: [] }
+  json.encode(plan)
 }

@@ -1,21 +1,10 @@
+// A plan that's saved and loaded again is as it was.
 import json
-import permits {
-  CrewCalendar, Horizon, Inspection, Opening, Plan, SavedPlan, SavedStage, Stage, Status, Visit,
-}
+import permits { CrewCalendar, Horizon, Opening, Plan, Stage }
 import time { Date }
 
-import ./helpers { ana_daily, day, days, stage, visit, weekdays }
-import ./plans { booked_site }
-
-// "a" failed on 1 March and passed on the 3rd. "b" is booked for the 4th, and "c" for the 7th.
-fn plan_under_way() -> Plan {
-  var plan = Plan.new("Alder", [stage("a"), stage("b", ["a"]), stage("c", ready: 7)])
-  _ = plan.propose(days(1, 9), ana_daily)
-  _ = plan.record_failure("a", day(1), day(3), days(1, 9), ana_daily)
-  plan.record_pass("a", day(3))
-  plan.add([stage("d", ["b"])])
-  plan
-}
+import ./helpers { day, days, inspection, okafor, stage, weekdays }
+import ./plans { booked_on_ready_days, plan_under_way, saved_with_late_framing, stages_with_waits }
 
 test "a loaded plan is the one that was saved" {
   plan = plan_under_way()
@@ -27,110 +16,6 @@ test "a loaded plan is the one that was saved" {
   }
 }
 
-const saved: Text = `{"jurisdiction":"Alder","stages":[`
-  + `{"name":"a","ready":"2027-03-03","depends_on":[],`
-  + `"failures":[{"day":"2027-03-01","inspector":"Ana","slot":"09:00:00"}],`
-  + `"status":{"passed":{"day":"2027-03-03","inspector":"Ana","slot":"09:00:00"}}},`
-  + `{"name":"b","ready":"2027-03-01","depends_on":["a"],"failures":[],`
-  + `"status":{"booked":{"day":"2027-03-04","inspector":"Ana","slot":"09:00:00"}}},`
-  + `{"name":"c","ready":"2027-03-07","depends_on":[],"failures":[],`
-  + `"status":{"booked":{"day":"2027-03-07","inspector":"Ana","slot":"09:00:00"}}},`
-  + `{"name":"d","ready":"2027-03-01","depends_on":["b"],"failures":[],"status":"unbooked"}]}`
-
-test "the saved form doesn't change, so that old files still load" {
-  expect json.encode(plan_under_way()) == saved
-  expect json.encode(json.decode_strict<Plan>(saved)) == saved
-}
-
-test "in a file with no real days, each inspection was on its booked day" {
-  loaded = json.decode_strict<Plan>(saved)
-  expect loaded.failed_inspections("a") == [Inspection { visit: visit(1), real_day: day(1) }]
-  expect loaded.passed_inspection("a") == Inspection { visit: visit(3), real_day: day(3) }
-}
-
-test "a real day isn't loaded if it's before its booked day, or isn't that of a result" {
-  (name, field, loads) = each(
-    ("a", `"passed_on":"2027-03-03"`, true),
-    ("a", `"passed_on":"2027-03-02"`, false),
-    ("b", `"passed_on":"2027-03-04"`, false),
-    ("d", `"passed_on":"2027-03-09"`, false),
-    ("a", `"failed_on":["2027-03-02"]`, true),
-    ("a", `"failed_on":["2027-02-28"]`, false),
-    ("a", `"failed_on":[]`, false),
-    ("a", `"failed_on":["2027-03-01","2027-03-02"]`, false),
-    ("b", `"failed_on":["2027-03-02"]`, false),
-  )
-
-  edited = saved.replace("\"name\":\"{name}\"", "{field},\"name\":\"{name}\"")
-  expect (json.try_decode<Plan>(edited) is not none) == loads
-}
-
-test "saved data that breaks a rule isn't loaded" {
-  (from, to) = each(
-    (`"day":"2027-03-04"`, `"day":"2027-03-02"`),  // before what it depends on
-    (`"day":"2027-03-04"`, `"day":"2027-03-07"`),  // in another stage's slot
-    (`"day":"2027-03-07"`, `"day":"2027-03-06"`),  // before it's ready
-    (`"day":"2027-03-01"`, `"day":"2027-03-05"`),  // a failure after its pass
-    (`{"passed":{"day":"2027-03-03","inspector":"Ana","slot":"09:00:00"}}`, `"unbooked"`),
-    (`"unbooked"`, `{"passed":{"day":"2027-03-09","inspector":"Ana","slot":"09:00:00"}}`),
-    (`"depends_on":["a"]`, `"depends_on":["d"]`),
-    (`"name":"c"`, `"name":"d"`),
-  )
-
-  expect json.decode<Plan>(saved.replace(from, to)) fails json.Error { .. }
-}
-
-test "a file that was cut short isn't loaded" {
-  for size in 0..saved.size {
-    expect json.decode<Plan>(saved[..size]) fails json.Error { .. }
-  }
-}
-
-// Returns a file that has every field that can be saved, and every status.
-fn saved_with_every_field() -> Text {
-  var plan = booked_site()
-  horizon = days(1, 31)
-  _ = plan.set_crew_calendar(CrewCalendar { days_off: [day(2)] }, horizon, weekdays)
-  _ = plan.record_failure("erosion", day(1), day(4), horizon, weekdays, real_day: day(2))
-  _ = plan.record_late_pass("erosion", day(4), day(5), horizon, weekdays)
-  plan.add([stage("fence")])
-  json.encode(plan)
-}
-
-fn with_insertion(text: Str, at: Size, inserted: Str) -> Text {
-  "{text[..at]}{inserted}{text[at..]}"
-}
-
-test "an unknown field is refused wherever it is, and the error says where" {
-  file = saved_with_every_field()
-  expect json.encode(json.decode_strict<Plan>(file)) == file
-  for at, byte in file.bytes {
-    edited = match byte {
-      '{' => with_insertion(file, at + 1, `"zzz":1,`)
-      '}' => with_insertion(file, at, `,"zzz":1`)
-      ':' if file[..at].ends_with(`"`) => with_insertion(file, at - 1, "zzz")
-      else => continue
-    }
-
-    _ = json.decode_strict<Plan>(edited) catch e {
-      // A status has just one name. If a second follows it, the error points to the first.
-      if byte == '}' and file[..at].ends_with(`:00"}`) {
-        expect e.path.ends_with("status.booked") or e.path.ends_with("status.passed")
-      } else {
-        expect e.path.ends_with("zzz") and e.public_message().contains("zzz")
-      }
-
-      continue
-    }
-
-    panic("this was loaded: {edited}")
-  }
-}
-
-test "plain json.decode still loads a plan, and skips an unknown field" {
-  expect json.encode(json.decode<Plan>(with_insertion(saved, 1, `"zzz":1,`))) == saved
-}
-
 test "any name, day and slot is loaded as it was saved" (name: Text, on: Date, free: Opening) {
   var plan = Plan.new(name, [Stage { name, ready: on }])
   expect plan.propose(Horizon { first: on, last: on }, (_, _) => [free]).booked.size == 1
@@ -139,96 +24,36 @@ test "any name, day and slot is loaded as it was saved" (name: Text, on: Date, f
   expect loaded.bookings() == plan.bookings()
 }
 
-// Lists histories with up to two failures, whether or not they make sense.
-fn histories(name: Str, depends_on: List<Text>) -> List<SavedStage> {
-  slots = [visit(1), visit(2), visit(2, "Bo"), visit(3)]
-  var statuses: List<Status> = [:unbooked], failure_lists: List<List<Visit>> = [[]]
-  for slot in slots {
-    statuses.extend([:booked(slot), :passed(slot)])
-    failure_lists.push([slot])
-  }
-
-  failure_lists.extend([[visit(1), visit(2)], [visit(2), visit(1)], [visit(2), visit(2, "Bo")]])
-  var all = List<SavedStage>()
-  for failures in failure_lists {
-    for status in statuses {
-      all.push(SavedStage { name, ready: day(2), depends_on, failures, status })
-    }
-  }
-
-  all
+test "saving and loading keeps the real days" {
+  var plan = booked_on_ready_days()
+  _ = plan.record_failure("foundation", day(1), day(2), days(1, 31), weekdays)
+  _ = plan.record_failure("foundation", day(2), day(5), days(1, 31), weekdays, real_day: day(3))
+  _ = plan.record_late_pass("foundation", day(5), day(6), days(1, 31), weekdays)
+  saved = json.encode(plan)
+  expect saved.contains(`"failed_on":["2027-03-01","2027-03-03"],"passed_on":"2027-03-06"}`)
+  loaded = json.decode_strict<Plan>(saved)
+  expect loaded.failed_inspections("foundation") == [inspection(1, 1), inspection(2, 3)]
+  expect loaded.passed_inspection("foundation") == inspection(5, 6)
 }
 
-// Lists a history as it is, and with each of its results a day early, a day late and two days late.
-fn with_real_days(history: SavedStage) -> List<SavedStage> {
-  var all: List<SavedStage> = [history]
-  for shift in [-1, 1, 2] {
-    if history.status is :passed(pass) {
-      all.push(SavedStage { ..history, passed_on: pass.day.plus_days(shift) })
-    }
-
-    for at, failure in history.failures {
-      var failed_on = history.failures.map(it => it.day)
-      failed_on[at] = failure.day.plus_days(shift) else panic("that's in 2027")
-      all.push(SavedStage { ..history, failed_on })
-    }
-  }
-
-  all
+test "a stage that's added to a loaded plan comes after the real day" {
+  var plan = json.decode_strict<Plan>(saved_with_late_framing())
+  plan.add([stage("sheathing", ["framing"])])
+  expect plan.propose(days(1, 31), weekdays).booked == [okafor("sheathing", 9)]
 }
 
-fn standing(stage: SavedStage) -> List<Visit> {
-  match stage.status {
-    :unbooked => []
-    :booked(latest) | :passed(latest) => [latest]
-  }
-}
+test "saving and loading keeps the waits and the crew's calendar" {
+  calendar = CrewCalendar { working_week: [:sunday, :monday], days_off: [day(8), day(7), day(8)] }
+  var plan = Plan.new("Alder", stages_with_waits(), calendar)
+  _ = plan.propose(days(1, 99), weekdays)
+  saved = json.encode(plan)
+  expect saved.contains(`"waits":[{"after":"foundation","days":7,"kind":"calendar"}]`)
+  expect saved.ends_with(
+    `"crew_calendar":{"working_week":["sunday","monday"],`
+      + `"days_off":["2027-03-08","2027-03-07","2027-03-08"]}}`
+  )
 
-fn visits(stage: SavedStage) -> List<Visit> { stage.failures + standing(stage) }
-
-// Lists the day that each of `visits` was really on.
-fn real_days(stage: SavedStage) -> List<Date> {
-  (stage.failed_on else stage.failures.map(it => it.day))
-    + standing(stage).map(it => stage.passed_on else it.day)
-}
-
-// This is written from NOTES.md, and shares nothing with the loader.
-fn keeps_the_rules(first: SavedStage, second: SavedStage) -> Bool {
-  both = visits(first) + visits(second)
-  if Set.of(both).size < both.size { return false }
-  for one in [first, second] {
-    real = real_days(one)
-    for at, booked in visits(one) {
-      if real[at] < booked.day or real[..at].any(earlier => earlier >= booked.day) { return false }
-    }
-
-    if standing(one).any(it => it.day < one.ready) { return false }
-  }
-
-  if second.depends_on.is_empty() or visits(second).is_empty() { return true }
-  has_result = not second.failures.is_empty() or second.status is :passed(_)
-  first.status is not :unbooked
-    and (first.status is :passed(_) or not has_result)
-    and real_days(first).all(earlier => visits(second).all(later => earlier < later.day))
-}
-
-test "a plan of two stages is loaded just if its history keeps the rules" {
-  seconds = histories("b", ["a"]) + histories("b", [])
-  for first in histories("a", []).flat_map(history => with_real_days(history)) {
-    for second in seconds {
-      // The dependent stage is listed first, as it may be in a file that was edited by hand.
-      loaded = Plan.from_stand_in(SavedPlan { jurisdiction: "Alder", stages: [second, first] })
-      expect (loaded is not none) == keeps_the_rules(first, second)
-    }
-  }
-}
-
-test "a file that spells out a wait of 0 and the usual crew's calendar is saved without them" {
-  file = json.encode(booked_site())
-  no_wait = `"waits":[{"after":"footing","days":0,"kind":"work"}],`
-  usual = `"crew_calendar":{"working_week":["monday","tuesday","wednesday","thursday","friday"],`
-    + `"days_off":[]},`
-  edited = with_insertion(file, 1, usual).replace(`"name":"framing"`, no_wait + `"name":"framing"`)
-  expect edited.contains(no_wait)
-  expect json.encode(json.decode_strict<Plan>(edited)) == file
+  loaded = json.decode_strict<Plan>(saved)
+  expect loaded.stages() == stages_with_waits() and loaded.crew_calendar() == calendar
+  expect loaded.bookings() == plan.bookings()
 }

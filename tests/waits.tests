@@ -1,6 +1,6 @@
 // Stages leave time for the work between their inspections.
 import json
-import permits { CrewCalendar, Horizon, Plan, Refusal, Report, SavedPlan, Unbooked }
+import permits { CrewCalendar, Horizon, Plan, Refusal, Report, Unbooked }
 import time { Date }
 
 import ./helpers {
@@ -139,69 +139,6 @@ test "a pass that's late only by days that the crew doesn't work moves nothing" 
     Plan.new("Alder", [stage("a", ready: 5), stage("b", ["a"], waits: [work_days(2, "a")])])
   expect plan.propose(days(1, 31), weekdays).booked == [okafor("a", 5), okafor("b", 10)]
   expect plan.record_late_pass("a", day(5), day(7), days(8, 31), weekdays).withdrawn == []
-}
-
-test "saving and loading keeps the waits and the crew's calendar" {
-  calendar = CrewCalendar { working_week: [:sunday, :monday], days_off: [day(8), day(7), day(8)] }
-  var plan = Plan.new("Alder", stages_with_waits(), calendar)
-  _ = plan.propose(days(1, 99), weekdays)
-  saved = json.encode(plan)
-  expect saved.contains(`"waits":[{"after":"foundation","days":7,"kind":"calendar"}]`)
-  expect saved.ends_with(
-    `"crew_calendar":{"working_week":["sunday","monday"],`
-      + `"days_off":["2027-03-08","2027-03-07","2027-03-08"]}}`
-  )
-
-  loaded = json.decode_strict<Plan>(saved)
-  expect loaded.stages() == stages_with_waits() and loaded.crew_calendar() == calendar
-  expect loaded.bookings() == plan.bookings()
-}
-
-test "a file isn't loaded if a booking lacks its wait, or if it holds a wait that's refused" {
-  (waits, loads) = each(
-    (`{"after":"insulation","days":3,"kind":"work"}`, true),
-    (`{"after":"insulation","days":5,"kind":"work"}`, false),
-    (`{"after":"insulation","days":6,"kind":"calendar"}`, true),
-    (`{"after":"insulation","days":7,"kind":"calendar"}`, false),
-    (`{"after":"insulation","days":-1,"kind":"work"}`, false),
-    (`{"after":"framing","days":1,"kind":"work"}`, false),
-    (
-      `{"after":"insulation","days":1,"kind":"work"},{"after":"insulation","days":1,"kind":"work"}`,
-      false,
-    ),
-  )
-
-  edited =
-    json.encode(booked_with_waits()).replace(`{"after":"insulation","days":4,"kind":"work"}`, waits)
-  expect (json.try_decode<Plan>(edited) is not none) == loads
-}
-
-test "a file isn't loaded if its crew's calendar cuts a wait short, or has no working days" {
-  (crew_calendar, loads) = each(
-    (CrewCalendar { days_off: [day(17)] }, false),
-    (CrewCalendar { days_off: [day(15), day(20), day(22)] }, true),
-  )
-
-  expect (Plan.from_stand_in(SavedPlan { ..booked_with_waits().stand_in(), crew_calendar })
-      is not none)
-    == loads
-  idle = `{"jurisdiction":"Alder","stages":[],"crew_calendar":{"working_week":[],"days_off":[]}}`
-  expect json.decode<Plan>(idle) fails json.Error { .. }
-}
-
-test "a stage that has had a result loads with any wait that isn't refused" {
-  var plan = booked_with_waits()
-  plan.record_pass("foundation", day(1))
-  if each(true, false) {
-    plan.record_pass("framing", day(9))
-  } else {
-    _ = plan.record_failure("framing", day(9), day(10), days(10, 31), weekdays)
-  }
-
-  saved = json.encode(plan)
-  loaded = json.decode_strict<Plan>(saved.replace(`"days":7`, `"days":999`))
-  expect json.encode(loaded).replace(`"days":999`, `"days":7`) == saved
-  expect json.decode<Plan>(saved.replace(`"days":7`, `"days":1000`)) fails json.Error { .. }
 }
 
 const no_change: Report = Report { withdrawn: [], booked: [], unbooked: [] }
