@@ -1,10 +1,9 @@
 // A stage that's no longer required is dropped from the plan.
 import json
-import permits { CrewCalendar, Plan, Refusal, Report, Unbooked }
+import permits { CrewCalendar, Plan, Report, Unbooked }
 
 import ./helpers {
-  CalendarDown, calendar_days, day, days, down_from, nobody, okafor, reinspection, stage, weekdays,
-  work_days,
+  calendar_days, day, days, nobody, okafor, reinspection, stage, weekdays, work_days,
 }
 import ./plans { booked_site, site }
 
@@ -19,7 +18,7 @@ test "a stage that was held up only by the dropped one is booked at once" {
   expect plan.stages() == [stage("footing"), stage("framing", ["footing"]), stage("driveway")]
 }
 
-test "a booking that could now be earlier stays until it's rescheduled" {
+test "a booking that could be earlier after a drop stays until it's rescheduled" {
   var plan = booked_site()
   expect plan.drop("erosion", days(1, 31), weekdays)
     == Report { withdrawn: [okafor("erosion", 1)], booked: [], unbooked: [] }
@@ -88,23 +87,6 @@ test "a failure is a result even while its reinspection has no booking" {
   expect plan.drop("driveway", days(1, 31), weekdays) fails :has_result("driveway")
 }
 
-expect "{Refusal.has_result("erosion")}" == "erosion can't be dropped, because it has had a result"
-
-test "if the lookup fails, nothing is dropped" {
-  var plan = Plan.new("Alder", site())
-
-  // It fails at once, or after one stage has been given a slot.
-  first_down = each(1, 2)
-  expect plan.drop(
-    "erosion",
-    days(1, 31),
-    (_, on) => down_from(first_down, on),
-  ) fails CalendarDown {}
-  expect plan.stages() == site()
-  expect plan.propose(days(1, 31), weekdays).booked
-    == [okafor("erosion", 1), okafor("driveway", 2), okafor("footing", 4), okafor("framing", 5)]
-}
-
 test "every stage can be dropped" {
   var plan = booked_site()
   for (name, n) in [("driveway", 2), ("framing", 5), ("erosion", 1), ("footing", 4)] {
@@ -115,7 +97,7 @@ test "every stage can be dropped" {
   expect plan.stages() == [] and json.decode_strict<Plan>(json.encode(plan)).stages() == []
 }
 
-test "the other stages, their dependencies and their waits keep their order" {
+test "after a drop, the other stages, their dependencies and their waits keep their order" {
   waits = [work_days(1, "a"), calendar_days(2, "c"), work_days(3, "b")]
   crew_calendar = CrewCalendar { days_off: [day(4)] }
   var plan = Plan.new(

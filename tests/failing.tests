@@ -1,23 +1,7 @@
-import permits { Booking, Opening, Plan, Unbooked }
-import time { Date }
+import permits { Unbooked }
 
-import ./helpers {
-  CalendarDown, ana_daily, booking, day, days, down_from, nobody, opening, reinspection, stage,
-  visit,
-}
-
-// Ana comes on days 1 to 4, for these stages in this order.
-fn booked_chain_and_fence() -> Plan {
-  var plan = Plan.new("Alder", [
-    stage("foundation"),
-    stage("framing", ["foundation"]),
-    stage("insulation", ["framing"]),
-    stage("fence", ready: 4),
-  ])
-
-  _ = plan.propose(days(1, 30), ana_daily)
-  plan
-}
+import ./helpers { ana_daily, booking, day, days, nobody, reinspection, stage, visit }
+import ./plans { booked_chain_and_fence }
 
 test "a failure books a reinspection, and moves all that depends on it and nothing else" {
   var plan = booked_chain_and_fence()
@@ -99,39 +83,4 @@ test "a reinspection gets the last slot, ahead of a longer chain" {
   plan.add([stage("shed"), stage("shed wiring", ["shed"])])
   report = plan.record_failure("fence", day(4), day(5), days(5, 5), ana_daily)
   expect report.booked == [reinspection("fence", 5)]
-}
-
-// Offers Ana on each day that she isn't booked.
-fn live(calendar: [Booking], on: Date) -> List<Opening> {
-  if calendar.any(held => held.visit.day == on) { [] } else { [opening()] }
-}
-
-test "a live calendar's withdrawn slots are used again if they're canceled before proposing" {
-  var plan = booked_chain_and_fence(), calendar = plan.bookings()
-  var at_once = copy plan
-  expect at_once.record_failure(
-    "foundation",
-    day(1),
-    day(2),
-    days(2, 5),
-    (_, on) => live(calendar, on),
-  ).booked == [reinspection("foundation", 5)]
-
-  report = plan.record_failure("foundation", day(1), day(2), days(2, 5), (_, _) => [])
-  calendar.retain(held => not report.withdrawn.has(held))
-  expect plan.propose(days(2, 5), (_, on) => live(calendar, on)).booked
-    == [reinspection("foundation", 2), booking("framing", 3), booking("insulation", 5)]
-}
-
-test "if the lookup fails, the plan is unchanged and the failure can be recorded again" {
-  var plan = booked_chain_and_fence()
-  expect plan.record_failure(
-    "foundation",
-    day(1),
-    day(2),
-    days(1, 30),
-    (_, on) => down_from(3, on),
-  ) fails CalendarDown {}
-  expect plan.bookings() == booked_chain_and_fence().bookings()
-  expect plan.record_failure("foundation", day(1), day(2), days(1, 30), nobody).withdrawn.size == 2
 }

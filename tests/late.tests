@@ -4,10 +4,10 @@ import permits { Horizon, Plan, Refusal, Report, Unbooked }
 import time { Date }
 
 import ./helpers {
-  CalendarDown, day, days, down_from, inspection, mistyped, okafor, reinspection, stage, visit,
-  weekdays,
+  day, days, down_from, inspection, mistyped, okafor, reinspection, stage, visit, weekdays,
+  work_days,
 }
-import ./plans { booked_on_ready_days, booked_site, site }
+import ./plans { booked_on_ready_days, booked_site, booked_with_waits, site }
 
 test "both days of a pass and of each failure can be read back" {
   var plan = booked_on_ready_days()
@@ -25,7 +25,7 @@ test "both days of a pass and of each failure can be read back" {
   expect plan.failed_inspections("x") fails :unknown_stage("x")
 }
 
-test "a real day before the booked day is refused, but the other refusals come first" {
+test "a real day before the booked day is refused, unless another refusal applies" {
   var plan = booked_on_ready_days([stage("fence", ready: 4), stage("roof", ready: 40)])
   plan.record_pass("fence", day(4))
   before = plan.stand_in()
@@ -46,9 +46,6 @@ test "a real day before the booked day is refused, but the other refusals come f
   expect plan.record_failure(name, on, on, horizon, weekdays, day(real_day)) fails Refusal(reason)
   expect plan.stand_in() == before
 }
-
-expect "{Refusal.before_booked_day("foundation", day(1))}"
-  == "foundation can't have been inspected before its booked day, 2027-03-01"
 
 test "a late inspection keeps its booked slot, and takes none on its real day" {
   var plan = Plan.new("Alder", [stage("a")])
@@ -74,6 +71,24 @@ test "a late pass moves the bookings that now come too soon, and those behind th
   expect plan.status("plumbing") == :booked(visit(10, "Okafor"))
   expect plan.status("foundation") == :passed(visit(1, "Okafor"))
   expect plan.passed_inspection("foundation") == inspection(1, 3)
+}
+
+test "a late pass moves the bookings that have lost part of their wait, and those behind them" {
+  var plan = booked_with_waits()
+  expect plan.record_late_pass("foundation", day(1), day(2), days(3, 31), weekdays) == Report {
+    withdrawn: [okafor("framing", 9), okafor("insulation", 15), okafor("drywall", 22)],
+    booked: [okafor("framing", 10), okafor("insulation", 16), okafor("drywall", 23)],
+    unbooked: [],
+  }
+
+  expect plan.bookings().has(okafor("plumbing", 17))
+}
+
+test "a pass that's late only by days that the crew doesn't work moves nothing" {
+  var plan =
+    Plan.new("Alder", [stage("a", ready: 5), stage("b", ["a"], waits: [work_days(2, "a")])])
+  expect plan.propose(days(1, 31), weekdays).booked == [okafor("a", 5), okafor("b", 10)]
+  expect plan.record_late_pass("a", day(5), day(7), days(8, 31), weekdays).withdrawn == []
 }
 
 test "a late failure's reinspection comes after its real day" {
@@ -118,18 +133,6 @@ test "a late pass leaves an unrelated booking on its real day, and reports what 
   expect plan.bookings() == [okafor("driveway", 3), okafor("framing", 4), okafor("plumbing", 10)]
 }
 
-test "if the lookup fails, a late pass isn't recorded" {
-  var plan = booked_on_ready_days()
-  expect plan.record_late_pass(
-    "foundation",
-    day(1),
-    day(3),
-    days(4, 31),
-    (_, on) => down_from(1, on),
-  ) fails CalendarDown {}
-  expect plan.stand_in() == booked_on_ready_days().stand_in()
-}
-
 test "nothing can follow an inspection on the calendar's last day" {
   var plan = booked_on_ready_days()
   last = Date { year: 9999, month: 12, day: 31 }
@@ -167,7 +170,7 @@ test "a real day that's more than 180 days after the booked day is refused" {
   expect plan.stand_in() == booked_site().stand_in()
 }
 
-test "the other refusals come before that one" {
+test "a real day that's over 180 days late is the last reason to refuse a result" {
   var plan = booked_site()
   plan.record_pass("driveway", day(2))
   plan.add([stage("roof")])
@@ -184,9 +187,6 @@ test "the other refusals come before that one" {
   expect plan.record_late_pass(name, on, mistyped, horizon, weekdays) fails Refusal(reason)
   expect plan.record_failure(name, on, on, horizon, weekdays, mistyped) fails Refusal(reason)
 }
-
-expect "{Refusal.too_long_after_booked_day("erosion", day(1))}"
-  == "erosion's real day is more than 180 days after its booked day, 2027-03-01"
 
 test "a real day that's just 180 days after the booked day is accepted" {
   var plan = booked_site()

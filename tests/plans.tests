@@ -81,3 +81,16 @@ pub fn saved_with_late_framing() -> Text {
   expect report == Report { withdrawn: [], booked: [], unbooked: [] }
   json.encode(plan)
 }
+
+// Ana comes on days 1 to 4, for these stages in this order.
+pub fn booked_chain_and_fence() -> Plan {
+  var plan = Plan.new("Alder", [
+    stage("foundation"),
+    stage("framing", ["foundation"]),
+    stage("insulation", ["framing"]),
+    stage("fence", ready: 4),
+  ])
+
+  _ = plan.propose(days(1, 30), ana_daily)
+  plan
+}

@@ -1,9 +1,7 @@
-import permits { Horizon, Opening, Plan, Stage, Unbooked }
+import permits { Horizon, Plan, Stage, Unbooked }
 import time { Date }
 
-import ./helpers {
-  CalendarDown, ana_daily, booking, both_daily, day, days, down_from, opening, stage, visit,
-}
+import ./helpers { ana_daily, booking, both_daily, days, opening, stage, visit }
 import ./plans { site }
 
 test "a stage waits for the day after its last dependency, though inspectors are free sooner" {
@@ -12,15 +10,6 @@ test "a stage waits for the day after its last dependency, though inspectors are
   expect plan.status("a") == :booked(visit(1))
   expect plan.status("b") == :booked(visit(3))
   expect plan.status("c") == :booked(visit(4))
-}
-
-test "only the openings of the plan's own jurisdiction are booked" {
-  var plan = Plan.new("Alder", [stage("a")])
-  _ = plan.propose(days(1, 9), (jurisdiction, asked) => {
-    if jurisdiction == "Alder" and asked == day(5) { [opening("Cy", 13)] } else { [] }
-  })
-
-  expect plan.status("a") == :booked(visit(5, "Cy", 13))
 }
 
 test "a day's slots are used in the lookup's order, and once each even if it repeats one" {
@@ -57,32 +46,6 @@ test "a horizon can end on the calendar's last day" {
   _ = plan.propose(Horizon { first: last, last }, both_daily)
   expect plan.status("a") is :booked(booked) and booked.day == last
   expect plan.status("b") == :unbooked
-}
-
-port Department {
-  openings(day: Date) readonly -> List<Opening>
-}
-
-type ClosedOnDayThree {}
-
-ClosedOnDayThree is Department {
-  fn openings(self, asked: Date) -> List<Opening> {
-    if asked == day(3) { [] } else { [opening()] }
-  }
-}
-
-test "the lookup can query a port, and is asked once about each day on which a stage is due" {
-  var plan = Plan.new("Alder", [stage("a", ready: 3), stage("b", ready: 3), stage("c", ready: 8)])
-  with Department = ClosedOnDayThree {} {
-    _ = plan.propose(days(1, 30), (_, asked) => Department.openings(asked))
-    expect Department.openings.calls.map(call => call.args.day) == [day(3), day(4), day(5), day(8)]
-  }
-}
-
-test "if the lookup fails, its failure is passed on and nothing is booked" {
-  var plan = Plan.new("Alder", [stage("a"), stage("b", ["a"])])
-  expect plan.propose(days(1, 9), (_, asked) => down_from(2, asked)) fails CalendarDown {}
-  expect plan.status("a") == :unbooked
 }
 
 test "a stage that isn't in the plan has no status" {

@@ -39,3 +39,21 @@ test "a refused pass says why in plain words" {
 
   expect words(() => plan.record_pass(name, day(n))) == said
 }
+
+expect "{Refusal.before_booked_day("foundation", day(1))}"
+  == "foundation can't have been inspected before its booked day, 2027-03-01"
+
+expect "{Refusal.too_long_after_booked_day("erosion", day(1))}"
+  == "erosion's real day is more than 180 days after its booked day, 2027-03-01"
+
+expect "{Refusal.wait_out_of_range("drywall", -1)}" == "drywall can wait 0 to 999 days, but not -1"
+
+expect "{Refusal.not_a_dependency("drywall", "framing")}"
+  == "drywall can't wait after framing, which isn't one of its direct dependencies"
+
+expect "{Refusal.duplicate_wait("siding", "framing")}"
+  == "siding has more than one wait after framing"
+
+expect "{Refusal.empty_working_week}" == "the working week has no days"
+
+expect "{Refusal.has_result("erosion")}" == "erosion can't be dropped, because it has had a result"

@@ -32,7 +32,7 @@ test "a reinspection can't be moved back to the day of its failure" {
   expect report.booked == [reinspection("a", 2)]
 }
 
-test "a pass can't be rescheduled, and a lookup that fails withdraws nothing" {
+test "a rescheduling withdraws nothing if the stage has passed, or if the lookup fails" {
   var plan = booked_chain()
   plan.record_pass("a", day(1))
   expect plan.reschedule("a", day(5), days(1, 9), ana_daily) fails :already_passed("a")

@@ -18,7 +18,7 @@ test "a dependency that's named twice counts once" {
   expect plan.stages() == [stage("a"), stage("b", ["a"])]
 }
 
-test "a list that makes no sense is refused" {
+test "a repeated name, an unknown dependency and a cycle are each refused" {
   expect Plan.new("Alder", [stage("a"), stage("a")]) fails :duplicate_stage("a")
   expect Plan.new("Alder", [stage("a", ["A"])]) fails :unknown_dependency("a", "A")
   expect Plan.new("Alder", [stage("a", ["a"])]) fails :cycle(["a"])
