@@ -10,8 +10,6 @@ import time { Date }
 import ./helpers { day, days, opening, stage }
 
 type Diary {
-  // Whether this project uses waits at all.
-  has_waits: Bool,
   crew_calendar: CrewCalendar = CrewCalendar {},
   stages: Map<Text, Stage> = Map(),
   booked: Map<Text, Visit> = Map(),
@@ -19,26 +17,15 @@ type Diary {
   failed: List<(Text, Inspection)> = [],
   // The stages' names, in the order of `Plan.stages`.
   order: List<Text> = [],
-  // How many questions the lookup had been asked in this test, before the current step.
-  earlier_questions: Size = 0,
-  // How many bookings that depended on a late pass were withdrawn by it, and how many were kept.
-  lost_to_late_passes: Int = 0,
-  kept_by_late_passes: Int = 0,
-  // How many bookings were withdrawn by a new wait, and how many by a new crew's calendar.
-  lost_to_waits: Int = 0,
-  lost_to_calendars: Int = 0,
-  // How many drops were refused, how many others kept a dependent's booking, and how many bookings
-  // the drops made.
-  refused_drops: Int = 0,
-  drops_with_booked_dependents: Int = 0,
-  booked_by_drops: Int = 0,
-  // How many dependencies were taken over from dropped stages.
-  taken_over: Int = 0,
 }
 
 // Whether a stage depends on another, directly or not.
 fn Diary.depends(self, name: Str, on: Str) -> Bool {
   @stages[name].depends_on.any(needed => needed == on or @depends(needed, on))
+}
+
+fn Diary.is_on_hold(self, name: Str) -> Bool {
+  @stages.keys().any(other => @depends(name, other) and not @passed.has(other))
 }
 
 // The day that the stage is booked for, or really passed on.
@@ -139,7 +126,14 @@ fn is_earliest_first(bookings: [Booking]) -> Bool {
 
 // Copies a report into the diary. `moved` has the stage that failed, was rescheduled or was
 // dropped, or those that come too soon after a late pass or a change.
-fn Diary.follow(edit self, report: Report, moved: [Text], horizon: Horizon, calendar: [Visit]) {
+fn Diary.follow(
+  edit self,
+  report: Report,
+  moved: [Text],
+  horizon: Horizon,
+  calendar: [Visit],
+  asked: [Date],
+) {
   lost = @booked_from(moved)
   expect report.withdrawn.map(booking => booking.stage).sorted() == lost.sorted()
   for booking in report.withdrawn { expect @booked.swap_remove(booking.stage) == booking.visit }
@@ -154,7 +148,6 @@ fn Diary.follow(edit self, report: Report, moved: [Text], horizon: Horizon, cale
   left = @stages.keys().filter(name => @standing(name) is none)
   expect report.unbooked.map(unbooked => unbooked.stage) == @order.filter(name => left.has(name))
   expect is_earliest_first(report.withdrawn) and is_earliest_first(report.booked)
-  asked = Department.openings.calls[@earlier_questions..].map(call => call.args.on)
   @check_choices(report, horizon, calendar, asked)
 
   // No stage went without, or took a later day, while a slot that would have done stayed empty.
@@ -177,19 +170,23 @@ fn Diary.follow(edit self, report: Report, moved: [Text], horizon: Horizon, cale
   }
 }
 
+// Lists the dependencies that a stage gains if `dropped` is dropped.
+fn Diary.takes_over(self, name: Str, dropped: Str) -> List<Text> {
+  own = @stages[name].depends_on
+  @stages[dropped].depends_on.filter(needed => own.has(dropped) and not own.has(needed))
+}
+
 // Takes a stage out of the diary, apart from its booking, which a report has to withdraw.
 fn Diary.forget(edit self, name: Str) {
-  handed_down = copy @stages[name].depends_on
-  @stages.retain((other, _) => other != name)
   @order.retain(other => other != name)
   for other in @order {
-    if not @stages[other].depends_on.has(name) { continue }
-    gained = handed_down.filter(needed => not @stages[other].depends_on.has(needed))
-    @taken_over += gained.size
+    gained = @takes_over(other, name)
     @stages[other].depends_on.extend(gained)
     @stages[other].depends_on.retain(needed => needed != name)
     @stages[other].waits.retain(wait => wait.after != name)
   }
+
+  @stages.retain((other, _) => other != name)
 }
 
 fn Diary.check(self, plan: Plan) {
@@ -232,27 +229,6 @@ fn random_crew_calendar(edit rng: random.Rng) -> CrewCalendar {
   }
 }
 
-// Adds up to three stages, which the plan is given out of order.
-fn add_stages(edit plan: Plan, edit diary: Diary, edit rng: random.Rng) {
-  var more = List<Stage>()
-  for _ in 0..=rng.below(3) {
-    needs = diary.stages.keys().filter(_ => rng.below(4) == 0)
-    waited_for = needs.filter(_ => diary.has_waits and rng.below(3) > 0)
-    waits = waited_for.map(needed => random_wait(edit rng, needed))
-    added = stage(diary.unused_name(), needs, ready: rng.below(8), waits: waits)
-    diary.stages[added.name] = added
-    more.push(added)
-  }
-
-  rng.shuffle(edit more)
-  plan.add(more)
-  diary.order = plan.stages().map(listed => listed.name)
-  expect diary.order.sorted() == diary.stages.keys().sorted()
-  for at, name in diary.order {
-    expect diary.order[..at].all(earlier => not diary.stages[earlier].depends_on.has(name))
-  }
-}
-
 // Two inspectors' free slots, out of order and with repeats, and with no regard for what's booked.
 fn random_calendar(edit rng: random.Rng) -> List<Visit> {
   List.filled_by(rng.below(50), _ => {
@@ -278,156 +254,248 @@ Published is Department {
 
 fn lookup(_jurisdiction: Str, on: Date) -> List<Opening> { Department.openings(on) }
 
-fn take_step(edit plan: Plan, edit diary: Diary, edit rng: random.Rng, calendar: [Visit]) {
-  diary.earlier_questions = Department.openings.calls.size
-  horizon = days(rng.below(8), 4 + rng.below(16))
-  name = copy diary.stages.keys()[rng.below(diary.stages.size)]
-  ready = day(rng.below(12))
-  visit = copy diary.booked.get(name)
-  on_hold =
-    diary.stages.keys().any(other => diary.depends(name, other) and not diary.passed.has(other))
-  match rng.below(if diary.has_waits { 11 } else { 8 }) {
-    0 => add_stages(edit plan, edit diary, edit rng)
-    1 => diary.follow(plan.propose(horizon, lookup), [], horizon, calendar)
-    2 => if not diary.passed.has(name) {
-      report = plan.reschedule(name, ready, horizon, lookup)
-      diary.stages[name].ready = ready
-      diary.follow(report, [name], horizon, calendar)
-    }
-    8 | 9 => if not diary.passed.has(name) {
-      wait = random_wait(edit rng, rng.choice(diary.stages[name].depends_on) else return)
-      report = plan.set_wait(name, wait, horizon, lookup)
-      diary.stages[name].waits.retain(other => other.after != wait.after)
-      diary.stages[name].waits.push(wait)
-      diary.lost_to_waits += report.withdrawn.size
-      diary.follow(report, diary.cut_short(), horizon, calendar)
-    }
-    10 => {
-      diary.crew_calendar = random_crew_calendar(edit rng)
-      report = plan.set_crew_calendar(diary.crew_calendar, horizon, lookup)
-      diary.lost_to_calendars += report.withdrawn.size
-      diary.follow(report, diary.cut_short(), horizon, calendar)
-    }
-    else => if visit is some(inspected) {
-      if on_hold {
-        expect plan.record_pass(name, inspected.day) fails :on_hold(_, _)
-        return
-      }
+// What the contractor may do next, and how often.
+table Step          | weight: Size {
+  add_stages        | 5
+  propose           | 5
+  record_result     | 25
+  reschedule        | 5
+  set_wait          | 10
+  set_crew_calendar | 5
+  drop              | 11
+}
 
-      too_late = inspected.day.plus_days(181) else panic("that's in 2027")
-      expect plan.record_late_pass(
-        name, inspected.day, too_late, horizon, lookup,
-      ) fails :too_long_after_booked_day(_, _)
+// Counts what happened in a project, so that tests can show that the projects aren't too tame.
+type Tally {
+  // How many bookings that depended on a late pass were withdrawn by it, and how many were kept.
+  lost_to_late_passes: Int = 0,
+  kept_by_late_passes: Int = 0,
+  // How many bookings were withdrawn by a new wait, and how many by a new crew's calendar.
+  lost_to_waits: Int = 0,
+  lost_to_calendars: Int = 0,
+  // How many drops were refused, how many others kept a dependent's booking, and how many bookings
+  // the drops made.
+  refused_drops: Int = 0,
+  drops_with_booked_dependents: Int = 0,
+  booked_by_drops: Int = 0,
+  // How many dependencies were taken over from dropped stages.
+  taken_over: Int = 0,
+}
 
-      _ = diary.booked.swap_remove(name)
-      real_day = if rng.below(2) == 0 { inspected.day.plus_days(rng.below(6)) } else { none }
-      inspection = Inspection { visit: inspected, real_day: real_day else inspected.day }
-      if rng.below(2) == 0 {
-        report = plan.record_failure(name, inspected.day, ready, horizon, lookup, real_day)
-        diary.failed.push((name, inspection))
-        diary.stages[name].ready = ready
-        diary.follow(report, [name], horizon, calendar)
-      } else if real_day is some(came_on) {
-        report = plan.record_late_pass(name, inspected.day, came_on, horizon, lookup)
-        diary.passed[name] = inspection
-        dependents = diary.booked_from([name])
-        diary.lost_to_late_passes += report.withdrawn.size
-        diary.kept_by_late_passes += dependents.size - report.withdrawn.size
-        too_soon = dependents.filter(other => diary.booked[other].day <= came_on)
-        diary.follow(report, too_soon + diary.cut_short(), horizon, calendar)
-      } else {
-        plan.record_pass(name, inspected.day)
-        diary.passed[name] = inspection
-      }
-    }
+type Project {
+  has_waits: Bool,
+  has_drops: Bool,
+  rng: random.Rng,
+  plan: Plan,
+  diary: Diary = Diary {},
+  tally: Tally = Tally {},
+}
+
+// What one step may book, and how many questions the lookup had been asked before it.
+type Turn { horizon: Horizon, calendar: [Visit], earlier_questions: Size }
+
+fn Project.follow(edit self, report: Report, moved: [Text], turn: Turn) {
+  asked = Department.openings.calls[turn.earlier_questions..].map(call => call.args.on)
+  @diary.follow(report, moved, turn.horizon, turn.calendar, asked)
+}
+
+fn Project.random_stage(edit self) -> Text { @diary.order[@rng.below(@diary.order.size)] }
+
+// Adds up to three stages, which the plan is given out of order.
+fn Project.add_stages(edit self) {
+  var more = List<Stage>()
+  for _ in 0..=@rng.below(3) {
+    needs = @diary.stages.keys().filter(_ => @rng.below(4) == 0)
+    waited_for = needs.filter(_ => @has_waits and @rng.below(3) > 0)
+    waits = waited_for.map(needed => random_wait(edit @rng, needed))
+    added = stage(@diary.unused_name(), needs, ready: @rng.below(8), waits: waits)
+    @diary.stages[added.name] = added
+    more.push(added)
   }
+
+  @rng.shuffle(edit more)
+  @plan.add(more)
+  @diary.order = @plan.stages().map(listed => listed.name)
+  expect @diary.order.sorted() == @diary.stages.keys().sorted()
+  for at, name in @diary.order {
+    expect @diary.order[..at].all(earlier => not @diary.stages[earlier].depends_on.has(name))
+  }
+}
+
+// Passes or fails a stage, on time or late, if it's booked.
+fn Project.record_result(edit self, turn: Turn) {
+  name = @random_stage()
+  visit = @diary.booked.get(name) else return
+  if @diary.is_on_hold(name) {
+    expect @plan.record_pass(name, visit.day) fails :on_hold(_, _)
+    return
+  }
+
+  too_late = visit.day.plus_days(181) else panic("that's in 2027")
+  expect @plan.record_late_pass(
+    name, visit.day, too_late, turn.horizon, lookup,
+  ) fails :too_long_after_booked_day(_, _)
+
+  _ = @diary.booked.swap_remove(name)
+  real_day = if @rng.below(2) == 0 { visit.day.plus_days(@rng.below(6)) } else { none }
+  if @rng.below(2) == 0 {
+    @record_failure(name, visit, real_day, turn)
+  } else if real_day is some(came_on) {
+    @record_late_pass(name, visit, came_on, turn)
+  } else {
+    @plan.record_pass(name, visit.day)
+    @diary.passed[name] = Inspection { visit, real_day: visit.day }
+  }
+}
+
+fn Project.record_failure(edit self, name: Str, visit: Visit, real_day: Date?, turn: Turn) {
+  ready = day(@rng.below(12))
+  report = @plan.record_failure(name, visit.day, ready, turn.horizon, lookup, real_day)
+  @diary.failed.push((name, Inspection { visit, real_day: real_day else visit.day }))
+  @diary.stages[name].ready = ready
+  @follow(report, [name], turn)
+}
+
+fn Project.record_late_pass(edit self, name: Str, visit: Visit, real_day: Date, turn: Turn) {
+  report = @plan.record_late_pass(name, visit.day, real_day, turn.horizon, lookup)
+  @diary.passed[name] = Inspection { visit, real_day }
+  dependents = @diary.booked_from([name])
+  @tally.lost_to_late_passes += report.withdrawn.size
+  @tally.kept_by_late_passes += dependents.size - report.withdrawn.size
+  too_soon = dependents.filter(other => @diary.booked[other].day <= real_day)
+  @follow(report, too_soon + @diary.cut_short(), turn)
+}
+
+fn Project.reschedule(edit self, turn: Turn) {
+  name = @random_stage()
+  if @diary.passed.has(name) { return }
+  ready = day(@rng.below(12))
+  report = @plan.reschedule(name, ready, turn.horizon, lookup)
+  @diary.stages[name].ready = ready
+  @follow(report, [name], turn)
+}
+
+fn Project.set_wait(edit self, turn: Turn) {
+  name = @random_stage()
+  if @diary.passed.has(name) { return }
+  after = @rng.choice(@diary.stages[name].depends_on) else return
+  wait = random_wait(edit @rng, after)
+  report = @plan.set_wait(name, wait, turn.horizon, lookup)
+  @diary.stages[name].waits.retain(other => other.after != wait.after)
+  @diary.stages[name].waits.push(wait)
+  @tally.lost_to_waits += report.withdrawn.size
+  @follow(report, @diary.cut_short(), turn)
+}
+
+fn Project.set_crew_calendar(edit self, turn: Turn) {
+  @diary.crew_calendar = random_crew_calendar(edit @rng)
+  report = @plan.set_crew_calendar(@diary.crew_calendar, turn.horizon, lookup)
+  @tally.lost_to_calendars += report.withdrawn.size
+  @follow(report, @diary.cut_short(), turn)
 }
 
 // Lists each stage with each that it depends on, directly or not, going only by the plan's own
 // list.
 fn hold_points(plan: Plan) -> List<(Text, Text)> {
-  listed = Diary { has_waits: true, stages: Map.of(plan.stages(), it => (it.name, it)) }
+  listed = Diary { stages: Map.of(plan.stages(), it => (it.name, it)) }
   names = listed.stages.keys()
   names.flat_map(name => names.filter(on => listed.depends(name, on)).map(on => (name, on)))
 }
 
-fn drop_a_stage(edit plan: Plan, edit diary: Diary, edit rng: random.Rng, calendar: [Visit]) {
-  diary.earlier_questions = Department.openings.calls.size
-  horizon = days(rng.below(8), 4 + rng.below(16))
-
+fn Project.drop(edit self, turn: Turn) {
   // The booked stages have the most to lose, so they're three times as likely.
-  choices = diary.order + diary.booked.keys() + diary.booked.keys()
-  name = choices[rng.below(choices.size)]
-  if diary.passed.has(name) or not diary.failures(name).is_empty() {
-    expect plan.drop(name, horizon, lookup) fails :has_result(_)
-    diary.refused_drops += 1
+  choices = @diary.order + @diary.booked.keys() + @diary.booked.keys()
+  name = choices[@rng.below(choices.size)]
+  if @diary.passed.has(name) or not @diary.failures(name).is_empty() {
+    expect @plan.drop(name, turn.horizon, lookup) fails :has_result(_)
+    @tally.refused_drops += 1
     return
   }
 
-  to_keep = hold_points(plan).filter(((later, earlier)) => later != name and earlier != name)
-  report = plan.drop(name, horizon, lookup)
-  expect hold_points(plan) == to_keep
-  if diary.booked_from([name]).size > 1 { diary.drops_with_booked_dependents += 1 }
-  diary.booked_by_drops += report.booked.size
-  diary.forget(name)
-  diary.follow(report, [name], horizon, calendar)
-  expect plan.status(name) fails :unknown_stage(_)
-  if diary.order.is_empty() { add_stages(edit plan, edit diary, edit rng) }
+  to_keep = hold_points(@plan).filter(((later, earlier)) => later != name and earlier != name)
+  report = @plan.drop(name, turn.horizon, lookup)
+  expect hold_points(@plan) == to_keep
+  if @diary.booked_from([name]).size > 1 { @tally.drops_with_booked_dependents += 1 }
+  @tally.booked_by_drops += report.booked.size
+  @tally.taken_over += @diary.order.sum(other => @diary.takes_over(other, name).size)
+  @diary.forget(name)
+  @follow(report, [name], turn)
+  expect @plan.status(name) fails :unknown_stage(_)
+  if @diary.order.is_empty() { @add_stages() }
 }
 
-fn run_project(seed: u64, has_waits: Bool = false, has_drops: Bool = false) -> Diary {
-  var rng = random.new(seed), plan = Plan.new("Alder", []), diary = Diary { has_waits }
-  for _ in 0..2 { add_stages(edit plan, edit diary, edit rng) }
+fn Project.may_take(self, step: Step) -> Bool {
+  match step {
+    :add_stages | :propose | :record_result | :reschedule => true
+    :set_wait | :set_crew_calendar => @has_waits
+    :drop => @has_drops
+  }
+}
+
+fn Project.take_step(edit self, calendar: [Visit]) {
+  horizon = days(@rng.below(8), 4 + @rng.below(16))
+  turn = Turn { horizon, calendar, earlier_questions: Department.openings.calls.size }
+  steps = Step.all.filter(step => @may_take(step)).flat_map(step => List.filled(step.weight, step))
+  match steps[@rng.below(steps.size)] {
+    :add_stages => @add_stages()
+    :propose => @follow(@plan.propose(horizon, lookup), [], turn)
+    :record_result => @record_result(turn)
+    :reschedule => @reschedule(turn)
+    :set_wait => @set_wait(turn)
+    :set_crew_calendar => @set_crew_calendar(turn)
+    :drop => @drop(turn)
+  }
+}
+
+fn run_project(seed: u64, has_waits: Bool = false, has_drops: Bool = false) -> Project {
+  var project = Project { has_waits, has_drops, rng: random.new(seed), plan: Plan.new("Alder", []) }
+  for _ in 0..2 { project.add_stages() }
   for _ in 0..40 {
-    calendar = random_calendar(edit rng)
-    with Department = Published { calendar } {
-      if has_drops and rng.below(6) == 0 {
-        drop_a_stage(edit plan, edit diary, edit rng, calendar)
-      } else {
-        take_step(edit plan, edit diary, edit rng, calendar)
-      }
+    calendar = random_calendar(edit project.rng)
+    with Department = Published { calendar } { project.take_step(calendar) }
+    if project.rng.below(8) == 0 {
+      project.plan = json.decode_strict<Plan>(json.encode(project.plan))
     }
 
-    if rng.below(8) == 0 { plan = json.decode_strict<Plan>(json.encode(plan)) }
-    diary.check(plan)
+    project.diary.check(project.plan)
   }
 
-  diary
+  project
 }
 
 test "a project keeps every rule, whatever happens to it" (seed: u64) { _ = run_project(seed) }
 
-test "so does a project with waits" (seed: u64) { _ = run_project(seed, has_waits: true) }
+test "a project with waits keeps every rule" (seed: u64) { _ = run_project(seed, has_waits: true) }
 
-test "so does a project whose stages may be dropped" (seed: u64) {
+test "a project whose stages may be dropped keeps every rule" (seed: u64) {
   _ = run_project(seed, has_waits: true, has_drops: true)
 }
 
 test "the random projects get far enough to pass and fail many inspections" {
-  diaries = List.filled_by(20, seed => run_project(u64(seed)))
-  expect diaries.sum(diary => diary.passed.size) >= 40
-  expect diaries.sum(diary => diary.failed.size) >= 40
+  projects = List.filled_by(20, seed => run_project(u64(seed)))
+  expect projects.sum(project => project.diary.passed.size) >= 40
+  expect projects.sum(project => project.diary.failed.size) >= 40
 }
 
 test "the random projects' late passes both withdraw and keep many dependent bookings" {
-  diaries = List.filled_by(60, seed => run_project(u64(seed)))
-  expect diaries.sum(diary => diary.lost_to_late_passes) >= 20
-  expect diaries.sum(diary => diary.kept_by_late_passes) >= 20
+  projects = List.filled_by(60, seed => run_project(u64(seed)))
+  expect projects.sum(project => project.tally.lost_to_late_passes) >= 20
+  expect projects.sum(project => project.tally.kept_by_late_passes) >= 20
 }
 
 test "the random projects with waits have many results, and lose bookings to each kind of change" {
-  diaries = List.filled_by(50, seed => run_project(u64(seed), has_waits: true))
-  expect diaries.sum(diary => diary.passed.size) >= 50
-  expect diaries.sum(diary => diary.failed.size) >= 50
-  expect diaries.sum(diary => diary.lost_to_late_passes) >= 20
-  expect diaries.sum(diary => diary.lost_to_waits) >= 20
-  expect diaries.sum(diary => diary.lost_to_calendars) >= 20
+  projects = List.filled_by(50, seed => run_project(u64(seed), has_waits: true))
+  expect projects.sum(project => project.diary.passed.size) >= 50
+  expect projects.sum(project => project.diary.failed.size) >= 50
+  expect projects.sum(project => project.tally.lost_to_late_passes) >= 20
+  expect projects.sum(project => project.tally.lost_to_waits) >= 20
+  expect projects.sum(project => project.tally.lost_to_calendars) >= 20
 }
 
 test "the random projects' drops are often refused, keep dependent bookings and make new ones" {
-  diaries = List.filled_by(50, seed => run_project(u64(seed), has_waits: true, has_drops: true))
-  expect diaries.sum(diary => diary.refused_drops) >= 20
-  expect diaries.sum(diary => diary.drops_with_booked_dependents) >= 20
-  expect diaries.sum(diary => diary.booked_by_drops) >= 20
-  expect diaries.sum(diary => diary.taken_over) >= 20
+  projects = List.filled_by(50, seed => run_project(u64(seed), has_waits: true, has_drops: true))
+  expect projects.sum(project => project.tally.refused_drops) >= 20
+  expect projects.sum(project => project.tally.drops_with_booked_dependents) >= 20
+  expect projects.sum(project => project.tally.booked_by_drops) >= 20
+  expect projects.sum(project => project.tally.taken_over) >= 20
 }
