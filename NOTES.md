@@ -30,38 +30,24 @@ None.
 13. The package installs in a new project with no error, by the command in README.md.
 
 ## Other rules
-- A stage can be booked ahead of a pass, for a later day than everything it depends on. Its *result*
-  is refused until all of those have passed.
-- To pull a booking back is to withdraw it and propose it again, as far as the horizon allows.
-- There's no search for a better arrangement, and no booking is moved to make room. So with very few
-  slots, a stage or even a reinspection can be left unbooked though another arrangement would fit.
 - The most urgent stage is a reinspection, then the one with the longest chain of stages behind it,
   then the first in `stages()`. It gets the first free opening in the lookup's list. Each link of a
   chain counts as 1 plus the number in its wait, of either kind.
-- In one call, the lookup is asked about a day at most once, and only if a stage is due that day.
-- The slot that was booked for an inspection that took place is never used again. A late one takes no
-  slot on its real day, which needn't be in the horizon or offered by the lookup.
+- A withdrawn stage gets the same slot again if the lookup still offers it and it's the first that
+  would do, so leave a declined slot out of the lookup.
+- `record_failure` and `reschedule` replace the stage's ready day, even with an earlier one.
+- A late inspection takes no slot on its real day, which needn't be in the horizon or offered by the
+  lookup.
 - A real day before the booked day, or more than 180 days after it, is refused only if there's no
   other reason to refuse the result. The lookup isn't asked first.
-- `record_late_pass` accepts the booked day as the real one. It then withdraws nothing, but still
-  books what it can.
-- `reschedule` gives a stage the same slot again if the lookup still offers it and it's the first
-  that would do, so leave a declined slot out of the lookup.
-- A pass is final. It can't later be failed or rescheduled, and no result's real day can be changed.
-- `record_failure` and `reschedule` replace the stage's ready day, even with an earlier one. They
-  also try again to book every other stage that has no booking.
-- Once a stage is added, its dependencies change only when one of them is dropped. So a new hold
-  point can't go in front of an existing stage, even under a dropped stage's name.
-- After a drop, each stage's other dependencies and waits stay in the order that they had.
-- A plan with no late inspection is saved with no real days. A file doesn't load if it has a real day
-  that belongs to no result, or has them for only some of a stage's failures.
-- A wait of 0 is no wait, so `stages()` and saved plans leave it out. It's still refused if it's on
-  something that isn't a direct dependency, or is one of two on the same dependency.
-- `stages()` lists a stage's waits in the order of its dependencies. The crew's calendar reads back
-  just as it was given, with any repeats.
-- A stage that has failed still takes a new wait, and its waits still read back. They have no effect.
 - A wait that's wrong in several ways is refused for its length first, then for what it's on, and
-  then for being a second one.
-- A plan with no waits and the usual crew's calendar is saved with neither.
+  then for being a second one. A wait of 0 is refused for those last two as any other is.
 - If a list of stages has several cycles, the refusal names one of them.
-- Names of stages and inspectors are compared exactly, so "Ana" and "ana" are two inspectors.
+- `stages()` lists a stage's waits in the order of its dependencies, even once it has failed, and
+  leaves out those of 0. The crew's calendar reads back just as it was given, with any repeats.
+- After a drop, the other stages and their dependencies and waits keep their order. The dependencies
+  that a stage takes over come after its own, in the dropped stage's order, and are then like any
+  others.
+- A saved plan leaves out waits of 0 and the usual crew's calendar, and has no real days unless an
+  inspection was late. A file doesn't load if it has a real day that belongs to no result, or has
+  them for only some of a stage's failures.
